@@ -1,0 +1,47 @@
+# Notes
+
+## Open questions about the spec
+Each has an answer for today, which the owner may want to change.
+
+- **Which pair is which reading?** The brief names five readings and two contradictions. The app uses the usual Kano table, below, so the three pairs that prefer life without a feature are all "unwanted".
+- **When can't a department live without a feature?** When its people who'd be unhappy without it (necessity and both, added together) outnumber those of each other reading. So a department whose need is split between necessity and both isn't overlooked, even if "irrelevant" leads.
+- **Are answers anonymous?** No. No screen puts a name to an answer, but small departments aren't hidden, since finding their needs is the point. A lead may be able to tell who said what in one, and engineers are told so.
+- **Does the rest of the platform team see results?** No, only leads do. The team sees how many have answered each feature.
+- **May the platform team and leads answer?** Yes, like anyone else, once they've chosen a department.
+
+| With it ↓, without it → | Pleased | Indifferent | Unhappy |
+|-|-|-|-|
+| **Pleased** | set aside | delight | both |
+| **Indifferent** | unwanted | irrelevant | necessity |
+| **Unhappy** | unwanted | unwanted | set aside |
+
+## Rules that must always hold
+Who may see and do what:
+- A visitor sees no feature, department, answer or result.
+- An **engineer** sees the features, the departments, the decisions and their own answers. They choose their own department.
+- The **platform team** also lists features and departments. Nobody else changes those.
+- A **platform lead** also sees the results, and decides what happens to each feature. Nobody else does either.
+- Nobody is shown who gave an answer that isn't their own.
+
+Answers:
+- Only I can give, change or withdraw my answer. Not even a lead can, by deleting its feature or its department.
+- Both halves of my answer are saved together, or neither is.
+- I have at most one answer for each feature.
+- Once a feature is decided, its wording and its answers stay as they were, unless a lead reopens it.
+
+Results:
+- Pleased both ways or unhappy both ways is set aside as contradictory, and never affects a leading reading.
+- Every other pair counts in exactly one category, and in exactly one department.
+- A department's leading reading is the one that most of its answers have. A tie is shown as a tie.
+- A feature that only one department can't live without is pointed out, however small that department is.
+
+## Other rules that a user would notice
+- A contradictory pair can be saved. Its author is warned first.
+- An answer may have a comment, which leads read beside its department and its reading.
+- When I change department, my answers on open features move with me. Those on decided features stay where they were counted.
+- An answer is refused if its feature has been reworded since I read it. Answers that were already saved still count, and both their authors and the leads are told that the wording has changed.
+- A decision is refused if the wording, or the departments that can't live without the feature, have changed since the lead looked.
+- A feature can be deleted only while it's open and has no answers. A department can be deleted only while it has no people and no answers.
+- No two features have the same name, and nor do two departments, whatever their capitals.
+- A result that rests on fewer than three counted answers is marked as thin.
+- The answers of someone whose account is disabled still count.
