@@ -1,0 +1,29 @@
+// The platform team's list of features that it might keep or add.
+import calls
+import unicode
+import server/backend { Staff, Tx, User }
+import ./access
+import ./rows { Feature }
+import ./state { State }
+
+pub type Wording = rows.Wording
+
+pub data ListedFeature { key id: Text, wording: Wording }
+
+export query list(user: User, db: State) -> List<ListedFeature> {
+  access.features(db, user).map(((id, feature)) => ListedFeature { id, wording: feature.wording })
+}
+
+export mutation add(_: Staff, edit db: State, edit tx: Tx, wording: Wording) -> Text {
+  id = tx.new_id()
+  check_name_is_free(db, id, wording.name)
+  db.features.insert(id, Feature { wording })
+  id
+}
+
+fn check_name_is_free(db: State, id: Str, name: Str) {
+  (holder_id, _) = db.features.find(it => it.name, unicode.name_key(name)) else return
+  if holder_id != id {
+    fail calls.invalid("Another feature has that name.", field: "name")
+  }
+}

@@ -1,0 +1,29 @@
+// The rows that the server saves, and their indexes. A form shows the message after each `where`.
+import unicode
+import server/store
+
+pub type UserName = Text
+  where not it.is_blank() and it.char_count() <= 100, "Enter a name of up to 100 characters."
+
+// ## Features
+
+pub type FeatureName = Text
+  where not it.is_blank() and it.char_count() <= 80, "Name the feature, in up to 80 characters."
+
+pub type Remark = Text where it.char_count() <= 500, "Keep this to 500 characters."
+
+// Whether the team might keep the feature, or might add it.
+pub type Kind = existing | proposed
+
+// All that an engineer reads before answering.
+pub data Wording { name: FeatureName, description: Remark = "", kind: Kind }
+
+pub data Feature { wording: Wording }
+
+pub data FeatureIndexes { name: store.Index<Text> }
+
+pub FeatureIndexes is store.Indexes<Text, Feature> {
+  fn add_keys(edit self, _id: Text, feature: Feature) {
+    @name.add_unique(unicode.name_key(feature.wording.name))
+  }
+}
