@@ -13,3 +13,6 @@
 .sign-in-again > .row { order: -1 }
 .sign-in-again::backdrop { background: var(--background) }
 fieldset[name=code] { display: contents }
+
+.two-lines { display: grid; gap: 0.125rem; padding-block: 0.375rem }
+.two-lines small { color: var(--muted-foreground) }

@@ -11,7 +11,7 @@ pub fn add_feature(team: TestClient, name: Str) -> Text {
 
 test "the platform team lists features, in order" with scenarios, test_tabs {
   play(() => {
-    tab = invited("pat", :staff).0.open_tab("/")
+    tab = invited("pat", :team).0.open_tab("/")
     for name in ["Remote cache", "Merge queue"] {
       tab.type("Name", name)
       tab.click("Add")
@@ -23,7 +23,7 @@ test "the platform team lists features, in order" with scenarios, test_tabs {
 
 test "two features can't share a name, whatever its capitals" with scenarios {
   play(() => {
-    lead = signed_in("admin")
+    lead = signed_in("lead")
     _ = add_feature(lead, "Remote cache")
     expect add_feature(lead, " remote CACHE") fails e
       and e.message == "Another feature has that name."

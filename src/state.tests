@@ -20,15 +20,15 @@ fn broken_rule(user_id: Str, role: Role, make_edit: fn(edit State)) -> Text? {
 }
 
 test "only the platform team can set someone else's name" {
-  expect broken_rule("ann", :member, db => db.names.put("ann", "Ann")) is none
-  expect broken_rule("pat", :staff, db => db.names.put("ann", "Ann")) is none
-  expect broken_rule("bo", :member, db => db.names.put("ann", "Ann"))
+  expect broken_rule("ann", :engineer, db => db.names.put("ann", "Ann")) is none
+  expect broken_rule("pat", :team, db => db.names.put("ann", "Ann")) is none
+  expect broken_rule("bo", :engineer, db => db.names.put("ann", "Ann"))
     == "only the platform team can set someone else's name"
 }
 
 test "only the platform team changes the features" {
   id = each("cache", "new")
-  expect broken_rule("pat", :staff, db => db.features.put(id, feature_named("Queue"))) is none
-  expect broken_rule("ann", :member, db => db.features.put(id, feature_named("Queue")))
+  expect broken_rule("pat", :team, db => db.features.put(id, feature_named("Queue"))) is none
+  expect broken_rule("ann", :engineer, db => db.features.put(id, feature_named("Queue")))
     == "only the platform team changes the features"
 }

@@ -31,7 +31,7 @@ pub view Doorstep(children: view()) in Layout { <main class="flow narrow">childr
 // Goes around the screens that need an account.
 pub view Shell(children: view()) in Layout {
   live name = await Server.account.my_name()
-  live is_staff = await Server.account.is_staff()
+  live is_on_team = await Server.account.is_on_team()
 
   task live { await Server.follow_changes() }
 
@@ -40,7 +40,7 @@ pub view Shell(children: view()) in Layout {
       <a class="brand" href="/"><Icon name={icons.puzzle}/>{app_name}</a>
       <nav aria-label="Main">
         <NavLink section=""><Icon name={icons.layers}/>"Features"</NavLink>
-        if @is_staff {
+        if @is_on_team {
           <NavLink section="people"><Icon name={icons.users}/>"People"</NavLink>
         }
       </nav>
