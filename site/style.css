@@ -16,3 +16,5 @@ fieldset[name=code] { display: contents }
 
 .two-lines { display: grid; gap: 0.125rem; padding-block: 0.375rem }
 .two-lines small { color: var(--muted-foreground) }
+.short-form { max-width: 24rem }
+.department-picker [aria-pressed=true] { border-color: var(--primary); background: var(--selected); color: var(--primary-text) }

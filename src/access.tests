@@ -13,6 +13,8 @@ test "each route keeps users apart" with scenarios {
     :shared("/_calls/account/join"),
     :shared("/_calls/reset/*"),
     :shared("/_calls/features/list"),
+    :shared("/_calls/departments/list"),
+    :shared("/_calls/departments/choose"),
   ])
 }
 
@@ -31,7 +33,14 @@ test "only the platform team can tell what an engineer's email address is" with 
   })
 }
 
-// List what a lower role may use after `except`, so that a route that's added later is refused too.
+// What a lower role may use comes after `except`, so that a route that's added later is refused
+// too.
+const only_for_the_team: List<Text> = [
+  "/_calls/people/*",
+  "/_calls/features/* except /_calls/features/list",
+  "/_calls/departments/* except /_calls/departments/list /_calls/departments/mine /_calls/departments/choose",
+]
+
 const only_for_leads = """
   /_calls/people/* except /_calls/people/list /_calls/people/invite /_calls/people/withdraw
   /_calls/people/set_disabled
@@ -47,7 +56,7 @@ fn set_up_users(name: Str) -> Customer {
   Customer {
     people: [user],
     staff: [copy lead, copy teammate],  // They may see every user's data.
-    staff_only: ["/_calls/people/*", "/_calls/features/add"],
+    staff_only: only_for_the_team,
     refused: [(signed_out, "/_calls/account/my_name"), (teammate, only_for_leads)],
     leavers: [(leaver, lead.new_call(Server.people.set_disabled(leaver_id, true)))],
   }

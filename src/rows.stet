@@ -27,3 +27,22 @@ pub FeatureIndexes is store.Indexes<Text, Feature> {
     @name.add_unique(unicode.name_key(feature.wording.name))
   }
 }
+
+// ## Departments
+
+pub type DepartmentName = Text
+  where not it.is_blank() and it.char_count() <= 40, "Name the department, in up to 40 characters."
+
+pub data DepartmentIndexes { name: store.Index<Text> }
+
+pub DepartmentIndexes is store.Indexes<Text, DepartmentName> {
+  fn add_keys(edit self, _id: Text, name: DepartmentName) {
+    @name.add_unique(unicode.name_key(name))
+  }
+}
+
+pub data PlacementIndexes { department: store.Index<Text> }
+
+pub PlacementIndexes is store.Indexes<Text, Text> {
+  fn add_keys(edit self, _user_id: Text, department_id: Text) { @department.add(department_id) }
+}

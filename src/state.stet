@@ -4,15 +4,28 @@ import server/members
 import server/saved_state
 import server/store
 import ./roles { Role }
-import ./rows { Feature, FeatureIndexes, UserName }
+import ./rows {
+  DepartmentIndexes, DepartmentName, Feature, FeatureIndexes, PlacementIndexes, UserName,
+}
 
 pub type State {
   // By user id. Show these to others, and not email addresses.
   pub names: store.Table<Text, UserName> = store.Table(),
   pub features: store.Table<Text, Feature, store.InMemory, FeatureIndexes> = store.Table(),
+  pub departments: store.Table<Text, DepartmentName, store.InMemory, DepartmentIndexes> =
+    store.Table(),
+
+  // The id of each person's department, by user id.
+  pub placements: store.Table<Text, Text, store.InMemory, PlacementIndexes> = store.Table(),
 }
 
 pub State is store.Tables
+
+pub fn State.headcount(self, department_id: Str) -> Int {
+  @placements.count_by(it => it.department, department_id)
+}
+
+pub fn State.is_unused(self, department_id: Str) -> Bool { @headcount(department_id) == 0 }
 
 pub const database = saved_state.Database<State>.new()
 
@@ -34,14 +47,37 @@ pub State is saved_state.Stored {
   // This runs after every change, and nothing is saved if a rule is broken. Each `proved require`
   // has `stet prove` show that no mutation can break its rule, including any that's added later.
   fn rules(before: State, after: State, edit tx: saved_state.Tx) {
-    State { names, features } = after
+    State { names, features, departments, placements } = after
     is_team = tx.role >= Role.team.rank()
 
     only_own_name = names.all_changes(before.names, (member_id, _, _) => member_id == tx.user_id)
     tx.guard_rule("only the platform team can set someone else's name", only_own_name or is_team)
 
     only_team_lists = features.all_changes(before.features, (_, _, _) => is_team)
-    kept_lists = tx.keeps_rule("only the platform team changes the features", only_team_lists)
+      and departments.all_changes(before.departments, (_, _, _) => is_team)
+    kept_lists =
+      tx.keeps_rule("only the platform team changes the features and departments", only_team_lists)
     proved require kept_lists
+
+    only_own_placement = placements.all_changes(before.placements, (id, _, _) => id == tx.user_id)
+    kept_placements = tx.keeps_rule("everyone chooses their own department", only_own_placement)
+    proved require kept_placements
+  }
+
+  // These are proved too, and a release tests them on the rows that it starts with.
+  fn invariants(before: State, after: State, edit checks: saved_state.Checks) {
+    State { departments, placements, .. } = after
+
+    departments_exist = placements.all_new_values(
+      before.placements,
+      id => id,
+      id => departments.has(id),
+    )
+      and departments.all_changes(
+        before.departments,
+        (id, _, _) => departments.has(id) or after.is_unused(id),
+      )
+    kept_departments = checks.keeps_rule("a department that's in use exists", departments_exist)
+    proved require kept_departments
   }
 }

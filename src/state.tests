@@ -7,6 +7,8 @@ fn feature_named(name: Str) -> Feature { Feature { wording: Wording { name, kind
 fn sample_state() -> State {
   var sample = State {}
   sample.features.insert("cache", feature_named("Cache"))
+  for id in ["web", "data"] { sample.departments.insert(id, id) }
+  sample.placements.insert("ann", "web")
   sample
 }
 
@@ -26,9 +28,24 @@ test "only the platform team can set someone else's name" {
     == "only the platform team can set someone else's name"
 }
 
-test "only the platform team changes the features" {
-  id = each("cache", "new")
+test "only the platform team changes the features and departments" {
+  rule = "only the platform team changes the features and departments"
+  id = each("cache", "data", "new")
   expect broken_rule("pat", :team, db => db.features.put(id, feature_named("Queue"))) is none
-  expect broken_rule("ann", :engineer, db => db.features.put(id, feature_named("Queue")))
-    == "only the platform team changes the features"
+  expect broken_rule("pat", :team, db => db.departments.put(id, "Mobile")) is none
+  expect broken_rule("ann", :engineer, db => db.features.put(id, feature_named("Queue"))) == rule
+  expect broken_rule("ann", :engineer, db => db.departments.put(id, "Mobile")) == rule
+}
+
+test "everyone chooses their own department" {
+  expect broken_rule("ann", :engineer, db => db.placements.put("ann", "data")) is none
+  expect broken_rule("lee", :lead, db => db.placements.put("ann", "data"))
+    == "everyone chooses their own department"
+}
+
+test "a department that's in use exists" {
+  rule = "a department that's in use exists"
+  expect broken_rule("pat", :team, db => db.departments.remove("data")) is none
+  expect broken_rule("pat", :team, db => db.departments.remove("web")) == rule
+  expect broken_rule("ann", :engineer, db => db.placements.put("ann", "nowhere")) == rule
 }

@@ -41,6 +41,7 @@ pub view Shell(children: view()) in Layout {
       <nav aria-label="Main">
         <NavLink section=""><Icon name={icons.layers}/>"Features"</NavLink>
         if @is_on_team {
+          <NavLink section="departments"><Icon name={icons.building}/>"Departments"</NavLink>
           <NavLink section="people"><Icon name={icons.users}/>"People"</NavLink>
         }
       </nav>
