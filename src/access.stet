@@ -1,10 +1,21 @@
 // Who may see and do what. An export that takes `Staff` is for the platform team, and every other
 // test of who the user is belongs in this file.
 import server/backend { User }
-import ./rows { Feature }
+import server/private_rows
+import ./rows { Feature, Reply }
 import ./state { State }
 
 // Everyone who is signed in may read every feature. They come in the order that they were listed.
 pub fn features(db: State, _user: User) -> List<(Text, Feature)> { db.features.all().to_list() }
 
 pub fn own_department_id(db: State, user: User) -> Text? { db.placements.get(user.id) }
+
+// What the user said about a feature, if anything.
+pub fn own_reply(db: State, user: User, feature_id: Str) -> Reply? {
+  claim if result is not none {
+    db.answers.row((feature_id, user.id))?.reply.owner == user.id
+  }
+
+  answer = try db.answers.get((feature_id, user.id))
+  copy answer.reply.read(private_rows.read_as(user.id))
+}

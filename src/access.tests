@@ -1,7 +1,10 @@
 import server/access_test { Customer }
-import server/scenarios { anonymous }
+import server/scenarios { TestClient, anonymous }
 import server/two_worlds
 import ./account { joined, signed_in }
+import ./answers { answer, reply_of, saving, small_survey }
+import ./departments { add_department, engineer_in }
+import ./features { add_feature }
 import ./main { play }
 import ./people { invited }
 
@@ -9,7 +12,7 @@ import ./people { invited }
 // each export by itself. What the app is meant to share is listed here.
 test "each route keeps users apart" with scenarios {
   set_time_limit(5m)
-  access_test.run(play, set_up_users, [
+  access_test.run(play_with_survey, set_up_users, [
     :shared("/_calls/account/join"),
     :shared("/_calls/reset/*"),
     :shared("/_calls/features/list"),
@@ -23,13 +26,34 @@ test "each route keeps users apart" with scenarios {
 test "only the platform team can tell what an engineer's email address is" with scenarios {
   set_time_limit(5m)
   two_worlds.run(play, worlds => {
-    (lead, (bo, _)) = (signed_in("lead"), invited("bo"))
+    (survey, (bo, _)) = (small_survey(), invited("bo"))
+    lead = survey.lead
     _ = worlds.secretly_either(
       owner: lead,
       outsiders: [bo, anonymous()],
       () => lead.post_call(Server.people.invite("Ann", "ann@example.com", :engineer)),
       () => lead.post_call(Server.people.invite("Ann", "amy@example.com", :engineer)),
     )
+
+    bo.send(Server.departments.choose(survey.web))
+    answer(bo, survey.cache, :pleased, :unhappy)
+  })
+}
+
+test "neither a colleague nor the platform team can tell what an engineer answered" with scenarios {
+  set_time_limit(5m)
+  two_worlds.run(play, worlds => {
+    survey = small_survey()
+    (ann, bo, (pat, _)) = (survey.ann, engineer_in(survey.web, "bo"), invited("pat", :team))
+    _ = worlds.secretly_either(
+      owner: ann,
+      outsiders: [bo, pat, anonymous()],
+      () => ann.post_call(saving(ann, survey.cache, reply_of(:pleased, :unhappy, "Vital"))),
+      () => ann.post_call(saving(ann, survey.cache, reply_of(:unhappy, :pleased, "Awful"))),
+    )
+
+    pat.send(Server.departments.choose(survey.web))
+    for outsider in [bo, pat] { answer(outsider, survey.cache, :pleased, :unhappy) }
   })
 }
 
@@ -53,6 +77,13 @@ fn set_up_users(name: Str) -> Customer {
   expect signed_out.post("/_calls/sign_out", "").status() == 204
   ((teammate, _), (leaver, leaver_id)) =
     (invited("teammate-{name}", :team), invited("left-{name}", :team))
+  department_id = copy user.send(Server.departments.list())[1].id
+  feature_id = copy user.send(Server.answers.questions())[0].prompt.id
+  for person in [copy user, copy leaver] {
+    person.send(Server.departments.choose(department_id))
+    answer(person, feature_id, :pleased, :unhappy, comment: "{name} said so")
+  }
+
   Customer {
     people: [user],
     staff: [copy lead, copy teammate],  // They may see every user's data.
@@ -60,4 +91,13 @@ fn set_up_users(name: Str) -> Customer {
     refused: [(signed_out, "/_calls/account/my_name"), (teammate, only_for_leads)],
     leavers: [(leaver, lead.new_call(Server.people.set_disabled(leaver_id, true)))],
   }
+}
+
+// Both users are in Web, and answer about one feature. Data is left empty, so it can be deleted.
+fn play_with_survey(scene: fn()) {
+  play(() => {
+    lead = signed_in("lead")
+    _ = (add_department(lead, "Data"), add_department(lead, "Web"), add_feature(lead, "Cache"))
+    scene()
+  })
 }

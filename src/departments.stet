@@ -20,7 +20,9 @@ pub fn all(db: State) -> List<Department> {
 
 export query list(_user: User, db: State) -> List<Department> { all(db) }
 
-export query mine(user: User, db: State) -> Department? {
+export query mine(user: User, db: State) -> Department? { own(db, user) }
+
+pub fn own(db: State, user: User) -> Department? {
   id = try access.own_department_id(db, user)
   Department { id, name: find(db, id) }
 }
@@ -28,6 +30,11 @@ export query mine(user: User, db: State) -> Department? {
 export mutation choose(edit db: State, edit tx: Tx, id: Text) {
   if not db.departments.has(id) { fail gone() }
   db.placements.put(tx.user_id, id)
+
+  // Their answers move with them.
+  for feature_id in db.features.all().keys() {
+    _ = db.answers.update((feature_id, tx.user_id), answer => { answer.department_id = id })
+  }
 }
 
 // ## For the platform team

@@ -8,10 +8,17 @@ import ./state { State }
 
 pub type Wording = rows.Wording
 
-pub data ListedFeature { key id: Text, wording: Wording }
+// A feature as it's put to an engineer.
+pub data Prompt { key id: Text, wording: Wording }
 
-export query list(user: User, db: State) -> List<ListedFeature> {
-  access.features(db, user).map(((id, feature)) => ListedFeature { id, wording: feature.wording })
+pub fn Prompt.new(id: Str, feature: Feature) -> Prompt { Prompt { id, wording: feature.wording } }
+
+pub fn find(db: State, id: Str) -> Feature {
+  db.features.get(id) else fail calls.not_found("That feature has been deleted.")
+}
+
+export query list(user: User, db: State) -> List<Prompt> {
+  access.features(db, user).map(((id, feature)) => Prompt(id, feature))
 }
 
 export mutation add(_: Staff, edit db: State, edit tx: Tx, wording: Wording) -> Text {

@@ -1,6 +1,8 @@
 // The rows that the server saves, and their indexes. A form shows the message after each `where`.
 import unicode
+import server/private_rows { Private }
 import server/store
+import ../share/readings { Pair }
 
 pub type UserName = Text
   where not it.is_blank() and it.char_count() <= 100, "Enter a name of up to 100 characters."
@@ -18,7 +20,8 @@ pub type Kind = existing | proposed
 // All that an engineer reads before answering.
 pub data Wording { name: FeatureName, description: Remark = "", kind: Kind }
 
-pub data Feature { wording: Wording }
+// `revision` goes up each time that the wording changes.
+pub data Feature { wording: Wording, revision: Int = 1 }
 
 pub data FeatureIndexes { name: store.Index<Text> }
 
@@ -45,4 +48,21 @@ pub data PlacementIndexes { department: store.Index<Text> }
 
 pub PlacementIndexes is store.Indexes<Text, Text> {
   fn add_keys(edit self, _user_id: Text, department_id: Text) { @department.add(department_id) }
+}
+
+// ## Answers
+
+// What an engineer said.
+pub data Reply { pair: Pair, comment: Remark = "" }
+
+// `revision` is that of the wording that was answered. Only access.stet can look inside `reply`.
+pub data Answer { department_id: Text, revision: Int, reply: Private<Reply> }
+
+// A feature's id and then its author's, so nobody can have two answers for one feature.
+pub type AnswerKey = (Text, Text)
+
+pub data AnswerIndexes { department: store.Index<Text> }
+
+pub AnswerIndexes is store.Indexes<AnswerKey, Answer> {
+  fn add_keys(edit self, _key: AnswerKey, answer: Answer) { @department.add(answer.department_id) }
 }

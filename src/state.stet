@@ -5,7 +5,8 @@ import server/saved_state
 import server/store
 import ./roles { Role }
 import ./rows {
-  DepartmentIndexes, DepartmentName, Feature, FeatureIndexes, PlacementIndexes, UserName,
+  Answer, AnswerIndexes, AnswerKey, DepartmentIndexes, DepartmentName, Feature, FeatureIndexes,
+  PlacementIndexes, UserName,
 }
 
 pub type State {
@@ -17,6 +18,7 @@ pub type State {
 
   // The id of each person's department, by user id.
   pub placements: store.Table<Text, Text, store.InMemory, PlacementIndexes> = store.Table(),
+  pub answers: store.Table<AnswerKey, Answer, store.InMemory, AnswerIndexes> = store.Table(),
 }
 
 pub State is store.Tables
@@ -25,7 +27,11 @@ pub fn State.headcount(self, department_id: Str) -> Int {
   @placements.count_by(it => it.department, department_id)
 }
 
-pub fn State.is_unused(self, department_id: Str) -> Bool { @headcount(department_id) == 0 }
+pub fn State.is_unused(self, department_id: Str) -> Bool {
+  @headcount(department_id) == 0 and @answers.count_by(it => it.department, department_id) == 0
+}
+
+pub fn State.answer_count(self, feature_id: Str) -> Int { @answers.count_under(feature_id) }
 
 pub const database = saved_state.Database<State>.new()
 
@@ -47,7 +53,7 @@ pub State is saved_state.Stored {
   // This runs after every change, and nothing is saved if a rule is broken. Each `proved require`
   // has `stet prove` show that no mutation can break its rule, including any that's added later.
   fn rules(before: State, after: State, edit tx: saved_state.Tx) {
-    State { names, features, departments, placements } = after
+    State { names, features, departments, placements, answers } = after
     is_team = tx.role >= Role.team.rank()
 
     only_own_name = names.all_changes(before.names, (member_id, _, _) => member_id == tx.user_id)
@@ -62,22 +68,50 @@ pub State is saved_state.Stored {
     only_own_placement = placements.all_changes(before.placements, (id, _, _) => id == tx.user_id)
     kept_placements = tx.keeps_rule("everyone chooses their own department", only_own_placement)
     proved require kept_placements
+
+    only_own_answers = answers.all_changes(
+      before.answers,
+      ((_, author_id), _, _) => author_id == tx.user_id,
+    )
+      and answers.all_new_values(
+        before.answers,
+        answer => answer.reply.owner,
+        id => id == tx.user_id,
+      )
+    kept_answers = tx.keeps_rule("only I can give, change or withdraw my answer", only_own_answers)
+    proved require kept_answers
   }
 
   // These are proved too, and a release tests them on the rows that it starts with.
   fn invariants(before: State, after: State, edit checks: saved_state.Checks) {
-    State { departments, placements, .. } = after
+    State { features, departments, placements, answers, .. } = after
 
     departments_exist = placements.all_new_values(
       before.placements,
       id => id,
       id => departments.has(id),
     )
+      and answers.all_new_values(
+        before.answers,
+        answer => answer.department_id,
+        id => departments.has(id),
+      )
       and departments.all_changes(
         before.departments,
         (id, _, _) => departments.has(id) or after.is_unused(id),
       )
     kept_departments = checks.keeps_rule("a department that's in use exists", departments_exist)
     proved require kept_departments
+
+    features_exist = answers.all_changes(
+      before.answers,
+      ((id, _), _, answer) => answer is none or features.has(id),
+    )
+      and features.all_changes(
+        before.features,
+        (id, _, _) => features.has(id) or after.answer_count(id) == 0,
+      )
+    kept_features = checks.keeps_rule("a feature that has answers exists", features_exist)
+    proved require kept_features
   }
 }

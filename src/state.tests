@@ -1,14 +1,23 @@
 // These tests break each rule on purpose. The mutations never do, so nothing else would notice if a
 // rule were weakened or removed.
-import ./rows { Wording }
+import server/private_rows { Private }
+import ../share/readings { Pair }
+import ./rows { Reply, Wording }
 
 fn feature_named(name: Str) -> Feature { Feature { wording: Wording { name, kind: :existing } } }
 
+fn answer_by(owner: Str, department_id: Str = "web") -> Answer {
+  reply = Reply { pair: Pair { with_it: :pleased, without_it: :unhappy } }
+  Answer { department_id, revision: 1, reply: Private(owner, reply) }
+}
+
+// Ann is in Web. Bo has answered about the cache, for Mobile, and nobody is in that any more.
 fn sample_state() -> State {
   var sample = State {}
   sample.features.insert("cache", feature_named("Cache"))
-  for id in ["web", "data"] { sample.departments.insert(id, id) }
+  for id in ["web", "data", "mobile"] { sample.departments.insert(id, id) }
   sample.placements.insert("ann", "web")
+  sample.answers.insert(("cache", "bo"), answer_by("bo", "mobile"))
   sample
 }
 
@@ -32,9 +41,9 @@ test "only the platform team changes the features and departments" {
   rule = "only the platform team changes the features and departments"
   id = each("cache", "data", "new")
   expect broken_rule("pat", :team, db => db.features.put(id, feature_named("Queue"))) is none
-  expect broken_rule("pat", :team, db => db.departments.put(id, "Mobile")) is none
+  expect broken_rule("pat", :team, db => db.departments.put(id, "Games")) is none
   expect broken_rule("ann", :engineer, db => db.features.put(id, feature_named("Queue"))) == rule
-  expect broken_rule("ann", :engineer, db => db.departments.put(id, "Mobile")) == rule
+  expect broken_rule("ann", :engineer, db => db.departments.put(id, "Games")) == rule
 }
 
 test "everyone chooses their own department" {
@@ -48,4 +57,30 @@ test "a department that's in use exists" {
   expect broken_rule("pat", :team, db => db.departments.remove("data")) is none
   expect broken_rule("pat", :team, db => db.departments.remove("web")) == rule
   expect broken_rule("ann", :engineer, db => db.placements.put("ann", "nowhere")) == rule
+  expect broken_rule("pat", :team, db => db.departments.remove("mobile")) == rule
+  expect broken_rule(
+    "bo",
+    :engineer,
+    db => db.answers.put(("cache", "bo"), answer_by("bo", "nowhere")),
+  ) == rule
+}
+
+test "only I can give, change or withdraw my answer" {
+  rule = "only I can give, change or withdraw my answer"
+  expect broken_rule("ann", :engineer, db => db.answers.put(("cache", "ann"), answer_by("ann")))
+    is none
+  expect broken_rule("bo", :engineer, db => db.answers.remove(("cache", "bo"))) is none
+
+  role = each(Role.engineer, Role.lead)
+  expect broken_rule("ann", role, db => db.answers.remove(("cache", "bo"))) == rule
+  expect broken_rule("ann", role, db => db.answers.put(("cache", "ann"), answer_by("bo"))) == rule
+  theirs = answer_by(each("ann", "bo"))
+  expect broken_rule("ann", role, db => db.answers.put(("cache", each("bo", "cy")), theirs)) == rule
+}
+
+test "a feature that has answers exists" {
+  rule = "a feature that has answers exists"
+  expect broken_rule("lee", :lead, db => db.features.remove("cache")) == rule
+  expect broken_rule("ann", :engineer, db => db.answers.put(("pony", "ann"), answer_by("ann")))
+    == rule
 }

@@ -1,0 +1,71 @@
+// Someone's own answers. No export here takes a person's id, so none can reach anyone else's.
+import calls { Edit, Seen }
+import server/backend { Tx, User }
+import server/private_rows { Private }
+import ./access
+import ./departments
+import ./features { Prompt }
+import ./rows { Answer, Feature }
+import ./state { State }
+
+pub type Reply = rows.Reply
+
+// A feature, and what the user has said about it.
+pub data Question { prompt: Prompt, reply: Reply?, is_reworded: Bool }
+
+// A reply as the user saw it when they chose to withdraw it.
+pub data SavedReply { feature_id: Text, reply: Reply }
+
+export query questions(user: User, db: State) -> List<Question> {
+  access.features(db, user).map(((id, feature)) => describe(db, user, id, feature))
+}
+
+export query question(user: User, db: State, feature_id: Text) -> Question {
+  describe(db, user, feature_id, features.find(db, feature_id))
+}
+
+fn describe(db: State, user: User, id: Str, feature: Feature) -> Question {
+  Question {
+    prompt: Prompt(id, feature),
+    reply: access.own_reply(db, user, id),
+    is_reworded: db.answers.get((id, user.id)) is some(answer)
+      and answer.revision != feature.revision,
+  }
+}
+
+// `seen` keeps anyone from answering words that they haven't read, and `change` keeps a late save
+// from undoing one that they've made on another device.
+export mutation save(
+  user: User,
+  edit db: State,
+  edit tx: Tx,
+  seen: Seen<Prompt>,
+  change: Edit<Reply?>,
+) -> Reply? {
+  id = seen.value.id
+  feature = features.find(db, id)
+  seen.check_unchanged(
+    Prompt(id, feature),
+    message: "This feature has just been reworded. Read it again, and then save.",
+  )
+
+  department =
+    departments.own(db, user) else fail calls.invalid("Choose your department before you answer.")
+  reply =
+    change.over(access.own_reply(db, user, id)) else fail calls.invalid("Answer both questions.")
+  answer = Answer {
+    department_id: department.id,
+    revision: feature.revision,
+    reply: Private(tx.user_id, reply),
+  }
+
+  db.answers.put((id, tx.user_id), answer)
+  reply
+}
+
+export mutation withdraw(user: User, edit db: State, edit tx: Tx, seen: Seen<SavedReply>) {
+  feature_id = seen.value.feature_id
+  reply = access.own_reply(db, user, feature_id) else return
+  seen.check_unchanged(SavedReply { feature_id, reply })
+  db.answers.remove((feature_id, tx.user_id))
+}

@@ -1,0 +1,106 @@
+import server/scenarios { TestClient, kill, start }
+import ../share/readings { Feeling, Pair }
+import ./account { joined, signed_in }
+import ./departments { add_department, engineer_in }
+import ./features { add_feature }
+import ./main { play }
+
+pub fn reply_of(with_it: Feeling, without_it: Feeling, comment: Str = "") -> Reply {
+  Reply { pair: Pair { with_it, without_it }, comment }
+}
+
+// The call that an up-to-date page would make.
+pub fn saving(engineer: TestClient, feature_id: Str, reply: Reply) -> calls.ExportCall<Reply?> {
+  shown = engineer.send(Server.answers.question(feature_id))
+  Server.answers.save(Seen.of(shown.prompt), Edit.of(shown.reply, some(reply)))
+}
+
+pub fn answer(
+  engineer: TestClient,
+  feature_id: Str,
+  with_it: Feeling,
+  without_it: Feeling,
+  comment: Str = "",
+) {
+  _ = engineer.send(saving(engineer, feature_id, reply_of(with_it, without_it, comment)))
+}
+
+pub fn saved_reply(engineer: TestClient, feature_id: Str) -> Reply? {
+  engineer.send(Server.answers.question(feature_id)).reply
+}
+
+// One department and one feature, which is all that many scenes need.
+pub data Survey { lead: TestClient, web: Text, cache: Text, ann: TestClient }
+
+pub fn small_survey() -> Survey {
+  lead = signed_in("lead")
+  (web, cache) = (add_department(lead, "Web"), add_feature(lead, "Cache"))
+  Survey { lead, web, cache, ann: engineer_in(web, "ann") }
+}
+
+test "each engineer gives, changes and withdraws only their own answer" with scenarios {
+  play(() => {
+    Survey { lead, web, cache, ann } = small_survey()
+    bo = engineer_in(web, "bo")
+    answer(ann, cache, :pleased, :unhappy)
+    expect saved_reply(bo, cache) is none and saved_reply(lead, cache) is none
+
+    // Bo and the lead send the very call that would withdraw Ann's answer if she sent it.
+    anns = SavedReply { feature_id: cache, reply: reply_of(:pleased, :unhappy) }
+    for other in [copy bo, copy lead] { other.send(Server.answers.withdraw(Seen.of(anns))) }
+    answer(bo, cache, :unhappy, :pleased)
+    answer(bo, cache, :indifferent, :pleased)
+    expect saved_reply(ann, cache) == anns.reply
+
+    ann.send(Server.answers.withdraw(Seen.of(anns)))
+    expect saved_reply(ann, cache) is none
+    expect saved_reply(bo, cache) == reply_of(:indifferent, :pleased)
+  })
+}
+
+test "an answer needs a department, a feature and something to say" with scenarios {
+  play(() => {
+    Survey { cache, ann, .. } = small_survey()
+    expect answer(joined("bo"), cache, :pleased, :unhappy) fails e
+      and e.message == "Choose your department before you answer."
+
+    prompt = ann.send(Server.answers.question(cache)).prompt
+    expect ann.send(Server.answers.save(Seen.of(prompt), Edit.of(none, none))) fails e
+      and e.message == "Answer both questions."
+
+    change = Edit.of(none, some(reply_of(:pleased, :unhappy)))
+    expect ann.send(Server.answers.save(Seen.of(Prompt { ..prompt, id: "none" }), change)) fails e
+      and e.message == "That feature has been deleted."
+  })
+}
+
+test "a late save or withdrawal doesn't undo a newer answer" with scenarios {
+  play(() => {
+    Survey { cache, ann, .. } = small_survey()
+    answer(ann, cache, :pleased, :indifferent)
+    late_save = saving(ann, cache, reply_of(:unhappy, :pleased))
+    as_it_was = SavedReply { feature_id: cache, reply: reply_of(:pleased, :indifferent) }
+    answer(ann, cache, :indifferent, :unhappy)
+    expect ann.send(late_save) fails e and e.code == "changed_elsewhere"
+    expect ann.send(Server.answers.withdraw(Seen.of(as_it_was))) fails e
+      and e.code == "changed_elsewhere"
+    expect saved_reply(ann, cache) == reply_of(:indifferent, :unhappy)
+  })
+}
+
+test "a crash leaves both halves of the old answer, or both of the new" with scenarios {
+  play(() => {
+    Survey { cache, ann, .. } = small_survey()
+    (first, second) = (reply_of(:pleased, :indifferent), reply_of(:indifferent, :unhappy))
+    _ = ann.send(saving(ann, cache, first))
+    (same_call, change) = (ann.with_header("idempotency-key", "k1"), saving(ann, cache, second))
+    _ = simulate(() => same_call.post_call(change))
+    after_fault = saved_reply(ann, cache)
+    expect after_fault == first or after_fault == second
+
+    _ = same_call.send(change)
+    kill()
+    start([])
+    expect saved_reply(ann, cache) == second
+  })
+}
