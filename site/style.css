@@ -1,6 +1,6 @@
 @import "stet/look";
 
-@palette { color: #4338ca; gray: cool }
+@palette { color: #4338ca }
 
 .account { flex-wrap: nowrap; justify-content: space-between }
 .account a { display: flex; align-items: center; gap: 0.5rem; min-width: 0; color: inherit; text-decoration: none }
@@ -18,3 +18,41 @@ fieldset[name=code] { display: contents }
 .two-lines small { color: var(--muted-foreground) }
 .short-form { max-width: 24rem }
 .department-picker [aria-pressed=true] { border-color: var(--primary); background: var(--selected); color: var(--primary-text) }
+
+/* An element that names its reading gets that reading's colors: --mark for a shape, and --ink on --tint for words. */
+[data-reading] { --tint: color-mix(in oklab, var(--mark) 15%, var(--background)) }
+[data-reading=necessity] { --mark: light-dark(#2557d6, #6c97ff); --ink: light-dark(#1c43a8, #a9c2ff) }
+[data-reading=both] { --mark: light-dark(#a23bc9, #cf84ee); --ink: light-dark(#7b2499, #e3b4f7) }
+[data-reading=delight] { --mark: light-dark(#e5a000, #f2bd42); --ink: light-dark(#7a5000, #f7d585) }
+[data-reading=irrelevant] { --mark: light-dark(#98a1b0, #7d8696); --ink: light-dark(#4b5565, #c3c9d4) }
+[data-reading=unwanted] { --mark: light-dark(#dc4437, #f3776b); --ink: light-dark(#a5271c, #ffb0a7) }
+[data-reading=set_aside] { --mark: var(--input); --ink: var(--muted-foreground); --tint: transparent }
+
+.reading {
+  display: inline-flex; flex: none; align-items: center; gap: 0.3rem; padding: 0.15rem 0.55rem; border-radius: 1rem;
+  background: var(--tint); color: var(--ink); font-size: 0.8125rem; font-weight: 600; white-space: nowrap;
+}
+.reading svg { width: 0.875rem; height: 0.875rem }
+.reading[data-reading=set_aside], .pair-grid [data-reading=set_aside] { outline: 1px dashed var(--mark); outline-offset: -1px }
+
+.pair-grid { table-layout: fixed; border-collapse: separate; border-spacing: 3px; font-size: 0.75rem }
+.pair-grid th { color: var(--muted-foreground); font-weight: 500 }
+.pair-grid :is(th, td) { height: auto; padding: 0.25rem 0; border: 0; font-size: inherit; text-align: center; white-space: normal }
+.pair-grid tbody td { padding-block: 0.875rem; border-radius: var(--radius); background: var(--tint); color: var(--ink); font-weight: 600 }
+.pair-grid svg { display: block; margin: 0 auto 0.2rem }
+
+.with-aside { display: grid; gap: 2.5rem; align-items: start }
+@media (width >= 68rem) { .with-aside { grid-template-columns: minmax(0, 1fr) 21rem } }
+
+.callout { border-color: transparent; background: var(--selected) }
+.progress { display: flex; flex-wrap: wrap; align-items: center; gap: 1rem 2rem }
+.progress > .stack { flex: 1 1 14rem; --gap: 0.625rem }
+.progress progress { width: 100% }
+.prose { white-space: pre-line; overflow-wrap: anywhere }
+.list-title { margin-top: 0.75rem }
+
+/* A row's link covers the whole row. */
+.questions li { position: relative }
+.questions a { color: inherit; font-weight: 600; text-decoration: none }
+.questions a::after { position: absolute; inset: 0; content: "" }
+.questions li:hover a { color: var(--primary-text) }

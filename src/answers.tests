@@ -1,4 +1,5 @@
-import server/scenarios { TestClient, kill, start }
+import test_tabs { BrowserTab, css }
+import server/scenarios { TestClient, kill, start, wait }
 import ../share/readings { Feeling, Pair }
 import ./account { joined, signed_in }
 import ./departments { add_department, engineer_in }
@@ -102,5 +103,111 @@ test "a crash leaves both halves of the old answer, or both of the new" with sce
     kill()
     start([])
     expect saved_reply(ann, cache) == second
+  })
+}
+
+// ## Through the page
+
+pub fn pick(tab: BrowserTab, with_it: Str, without_it: Str) {
+  tab.click("{with_it} with it")
+  tab.click("{without_it} without it")
+}
+
+test "a newcomer chooses a department, and is led through the features" with scenarios, test_tabs {
+  play(() => {
+    lead = small_survey().lead
+    _ = (add_feature(lead, "Queue"), add_feature(lead, "Docs"))
+    tab = joined("bo").open_tab("/")
+    tab.click("Web")
+    expect tab.is_visible("You've answered 0 of 3")
+
+    tab.click("Start")
+    pick(tab, "Indifferent", "Unhappy")
+    expect tab.texts(css(".preview .reading")) == ["Necessity"]
+    tab.click("Save and continue")
+    expect tab.texts(css("h1")) == ["Queue"] and not tab.is_checked("Indifferent with it")
+    tab.click("Skip")
+    pick(tab, "Pleased", "Indifferent")
+    tab.click("Save and continue")
+    expect tab.texts(css("h1")) == ["Queue"]
+    tab.click("Skip")
+
+    expect tab.is_visible("You've answered 2 of 3")
+    expect tab.texts(css("[aria-label='To answer'] a")) == ["Queue"]
+    expect tab.texts(css("[aria-label=Answered] a")) == ["Cache", "Docs"]
+    expect tab.texts(css("[aria-label=Answered] .reading")) == ["Necessity", "Delight"]
+    expect tab.is_visible("Indifferent with it, unhappy without it")
+  })
+}
+
+test "half an answer isn't saved, and a contradiction is saved after a warning"
+    with scenarios, test_tabs {
+  play(() => {
+    Survey { cache, ann, .. } = small_survey()
+    tab = ann.open_tab("/answer/{cache}")
+    tab.click("Save and continue")
+    tab.click("Unhappy with it")
+    tab.click("Save and continue")
+    expect tab.count(css(".field-error")) == 1 and saved_reply(ann, cache) is none
+
+    tab.click("Unhappy without it")
+    expect tab.has_text(css(".preview"), "is a contradiction, so it isn't counted")
+    tab.click("Save and continue")
+    expect saved_reply(ann, cache) == reply_of(:unhappy, :unhappy)
+    expect tab.texts(css("[aria-label=Answered] .reading")) == ["Set aside"]
+    expect tab.is_visible("That's all of them. Thank you!")
+  })
+}
+
+test "an engineer changes one half of an answer, and then withdraws it" with scenarios, test_tabs {
+  play(() => {
+    Survey { cache, ann, .. } = small_survey()
+    answer(ann, cache, :pleased, :indifferent)
+    tab = ann.open_tab("/")
+    tab.click("Cache")
+    expect tab.is_checked("Pleased with it") and tab.is_checked("Indifferent without it")
+    tab.click("Unhappy without it")
+    tab.type("Anything to add?", "It halves our builds.")
+    tab.click("Save and continue")
+    expect saved_reply(ann, cache) == reply_of(:pleased, :unhappy, "It halves our builds.")
+
+    tab.click("Cache")
+    tab.click("Withdraw")
+    tab.click("Withdraw it")
+    expect saved_reply(ann, cache) is none and tab.is_visible("You've answered 0 of 1")
+  })
+}
+
+test "an answer is saved whatever the network does" with scenarios, test_tabs {
+  play(() => {
+    Survey { cache, ann, .. } = small_survey()
+    tab = ann.open_tab("/answer/{cache}")
+    pick(tab, "Pleased", "Unhappy")
+    tab.set_network(each(:lost_request(1), :lost_reply(1), :repeat(5s)))
+    tab.click("Save and continue")
+    wait(45s)
+    expect saved_reply(ann, cache) == reply_of(:pleased, :unhappy) and tab.address() == "/"
+  })
+}
+
+test "a save from a second device waits for the engineer to choose" with scenarios, test_tabs {
+  play(() => {
+    Survey { cache, ann, .. } = small_survey()
+    tab = ann.open_tab("/answer/{cache}")
+    pick(tab, "Pleased", "Indifferent")
+    answer(ann, cache, :unhappy, :pleased)
+    tab.click("Save and continue")
+    expect saved_reply(ann, cache) == reply_of(:unhappy, :pleased)
+    expect tab.has_text(css("main"), "while you were editing")
+  })
+}
+
+test "the grid of pairs has each reading in its place" with scenarios, test_tabs {
+  play(() => {
+    expect joined("ann").open_tab("/").texts(css(".pair-grid tbody td")) == [
+      "Set aside", "Delight", "Both",
+      "Unwanted", "Irrelevant", "Necessity",
+      "Unwanted", "Unwanted", "Set aside",
+    ]
   })
 }

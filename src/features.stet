@@ -6,6 +6,7 @@ import ./access
 import ./rows { Feature }
 import ./state { State }
 
+pub type Kind = rows.Kind
 pub type Wording = rows.Wording
 
 // A feature as it's put to an engineer.

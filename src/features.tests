@@ -11,7 +11,7 @@ pub fn add_feature(team: TestClient, name: Str) -> Text {
 
 test "the platform team lists features, in order" with scenarios, test_tabs {
   play(() => {
-    tab = invited("pat", :team).0.open_tab("/")
+    tab = invited("pat", :team).0.open_tab("/features")
     for name in ["Remote cache", "Merge queue"] {
       tab.type("Name", name)
       tab.click("Add")

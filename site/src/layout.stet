@@ -39,8 +39,9 @@ pub view Shell(children: view()) in Layout {
     <header>
       <a class="brand" href="/"><Icon name={icons.puzzle}/>{app_name}</a>
       <nav aria-label="Main">
-        <NavLink section=""><Icon name={icons.layers}/>"Features"</NavLink>
+        <NavLink section=""><Icon name={icons.list_checks}/>"Your answers"</NavLink>
         if @is_on_team {
+          <NavLink section="features"><Icon name={icons.layers}/>"Features"</NavLink>
           <NavLink section="departments"><Icon name={icons.building}/>"Departments"</NavLink>
           <NavLink section="people"><Icon name={icons.users}/>"People"</NavLink>
         }

@@ -1,0 +1,102 @@
+// The first screen has what's left to answer, and what the user has said so far.
+import icons { Icon }
+import ../../src/answers { Question }
+import ../../src/departments
+import ./department_picker { DepartmentPicker }
+import ./layout { Shell }
+import ./reading_views { PairGrid, ReadingChip }
+import ./words { feeling_label, kind_label }
+
+view HomeScreen() at "/" in Shell {
+  live questions = await Server.answers.questions()
+  live department = await Server.departments.mine()
+  live choices = await Server.departments.list()
+
+  <title>"Your answers"</title>
+  <header>
+    <hgroup>
+      <h1>"What would you miss?"</h1>
+      <p>
+        "Two quick questions about each feature tell the platform team what to keep and what to build."
+      </p>
+    </hgroup>
+  </header>
+  <div class="with-aside">
+    <div class="stack">
+      if @department is none {
+        <div class="card stack callout">
+          <h2>"First, which department are you in?"</h2>
+          <p>"Results are split by department, so that a small one isn't drowned out."</p>
+          <DepartmentPicker choices={@choices} current={none}/>
+        </div>
+      } else if @questions.is_empty() {
+        <p class="empty">"There's nothing to answer just now. New features will appear here."</p>
+      } else {
+        <Progress questions={@questions}/>
+        <QuestionList title="To answer" questions={@questions.filter(it => it.reply is none)}/>
+        <QuestionList title="Answered" questions={@questions.filter(it => it.reply is not none)}/>
+      }
+    </div>
+    <aside class="stack">
+      <h2>"How your answers are read"</h2>
+      <PairGrid/>
+      <p class="muted">
+        "Platform leads see totals and comments by department, and never names. In a small department they may still be able to tell who said what."
+      </p>
+      if @department is some(department) {
+        <p class="muted">
+          "You're answering for {department.name}. " <a href="/account">"Change that"</a>
+        </p>
+      }
+    </aside>
+  </div>
+}
+
+view Progress(questions: [Question]) {
+  live answered = questions.count(question => question.reply is not none)
+
+  <div class="card callout progress">
+    <div class="stack">
+      <h2>"You've answered {@answered} of {questions.size}"</h2>
+      <progress value={@answered} max={questions.size} aria-label="Features answered"></progress>
+    </div>
+    if questions.first_where(question => question.reply is none) is some(next) {
+      <a class="button primary" href="/answer/{next.prompt.id}">
+        if @answered == 0 { "Start" } else { "Continue" }
+        <Icon name={icons.arrow_right}/>
+      </a>
+    } else {
+      <p class="status success">"That's all of them. Thank you!"</p>
+    }
+  </div>
+}
+
+view QuestionList(title: Str, questions: [Question]) {
+  if questions.is_empty() { return }
+  <h2 class="list-title">{title}</h2>
+  <ul class="list questions" aria-label={title}>
+    for question in questions key question.prompt.id { <QuestionRow question={question}/> }
+  </ul>
+}
+
+view QuestionRow(question: Question) {
+  live wording = question.prompt.wording
+
+  <li>
+    <div>
+      <a href="/answer/{question.prompt.id}">{@wording.name}</a>
+      if question.reply is some(reply) {
+        without_it = feeling_label(reply.pair.without_it).lower_ascii()
+        <small>"{feeling_label(reply.pair.with_it)} with it, {without_it} without it"</small>
+      } else {
+        <small>{@wording.description}</small>
+      }
+    </div>
+    if question.is_reworded { <span class="badge warning">"Reworded since"</span> }
+    if question.reply is some(reply) {
+      <ReadingChip reading={reply.pair.reading()}/>
+    } else {
+      <span class="badge">{kind_label(@wording.kind)}</span>
+    }
+  </li>
+}

@@ -1,0 +1,33 @@
+// What the screens call things.
+import ../../share/readings { Feeling, Reading }
+import ../../src/features { Kind }
+
+pub table feeling_label(feeling: Feeling) -> Str {
+  :pleased     => "Pleased"
+  :indifferent => "Indifferent"
+  :unhappy     => "Unhappy"
+}
+
+// In these, none stands for a pair that's set aside.
+pub table reading_label(reading: Reading?) -> Str {
+  some(:necessity)  => "Necessity"
+  some(:both)       => "Both"
+  some(:delight)    => "Delight"
+  some(:irrelevant) => "Irrelevant"
+  some(:unwanted)   => "Unwanted"
+  none              => "Set aside"
+}
+
+pub table reading_meaning(reading: Reading?) -> Str {
+  some(:necessity)  => "Taken for granted, and missed if it were gone."
+  some(:both)       => "A necessity and a delight: enjoyed, and missed if it were gone."
+  some(:delight)    => "A pleasant extra, which wouldn't be missed."
+  some(:irrelevant) => "It makes no difference either way."
+  some(:unwanted)   => "Life would be better without it."
+  none              => "The same feeling with it and without it is a contradiction, so it isn't counted."
+}
+
+pub table kind_label(kind: Kind) -> Str {
+  :existing => "Might keep"
+  :proposed => "Might add"
+}
