@@ -15,7 +15,6 @@ test "each route keeps users apart" with scenarios {
   access_test.run(play_with_survey, set_up_users, [
     :shared("/_calls/account/join"),
     :shared("/_calls/reset/*"),
-    :shared("/_calls/features/list"),
     :shared("/_calls/departments/list"),
     :shared("/_calls/departments/choose"),
   ])
@@ -61,7 +60,7 @@ test "neither a colleague nor the platform team can tell what an engineer answer
 // too.
 const only_for_the_team: List<Text> = [
   "/_calls/people/*",
-  "/_calls/features/* except /_calls/features/list",
+  "/_calls/features/*",
   "/_calls/departments/* except /_calls/departments/list /_calls/departments/mine /_calls/departments/choose",
 ]
 

@@ -1,8 +1,7 @@
 // The platform team's list of features that it might keep or add.
-import calls
+import calls { Edit, Seen }
 import unicode
 import server/backend { Staff, Tx, User }
-import ./access
 import ./rows { Feature }
 import ./state { State }
 
@@ -18,8 +17,14 @@ pub fn find(db: State, id: Str) -> Feature {
   db.features.get(id) else fail calls.not_found("That feature has been deleted.")
 }
 
-export query list(user: User, db: State) -> List<Prompt> {
-  access.features(db, user).map(((id, feature)) => Prompt(id, feature))
+// A feature as the platform team sees it.
+pub data ManagedFeature { prompt: Prompt, answer_count: Int }
+
+export query managed(_: Staff, db: State) -> List<ManagedFeature> {
+  db.features.all().map(row => ManagedFeature {
+    prompt: Prompt(row.key(), row.value()),
+    answer_count: db.answer_count(row.key()),
+  })
 }
 
 export mutation add(_: Staff, edit db: State, edit tx: Tx, wording: Wording) -> Text {
@@ -27,6 +32,30 @@ export mutation add(_: Staff, edit db: State, edit tx: Tx, wording: Wording) -> 
   check_name_is_free(db, id, wording.name)
   db.features.insert(id, Feature { wording })
   id
+}
+
+export mutation reword(_: Staff, edit db: State, id: Text, change: Edit<Wording>) -> Wording {
+  feature = find(db, id)
+  wording = change.over(feature.wording)
+  check_name_is_free(db, id, wording.name)
+
+  // Engineers are told of each new revision, so saving the form as it was mustn't make one.
+  if wording != feature.wording {
+    db.features.put(id, Feature { ..feature, wording, revision: feature.revision + 1 })
+  }
+
+  wording
+}
+
+export mutation delete(_: Staff, edit db: State, seen: Seen<Prompt>) {
+  id = seen.value.id
+  feature = db.features.get(id) else return
+  seen.check_unchanged(Prompt(id, feature))
+  if db.answer_count(id) > 0 {
+    fail calls.invalid("Someone has answered about this feature, so it can't be deleted.")
+  }
+
+  db.features.remove(id)
 }
 
 fn check_name_is_free(db: State, id: Str, name: Str) {

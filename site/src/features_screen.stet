@@ -1,26 +1,94 @@
 // The platform team's list of features.
-import ../../src/features
-import ./layout { Field, Shell }
+import calls
+import fields
+import icons { Icon }
+import extra/data_table
+import widgets/dialog
+import widgets/menus
+import ../../src/features { ManagedFeature }
+import ./feature_forms { EditFeatureDialog, NewFeatureDialog }
+import ./layout { Shell }
+import ./words { kind_label }
+
+data FeatureRow { name: Text, status: Text, answers: Int, feature: ManagedFeature }
+
+FeatureRow is fields.Fields
+
+fn FeatureRow.new(feature: ManagedFeature) -> FeatureRow {
+  wording = feature.prompt.wording
+  FeatureRow {
+    name: wording.name,
+    status: kind_label(wording.kind),
+    answers: feature.answer_count,
+    feature,
+  }
+}
 
 view FeaturesScreen() at "/features" in Shell {
-  live listed = await Server.features.list()
+  live listed = await Server.features.managed()
+  live rows = @listed.map(feature => FeatureRow(feature))
+  live columns = [
+    data_table.column("name", "Feature", cell_class: "wrap", also_shows: [
+      "feature.prompt.wording.description",
+    ]),
+    data_table.column("status", "Status", filter: true),
+    data_table.column("answers", "Answers"),
+    data_table.actions_column("Actions"),
+  ]
+  live table = data_table.table(@rows, row => row.feature.prompt.id, @columns)
+  var is_adding = false
+  var editing_id: Text? = none
 
   <title>"Features"</title>
-  <h1>"Features"</h1>
-  <ul class="list">
-    for feature in @listed { <li>{feature.wording.name}</li> }
-  </ul>
-  <form
-    on.submit={
-      _ = await Server.features.add(form)
-      form.reset()
+  <header>
+    <hgroup>
+      <h1>"Features"</h1>
+      <p>
+        "What the team might keep or add. Engineers are asked about them in the order that they were listed."
+      </p>
+    </hgroup>
+    <button class="primary" on.click={@is_adding = true}>
+      <Icon name={icons.plus}/>"List a feature"
+    </button>
+  </header>
+  <data_table.DataTable table={@table} label="Features" empty="No features have been listed yet.">
+    view cell(row, field) {
+      match field {
+        "name" => <div class="two-lines">
+          <strong>{row.name}</strong>
+          <small>{row.feature.prompt.wording.description}</small>
+        </div>
+        "actions" => <FeatureMenu
+          feature={row.feature}
+          on.edit={@editing_id = row.feature.prompt.id}
+        />
+        else => "{@table.cell_text(row, field)}"
+      }
     }
-  >
-    <Field label="Name" name="name" required/>
-    <select name="kind" aria-label="Kind">
-      <option value="existing">"We have it"</option>
-      <option value="proposed">"We might add it"</option>
-    </select>
-    <button class="primary">"Add"</button>
-  </form>
+  </data_table.DataTable>
+  if @is_adding { <NewFeatureDialog on.close={@is_adding = false}/> }
+  if @listed.first_where(feature => feature.prompt.id == @editing_id) is some(feature) {
+    <EditFeatureDialog feature={feature} on.close={@editing_id = none}/>
+  }
+}
+
+view FeatureMenu(feature: ManagedFeature, on.edit) {
+  live name = feature.prompt.wording.name
+  live decision = calls.deciding_on(feature.prompt)
+
+  <menus.Menu aria-label="Change {@name}" class="ghost icon">
+    view label() { <Icon name={icons.ellipsis}/> }
+    <menus.MenuItem on.click={on.edit()}>"Edit"</menus.MenuItem>
+    if feature.answer_count == 0 {
+      <menus.MenuItem
+        on.click={
+          if await dialog.confirm("Delete {@name}?", accept: "Delete it", is_destructive: true) {
+            await Server.features.delete(@decision.seen)
+          }
+        }
+      >
+        "Delete"
+      </menus.MenuItem>
+    }
+  </menus.Menu>
 }
