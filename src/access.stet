@@ -2,6 +2,7 @@
 // test of who the user is belongs in this file.
 import server/backend { User }
 import server/private_rows
+import ./roles { Role }
 import ./rows { Feature, Reply }
 import ./state { State }
 
@@ -18,4 +19,29 @@ pub fn own_reply(db: State, user: User, feature_id: Str) -> Reply? {
 
   answer = try db.answers.get((feature_id, user.id))
   copy answer.reply.read(private_rows.read_as(user.id))
+}
+
+// ## Results
+
+// Shows that the caller is a platform lead. Only this module can make one.
+pub check Lead {}
+
+pub fn lead(rank: Int) -> Lead {
+  claim succeeds == (rank >= Role.lead.rank())
+
+  roles.check_is_lead(rank)
+  Lead {}
+}
+
+// An answer without its author.
+pub data Ballot { department_id: Text, revision: Int, reply: Reply }
+
+// Every answer about a feature.
+pub fn ballots(db: State, _lead: Lead, feature_id: Str) -> List<Ballot> {
+  db.answers.all().under(feature_id).values().map(answer => Ballot {
+    department_id: answer.department_id,
+    revision: answer.revision,
+    reply: answer.reply.read(private_rows.read_as(answer.reply.owner))
+      else panic("it's read as its owner"),
+  })
 }

@@ -56,10 +56,34 @@ test "neither a colleague nor the platform team can tell what an engineer answer
   })
 }
 
+test "a lead can't tell which of two people in a department gave which answer" with scenarios {
+  set_time_limit(5m)
+  two_worlds.run(play, worlds => {
+    survey = small_survey()
+    (ann, (bo, _)) = (survey.ann, invited("bo"))
+    bo.send(Server.departments.choose(survey.web))
+    _ = worlds.secretly_either(
+      owner: ann,
+      outsiders: [survey.lead],
+      () => disagree(survey.cache, fan: ann, critic: bo),
+      () => disagree(survey.cache, fan: bo, critic: ann),
+    )
+
+    survey.lead.send(Server.departments.choose(survey.web))
+    answer(survey.lead, survey.cache, :pleased, :unhappy)
+  })
+}
+
+fn disagree(feature_id: Str, fan: TestClient, critic: TestClient) -> scenarios.Reply {
+  answer(fan, feature_id, :pleased, :unhappy, comment: "Vital")
+  critic.post_call(saving(critic, feature_id, reply_of(:unhappy, :pleased, "Awful")))
+}
+
 // What a lower role may use comes after `except`, so that a route that's added later is refused
 // too.
 const only_for_the_team: List<Text> = [
   "/_calls/people/*",
+  "/_calls/results/*",
   "/_calls/features/*",
   "/_calls/departments/* except /_calls/departments/list /_calls/departments/mine /_calls/departments/choose",
 ]
@@ -87,7 +111,11 @@ fn set_up_users(name: Str) -> Customer {
     people: [user],
     staff: [copy lead, copy teammate],  // They may see every user's data.
     staff_only: only_for_the_team,
-    refused: [(signed_out, "/_calls/account/my_name"), (teammate, only_for_leads)],
+    refused: [
+      (signed_out, "/_calls/account/my_name"),
+      (copy teammate, only_for_leads),
+      (teammate, "/_calls/results/*"),
+    ],
     leavers: [(leaver, lead.new_call(Server.people.set_disabled(leaver_id, true)))],
   }
 }

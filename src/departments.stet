@@ -77,7 +77,7 @@ export mutation delete(_: Staff, edit db: State, seen: Seen<Department>) {
   db.departments.remove(id)
 }
 
-fn find(db: State, id: Str) -> DepartmentName { db.departments.get(id) else fail gone() }
+pub fn find(db: State, id: Str) -> DepartmentName { db.departments.get(id) else fail gone() }
 
 fn gone() -> calls.CallError { calls.not_found("That department has been deleted.") }
 
