@@ -56,3 +56,9 @@ fieldset[name=code] { display: contents }
 .questions a { color: inherit; font-weight: 600; text-decoration: none }
 .questions a::after { position: absolute; inset: 0; content: "" }
 .questions li:hover a { color: var(--primary-text) }
+
+.matrix a { color: inherit; font-weight: 600; text-decoration: none }
+.matrix a:hover { color: var(--primary-text); text-decoration: underline }
+.matrix .two-lines { min-width: 8rem }
+.matrix td.tile-cell { padding: 0.4rem 0.3rem }
+.matrix th:not(:first-child) { padding-inline-start: 0.9rem }

@@ -1,8 +1,10 @@
 // The expected figures were worked out by hand, from the letters in company.tests.
-import server/scenarios { TestClient }
+import test_tabs { BrowserTab, css }
+import server/scenarios { TestClient, becomes_true }
+import ./account { signed_in }
 import ./answers { answer, small_survey }
 import ./company { surveyed_company }
-import ./departments { add_department }
+import ./departments { add_department, engineer_in }
 import ./features { rename_feature }
 import ./main { play }
 import ./people { invited }
@@ -69,5 +71,90 @@ test "only a lead sees results" with scenarios {
       expect other.send(Server.results.of_feature(survey.cache)) fails e and e.kind is :forbidden
       expect other.send(Server.results.comments(survey.cache)) fails e and e.kind is :forbidden
     }
+  })
+}
+
+// ## The overview
+
+// The words in one row's tiles, for everyone and then for each department.
+fn tiles(tab: BrowserTab, row: Int) -> List<Text> {
+  [3, 4, 5, 6, 7].map(
+    column => tab.texts(
+      css("tbody tr:nth-child({row}) td:nth-child({column}) .tile > :is(b, small)")
+    ).join(" / ")
+  )
+}
+
+test "the overview has the totals, and each department's leading reading"
+    with scenarios, test_tabs {
+  play(() => {
+    company = surveyed_company()
+    _ = engineer_in(company.id("Web"), "silent")
+    tab = company.lead.open_tab("/results")
+    expect tab.texts(css(".stats dd")) == ["12 of 13", "75", "3"]
+    expect tab.texts(css("thead th"))
+      == ["Feature", "Needed by", "Everyone", "Data", "Mobile", "Security", "Web"]
+    expect tab.texts(css("tbody .two-lines > :first-child")) == [
+      "Remote build cache", "Merge queue", "Device farm", "Preview environments",
+      "Deploy audit trail", "AI commit summaries", "Weekly build digest", "Flaky test quarantine",
+    ]
+
+    expect tab.texts(css("tbody td:nth-child(2)"))
+      == ["4 of 4", "3 of 4", "1 of 4", "1 of 4", "1 of 4", "0 of 4", "0 of 4", "0 of 4"]
+    expect tiles(tab, 2) == [
+      "Necessity / 6 of 12",
+      "Necessity / 2 of 3",
+      "Unwanted / 2 of 3",
+      "Necessity / 1 of 1, thin",
+      "Necessity / Irrelevant / Tie, 2 each of 5",
+    ]
+
+    expect tiles(tab, 7) == [
+      "Irrelevant / 7 of 10",
+      "Irrelevant / 2 of 3",
+      "Irrelevant / 3 of 3",
+      "No answers",
+      "Irrelevant / Unwanted / Tie, 2 each of 4",
+    ]
+
+    expect tab.texts(css("tbody tr:nth-child(3) .needed small")) == ["2 of 3"]
+    expect tab.count(css("tbody .need-mark")) == 10
+  })
+}
+
+test "what only one department needs is pointed out, until a second needs it too"
+    with scenarios, test_tabs {
+  play(() => {
+    company = surveyed_company()
+    tab = company.lead.open_tab("/results")
+    expect tab.texts(css(".sole-needs h3"))
+      == ["Device farm", "Preview environments", "Deploy audit trail"]
+    expect tab.texts(css(".sole-needs .owner")) == ["Mobile", "Web", "Security"]
+    expect tab.texts(css(".sole-needs p")) == [
+      "3 of 3 in Mobile would be unhappy without it, and 0 of 8 elsewhere.",
+      "3 of 5 in Web would be unhappy without it, and 0 of 6 elsewhere.",
+      "1 of 1 in Security would be unhappy without it, and 0 of 7 elsewhere. That's a thin result.",
+    ]
+
+    answer(company.engineer("Dana"), company.id("Device farm"), :indifferent, :unhappy)
+    expect becomes_true(15s, () => tab.has_text(css(".sole-needs"), "and 1 of 8 elsewhere"))
+    answer(company.engineer("Sam"), company.id("Device farm"), :indifferent, :unhappy)
+    expect becomes_true(15s, () => tab.texts(css(".sole-needs .owner")) == ["Web", "Security"])
+  })
+}
+
+test "the overview says who hasn't been heard from" with scenarios, test_tabs {
+  play(() => {
+    expect signed_in("lead").open_tab("/results").has_text(css("main"), "Results appear once")
+    survey = small_survey()
+    _ = add_department(survey.lead, "Data")
+    answer(survey.ann, survey.cache, :unhappy, :unhappy)
+    tab = survey.lead.open_tab("/results")
+    expect tab.texts(css(".tile")) == ["Only contradictions", "No answers", "Only contradictions"]
+    expect tab.is_visible("So far, no feature is needed by just one department.")
+
+    answer(survey.ann, survey.cache, :pleased, :unhappy)
+    tab.reload()
+    expect tab.has_text(css(".sole-needs"), "Nothing is counted yet from Data.")
   })
 }

@@ -10,6 +10,7 @@ import ./features_screen
 import ./home_screen
 import ./people_screen
 import ./reset_screens
+import ./results_screen
 import ./sign_in { SignInForm }
 
 // The page's settings, which an ordinary app leaves as they are.

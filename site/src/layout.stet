@@ -32,6 +32,7 @@ pub view Doorstep(children: view()) in Layout { <main class="flow narrow">childr
 pub view Shell(children: view()) in Layout {
   live name = await Server.account.my_name()
   live is_on_team = await Server.account.is_on_team()
+  live is_lead = await Server.account.is_lead()
 
   task live { await Server.follow_changes() }
 
@@ -40,6 +41,9 @@ pub view Shell(children: view()) in Layout {
       <a class="brand" href="/"><Icon name={icons.puzzle}/>{app_name}</a>
       <nav aria-label="Main">
         <NavLink section=""><Icon name={icons.list_checks}/>"Your answers"</NavLink>
+        if @is_lead {
+          <NavLink section="results"><Icon name={icons.chart_bar_stacked}/>"Results"</NavLink>
+        }
         if @is_on_team {
           <NavLink section="features"><Icon name={icons.layers}/>"Features"</NavLink>
           <NavLink section="departments"><Icon name={icons.building}/>"Departments"</NavLink>

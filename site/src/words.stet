@@ -31,3 +31,12 @@ pub table kind_label(kind: Kind) -> Str {
   :existing => "Might keep"
   :proposed => "Might add"
 }
+
+// As in "Data, Mobile and Web".
+pub fn listed(names: [Text]) -> Text {
+  last = names.last() else return ""
+  if names.size == 1 { return last }
+  "{names[..names.size - 1].join(", ")} and {last}"
+}
+
+expect listed(["Data", "Mobile", "Web"]) == "Data, Mobile and Web"

@@ -1,0 +1,94 @@
+// The lead's overview: what only one department needs, and each department's leading reading.
+import ../../share/breakdown { DepartmentTally }
+import ../../src/results { FeatureResult, Report }
+import ./layout { Shell }
+import ./results_table { ResultsTable }
+import ./tally_views { NeedMark, TallyBar }
+import ./words { kind_label, listed }
+
+view ResultsScreen() at "/results" in Shell {
+  live report = await Server.results.report()
+
+  <title>"Results"</title>
+  <header>
+    <hgroup>
+      <h1>"Results"</h1>
+      <p>"What each department would miss, and what it merely enjoys."</p>
+    </hgroup>
+  </header>
+  if @report.features.is_empty() or @report.departments.is_empty() {
+    <p class="empty">
+      <span>
+        "Results appear once you've listed some " <a href="/departments">"departments"</a> " and "
+        <a href="/features">"features"</a> ", and sent engineers this site's address."
+      </span>
+    </p>
+    return
+  }
+  <Totals report={@report}/>
+  <section>
+    <h2>"Only one department can't live without these"</h2>
+    <SoleNeeds features={@report.features}/>
+  </section>
+  <section>
+    <h2>"The leading reading in each department"</h2>
+    <ResultsTable report={@report}/>
+    <p class="muted footnote">
+      <NeedMark/>
+      " A department can't live without a feature when those who'd be unhappy without it (necessity and both) outnumber each other reading. A thin result has only one or two counted answers."
+    </p>
+  </section>
+}
+
+view Totals(report: Report) {
+  <dl class="stats">
+    <div>
+      <dt>"People who've answered"</dt><dd>"{report.respondents} of {report.headcount}"</dd>
+    </div>
+    <div>
+      <dt>"Answers counted"</dt>
+      <dd>{report.features.sum(it => it.overall.counted()).with_commas()}</dd>
+    </div>
+    <div>
+      <dt>"Set aside as contradictory"</dt>
+      <dd>{report.features.sum(it => it.overall.set_aside).with_commas()}</dd>
+    </div>
+  </dl>
+}
+
+view SoleNeeds(features: [FeatureResult]) {
+  if features.all(feature => breakdown.sole_dependent(feature.departments) is none) {
+    <p class="empty">"So far, no feature is needed by just one department."</p>
+  }
+  <ul class="sole-needs">
+    for feature in features key feature.prompt.id {
+      department = breakdown.sole_dependent(feature.departments) else continue
+      <SoleNeed feature={feature} department={department}/>
+    }
+  </ul>
+}
+
+view SoleNeed(feature: FeatureResult, department: DepartmentTally) {
+  live tally = department.tally
+  live unhappy_elsewhere = feature.overall.unhappy_without() - @tally.unhappy_without()
+  live counted_elsewhere = feature.overall.counted() - @tally.counted()
+  live unheard = breakdown.unheard(feature.departments).map(it => it.name)
+
+  <li class="card">
+    <div class="row">
+      <span class="owner"><NeedMark/>{department.name}</span>
+      <span class="badge end">{kind_label(feature.prompt.wording.kind)}</span>
+    </div>
+    <h3>{feature.prompt.wording.name}</h3>
+    <TallyBar tally={@tally}/>
+    <p>
+      "{@tally.unhappy_without()} of {@tally.counted()} in {department.name} would be unhappy without it"
+      if @counted_elsewhere > 0 {
+        ", and {@unhappy_elsewhere} of {@counted_elsewhere} elsewhere"
+      }
+      "."
+      if @tally.is_thin() { " That's a thin result." }
+      if not @unheard.is_empty() { " Nothing is counted yet from {listed(@unheard)}." }
+    </p>
+  </li>
+}

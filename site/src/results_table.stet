@@ -1,0 +1,67 @@
+// A row for each feature and a column for each department.
+import fields
+import extra/data_table
+import ../../share/breakdown
+import ../../src/results { FeatureResult, Report }
+import ./tally_views { LeadingTile }
+import ./words { kind_label }
+
+data ResultRow { name: Text, status: Text, dependents: Int, feature: FeatureResult }
+
+ResultRow is fields.Fields
+
+fn ResultRow.new(feature: FeatureResult) -> ResultRow {
+  ResultRow {
+    name: feature.prompt.wording.name,
+    status: kind_label(feature.prompt.wording.kind),
+    dependents: breakdown.dependents(feature.departments).size,
+    feature,
+  }
+}
+
+// A department's column is known by the department's id.
+fn columns_for(report: Report) -> List<data_table.Column> {
+  var columns: List<data_table.Column> = [
+    data_table.column("name", "Feature", cell_class: "wrap"),
+    data_table.column("status", "Status", filter: true, hidden: true),
+    data_table.column("dependents", "Needed by", searchable: false),
+    data_table.column("everyone", "Everyone", cell_class: "tile-cell", has_data: false),
+  ]
+
+  for department in report.departments {
+    columns.push(
+      data_table.column(department.id, department.name, cell_class: "tile-cell", has_data: false)
+    )
+  }
+
+  columns
+}
+
+pub view ResultsTable(report: Report) {
+  live rows = report.features.map(feature => ResultRow(feature))
+  live columns = columns_for(report)
+  live table =
+    data_table.table(@rows, row => row.feature.prompt.id, @columns, default_sort: "-dependents")
+
+  <data_table.DataTable
+    table={@table}
+    label="Leading readings"
+    class="pin-first matrix"
+    cards={false}
+  >
+    view cell(row, field) {
+      match field {
+        "name" => <div class="two-lines">
+          <strong>{row.name}</strong>
+          <small>{row.status}</small>
+        </div>
+        "status" => "{row.status}"
+        "dependents" => "{row.dependents} of {report.departments.size}"
+        "everyone" => <LeadingTile tally={row.feature.overall}/>
+        else => if row.feature.departments.first_where(it => it.id == field) is some(department) {
+          <LeadingTile tally={department.tally} is_needed={department.tally.cannot_live_without()}/>
+        }
+      }
+    }
+  </data_table.DataTable>
+}
