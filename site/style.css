@@ -62,3 +62,4 @@ fieldset[name=code] { display: contents }
 .matrix .two-lines { min-width: 8rem }
 .matrix td.tile-cell { padding: 0.4rem 0.3rem }
 .matrix th:not(:first-child) { padding-inline-start: 0.9rem }
+.by-department .bar { min-width: 10rem }

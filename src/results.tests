@@ -158,3 +158,56 @@ test "the overview says who hasn't been heard from" with scenarios, test_tabs {
     expect tab.has_text(css(".sole-needs"), "Nothing is counted yet from Data.")
   })
 }
+
+// ## One feature
+
+fn counts_in_row(tab: BrowserTab, row: Int) -> List<Text> {
+  tab.texts(css("tbody tr:nth-child({row}) td:nth-child(n + 4)"))
+}
+
+test "a feature's screen has every count, and the comments without names"
+    with scenarios, test_tabs {
+  play(() => {
+    tab = surveyed_company().lead.open_tab("/results")
+    tab.click(css(".sole-needs a", text: "Device farm"))
+    expect tab.is_visible("Only Mobile can't live without this")
+    expect tab.texts(css(".legend li"))
+      == ["Necessity 2", "Both 1", "Delight 1", "Irrelevant 7", "Unwanted 0", "Set aside 1"]
+    expect tab.attribute(css(".summary .bar"), "aria-label")
+      == "2 necessity, 1 both, 1 delight, 7 irrelevant"
+    expect tab.attribute(css(".summary .bar [data-reading=irrelevant]"), "style")
+        ?.contains("flex-grow: 7")
+      == true
+
+    expect tab.texts(css("tbody strong")) == ["Data", "Mobile", "Security", "Web"]
+    expect counts_in_row(tab, 2) == ["2", "1", "0", "0", "0", "0"]
+    expect counts_in_row(tab, 4) == ["0", "0", "1", "3", "0", "1"]
+
+    expect tab.texts(css("[aria-label=Comments] p")) == [
+      "We can't reproduce Android crashes without it.",
+      "It caught two bad releases last quarter.",
+      "Handy for the odd Safari bug.",
+    ]
+
+    expect tab.texts(css("[aria-label=Comments] small")) == ["Mobile", "Mobile", "Web"]
+    expect tab.texts(css("[aria-label=Comments] .reading")) == ["Necessity", "Both", "Delight"]
+    expect not tab.received_text().contains("Marta")
+  })
+}
+
+test "a feature's screen says who needs it, and whether it has been reworded"
+    with scenarios, test_tabs {
+  play(() => {
+    company = surveyed_company()
+    rename_feature(company.lead, company.id("Merge queue"), "Merge train")
+    tab = company.lead.open_tab("/results/{company.id("Merge queue")}")
+    expect tab.is_visible("Data, Security and Web can't live without this")
+    expect tab.has_text(css(".alert"), "The wording has changed since 12 of these answers.")
+
+    tab.visit("/results/{company.id("Weekly build digest")}")
+    expect tab.is_visible("No department has shown that it can't live without this")
+    expect tab.count(css(".alert")) == 0
+    tab.visit("/results/{company.id("Flaky test quarantine")}")
+    expect tab.is_visible("Nothing has been counted yet")
+  })
+}

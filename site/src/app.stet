@@ -6,6 +6,7 @@ import ./layout { Layout }
 import ./account_screen
 import ./answer_screen
 import ./departments_screen
+import ./feature_result_screen
 import ./features_screen
 import ./home_screen
 import ./people_screen

@@ -79,7 +79,7 @@ view SoleNeed(feature: FeatureResult, department: DepartmentTally) {
       <span class="owner"><NeedMark/>{department.name}</span>
       <span class="badge end">{kind_label(feature.prompt.wording.kind)}</span>
     </div>
-    <h3>{feature.prompt.wording.name}</h3>
+    <h3><a href="/results/{feature.prompt.id}">{feature.prompt.wording.name}</a></h3>
     <TallyBar tally={@tally}/>
     <p>
       "{@tally.unhappy_without()} of {@tally.counted()} in {department.name} would be unhappy without it"

@@ -52,7 +52,7 @@ pub view ResultsTable(report: Report) {
     view cell(row, field) {
       match field {
         "name" => <div class="two-lines">
-          <strong>{row.name}</strong>
+          <a href="/results/{row.feature.prompt.id}">{row.name}</a>
           <small>{row.status}</small>
         </div>
         "status" => "{row.status}"

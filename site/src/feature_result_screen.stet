@@ -1,0 +1,122 @@
+// All that a lead can see about one feature.
+import fields
+import icons { Icon }
+import extra/data_table
+import ../../share/breakdown { DepartmentTally }
+import ../../share/readings { Reading }
+import ../../share/tally { Tally }
+import ../../src/results { Comment, FeatureResult }
+import ./layout { Shell }
+import ./reading_views { ReadingChip }
+import ./tally_views { LeadingTile, NeedMark, TallyBar }
+import ./words { kind_label, listed, reading_label }
+
+view FeatureResultScreen(id: Text) at "/results/{id}" in Shell {
+  live feature = await Server.results.of_feature(id)
+  live comments = await Server.results.comments(id)
+  live wording = @feature.prompt.wording
+
+  <title>"Results for {@wording.name}"</title>
+  <header>
+    <hgroup>
+      <a class="back" href="/results"><Icon name={icons.arrow_left}/>"All results"</a>
+      <h1>{@wording.name}</h1>
+      <p class="prose">
+        <span class="badge">{kind_label(@wording.kind)}</span> " {@wording.description}"
+      </p>
+    </hgroup>
+  </header>
+  <Summary feature={@feature}/>
+  if @feature.outdated > 0 {
+    <p class="alert warning">
+      "The wording has changed since {@feature.outdated} of these answers. They're still counted."
+    </p>
+  }
+  <section>
+    <h2>"By department"</h2>
+    <DepartmentTable departments={@feature.departments}/>
+  </section>
+  <section>
+    <h2>"Comments"</h2>
+    <Comments comments={@comments}/>
+  </section>
+}
+
+view Summary(feature: FeatureResult) {
+  live overall = feature.overall
+  live dependents = breakdown.dependents(feature.departments).map(it => it.name)
+
+  <div class="card stack summary">
+    <h2>
+      if not @dependents.is_empty() { <NeedMark/> }
+      match @dependents {
+        [] if @overall.counted() == 0 => "Nothing has been counted yet"
+        [] => "No department has shown that it can't live without this"
+        [only] => "Only {only} can't live without this"
+        else => "{listed(@dependents)} can't live without this"
+      }
+    </h2>
+    <TallyBar tally={@overall}/>
+    <ul class="legend" aria-label="Everyone's answers">
+      for reading in Reading.all {
+        <li><ReadingChip reading={reading}/> " {@overall.count(reading)}"</li>
+      }
+      <li><ReadingChip reading={none}/> " {@overall.set_aside}"</li>
+    </ul>
+  </div>
+}
+
+data DepartmentRow { name: Text, id: Text, tally: Tally }
+
+DepartmentRow is fields.Fields
+
+fn department_columns() -> List<data_table.Column> {
+  var columns: List<data_table.Column> = [
+    data_table.column("name", "Department"),
+    data_table.column("leading", "Leading reading", has_data: false),
+    data_table.column("spread", "Spread", has_data: false),
+  ]
+
+  for reading in Reading.all {
+    columns.push(data_table.column("tally.{reading.name}", reading_label(reading)))
+  }
+
+  columns.push(data_table.column("tally.set_aside", reading_label(none)))
+  columns
+}
+
+view DepartmentTable(departments: [DepartmentTally]) {
+  live rows = departments.map(it => DepartmentRow { name: it.name, id: it.id, tally: it.tally })
+  live columns = department_columns()
+  live table = data_table.table(@rows, row => row.id, @columns)
+
+  <data_table.Table
+    table={@table}
+    label="By department"
+    empty="There are no departments yet."
+    class="pin-first by-department"
+    cards={false}
+  >
+    view cell(row, field) {
+      match field {
+        "name" => <strong>{row.name}</strong>
+        "leading" => <LeadingTile tally={row.tally} is_needed={row.tally.cannot_live_without()}/>
+        "spread" => <TallyBar tally={row.tally}/>
+        else => "{@table.cell_text(row, field)}"
+      }
+    }
+  </data_table.Table>
+  if @table.page_count > 1 { <data_table.Footer table={@table}/> }
+}
+
+view Comments(comments: [Comment]) {
+  if comments.is_empty() { <p class="empty">"Nobody has left a comment."</p> }
+  <ul class="list" aria-label="Comments">
+    for position, comment in comments key position {
+      <li>
+        <div><p class="prose">{comment.text}</p><small>{comment.department}</small></div>
+        <ReadingChip reading={comment.reading}/>
+      </li>
+    }
+  </ul>
+}
