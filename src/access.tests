@@ -1,8 +1,10 @@
+import calls { Seen }
 import server/access_test { Customer }
 import server/scenarios { TestClient, anonymous }
 import server/two_worlds
 import ./account { joined, signed_in }
 import ./answers { answer, reply_of, saving, small_survey }
+import ./decisions { deciding }
 import ./departments { add_department, engineer_in }
 import ./features { add_feature }
 import ./main { play }
@@ -84,6 +86,7 @@ fn disagree(feature_id: Str, fan: TestClient, critic: TestClient) -> scenarios.R
 const only_for_the_team: List<Text> = [
   "/_calls/people/*",
   "/_calls/results/*",
+  "/_calls/decisions/*",
   "/_calls/features/*",
   "/_calls/departments/* except /_calls/departments/list /_calls/departments/mine /_calls/departments/choose",
 ]
@@ -102,11 +105,16 @@ fn set_up_users(name: Str) -> Customer {
     (invited("teammate-{name}", :team), invited("left-{name}", :team))
   department_id = copy user.send(Server.departments.list())[1].id
   feature_id = copy user.send(Server.answers.questions())[0].prompt.id
+  decided = copy user.send(Server.answers.decided())[0].prompt
+  lead.send(Server.decisions.reopen(Seen.of(decided)))
   for person in [copy user, copy leaver] {
     person.send(Server.departments.choose(department_id))
-    answer(person, feature_id, :pleased, :unhappy, comment: "{name} said so")
+    for id in [copy feature_id, copy decided.id] {
+      answer(person, id, :pleased, :unhappy, comment: "{name} said so")
+    }
   }
 
+  lead.send(deciding(lead, decided.id, :provide))
   Customer {
     people: [user],
     staff: [copy lead, copy teammate],  // They may see every user's data.
@@ -114,17 +122,19 @@ fn set_up_users(name: Str) -> Customer {
     refused: [
       (signed_out, "/_calls/account/my_name"),
       (copy teammate, only_for_leads),
-      (teammate, "/_calls/results/*"),
+      (teammate, "/_calls/results/* /_calls/decisions/*"),
     ],
     leavers: [(leaver, lead.new_call(Server.people.set_disabled(leaver_id, true)))],
   }
 }
 
-// Both users are in Web, and answer about one feature. Data is left empty, so it can be deleted.
+// Both users are in Web, and answer about an open feature and a decided one. Data is left empty, so
+// that it can be deleted.
 fn play_with_survey(scene: fn()) {
   play(() => {
     lead = signed_in("lead")
     _ = (add_department(lead, "Data"), add_department(lead, "Web"), add_feature(lead, "Cache"))
+    lead.send(deciding(lead, add_feature(lead, "Docs"), :provide))
     scene()
   })
 }

@@ -16,12 +16,23 @@ pub data Question { prompt: Prompt, reply: Reply?, is_reworded: Bool }
 // A reply as the user saw it when they chose to withdraw it.
 pub data SavedReply { feature_id: Text, reply: Reply }
 
+// The open features, in the order that they were listed.
 export query questions(user: User, db: State) -> List<Question> {
-  access.features(db, user).map(((id, feature)) => describe(db, user, id, feature))
+  all(db, user).filter(question => question.prompt.decision is none)
+}
+
+// The features that have been decided, with the latest decision first.
+export query decided(user: User, db: State) -> List<Question> {
+  closed = all(db, user).filter(question => question.prompt.decision is not none)
+  closed.sorted_by(question => question.prompt.decision?.decided_at else Moment.epoch()).reversed()
 }
 
 export query question(user: User, db: State, feature_id: Text) -> Question {
   describe(db, user, feature_id, features.find(db, feature_id))
+}
+
+fn all(db: State, user: User) -> List<Question> {
+  access.features(db, user).map(((id, feature)) => describe(db, user, id, feature))
 }
 
 fn describe(db: State, user: User, id: Str, feature: Feature) -> Question {
@@ -43,7 +54,7 @@ export mutation save(
   change: Edit<Reply?>,
 ) -> Reply? {
   id = seen.value.id
-  feature = features.find(db, id)
+  feature = features.find_open(db, id)
   seen.check_unchanged(
     Prompt(id, feature),
     message: "This feature has just been reworded. Read it again, and then save.",
@@ -66,6 +77,7 @@ export mutation save(
 export mutation withdraw(user: User, edit db: State, edit tx: Tx, seen: Seen<SavedReply>) {
   feature_id = seen.value.feature_id
   reply = access.own_reply(db, user, feature_id) else return
+  _ = features.find_open(db, feature_id)
   seen.check_unchanged(SavedReply { feature_id, reply })
   db.answers.remove((feature_id, tx.user_id))
 }

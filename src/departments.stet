@@ -31,8 +31,9 @@ export mutation choose(edit db: State, edit tx: Tx, id: Text) {
   if not db.departments.has(id) { fail gone() }
   db.placements.put(tx.user_id, id)
 
-  // Their answers move with them.
+  // Their answers move with them, unless a decision already rests on them.
   for feature_id in db.features.all().keys() {
+    if db.is_decided(feature_id) { continue }
     _ = db.answers.update((feature_id, tx.user_id), answer => { answer.department_id = id })
   }
 }

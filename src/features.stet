@@ -5,16 +5,28 @@ import server/backend { Staff, Tx, User }
 import ./rows { Feature }
 import ./state { State }
 
+pub type Decision = rows.Decision
 pub type Kind = rows.Kind
 pub type Wording = rows.Wording
 
 // A feature as it's put to an engineer.
-pub data Prompt { key id: Text, wording: Wording }
+pub data Prompt { key id: Text, wording: Wording, decision: Decision? }
 
-pub fn Prompt.new(id: Str, feature: Feature) -> Prompt { Prompt { id, wording: feature.wording } }
+pub fn Prompt.new(id: Str, feature: Feature) -> Prompt {
+  Prompt { id, wording: feature.wording, decision: feature.decision }
+}
 
 pub fn find(db: State, id: Str) -> Feature {
   db.features.get(id) else fail calls.not_found("That feature has been deleted.")
+}
+
+pub fn find_open(db: State, id: Str) -> Feature {
+  feature = find(db, id)
+  if feature.decision is not none {
+    fail calls.invalid("A decision has been made about this feature, so it's closed.")
+  }
+
+  feature
 }
 
 // A feature as the platform team sees it.
@@ -35,7 +47,7 @@ export mutation add(_: Staff, edit db: State, edit tx: Tx, wording: Wording) -> 
 }
 
 export mutation reword(_: Staff, edit db: State, id: Text, change: Edit<Wording>) -> Wording {
-  feature = find(db, id)
+  feature = find_open(db, id)
   wording = change.over(feature.wording)
   check_name_is_free(db, id, wording.name)
 
@@ -49,8 +61,8 @@ export mutation reword(_: Staff, edit db: State, id: Text, change: Edit<Wording>
 
 export mutation delete(_: Staff, edit db: State, seen: Seen<Prompt>) {
   id = seen.value.id
-  feature = db.features.get(id) else return
-  seen.check_unchanged(Prompt(id, feature))
+  if not db.features.has(id) { return }
+  seen.check_unchanged(Prompt(id, find_open(db, id)))
   if db.answer_count(id) > 0 {
     fail calls.invalid("Someone has answered about this feature, so it can't be deleted.")
   }

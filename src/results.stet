@@ -3,11 +3,15 @@ import server/backend { Staff }
 import ../share/breakdown { DepartmentTally, Vote }
 import ../share/readings { Reading }
 import ../share/tally { Tally }
-import ./access { Ballot }
+import ./access { Ballot, Lead }
 import ./departments { Department }
 import ./features { Prompt }
 import ./rows { Feature }
 import ./state { State }
+
+// What a lead's decision rests on. `dependents` has the ids of the departments that can't live
+// without the feature.
+pub data Standing { prompt: Prompt, dependents: List<Text> }
 
 // `outdated` counts the answers that were given before the feature was last reworded.
 pub data FeatureResult {
@@ -15,6 +19,7 @@ pub data FeatureResult {
   overall: Tally,
   departments: List<DepartmentTally>,
   outdated: Int,
+  standing: Standing,
 }
 
 // `headcount` is how many have chosen a department, and `respondents` have answered at least once.
@@ -38,6 +43,10 @@ export query report(staff: Staff, db: State) -> Report {
     headcount: db.placements.size(),
     respondents: Set.of(db.answers.all().keys().map(((_, author_id)) => copy author_id)).size,
   }
+}
+
+pub fn standing(db: State, lead: Lead, id: Str) -> Standing {
+  summarize(id, features.find(db, id), departments.all(db), access.ballots(db, lead, id)).standing
 }
 
 export query of_feature(staff: Staff, db: State, id: Text) -> FeatureResult {
@@ -72,12 +81,14 @@ fn summarize(
 ) -> FeatureResult {
   votes =
     ballots.map(ballot => Vote { department_id: ballot.department_id, pair: ballot.reply.pair })
+  prompt = Prompt(id, feature)
+  tallies =
+    all_departments.map(department => DepartmentTally(department.id, department.name, votes))
   FeatureResult {
-    prompt: Prompt(id, feature),
+    prompt,
     overall: Tally.of(votes.map(vote => vote.pair)),
-    departments: all_departments.map(
-      department => DepartmentTally(department.id, department.name, votes)
-    ),
+    departments: tallies,
     outdated: ballots.count(ballot => ballot.revision != feature.revision),
+    standing: Standing { prompt, dependents: breakdown.dependents(tallies).map(it => it.id) },
   }
 }

@@ -20,8 +20,13 @@ pub type Kind = existing | proposed
 // All that an engineer reads before answering.
 pub data Wording { name: FeatureName, description: Remark = "", kind: Kind }
 
-// `revision` goes up each time that the wording changes.
-pub data Feature { wording: Wording, revision: Int = 1 }
+// To provide a feature is to keep or build it, and to forgo it is to retire it or leave it unbuilt.
+pub type Choice = provide | forgo
+
+pub data Decision { choice: Choice, note: Remark, decided_at: Moment }
+
+// `revision` goes up each time that the wording changes. A feature is open until it has a decision.
+pub data Feature { wording: Wording, revision: Int = 1, decision: Decision? = none }
 
 pub data FeatureIndexes { name: store.Index<Text> }
 

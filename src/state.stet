@@ -31,6 +31,13 @@ pub fn State.is_unused(self, department_id: Str) -> Bool {
   @headcount(department_id) == 0 and @answers.count_by(it => it.department, department_id) == 0
 }
 
+pub fn State.is_decided(self, feature_id: Str) -> Bool {
+  // A rule and a mutation both call this, so only this claim would notice a mistake in it.
+  claim result == (@features.row(feature_id) is some(feature) and feature.decision is not none)
+
+  @features.get(feature_id)?.decision is not none
+}
+
 pub fn State.answer_count(self, feature_id: Str) -> Int { @answers.count_under(feature_id) }
 
 pub const database = saved_state.Database<State>.new()
@@ -80,6 +87,21 @@ pub State is saved_state.Stored {
       )
     kept_answers = tx.keeps_rule("only I can give, change or withdraw my answer", only_own_answers)
     proved require kept_answers
+
+    only_lead_decides = features.all_changes(before.features, (_, old_feature, new_feature) => {
+      old_feature?.decision == new_feature?.decision or tx.role >= Role.lead.rank()
+    })
+
+    kept_decisions = tx.keeps_rule("only a lead decides or reopens a feature", only_lead_decides)
+    proved require kept_decisions
+
+    stays_closed = answers.all_changes(before.answers, ((id, _), _, _) => not before.is_decided(id))
+      and features.all_changes(before.features, (_, old_feature, new_feature) => {
+        old_feature?.decision is none or new_feature?.wording == old_feature?.wording
+      })
+
+    kept_closed = tx.keeps_rule("a decided feature keeps its wording and its answers", stays_closed)
+    proved require kept_closed
   }
 
   // These are proved too, and a release tests them on the rows that it starts with.

@@ -2,22 +2,30 @@
 // rule were weakened or removed.
 import server/private_rows { Private }
 import ../share/readings { Pair }
-import ./rows { Reply, Wording }
+import ./rows { Decision, Reply, Wording }
 
 fn feature_named(name: Str) -> Feature { Feature { wording: Wording { name, kind: :existing } } }
+
+fn decided(name: Str) -> Feature {
+  Feature {
+    ..feature_named(name),
+    decision: Decision { choice: :provide, note: "", decided_at: Moment.epoch() },
+  }
+}
 
 fn answer_by(owner: Str, department_id: Str = "web") -> Answer {
   reply = Reply { pair: Pair { with_it: :pleased, without_it: :unhappy } }
   Answer { department_id, revision: 1, reply: Private(owner, reply) }
 }
 
-// Ann is in Web. Bo has answered about the cache, for Mobile, and nobody is in that any more.
+// Ann is in Web. Bo has answered about both features, for Mobile, and nobody is in that any more.
 fn sample_state() -> State {
   var sample = State {}
   sample.features.insert("cache", feature_named("Cache"))
+  sample.features.insert("docs", decided("Docs"))
   for id in ["web", "data", "mobile"] { sample.departments.insert(id, id) }
   sample.placements.insert("ann", "web")
-  sample.answers.insert(("cache", "bo"), answer_by("bo", "mobile"))
+  for id in ["cache", "docs"] { sample.answers.insert((id, "bo"), answer_by("bo", "mobile")) }
   sample
 }
 
@@ -82,5 +90,21 @@ test "a feature that has answers exists" {
   rule = "a feature that has answers exists"
   expect broken_rule("lee", :lead, db => db.features.remove("cache")) == rule
   expect broken_rule("ann", :engineer, db => db.answers.put(("pony", "ann"), answer_by("ann")))
+    == rule
+}
+
+test "only a lead decides or reopens a feature" {
+  (id, feature) = each(("cache", decided("Cache")), ("docs", feature_named("Docs")))
+  expect broken_rule("lee", :lead, db => db.features.put(id, feature)) is none
+  expect broken_rule("pat", :team, db => db.features.put(id, feature))
+    == "only a lead decides or reopens a feature"
+}
+
+test "a decided feature keeps its wording and its answers" {
+  rule = "a decided feature keeps its wording and its answers"
+  expect broken_rule("lee", :lead, db => db.features.put("docs", decided("Manuals"))) == rule
+  expect broken_rule("bo", :engineer, db => db.answers.remove(("docs", "bo"))) == rule
+  author = each("ann", "bo")
+  expect broken_rule(author, :engineer, db => db.answers.put(("docs", author), answer_by(author)))
     == rule
 }

@@ -1,0 +1,103 @@
+import server/scenarios { TestClient }
+import ../share/tally { Tally }
+import ./answers { SavedReply, answer, reply_of, saved_reply, saving, small_survey }
+import ./departments { add_department }
+import ./features { add_feature, prompt_of, rename_feature }
+import ./main { play }
+import ./people { invited }
+import ./results { tallies }
+
+// The call that a lead's page would make if it were opened now.
+pub fn deciding(lead: TestClient, id: Str, choice: Choice, note: Str = "") -> calls.ExportCall<()> {
+  standing = lead.send(Server.results.of_feature(id)).standing
+  Server.decisions.decide(Seen.of(standing), choice, note)
+}
+
+const closed = "A decision has been made about this feature, so it's closed."
+
+test "a decided feature keeps its wording and its answers until it's reopened" with scenarios {
+  play(() => {
+    survey = small_survey()
+    (lead, cache, ann) = (survey.lead, survey.cache, survey.ann)
+    answer(ann, cache, :pleased, :unhappy)
+    late_save = saving(ann, cache, reply_of(:unhappy, :pleased))
+    lead.send(deciding(lead, cache, :provide))
+
+    saved = SavedReply { feature_id: cache, reply: reply_of(:pleased, :unhappy) }
+    expect ann.send(late_save) fails e and e.message == closed
+    expect ann.send(Server.answers.withdraw(Seen.of(saved))) fails e and e.message == closed
+    expect rename_feature(lead, cache, "Other") fails e and e.message == closed
+    expect lead.send(deciding(lead, cache, :forgo)) fails e and e.message == closed
+
+    lead.send(Server.decisions.reopen(Seen.of(prompt_of(lead, cache))))
+    _ = ann.send(late_save)
+    expect saved_reply(ann, cache) == reply_of(:unhappy, :pleased)
+  })
+}
+
+test "a decided feature isn't deleted, even if it has no answers" with scenarios {
+  play(() => {
+    survey = small_survey()
+    survey.lead.send(deciding(survey.lead, survey.cache, :forgo))
+    deleting = Server.features.delete(Seen.of(prompt_of(survey.lead, survey.cache)))
+    expect survey.lead.send(deleting) fails e and e.message == closed
+  })
+}
+
+test "someone who moves leaves their answers on decided features behind" with scenarios {
+  play(() => {
+    survey = small_survey()
+    (lead, ann) = (survey.lead, survey.ann)
+    (data, queue) = (add_department(lead, "Data"), add_feature(lead, "Queue"))
+    for id in [copy survey.cache, copy queue] { answer(ann, id, :pleased, :unhappy) }
+    lead.send(deciding(lead, survey.cache, :provide))
+    ann.send(Server.departments.choose(data))
+    expect tallies(lead, survey.cache) == [Tally {}, Tally { both: 1 }]
+    expect tallies(lead, queue) == [Tally { both: 1 }, Tally {}]
+
+    web = lead.send(Server.departments.managed())[1]
+    expect web.headcount == 0 and not web.may_delete
+    expect lead.send(Server.departments.delete(Seen.of(web.department))) fails e
+      and e.kind is :invalid
+  })
+}
+
+test "a feature isn't retired by a lead who hasn't seen that a department needs it" with scenarios {
+  play(() => {
+    survey = small_survey()
+    retiring = deciding(survey.lead, survey.cache, :forgo)
+    answer(survey.ann, survey.cache, :indifferent, :unhappy)
+    expect survey.lead.send(retiring) fails e
+      and e.message.contains("Look again before you decide.")
+
+    // An answer that leaves the same departments in need stops nothing.
+    answer(survey.ann, survey.cache, :pleased, :indifferent)
+    survey.lead.send(retiring)
+  })
+}
+
+test "a late reopening doesn't undo a newer decision" with scenarios {
+  play(() => {
+    survey = small_survey()
+    (lead, cache) = (survey.lead, survey.cache)
+    lead.send(deciding(lead, cache, :provide))
+    reopening = Server.decisions.reopen(Seen.of(prompt_of(lead, cache)))
+    lead.send(reopening)
+    lead.send(deciding(lead, cache, :provide))
+    expect lead.send(reopening) fails e and e.code == "changed_elsewhere"
+  })
+}
+
+test "only a lead decides or reopens" with scenarios {
+  play(() => {
+    survey = small_survey()
+    decision = deciding(survey.lead, survey.cache, :forgo)
+    others = [copy survey.ann, invited("pat", :team).0]
+    for other in others { expect other.send(decision) fails e and e.kind is :forbidden }
+    survey.lead.send(decision)
+    reopening = Server.decisions.reopen(Seen.of(prompt_of(survey.lead, survey.cache)))
+    for other in others {
+      expect other.send(reopening) fails e and e.kind is :forbidden
+    }
+  })
+}
