@@ -63,3 +63,7 @@ fieldset[name=code] { display: contents }
 .matrix td.tile-cell { padding: 0.4rem 0.3rem }
 .matrix th:not(:first-child) { padding-inline-start: 0.9rem }
 .by-department .bar { min-width: 10rem }
+
+.decisions { max-width: 46rem }
+.decision { justify-items: start; align-items: start; --gap: 0.625rem }
+.decision :is(h2, p) { margin: 0; overflow-wrap: anywhere }

@@ -1,6 +1,7 @@
-import server/scenarios { TestClient }
+import test_tabs { css }
+import server/scenarios { TestClient, becomes_true, wait }
 import ../share/tally { Tally }
-import ./answers { SavedReply, answer, reply_of, saved_reply, saving, small_survey }
+import ./answers { SavedReply, answer, pick, reply_of, saved_reply, saving, small_survey }
 import ./departments { add_department }
 import ./features { add_feature, prompt_of, rename_feature }
 import ./main { play }
@@ -99,5 +100,65 @@ test "only a lead decides or reopens" with scenarios {
     for other in others {
       expect other.send(reopening) fails e and e.kind is :forbidden
     }
+  })
+}
+
+// ## Through the page
+
+test "a lead is warned before retiring what's needed, and engineers read the decision"
+    with scenarios, test_tabs {
+  play(() => {
+    survey = small_survey()
+    answer(survey.ann, survey.cache, :indifferent, :unhappy)
+    office = survey.lead.open_tab("/results/{survey.cache}")
+    office.click("Keep it")
+    expect office.count(css(".alert")) == 0
+    office.click("Retire it")
+    expect office.has_text(css(".alert"), "Web can't live without this.")
+    office.type("Why", "The new build system has its own.")
+    office.click("Publish the decision")
+    expect office.texts(css(".decision .badge")) == ["Retiring"]
+
+    tab = survey.ann.open_tab("/")
+    expect tab.has_text(css("main"), "There's nothing to answer just now.")
+    tab.click("Decisions")
+    expect tab.texts(css("article :is(h2, .badge, .prose, .reading)"))
+      == ["Cache", "Retiring", "The new build system has its own.", "Necessity"]
+
+    office.click("Reopen")
+    office.click("Reopen it")
+    expect becomes_true(15s, () => tab.is_visible("Nothing has been decided yet."))
+  })
+}
+
+test "decisions are listed with the latest first" with scenarios, test_tabs {
+  play(() => {
+    survey = small_survey()
+    lead = survey.lead
+    wording = features.Wording { name: "Previews", kind: :proposed }
+    (previews, queue) = (lead.send(Server.features.add(wording)), add_feature(lead, "Queue"))
+    lead.send(deciding(lead, previews, :provide))
+    lead.send(deciding(lead, queue, :forgo))
+    lead.send(deciding(lead, survey.cache, :provide))
+    tab = survey.ann.open_tab("/decisions")
+    expect tab.texts(css("article :is(h2, .badge)"))
+      == ["Cache", "Keeping", "Queue", "Retiring", "Previews", "Building"]
+    expect tab.texts(css("article small"))[0] == "Decided on Mar 1, 2027"
+  })
+}
+
+test "an answer that's overtaken by the decision is refused, and the engineer is told"
+    with scenarios, test_tabs {
+  play(() => {
+    survey = small_survey()
+    tab = survey.ann.open_tab("/answer/{survey.cache}")
+    pick(tab, "Pleased", "Unhappy")
+    tab.set_network(:late_request(2s))
+    tab.click("Save and continue")
+    survey.lead.send(deciding(survey.lead, survey.cache, :forgo))
+    wait(10s)
+    expect tab.is_visible("This has been decided, so it's closed to answers")
+    expect tab.is_visible("You didn't answer this one.")
+    expect saved_reply(survey.ann, survey.cache) is none
   })
 }

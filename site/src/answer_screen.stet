@@ -8,10 +8,12 @@ import widgets/toasts
 import ../../share/readings { Feeling, Pair }
 import ../../src/answers { Question, SavedReply }
 import ../../src/departments
+import ./decision_views { StatusBadge }
+import ./decisions_screen { Outcome }
 import ./department_picker { DepartmentPicker }
 import ./layout { Shell }
 import ./reading_views { Face, ReadingChip }
-import ./words { feeling_label, kind_label, reading_meaning }
+import ./words { feeling_label, reading_meaning }
 
 view AnswerScreen(id: Text) at "/answer/{id}" in Shell {
   live question = await Server.answers.question(id)
@@ -24,11 +26,17 @@ view AnswerScreen(id: Text) at "/answer/{id}" in Shell {
   <div class="stack answering">
     <Steps questions={@questions} current_id={id}/>
     <hgroup>
-      <span class="badge">{kind_label(@wording.kind)}</span>
+      <StatusBadge prompt={@question.prompt}/>
       <h1>{@wording.name}</h1>
       <p class="prose">{@wording.description}</p>
     </hgroup>
-    if @department is none {
+    if @question.prompt.decision is not none {
+      <div class="card stack decision">
+        <h2>"This has been decided, so it's closed to answers"</h2>
+        <Outcome question={@question}/>
+        <a href="/">"See what's still open"</a>
+      </div>
+    } else if @department is none {
       <h2>"First, which department are you in?"</h2>
       <DepartmentPicker choices={@choices} current={none}/>
     } else {

@@ -5,6 +5,7 @@ import site
 import ./layout { Layout }
 import ./account_screen
 import ./answer_screen
+import ./decisions_screen
 import ./departments_screen
 import ./feature_result_screen
 import ./features_screen

@@ -6,10 +6,11 @@ import ../../share/breakdown { DepartmentTally }
 import ../../share/readings { Reading }
 import ../../share/tally { Tally }
 import ../../src/results { Comment, FeatureResult }
+import ./decision_views { DecisionPanel, StatusBadge }
 import ./layout { Shell }
 import ./reading_views { ReadingChip }
 import ./tally_views { LeadingTile, NeedMark, TallyBar }
-import ./words { kind_label, listed, reading_label }
+import ./words { listed, reading_label }
 
 view FeatureResultScreen(id: Text) at "/results/{id}" in Shell {
   live feature = await Server.results.of_feature(id)
@@ -22,7 +23,7 @@ view FeatureResultScreen(id: Text) at "/results/{id}" in Shell {
       <a class="back" href="/results"><Icon name={icons.arrow_left}/>"All results"</a>
       <h1>{@wording.name}</h1>
       <p class="prose">
-        <span class="badge">{kind_label(@wording.kind)}</span> " {@wording.description}"
+        <StatusBadge prompt={@feature.prompt}/> " {@wording.description}"
       </p>
     </hgroup>
   </header>
@@ -36,10 +37,16 @@ view FeatureResultScreen(id: Text) at "/results/{id}" in Shell {
     <h2>"By department"</h2>
     <DepartmentTable departments={@feature.departments}/>
   </section>
-  <section>
-    <h2>"Comments"</h2>
-    <Comments comments={@comments}/>
-  </section>
+  <div class="columns">
+    <section>
+      <h2>"Comments"</h2>
+      <Comments comments={@comments}/>
+    </section>
+    <section>
+      <h2>"Decision"</h2>
+      <DecisionPanel feature={@feature}/>
+    </section>
+  </div>
 }
 
 view Summary(feature: FeatureResult) {

@@ -6,19 +6,19 @@ import extra/data_table
 import widgets/dialog
 import widgets/menus
 import ../../src/features { ManagedFeature }
+import ./decision_views { StatusBadge }
 import ./feature_forms { EditFeatureDialog, NewFeatureDialog }
 import ./layout { Shell }
-import ./words { kind_label }
+import ./words { status_label }
 
 data FeatureRow { name: Text, status: Text, answers: Int, feature: ManagedFeature }
 
 FeatureRow is fields.Fields
 
 fn FeatureRow.new(feature: ManagedFeature) -> FeatureRow {
-  wording = feature.prompt.wording
   FeatureRow {
-    name: wording.name,
-    status: kind_label(wording.kind),
+    name: feature.prompt.wording.name,
+    status: status_label(feature.prompt),
     answers: feature.answer_count,
     feature,
   }
@@ -58,11 +58,13 @@ view FeaturesScreen() at "/features" in Shell {
           <strong>{row.name}</strong>
           <small>{row.feature.prompt.wording.description}</small>
         </div>
-        "actions" => <FeatureMenu
+        "status" => <StatusBadge prompt={row.feature.prompt}/>
+        "actions" if row.feature.prompt.decision is none => <FeatureMenu
           feature={row.feature}
           on.edit={@editing_id = row.feature.prompt.id}
         />
-        else => "{@table.cell_text(row, field)}"
+        "answers" => "{row.answers}"
+        else => ""
       }
     }
   </data_table.DataTable>

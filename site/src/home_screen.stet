@@ -2,10 +2,11 @@
 import icons { Icon }
 import ../../src/answers { Question }
 import ../../src/departments
+import ./decision_views { StatusBadge }
 import ./department_picker { DepartmentPicker }
 import ./layout { Shell }
 import ./reading_views { PairGrid, ReadingChip }
-import ./words { feeling_label, kind_label }
+import ./words { feeling_label }
 
 view HomeScreen() at "/" in Shell {
   live questions = await Server.answers.questions()
@@ -96,7 +97,7 @@ view QuestionRow(question: Question) {
     if question.reply is some(reply) {
       <ReadingChip reading={reply.pair.reading()}/>
     } else {
-      <span class="badge">{kind_label(@wording.kind)}</span>
+      <StatusBadge prompt={question.prompt}/>
     }
   </li>
 }

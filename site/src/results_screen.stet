@@ -1,10 +1,11 @@
 // The lead's overview: what only one department needs, and each department's leading reading.
 import ../../share/breakdown { DepartmentTally }
 import ../../src/results { FeatureResult, Report }
+import ./decision_views { StatusBadge }
 import ./layout { Shell }
 import ./results_table { ResultsTable }
 import ./tally_views { NeedMark, TallyBar }
-import ./words { kind_label, listed }
+import ./words { listed }
 
 view ResultsScreen() at "/results" in Shell {
   live report = await Server.results.report()
@@ -77,7 +78,7 @@ view SoleNeed(feature: FeatureResult, department: DepartmentTally) {
   <li class="card">
     <div class="row">
       <span class="owner"><NeedMark/>{department.name}</span>
-      <span class="badge end">{kind_label(feature.prompt.wording.kind)}</span>
+      <span class="end"><StatusBadge prompt={feature.prompt}/></span>
     </div>
     <h3><a href="/results/{feature.prompt.id}">{feature.prompt.wording.name}</a></h3>
     <TallyBar tally={@tally}/>

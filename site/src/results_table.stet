@@ -4,7 +4,7 @@ import extra/data_table
 import ../../share/breakdown
 import ../../src/results { FeatureResult, Report }
 import ./tally_views { LeadingTile }
-import ./words { kind_label }
+import ./words { status_label }
 
 data ResultRow { name: Text, status: Text, dependents: Int, feature: FeatureResult }
 
@@ -13,7 +13,7 @@ ResultRow is fields.Fields
 fn ResultRow.new(feature: FeatureResult) -> ResultRow {
   ResultRow {
     name: feature.prompt.wording.name,
-    status: kind_label(feature.prompt.wording.kind),
+    status: status_label(feature.prompt),
     dependents: breakdown.dependents(feature.departments).size,
     feature,
   }

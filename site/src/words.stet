@@ -1,6 +1,7 @@
 // What the screens call things.
 import ../../share/readings { Feeling, Reading }
-import ../../src/features { Kind }
+import ../../src/decisions { Choice }
+import ../../src/features { Kind, Prompt }
 
 pub table feeling_label(feeling: Feeling) -> Str {
   :pleased     => "Pleased"
@@ -27,9 +28,24 @@ pub table reading_meaning(reading: Reading?) -> Str {
   none              => "The same feeling with it and without it is a contradiction, so it isn't counted."
 }
 
-pub table kind_label(kind: Kind) -> Str {
-  :existing => "Might keep"
-  :proposed => "Might add"
+pub fn status_label(prompt: Prompt) -> Text {
+  status_of(prompt.wording.kind, prompt.decision?.choice)
+}
+
+table status_of(kind: Kind, choice: Choice?) -> Str {
+  :existing | none           => "Might keep"
+  :existing | some(:provide) => "Keeping"
+  :existing | some(:forgo)   => "Retiring"
+  :proposed | none           => "Might add"
+  :proposed | some(:provide) => "Building"
+  :proposed | some(:forgo)   => "Not building"
+}
+
+pub table choice_label(kind: Kind, choice: Choice) -> Str {
+  :existing | :provide => "Keep it"
+  :existing | :forgo   => "Retire it"
+  :proposed | :provide => "Build it"
+  :proposed | :forgo   => "Don't build it"
 }
 
 // As in "Data, Mobile and Web".

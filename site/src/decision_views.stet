@@ -1,0 +1,78 @@
+// How a decision is shown, and the form in which a lead makes one.
+import calls
+import locale
+import widgets/dialog
+import ../../share/breakdown
+import ../../src/decisions { Choice }
+import ../../src/features { Decision, Prompt }
+import ../../src/results { FeatureResult }
+import ./words { choice_label, listed, status_label }
+
+pub view StatusBadge(prompt: Prompt) {
+  live choice = prompt.decision?.choice
+
+  <span class="badge" class.success={@choice == :provide} class.warning={@choice == :forgo}>
+    {status_label(prompt)}
+  </span>
+}
+
+pub view DecisionText(decision: Decision) {
+  if not decision.note.is_blank() { <p class="prose">{decision.note}</p> }
+  if locale.local_date(decision.decided_at) is some(day) {
+    <small class="muted">"Decided on {locale.date(day)}"</small>
+  }
+}
+
+pub view DecisionPanel(feature: FeatureResult) {
+  live decision = calls.deciding_on(feature.prompt)
+
+  if feature.prompt.decision is some(made) {
+    <div class="stack decision">
+      <StatusBadge prompt={feature.prompt}/>
+      <DecisionText decision={made}/>
+      <button
+        on.click={
+          detail = "The decision and its note will be removed, and engineers can answer again."
+          if await dialog.confirm("Reopen this feature?", detail: detail, accept: "Reopen it") {
+            await Server.decisions.reopen(@decision.seen)
+          }
+        }
+      >
+        "Reopen"
+      </button>
+    </div>
+  } else {
+    <DecisionForm feature={feature}/>
+  }
+}
+
+view DecisionForm(feature: FeatureResult) {
+  live decision = calls.deciding_on(feature.standing)
+  live dependents = breakdown.dependents(feature.departments).map(it => it.name)
+  var picked: Choice? = none
+
+  <form class="decision-form" on.submit={await Server.decisions.decide(@decision.seen, form)}>
+    <fieldset name="choice">
+      <legend>"What will the team do?"</legend>
+      for choice in Choice.all {
+        <label>
+          <input type="radio" name="choice" value={choice} required on.change={@picked = choice}/>
+          {choice_label(feature.prompt.wording.kind, choice)}
+        </label>
+      }
+    </fieldset>
+    if @picked == :forgo and not @dependents.is_empty() {
+      <p class="alert warning">
+        "{listed(@dependents)} can't live without this. Tell them what to use instead."
+      </p>
+    }
+    <label>
+      "Why"
+      <textarea name="note" aria-label="Why" rows="2"></textarea>
+      <small>
+        "Everyone will see this. Deciding closes the feature to answers, until you reopen it."
+      </small>
+    </label>
+    <div><button class="primary">"Publish the decision"</button></div>
+  </form>
+}
