@@ -159,6 +159,28 @@ test "the overview says who hasn't been heard from" with scenarios, test_tabs {
   })
 }
 
+test "the chart ranks features by how much they'd be missed, overall or in one department"
+    with scenarios, test_tabs {
+  play(() => {
+    company = surveyed_company()
+    tab = company.lead.open_tab("/results")
+    expect tab.texts(css(".need-chart a")) == [
+      "Remote build cache", "Merge queue", "Preview environments", "Device farm",
+      "Deploy audit trail", "AI commit summaries", "Weekly build digest",
+    ]
+
+    expect tab.texts(css(".need-chart .missed")) == ["92%", "58%", "27%", "27%", "13%", "0%", "0%"]
+    expect tab.texts(css(".need-chart .enjoyed")) == ["67%", "8%", "73%", "18%", "13%", "64%", "0%"]
+    missed = tab.bounding_boxes(css(".need-chart .missed i"))
+    enjoyed = tab.bounding_boxes(css(".need-chart .enjoyed i"))
+    expect (missed[1].width / enjoyed[0].width - 58.0 / 67.0).abs() < 0.01
+
+    tab.type("Whose answers", "Mobile")
+    expect tab.texts(css(".need-chart a"))[..2] == ["Remote build cache", "Device farm"]
+    expect tab.texts(css(".need-chart .missed"))[..3] == ["100%", "100%", "33%"]
+  })
+}
+
 // ## One feature
 
 fn counts_in_row(tab: BrowserTab, row: Int) -> List<Text> {

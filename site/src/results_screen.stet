@@ -3,11 +3,12 @@ import ../../share/breakdown { DepartmentTally }
 import ../../src/results { FeatureResult, Report }
 import ./decision_views { StatusBadge }
 import ./layout { Shell }
+import ./need_chart { NeedChart }
 import ./results_table { ResultsTable }
 import ./tally_views { NeedMark, TallyBar }
 import ./words { listed }
 
-view ResultsScreen() at "/results" in Shell {
+view ResultsScreen(edit department: Text = "") at "/results" in Shell {
   live report = await Server.results.report()
 
   <title>"Results"</title>
@@ -39,6 +40,7 @@ view ResultsScreen() at "/results" in Shell {
       " A department can't live without a feature when those who'd be unhappy without it (necessity and both) outnumber each other reading. A thin result has only one or two counted answers."
     </p>
   </section>
+  <section><NeedChart report={@report} department_id={edit @department}/></section>
 }
 
 view Totals(report: Report) {

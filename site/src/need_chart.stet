@@ -1,0 +1,73 @@
+// Sets how much each feature would be missed against how much it's enjoyed.
+import ../../share/tally { Tally }
+import ../../src/results { FeatureResult, Report }
+
+// `missed` and `enjoyed` are percentages of the counted answers.
+data Line { key id: Text, name: Text, missed: Int, enjoyed: Int, counted: Int }
+
+// For an id that's no department's, this is everyone's tally.
+fn tally_for(feature: FeatureResult, department_id: Str) -> Tally {
+  feature.departments.first_where(it => it.id == department_id)?.tally else feature.overall
+}
+
+fn line_for(feature: FeatureResult, department_id: Str) -> Line? {
+  tally = tally_for(feature, department_id)
+  Line {
+    id: feature.prompt.id,
+    name: feature.prompt.wording.name,
+    missed: try tally.percent(tally.unhappy_without()),
+    enjoyed: try tally.percent(tally.pleased_with()),
+    counted: tally.counted(),
+  }
+}
+
+pub view NeedChart(report: Report, edit department_id: Text) {
+  live lines = report.features
+    .filter_map(feature => line_for(feature, @department_id))
+    .sorted_by(line => (-line.missed, -line.enjoyed))
+
+  <header>
+    <h2>"Missed, or merely liked?"</h2>
+    <select aria-label="Whose answers" value={edit @department_id}>
+      <option value="">"Everyone"</option>
+      for department in report.departments {
+        <option value={department.id}>{department.name}</option>
+      }
+    </select>
+  </header>
+  if @lines.is_empty() {
+    <p class="empty">"There are no counted answers to draw yet."</p>
+    return
+  }
+  <div class="line key" aria-hidden="true">
+    <span></span>
+    <span class="missed" data-reading="necessity">"Unhappy without it"</span>
+    <span class="enjoyed" data-reading="delight">"Pleased with it"</span>
+  </div>
+  <ol class="need-chart">
+    for line in @lines {
+      <li class="line">
+        <span class="name">
+          <a href="/results/{line.id}">{line.name}</a>
+          <small>{line.counted.with_noun("answer", "answers")}</small>
+        </span>
+        <span
+          class="missed"
+          data-reading="necessity"
+          role="img"
+          aria-label="{line.missed}% unhappy without it"
+        >
+          "{line.missed}%" <i style.--percent="{line.missed}"></i>
+        </span>
+        <span
+          class="enjoyed"
+          data-reading="delight"
+          role="img"
+          aria-label="{line.enjoyed}% pleased with it"
+        >
+          <i style.--percent="{line.enjoyed}"></i> "{line.enjoyed}%"
+        </span>
+      </li>
+    }
+  </ol>
+}
