@@ -181,6 +181,23 @@ test "the chart ranks features by how much they'd be missed, overall or in one d
   })
 }
 
+test "the spreadsheet has a row for each feature in each department" with scenarios, test_tabs {
+  play(() => {
+    company = surveyed_company()
+    rename_feature(company.lead, company.id("Remote build cache"), "=1+1")
+    tab = company.lead.open_tab("/results")
+    tab.click("Download CSV")
+    lines = tab.downloads()[0].text().replace(`"`, "").lines().map(line => Text(line))
+    expect lines.size == 1 + 8 * 4
+    expect lines[0].ends_with(
+      "Can't live without it,Necessity,Both,Delight,Irrelevant,Unwanted,Set aside"
+    )
+    expect lines[1] == "'=1+1,Might keep,Data,Both,yes,1,2,0,0,0,0"
+    expect lines[8] == "Device farm,Might keep,Web,Irrelevant,no,0,0,1,3,0,1"
+    expect lines[16] == "Merge queue,Might keep,Web,Necessity / Irrelevant,yes,2,1,0,2,0,0"
+  })
+}
+
 // ## One feature
 
 fn counts_in_row(tab: BrowserTab, row: Int) -> List<Text> {

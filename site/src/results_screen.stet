@@ -1,9 +1,11 @@
 // The lead's overview: what only one department needs, and each department's leading reading.
+import icons { Icon }
 import ../../share/breakdown { DepartmentTally }
 import ../../src/results { FeatureResult, Report }
 import ./decision_views { StatusBadge }
 import ./layout { Shell }
 import ./need_chart { NeedChart }
+import ./results_sheet { download_results }
 import ./results_table { ResultsTable }
 import ./tally_views { NeedMark, TallyBar }
 import ./words { listed }
@@ -17,6 +19,9 @@ view ResultsScreen(edit department: Text = "") at "/results" in Shell {
       <h1>"Results"</h1>
       <p>"What each department would miss, and what it merely enjoys."</p>
     </hgroup>
+    <button on.click={download_results(@report)}>
+      <Icon name={icons.download}/>"Download CSV"
+    </button>
   </header>
   if @report.features.is_empty() or @report.departments.is_empty() {
     <p class="empty">
