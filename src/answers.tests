@@ -178,6 +178,19 @@ test "an engineer changes one half of an answer, and then withdraws it" with sce
   })
 }
 
+test "a survey can be answered with the keyboard alone" with scenarios, test_tabs {
+  play(() => {
+    Survey { lead, cache, ann, .. } = small_survey()
+    queue = add_feature(lead, "Queue")
+    tab = ann.open_tab("/answer/{cache}")
+    for key in ["1", "5", "ctrl+enter", "3", "2", "6"] { tab.press(key) }
+    tab.press_in("Anything to add?", "4")  // In a comment, a digit is only a digit.
+    tab.press("ctrl+enter")
+    expect saved_reply(ann, cache) == reply_of(:pleased, :indifferent)
+    expect saved_reply(ann, queue)?.pair == Pair { with_it: :indifferent, without_it: :unhappy }
+  })
+}
+
 test "an answer is saved whatever the network does" with scenarios, test_tabs {
   play(() => {
     Survey { cache, ann, .. } = small_survey()
