@@ -43,6 +43,18 @@ test "the team adds, renames and deletes departments, and sees how many are in e
   })
 }
 
+test "on a new server, the team is shown what to do and an engineer is told why they can't answer"
+    with scenarios, test_tabs {
+  play(() => {
+    expect joined("ann")
+      .open_tab("/")
+      .is_visible("The platform team hasn't listed any departments yet.")
+    office = signed_in("lead").open_tab("/")
+    office.click("Add your company's departments.")
+    expect office.has_text(css("main"), "There are no departments yet")
+  })
+}
+
 test "an engineer chooses a department, and then another" with scenarios, test_tabs {
   play(() => {
     lead = signed_in("lead")

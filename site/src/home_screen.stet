@@ -1,5 +1,6 @@
 // The first screen has what's left to answer, and what the user has said so far.
 import icons { Icon }
+import ../../src/account
 import ../../src/answers { Question }
 import ../../src/departments
 import ./decision_views { StatusBadge }
@@ -12,6 +13,7 @@ view HomeScreen() at "/" in Shell {
   live questions = await Server.answers.questions()
   live department = await Server.departments.mine()
   live choices = await Server.departments.list()
+  live is_on_team = await Server.account.is_on_team()
 
   <title>"Your answers"</title>
   <header>
@@ -24,7 +26,9 @@ view HomeScreen() at "/" in Shell {
   </header>
   <div class="with-aside">
     <div class="stack">
-      if @department is none {
+      if @is_on_team and @choices.is_empty() {
+        <FirstSteps/>
+      } else if @department is none {
         <div class="card stack callout">
           <h2>"First, which department are you in?"</h2>
           <p>"Results are split by department, so that a small one isn't drowned out."</p>
@@ -50,6 +54,17 @@ view HomeScreen() at "/" in Shell {
         </p>
       }
     </aside>
+  </div>
+}
+
+view FirstSteps() {
+  <div class="card stack callout">
+    <h2>"Three steps start the survey"</h2>
+    <ol>
+      <li><a href="/departments">"Add your company's departments."</a></li>
+      <li><a href="/features">"List the features that you might keep or add."</a></li>
+      <li>"Send engineers this site's address, or " <a href="/people">"invite them"</a> "."</li>
+    </ol>
   </div>
 }
 
