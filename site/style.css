@@ -6,6 +6,9 @@
 .account a { display: flex; align-items: center; gap: 0.5rem; min-width: 0; color: inherit; text-decoration: none }
 .account a .wide-only { overflow: hidden; text-overflow: ellipsis; white-space: nowrap }
 
+/* At the foot of the window, a toast would cover the next answer's Save button. */
+.toasts { --toasts-inset: 0.5rem 1rem auto auto }
+
 .sign-in { width: 100%; max-width: 24rem; margin-inline: auto }
 .signed-out { visibility: hidden }
 .sign-in-again { width: 26rem; border: 0; background: none; box-shadow: none }
@@ -17,7 +20,8 @@ fieldset[name=code] { display: contents }
 .two-lines { display: grid; gap: 0.125rem; padding-block: 0.375rem }
 .two-lines small { color: var(--muted-foreground) }
 .short-form { max-width: 24rem }
-.department-picker [aria-pressed=true] { border-color: var(--primary); background: var(--selected); color: var(--primary-text) }
+.department-picker [aria-pressed=true] { background: var(--primary); color: var(--primary-foreground) }
+.callout .department-picker button { background: var(--background); box-shadow: inset 0 0 0 1px var(--input) }
 
 /* An element that names its reading gets that reading's colors: --mark for a shape, and --ink on --tint for words. */
 [data-reading] { --tint: color-mix(in oklab, var(--mark) 15%, var(--background)) }
@@ -59,9 +63,12 @@ fieldset[name=code] { display: contents }
 
 .matrix a { color: inherit; font-weight: 600; text-decoration: none }
 .matrix a:hover { color: var(--primary-text); text-decoration: underline }
-.matrix .two-lines { min-width: 8rem }
-.matrix td.tile-cell { padding: 0.4rem 0.3rem }
-.matrix th:not(:first-child) { padding-inline-start: 0.9rem }
+.matrix .two-lines { min-width: 10.5rem }
+@media (width >= 40rem) {
+  .matrix td.tile-cell { padding: 0.4rem 0.3rem }
+  .matrix th:nth-child(n + 3) { padding-inline-start: 0.9rem }
+  .matrix th:nth-child(n + 3), .matrix th:nth-child(n + 3) * { white-space: normal }
+}
 .by-department .bar { min-width: 10rem }
 
 .decisions { max-width: 46rem }

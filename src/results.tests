@@ -245,6 +245,7 @@ test "a feature's screen says who needs it, and whether it has been reworded"
 
     tab.visit("/results/{company.id("Weekly build digest")}")
     expect tab.is_visible("No department has shown that it can't live without this")
+    expect tab.is_visible("Nothing is counted yet from Security.")
     expect tab.count(css(".alert")) == 0
     tab.visit("/results/{company.id("Flaky test quarantine")}")
     expect tab.is_visible("Nothing has been counted yet")

@@ -1,4 +1,4 @@
-form { gap: 1.125rem; outline: none }
+form { position: relative; gap: 1.125rem }
 
 .feelings { display: grid; grid-template-columns: repeat(3, 1fr); gap: 0.625rem; padding: 0; border: 0 }
 .feelings legend { margin-bottom: 0.625rem; padding: 0; font-size: 1.0625rem; font-weight: 400 }

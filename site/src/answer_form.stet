@@ -29,11 +29,7 @@ pub view AnswerForm(question: Question, next: Href) {
   var draft = Draft.of(question.reply)
   var listener = shortcuts.Listener()
 
-  // The form takes the focus, so that its keys work at once.
   <form
-    aria-label="Your answer on {question.prompt.wording.name}"
-    tabindex="-1"
-    autofocus
     on.keydown={match @listener.press(event, commands) {
       some(:with_it(feeling)) => @draft.pair.with_it.set(feeling)
       some(:without_it(feeling)) => @draft.pair.without_it.set(feeling)
@@ -52,6 +48,8 @@ pub view AnswerForm(question: Question, next: Href) {
       router.push(next)
     }
   >
+    // This takes the focus so that the keys work at once. If the form did, a phone would scroll.
+    <h2 class="sr-only" tabindex="-1" autofocus>"Your answer on {question.prompt.wording.name}"</h2>
     if question.is_reworded {
       <p class="alert warning">
         "This has been reworded since you answered. Save again if you still agree."

@@ -6,3 +6,4 @@
 .steps a { flex: 1; height: 1.5rem; border-block: 0.5rem solid transparent; border-radius: 2px; background: var(--mark, var(--accent)) padding-box }
 .steps a:hover, .steps a[aria-current] { border-block-width: 0.3rem }
 .steps a[aria-current]:not([data-reading]) { --mark: var(--input) }
+.steps a[data-reading=set_aside] { background: repeating-linear-gradient(135deg, var(--mark) 0 2px, transparent 2px 5px) padding-box }

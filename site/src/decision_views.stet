@@ -69,9 +69,7 @@ view DecisionForm(feature: FeatureResult) {
     <label>
       "Why"
       <textarea name="note" aria-label="Why" rows="2"></textarea>
-      <small>
-        "Everyone will see this. Deciding closes the feature to answers, until you reopen it."
-      </small>
+      <small>"Everyone will see this, and the feature will close to answers."</small>
     </label>
     <div><button class="primary">"Publish the decision"</button></div>
   </form>

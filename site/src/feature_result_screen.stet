@@ -52,6 +52,7 @@ view FeatureResultScreen(id: Text) at "/results/{id}" in Shell {
 view Summary(feature: FeatureResult) {
   live overall = feature.overall
   live dependents = breakdown.dependents(feature.departments).map(it => it.name)
+  live unheard = breakdown.unheard(feature.departments).map(it => it.name)
 
   <div class="card stack summary">
     <h2>
@@ -63,6 +64,9 @@ view Summary(feature: FeatureResult) {
         else => "{listed(@dependents)} can't live without this"
       }
     </h2>
+    if @overall.counted() > 0 and not @unheard.is_empty() {
+      <p class="muted">"Nothing is counted yet from {listed(@unheard)}."</p>
+    }
     <TallyBar tally={@overall}/>
     <ul class="legend" aria-label="Everyone's answers">
       for reading in Reading.all {

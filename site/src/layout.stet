@@ -40,7 +40,7 @@ pub view Shell(children: view()) in Layout {
     <header>
       <a class="brand" href="/"><Icon name={icons.puzzle}/>{app_name}</a>
       <nav aria-label="Main">
-        <NavLink section=""><Icon name={icons.list_checks}/>"Your answers"</NavLink>
+        <NavLink section=""><Icon name={icons.list_checks}/>"Answers"</NavLink>
         <NavLink section="decisions"><Icon name={icons.signpost}/>"Decisions"</NavLink>
         if @is_lead {
           <NavLink section="results"><Icon name={icons.chart_bar_stacked}/>"Results"</NavLink>

@@ -3,7 +3,7 @@ import ../../share/tally { Tally }
 import ../../src/results { FeatureResult, Report }
 
 // `missed` and `enjoyed` are percentages of the counted answers.
-data Line { key id: Text, name: Text, missed: Int, enjoyed: Int, counted: Int }
+data Line { key id: Text, name: Text, missed: Int, enjoyed: Int, tally: Tally }
 
 // For an id that's no department's, this is everyone's tally.
 fn tally_for(feature: FeatureResult, department_id: Str) -> Tally {
@@ -17,7 +17,7 @@ fn line_for(feature: FeatureResult, department_id: Str) -> Line? {
     name: feature.prompt.wording.name,
     missed: try tally.percent(tally.unhappy_without()),
     enjoyed: try tally.percent(tally.pleased_with()),
-    counted: tally.counted(),
+    tally,
   }
 }
 
@@ -49,7 +49,11 @@ pub view NeedChart(report: Report, edit department_id: Text) {
       <li class="line">
         <span class="name">
           <a href="/results/{line.id}">{line.name}</a>
-          <small>{line.counted.with_noun("answer", "answers")}</small>
+          <small>
+            {line.tally.counted().with_noun("answer", "answers")} if line.tally.is_thin() {
+              ", thin"
+            }
+          </small>
         </span>
         <span
           class="missed"

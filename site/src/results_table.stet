@@ -43,12 +43,7 @@ pub view ResultsTable(report: Report) {
   live table =
     data_table.table(@rows, row => row.feature.prompt.id, @columns, default_sort: "-dependents")
 
-  <data_table.DataTable
-    table={@table}
-    label="Leading readings"
-    class="pin-first matrix"
-    cards={false}
-  >
+  <data_table.DataTable table={@table} label="Leading readings" class="pin-first matrix">
     view cell(row, field) {
       match field {
         "name" => <div class="two-lines">

@@ -5,7 +5,7 @@
 .tile:not(:has(b)) { background: none }
 .tile b { display: flex; align-items: center; gap: 0.3rem; color: var(--ink); font-size: 0.8125rem; font-weight: 600 }
 .tile b :global(svg) { width: 0.875rem; height: 0.875rem }
-.tile small { color: var(--ink, var(--muted-foreground)); font-size: 0.75rem }
+.tile small { color: var(--ink, var(--muted-foreground)); font-size: 0.75rem; white-space: normal }
 .needed { box-shadow: inset 0 0 0 1.5px var(--foreground) }
 
 .need-mark { display: inline-grid; place-items: center; width: 1rem; height: 1rem; border-radius: 50%; background: var(--foreground); color: var(--background); print-color-adjust: exact }
