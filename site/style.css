@@ -19,6 +19,7 @@ fieldset[name=code] { display: contents }
 
 .two-lines { display: grid; gap: 0.125rem; padding-block: 0.375rem }
 .two-lines small { color: var(--muted-foreground) }
+.problem { justify-items: center; align-items: center; padding: 5rem 1.25rem; text-align: center }
 .short-form { max-width: 24rem }
 .department-picker [aria-pressed=true] { background: var(--primary); color: var(--primary-foreground) }
 .callout .department-picker button { background: var(--background); box-shadow: inset 0 0 0 1px var(--input) }

@@ -1,0 +1,145 @@
+// What happens when several people act at the same moment, or call the server without the page.
+import calls { Seen }
+import tasks
+import test_tabs { css }
+import server/scenarios { anonymous, kill, start }
+import ../share/tally { Tally }
+import ./answers { answer, reply_of, saved_reply, saving, small_survey }
+import ./company { surveyed_company }
+import ./decisions { deciding }
+import ./departments { Department, add_department, engineer_in }
+import ./features { Wording, prompt_of }
+import ./main { play }
+import ./people { invited }
+import ./results { tallies }
+
+test "five engineers answer at once, and each is counted once" with scenarios {
+  play(() => {
+    survey = small_survey()
+    engineers = ["bo", "cy", "di", "ed", "flo"].map(name => engineer_in(survey.web, name))
+    change = saving(survey.ann, survey.cache, reply_of(:indifferent, :unhappy))
+    simulate(only: [], () => {
+      // Each of them sends it twice, as from two devices.
+      _ = tasks.map_index(10, i => engineers[i / 2].post_call(change))
+      expect tallies(survey.lead, survey.cache) == [Tally { necessity: 5 }]
+    })
+  })
+}
+
+test "of an answer and the deletion of its feature, exactly one succeeds" with scenarios {
+  play(() => {
+    survey = small_survey()
+    change = saving(survey.ann, survey.cache, reply_of(:pleased, :unhappy))
+    deleting = Server.features.delete(Seen.of(prompt_of(survey.lead, survey.cache)))
+    simulate(only: [], () => {
+      replies = tasks.map_index(2, i => if i == 0 {
+        survey.ann.post_call(change)
+      } else {
+        survey.lead.post_call(deleting)
+      })
+
+      (is_answered, is_deleted) = (replies[0].status() == 200, replies[1].status() == 200)
+      expect is_answered != is_deleted
+      expect survey.ann.send(Server.answers.questions()).is_empty() == is_deleted
+    })
+  })
+}
+
+test "of a move to a department and its deletion, exactly one succeeds" with scenarios {
+  play(() => {
+    survey = small_survey()
+    data = Department { id: add_department(survey.lead, "Data"), name: "Data" }
+    answer(survey.ann, survey.cache, :pleased, :unhappy)
+    simulate(only: [], () => {
+      replies = tasks.map_index(2, i => if i == 0 {
+        survey.ann.post_call(Server.departments.choose(data.id))
+      } else {
+        survey.lead.post_call(Server.departments.delete(Seen.of(data)))
+      })
+
+      expect replies.count(reply => reply.status() == 200) == 1
+      expect tallies(survey.lead, survey.cache)[0] == Tally { both: 1 }
+    })
+  })
+}
+
+test "two leads decide differently at once, and only one decision is published" with scenarios {
+  play(() => {
+    survey = small_survey()
+    leads = [copy survey.lead, invited("lee", :lead).0]
+    choices = [deciding(leads[0], survey.cache, :provide), deciding(leads[1], survey.cache, :forgo)]
+    simulate(only: [], () => {
+      saved = tasks.map_index(2, i => leads[i].post_call(choices[i]).status() == 200)
+      expect saved[0] != saved[1]
+      expect (prompt_of(survey.ann, survey.cache).decision?.choice == :provide) == saved[0]
+    })
+  })
+}
+
+test "two of the team list the same feature at once, and it's listed once" with scenarios {
+  play(() => {
+    team = [small_survey().lead, invited("pat", :team).0]
+    adding = Server.features.add(Wording { name: "Queue", kind: :proposed })
+    simulate(only: [], () => {
+      _ = tasks.map_index(2, i => team[i].post_call(adding))
+      expect team[0].send(Server.features.managed()).map(it => it.prompt.wording.name)
+        == ["Cache", "Queue"]
+    })
+  })
+}
+
+test "a hand-written request can't save half an answer, or answer as a visitor" with scenarios {
+  play(() => {
+    survey = small_survey()
+    seen =
+      `"seen":{"id":"ID","wording":{"name":"Cache","kind":"existing"}}`.replace("ID", survey.cache)
+    request = `{SEEN,"change":{"now":{"pair":{"with_it":"pleased"REST}}}}`.replace("SEEN", seen)
+    (half, whole) =
+      (request.replace("REST", ""), request.replace("REST", `,"without_it":"unhappy"`))
+    expect survey.ann.post("/_calls/answers/save", half).status() == 400
+    expect anonymous().post("/_calls/answers/save", whole).status() == 401
+    expect saved_reply(survey.ann, survey.cache) is none
+
+    expect survey.ann.post("/_calls/answers/save", whole).status() == 200
+    expect saved_reply(survey.ann, survey.cache) == reply_of(:pleased, :unhappy)
+  })
+}
+
+test "the results are the same after a restart" with scenarios {
+  play(() => {
+    lead = surveyed_company().lead
+    before = lead.send(Server.results.report())
+    kill()
+    start([])
+    expect lead.send(Server.results.report()) == before
+  })
+}
+
+test "someone who is disabled can't answer, but what they said still counts" with scenarios {
+  play(() => {
+    (survey, (bo, bo_id)) = (small_survey(), invited("bo"))
+    bo.send(Server.departments.choose(survey.web))
+    answer(bo, survey.cache, :pleased, :unhappy)
+    change = saving(bo, survey.cache, reply_of(:unhappy, :pleased))
+    survey.lead.send(Server.people.set_disabled(bo_id, true))
+    expect bo.send(change) fails e and e.kind is :signed_out
+    expect tallies(survey.lead, survey.cache) == [Tally { both: 1 }]
+  })
+}
+
+test "each role is offered just its own screens, and is told why it can't open another's"
+    with scenarios, test_tabs {
+  play(() => {
+    survey = small_survey()
+    (engineer, team) = (survey.ann.open_tab("/"), invited("pat", :team).0.open_tab("/"))
+    links = css("nav[aria-label=Main] a")
+    expect engineer.texts(links) == ["Answers", "Decisions"]
+    expect team.texts(links) == ["Answers", "Decisions", "Features", "Departments", "People"]
+    expect survey.lead.open_tab("/").texts(links).has("Results")
+
+    team.visit("/results")
+    expect team.texts(css("h1")) == ["Only a platform lead can do that."]
+    engineer.visit("/features")
+    expect engineer.texts(css("h1")) == ["You don't have permission to do that."]
+  })
+}
