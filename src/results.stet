@@ -79,6 +79,17 @@ fn summarize(
   all_departments: [Department],
   ballots: [Ballot],
 ) -> FeatureResult {
+  // No answer is lost or counted twice, and every department is reported.
+  claim result.overall.counted() + result.overall.set_aside == ballots.size
+  claim result.departments.map(it => it.id) == all_departments.map(it => it.id)
+  claim every department in result.departments {
+    every reading: Reading {
+      department.tally.count(reading) == ballots.count(
+        it => it.department_id == department.id and it.reply.pair.reading() == reading
+      )
+    }
+  }
+
   votes =
     ballots.map(ballot => Vote { department_id: ballot.department_id, pair: ballot.reply.pair })
   prompt = Prompt(id, feature)

@@ -27,18 +27,34 @@ pub fn State.headcount(self, department_id: Str) -> Int {
   @placements.count_by(it => it.department, department_id)
 }
 
+// The rules and the mutations both call the next three, so only their claims would notice a
+// mistake.
+
 pub fn State.is_unused(self, department_id: Str) -> Bool {
+  claim if result {
+    every id: Text { @placements.row(id) != department_id }
+  }
+
+  claim if result {
+    every key: AnswerKey { @answers.row(key)?.department_id != department_id }
+  }
+
   @headcount(department_id) == 0 and @answers.count_by(it => it.department, department_id) == 0
 }
 
 pub fn State.is_decided(self, feature_id: Str) -> Bool {
-  // A rule and a mutation both call this, so only this claim would notice a mistake in it.
   claim result == (@features.row(feature_id) is some(feature) and feature.decision is not none)
 
   @features.get(feature_id)?.decision is not none
 }
 
-pub fn State.answer_count(self, feature_id: Str) -> Int { @answers.count_under(feature_id) }
+pub fn State.answer_count(self, feature_id: Str) -> Int {
+  claim if result == 0 {
+    every author_id: Text { @answers.row((feature_id, author_id)) is none }
+  }
+
+  @answers.count_under(feature_id)
+}
 
 pub const database = saved_state.Database<State>.new()
 
