@@ -140,6 +140,28 @@ test "a newcomer chooses a department, and is led through the features" with sce
   })
 }
 
+test "the questions suit the feature, and its marks show where the engineer is"
+    with scenarios, test_tabs {
+  play(() => {
+    Survey { lead, cache, ann, .. } = small_survey()
+    _ = lead.send(Server.features.add(features.Wording { name: "Previews", kind: :proposed }))
+    answer(ann, cache, :pleased, :indifferent)
+    tab = ann.open_tab("/answer/{cache}")
+    expect tab.texts(css("legend")) == [
+      "How would you feel with it, if it stayed?",
+      "How would you feel without it, if it were gone?",
+    ]
+
+    tab.click("Go to Previews")
+    expect tab.texts(css("legend")) == [
+      "How would you feel with it, if it were built?",
+      "How would you feel without it, if it never came?",
+    ]
+    expect tab.name_of(css(".steps [aria-current]")) == "Go to Previews"
+    expect tab.name_of(css(".steps [data-reading=delight]")) == "Go to Cache"
+  })
+}
+
 test "half an answer isn't saved, and a contradiction is saved after a warning"
     with scenarios, test_tabs {
   play(() => {

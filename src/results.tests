@@ -130,6 +130,8 @@ test "what only one department needs is pointed out, until a second needs it too
     expect tab.texts(css(".sole-needs h3"))
       == ["Device farm", "Preview environments", "Deploy audit trail"]
     expect tab.texts(css(".sole-needs .owner")) == ["Mobile", "Web", "Security"]
+    expect tab.attribute(css(".sole-needs li:nth-child(2) .bar"), "aria-label")
+      == "3 both, 2 delight"
     expect tab.texts(css(".sole-needs p")) == [
       "3 of 3 in Mobile would be unhappy without it, and 0 of 8 elsewhere.",
       "3 of 5 in Web would be unhappy without it, and 0 of 6 elsewhere.",
@@ -219,6 +221,9 @@ test "a feature's screen has every count, and the comments without names"
       == true
 
     expect tab.texts(css("tbody strong")) == ["Data", "Mobile", "Security", "Web"]
+    expect tab.texts(css("tbody tr:has(.need-mark) strong")) == ["Mobile"]
+    expect tab.attribute(css("tbody tr:nth-child(4) .bar"), "aria-label")
+      == "1 delight, 3 irrelevant"
     expect counts_in_row(tab, 2) == ["2", "1", "0", "0", "0", "0"]
     expect counts_in_row(tab, 4) == ["0", "0", "1", "3", "0", "1"]
 
