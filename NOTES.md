@@ -32,7 +32,7 @@ Answers:
 Results:
 - Pleased both ways or unhappy both ways is set aside as contradictory, and never affects a leading reading.
 - Every other pair counts in exactly one category, and in exactly one department.
-- A department's leading reading is the one that most of its answers have. A tie is shown as a tie.
+- A department's leading reading is the commonest among its counted answers. A tie is shown as a tie.
 - A feature that only one department can't live without is pointed out, however small that department is.
 
 ## Other rules that a user would notice
