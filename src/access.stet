@@ -1,6 +1,6 @@
 // Who may see and do what. An export that takes `Staff` is for the platform team, and every other
 // test of who the user is belongs in this file.
-import server/backend { User }
+import server/backend { Staff, User }
 import server/private_rows
 import ./roles { Role }
 import ./rows { Feature, Reply }
@@ -23,13 +23,14 @@ pub fn own_reply(db: State, user: User, feature_id: Str) -> Reply? {
 
 // ## Results
 
-// Shows that the caller is a platform lead. Only this module can make one.
+// Shows that the caller is a platform lead. Only this module can make one, and only from a Staff,
+// which the server makes for whoever sent the request. So no export can claim a rank for itself.
 pub check Lead {}
 
-pub fn lead(rank: Int) -> Lead {
-  claim succeeds == (rank >= Role.lead.rank())
+pub fn lead(caller: Staff) -> Lead {
+  claim succeeds == (caller.role >= Role.lead.rank())
 
-  roles.check_is_lead(rank)
+  roles.check_is_lead(caller.role)
   Lead {}
 }
 

@@ -4,6 +4,7 @@ import server/backend { Staff, Tx }
 import ./access
 import ./features
 import ./results { Standing }
+import ./roles
 import ./rows { Decision, Feature }
 import ./state { State }
 
@@ -11,16 +12,17 @@ pub type Choice = rows.Choice
 pub type Remark = rows.Remark
 
 export mutation decide(
-  _: Staff,
+  staff: Staff,
   edit db: State,
   edit tx: Tx,
   seen: Seen<Standing>,
   choice: Choice,
   note: Remark,
 ) {
+  roles.check_is_lead(tx.role)  // The rules go by tx, and a proof can't tell that it's the staff's.
   id = seen.value.prompt.id
   seen.check_unchanged(
-    results.standing(db, access.lead(tx.role), id),
+    results.standing(db, access.lead(staff), id),
     message: "This feature, or who can't live without it, has just changed. Look again before you decide.",
   )
 
@@ -32,7 +34,7 @@ export mutation decide(
 }
 
 export mutation reopen(_: Staff, edit db: State, edit tx: Tx, seen: Seen<features.Prompt>) {
-  _ = access.lead(tx.role)
+  roles.check_is_lead(tx.role)
   id = seen.value.id
   feature = features.find(db, id)
   seen.check_unchanged(features.Prompt(id, feature))

@@ -33,7 +33,7 @@ pub data Report {
 pub data Comment { department: Text, reading: Reading?, text: Text }
 
 export query report(staff: Staff, db: State) -> Report {
-  lead = access.lead(staff.role)
+  lead = access.lead(staff)
   all_departments = departments.all(db)
   Report {
     features: db.features.all().map(row => {
@@ -50,12 +50,12 @@ pub fn standing(db: State, lead: Lead, id: Str) -> Standing {
 }
 
 export query of_feature(staff: Staff, db: State, id: Text) -> FeatureResult {
-  ballots = access.ballots(db, access.lead(staff.role), id)
+  ballots = access.ballots(db, access.lead(staff), id)
   summarize(id, features.find(db, id), departments.all(db), ballots)
 }
 
 export query comments(staff: Staff, db: State, id: Text) -> List<Comment> {
-  ballots = access.ballots(db, access.lead(staff.role), id)
+  ballots = access.ballots(db, access.lead(staff), id)
   var found = ballots.filter(ballot => not ballot.reply.comment.is_blank()).map(ballot => Comment {
     department: departments.find(db, ballot.department_id),
     reading: ballot.reply.pair.reading(),

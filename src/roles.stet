@@ -11,6 +11,10 @@ pub table Role.rank(self) -> Int {
   :lead     => 5
 }
 
+// Every rule about who may do what compares ranks, so only this would notice two roles sharing one.
+// A new account's rank is 0.
+claim 0 == Role.engineer.rank() < Role.team.rank() < Role.lead.rank()
+
 pub fn with_rank(rank: Int) -> Role {
   Role.all.filter(role => role.rank() <= rank).max_by(role => role.rank()) else :engineer
 }
