@@ -118,6 +118,23 @@ pub State is saved_state.Stored {
 
     kept_closed = tx.keeps_rule("a decided feature keeps its wording and its answers", stays_closed)
     proved require kept_closed
+
+    stays_decided = features.all_changes(before.features, (_, old_feature, new_feature) => {
+      was = old_feature else return true
+      was.decision is none or new_feature == Feature { ..was, decision: none }
+    })
+
+    kept_decided = tx.keeps_rule("all that can happen to a decision is reopening", stays_decided)
+    proved require kept_decided
+
+    // An answer is marked as outdated when its revision isn't its feature's.
+    tracks_wording = features.all_changes(before.features, (_, old_feature, new_feature) => {
+      (was, now) = (old_feature else return true, new_feature else return true)
+      now.revision == was.revision + Int(now.wording != was.wording)
+    })
+
+    kept_revisions = tx.keeps_rule("each rewording is a new revision", tracks_wording)
+    proved require kept_revisions
   }
 
   // These are proved too, and a release tests them on the rows that it starts with.

@@ -48,9 +48,10 @@ test "only the platform team can set someone else's name" {
 test "only the platform team changes the features and departments" {
   rule = "only the platform team changes the features and departments"
   id = each("cache", "data", "new")
-  expect broken_rule("pat", :team, db => db.features.put(id, feature_named("Queue"))) is none
+  queue = Feature { ..feature_named("Queue"), revision: 2 }
+  expect broken_rule("pat", :team, db => db.features.put(id, queue)) is none
   expect broken_rule("pat", :team, db => db.departments.put(id, "Games")) is none
-  expect broken_rule("ann", :engineer, db => db.features.put(id, feature_named("Queue"))) == rule
+  expect broken_rule("ann", :engineer, db => db.features.put(id, queue)) == rule
   expect broken_rule("ann", :engineer, db => db.departments.put(id, "Games")) == rule
 }
 
@@ -107,4 +108,27 @@ test "a decided feature keeps its wording and its answers" {
   author = each("ann", "bo")
   expect broken_rule(author, :engineer, db => db.answers.put(("docs", author), answer_by(author)))
     == rule
+}
+
+test "all that can happen to a decision is reopening" {
+  expect broken_rule("lee", :lead, db => db.features.put("docs", feature_named("Docs"))) is none
+
+  published = decided("Docs").decision else panic("it's decided")
+  replacement = each(
+    Decision { ..published, choice: :forgo },
+    Decision { ..published, note: "On second thoughts" },
+    Decision { ..published, decided_at: Moment.epoch() + 1s },
+  )
+  replaced = Feature { ..decided("Docs"), decision: replacement }
+  expect broken_rule("lee", :lead, db => db.features.put("docs", replaced))
+    == "all that can happen to a decision is reopening"
+}
+
+test "each rewording is a new revision" {
+  rule = "each rewording is a new revision"
+  reworded = Feature { ..feature_named("Queue"), revision: 2 }
+  expect broken_rule("pat", :team, db => db.features.put("cache", reworded)) is none
+  expect broken_rule("pat", :team, db => db.features.put("cache", feature_named("Queue"))) == rule
+  not_reworded = Feature { ..feature_named("Cache"), revision: 2 }
+  expect broken_rule("pat", :team, db => db.features.put("cache", not_reworded)) == rule
 }
