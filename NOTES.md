@@ -6,6 +6,7 @@ Each has an answer for today, which the owner may want to change.
 - **Which pair is which reading?** The brief names five readings and two contradictions. The app uses the usual Kano table, below, so the three pairs that prefer life without a feature are all "unwanted".
 - **When can't a department live without a feature?** When its people who'd be unhappy without it (necessity and both, added together) outnumber those of each other reading. So a department whose need is split between necessity and both isn't overlooked, even if "irrelevant" leads.
 - **Are answers anonymous?** No. No screen puts a name to an answer, but small departments aren't hidden, since finding their needs is the point. A lead may be able to tell who said what in one, and engineers are told so.
+- **Where does an answer count if its author moved while the feature was decided, and it's then reopened?** In the old department, until its author saves it again or next chooses a department. Moving it at the reopening would have a lead change someone else's answer, and would change the figures that the decision rested on before anyone had answered again.
 - **Does the rest of the platform team see results?** No, only leads do. The team sees how many have answered each feature.
 - **May the platform team and leads answer?** Yes, like anyone else, once they've chosen a department.
 
@@ -27,7 +28,8 @@ Answers:
 - Only I can give, change or withdraw my answer. Not even a lead can, by deleting its feature or its department.
 - Both halves of my answer are saved together, or neither is.
 - I have at most one answer for each feature.
-- Once a feature is decided, its wording and its answers stay as they were, unless a lead reopens it.
+- An answer is saved in its author's department. When I change department, my answers on open features move with me, and nothing else about them changes.
+- Once a feature is decided, its decision, its wording and its answers stay as they were, unless a lead reopens it. So those answers stay where they were counted, even if their authors move.
 
 Results:
 - Pleased both ways or unhappy both ways is set aside as contradictory, and never affects a leading reading.
@@ -38,7 +40,6 @@ Results:
 ## Other rules that a user would notice
 - A contradictory pair can be saved. Its author is warned first.
 - An answer may have a comment, which leads read beside its department and its reading.
-- When I change department, my answers on open features move with me. Those on decided features stay where they were counted.
 - An answer is refused if its feature has been reworded since I read it. Answers that were already saved still count, and both their authors and the leads are told that the wording has changed.
 - A decision is refused if the wording, or the departments that can't live without the feature, have changed since the lead looked.
 - A feature can be deleted only while it's open and has no answers. A department can be deleted only while it has no people and no answers.

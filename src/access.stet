@@ -9,8 +9,6 @@ import ./state { State }
 // Everyone who is signed in may read every feature. They come in the order that they were listed.
 pub fn features(db: State, _user: User) -> List<(Text, Feature)> { db.features.all().to_list() }
 
-pub fn own_department_id(db: State, user: User) -> Text? { db.placements.get(user.id) }
-
 // What the user said about a feature, if anything.
 pub fn own_reply(db: State, user: User, feature_id: Str) -> Reply? {
   claim if result is not none {

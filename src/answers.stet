@@ -60,8 +60,8 @@ export mutation save(
     message: "This feature has just been reworded. Read it again, and then save.",
   )
 
-  department =
-    departments.own(db, user) else fail calls.invalid("Choose your department before you answer.")
+  department = departments.chosen_by(db, tx.user_id)
+    else fail calls.invalid("Choose your department before you answer.")
   reply =
     change.over(access.own_reply(db, user, id)) else fail calls.invalid("Answer both questions.")
   answer = Answer {

@@ -63,6 +63,28 @@ test "someone who moves leaves their answers on decided features behind" with sc
   })
 }
 
+test "after a reopening, an answer stays behind until its author saves it or chooses a department"
+    with scenarios {
+  play(() => {
+    survey = small_survey()
+    (lead, cache, ann) = (survey.lead, survey.cache, survey.ann)
+    data = add_department(lead, "Data")
+    answer(ann, cache, :pleased, :unhappy)
+    lead.send(deciding(lead, cache, :provide))
+    ann.send(Server.departments.choose(data))
+    lead.send(Server.decisions.reopen(Seen.of(prompt_of(lead, cache))))
+    expect tallies(lead, cache) == [Tally {}, Tally { both: 1 }]
+
+    if each(true, false) {
+      answer(ann, cache, :pleased, :unhappy)
+    } else {
+      ann.send(Server.departments.choose(data))
+    }
+
+    expect tallies(lead, cache) == [Tally { both: 1 }, Tally {}]
+  })
+}
+
 test "a feature isn't retired by a lead who hasn't seen that a department needs it" with scenarios {
   play(() => {
     survey = small_survey()

@@ -2,8 +2,7 @@
 import calls { Edit, Seen }
 import unicode
 import server/backend { Staff, Tx, User }
-import ./access
-import ./rows
+import ./rows { Answer, AnswerKey }
 import ./state { State }
 
 pub type DepartmentName = rows.DepartmentName
@@ -20,19 +19,44 @@ pub fn all(db: State) -> List<Department> {
 
 export query list(_user: User, db: State) -> List<Department> { all(db) }
 
-export query mine(user: User, db: State) -> Department? { own(db, user) }
+export query mine(user: User, db: State) -> Department? { chosen_by(db, user.id) }
 
-pub fn own(db: State, user: User) -> Department? {
-  id = try access.own_department_id(db, user)
+pub fn chosen_by(db: State, user_id: Str) -> Department? {
+  id = try db.placements.get(user_id)
   Department { id, name: find(db, id) }
 }
 
 export mutation choose(edit db: State, edit tx: Tx, id: Text) {
+  claim succeeds == (old db).departments.has(id)
+  claim if succeeds { db.placements.row(tx.user_id) == id }
+
+  // No answer is added or lost, and the only difference is where the user's open ones count.
+  claim if succeeds {
+    every key: AnswerKey {
+      is_open = db.features.row(key.0) is some(feature) and feature.decision is none
+      if key.1 == tx.user_id and is_open and (old db).answers.row(key) is some(was) {
+        db.answers.row(key) == Answer { ..was, department_id: id }
+      } else {
+        db.answers.row(key) == (old db).answers.row(key)
+      }
+    }
+  }
+
   if not db.departments.has(id) { fail gone() }
   db.placements.put(tx.user_id, id)
 
   // Their answers move with them, unless a decision already rests on them.
-  for feature_id in db.features.all().keys() {
+  feature_ids = db.features.all().keys()
+  for done, feature_id in feature_ids {
+    invariant every key: AnswerKey {
+      is_moved = key.1 == tx.user_id and feature_ids[..done].has(key.0) and not db.is_decided(key.0)
+      if is_moved and (old db).answers.row(key) is some(was) {
+        db.answers.row(key) == Answer { ..was, department_id: id }
+      } else {
+        db.answers.row(key) == (old db).answers.row(key)
+      }
+    }
+
     if db.is_decided(feature_id) { continue }
     _ = db.answers.update((feature_id, tx.user_id), answer => { answer.department_id = id })
   }

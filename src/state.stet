@@ -135,6 +135,24 @@ pub State is saved_state.Stored {
 
     kept_revisions = tx.keeps_rule("each rewording is a new revision", tracks_wording)
     proved require kept_revisions
+
+    is_filed_right = answers.all_changes(before.answers, ((_, author_id), _, answer) => {
+      answer is none or answer?.department_id == placements.get(author_id)
+    })
+
+    kept_filing = tx.keeps_rule("an answer is saved in its author's department", is_filed_right)
+    proved require kept_filing
+
+    answers_follow = placements.all_changes(before.placements, (author_id, _, placement) => {
+      department_id = placement else return true
+      features.all().keys().all(id => {
+        was = before.answers.get((id, author_id)) else return true
+        before.is_decided(id) or answers.get((id, author_id)) == Answer { ..was, department_id }
+      })
+    })
+
+    kept_moves = tx.keeps_rule("my open answers move with me, just as they are", answers_follow)
+    proved require kept_moves
   }
 
   // These are proved too, and a release tests them on the rows that it starts with.

@@ -19,12 +19,14 @@ fn answer_by(owner: Str, department_id: Str = "web") -> Answer {
 }
 
 // Ann is in Web. Bo has answered about both features, for Mobile, and nobody is in that any more.
+// Di's department doesn't exist, which no change could bring about.
 fn sample_state() -> State {
   var sample = State {}
   sample.features.insert("cache", feature_named("Cache"))
   sample.features.insert("docs", decided("Docs"))
   for id in ["web", "data", "mobile"] { sample.departments.insert(id, id) }
   sample.placements.insert("ann", "web")
+  sample.placements.insert("di", "lost")
   for id in ["cache", "docs"] { sample.answers.insert((id, "bo"), answer_by("bo", "mobile")) }
   sample
 }
@@ -68,9 +70,9 @@ test "a department that's in use exists" {
   expect broken_rule("ann", :engineer, db => db.placements.put("ann", "nowhere")) == rule
   expect broken_rule("pat", :team, db => db.departments.remove("mobile")) == rule
   expect broken_rule(
-    "bo",
+    "di",
     :engineer,
-    db => db.answers.put(("cache", "bo"), answer_by("bo", "nowhere")),
+    db => db.answers.put(("cache", "di"), answer_by("di", "lost")),
   ) == rule
 }
 
@@ -85,6 +87,33 @@ test "only I can give, change or withdraw my answer" {
   expect broken_rule("ann", role, db => db.answers.put(("cache", "ann"), answer_by("bo"))) == rule
   theirs = answer_by(each("ann", "bo"))
   expect broken_rule("ann", role, db => db.answers.put(("cache", each("bo", "cy")), theirs)) == rule
+}
+
+test "an answer is saved in its author's department" {
+  (author, department_id) = each(("ann", "data"), ("bo", "web"))  // Bo hasn't got one.
+  answer = answer_by(author, department_id)
+  expect broken_rule(author, :engineer, db => db.answers.put(("cache", author), answer))
+    == "an answer is saved in its author's department"
+}
+
+// Bo moves to Web, and leaves this as his answer about the open feature.
+fn broken_by_move(answer: Answer?) -> Text? {
+  broken_rule("bo", :engineer, db => {
+    db.placements.put("bo", "web")
+    db.answers.remove(("cache", "bo"))
+    if answer is some(kept) { db.answers.put(("cache", "bo"), kept) }
+  })
+}
+
+test "my open answers move with me, just as they are" {
+  rule = "my open answers move with me, just as they are"
+  moved = answer_by("bo", "web")
+  expect broken_by_move(moved) is none
+  expect broken_by_move(answer_by("bo", "mobile")) == rule
+  expect broken_by_move(none) == rule
+  expect broken_by_move(Answer { ..moved, revision: 2 }) == rule
+  other_reply = Reply { pair: Pair { with_it: :unhappy, without_it: :pleased } }
+  expect broken_by_move(Answer { ..moved, reply: Private("bo", other_reply) }) == rule
 }
 
 test "a feature that has answers exists" {
