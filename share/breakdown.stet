@@ -14,12 +14,22 @@ pub fn DepartmentTally.new(id: Str, name: Str, votes: [Vote]) -> DepartmentTally
       == votes.count(vote => vote.department_id == id and vote.pair.reading() == reading)
   }
 
+  claim result.tally.set_aside
+    == votes.count(vote => vote.department_id == id and vote.pair.reading() is none)
+
   pairs = votes.filter(vote => vote.department_id == id).map(vote => vote.pair)
   DepartmentTally { id, name, tally: Tally.of(pairs) }
 }
 
 // The departments that can't live without the feature.
 pub fn dependents(departments: [DepartmentTally]) -> List<DepartmentTally> {
+  claim every department: DepartmentTally {
+    result.has(department)
+      == (departments.has(department) and department.tally.cannot_live_without())
+  }
+
+  claim result.size == departments.count(it => it.tally.cannot_live_without())
+
   departments.filter(department => department.tally.cannot_live_without())
 }
 
@@ -34,5 +44,11 @@ pub fn sole_dependent(departments: [DepartmentTally]) -> DepartmentTally? {
 
 // The departments with no counted answer, which might turn out to need the feature too.
 pub fn unheard(departments: [DepartmentTally]) -> List<DepartmentTally> {
+  claim every department: DepartmentTally {
+    result.has(department)
+      == (departments.has(department)
+        and every reading: Reading { department.tally.count(reading) == 0 })
+  }
+
   departments.filter(department => department.tally.counted() == 0)
 }

@@ -21,6 +21,12 @@ pub fn Tally.of(pairs: [Pair]) -> Tally {
     result.count(reading) == pairs.count(pair => pair.reading() == reading)
   }
 
+  // The page's "would be unhappy without it" and "pleased with it" are what people really said.
+  claim result.unhappy_without()
+    == pairs.count(pair => pair.without_it == :unhappy and pair.with_it != :unhappy)
+  claim result.pleased_with()
+    == pairs.count(pair => pair.with_it == :pleased and pair.without_it != :pleased)
+
   var tally = Tally {}
   for pair in pairs {
     match pair.reading() {
@@ -49,7 +55,11 @@ pub fn Tally.count(self, reading: Reading) -> Int {
 // How many answers weren't set aside.
 pub fn Tally.counted(self) -> Int { @necessity + @both + @delight + @irrelevant + @unwanted }
 
-pub fn Tally.is_thin(self) -> Bool { 0 < @counted() < enough_answers }
+pub fn Tally.is_thin(self) -> Bool {
+  claim result == (@counted() == 1 or @counted() == 2)
+
+  0 < @counted() < enough_answers
+}
 
 pub fn Tally.unhappy_without(self) -> Int { @necessity + @both }
 pub fn Tally.pleased_with(self) -> Int { @delight + @both }
@@ -81,6 +91,11 @@ pub fn Tally.cannot_live_without(self) -> Bool {
 
 // `part` as a share of the counted answers, to the nearest whole percent.
 pub fn Tally.percent(self, part: Int) -> Int? {
+  claim (result is none) == (@counted() == 0)
+  claim if part >= 0 and result is some(share) {
+    (2 * share - 1) * @counted() <= 200 * part < (2 * share + 1) * @counted()
+  }
+
   whole = @counted()
   if whole == 0 { none } else { (200 * part + whole) / (2 * whole) }
 }

@@ -90,6 +90,14 @@ fn summarize(
     }
   }
 
+  claim every department in result.departments {
+    department.tally.set_aside
+      == ballots.count(it => it.department_id == department.id and it.reply.pair.reading() is none)
+  }
+
+  claim result.standing.dependents
+    == result.departments.filter(it => it.tally.cannot_live_without()).map(it => it.id)
+
   votes =
     ballots.map(ballot => Vote { department_id: ballot.department_id, pair: ballot.reply.pair })
   prompt = Prompt(id, feature)
