@@ -14,7 +14,16 @@ pub data ManagedDepartment { department: Department, headcount: Int, may_delete:
 
 // In alphabetical order.
 pub fn all(db: State) -> List<Department> {
-  db.departments.all_by(it => it.name).map(row => Department { id: row.key(), name: row.value() })
+  // Every department is there, once.
+  claim every department in result { db.departments.row(department.id) == department.name }
+  claim every id: Text {
+    db.departments.row(id) is none or result.any(it => it.id == id)
+  }
+
+  claim result.all_distinct(it => it.id)
+
+  listed = db.departments.all().to_list().map(((id, name)) => Department { id, name })
+  listed.sorted_by(it => unicode.name_key(it.name))
 }
 
 export query list(_user: User, db: State) -> List<Department> { all(db) }

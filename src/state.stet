@@ -56,6 +56,17 @@ pub fn State.answer_count(self, feature_id: Str) -> Int {
   @answers.count_under(feature_id)
 }
 
+// Every answer has a feature and a department to be counted under. The invariants keep this true.
+pub spec fn State.is_valid(self) -> Bool {
+  every key: AnswerKey {
+    if @answers.row(key) is some(answer) {
+      @features.row(key.0) is not none and @departments.row(answer.department_id) is not none
+    }
+  }
+}
+
+pub proof fn new_state_is_valid() { claim State {}.is_valid() }
+
 pub const database = saved_state.Database<State>.new()
 
 // Users sign in with an email address that they've shown is theirs. Their session is in a cookie.
@@ -186,5 +197,23 @@ pub State is saved_state.Stored {
       )
     kept_features = checks.keeps_rule("a feature that has answers exists", features_exist)
     proved require kept_features
+
+    prove if checks.have_passed() {
+      every key: AnswerKey {
+        if answers.row(key) is not none and before.answers.row(key) is none {
+          features.row(key.0) is not none
+        }
+      }
+    }
+
+    prove if checks.have_passed() {
+      every key: AnswerKey {
+        if answers.row(key) is some(answer) and before.answers.row(key) is none {
+          departments.row(answer.department_id) is not none
+        }
+      }
+    }
+
+    proved require if before.is_valid() and checks.have_passed() { after.is_valid() }
   }
 }
