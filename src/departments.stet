@@ -12,15 +12,18 @@ pub data Department { key id: Text, name: DepartmentName }
 // A department as the platform team sees it.
 pub data ManagedDepartment { department: Department, headcount: Int, may_delete: Bool }
 
+// Whether the list has every department once, and nothing else.
+pub spec fn is_full_list(db: State, listed: [Department]) -> Bool {
+  listed.all_distinct(it => it.id)
+    and every department in listed { db.departments.row(department.id) == department.name }
+    and every id: Text {
+      db.departments.row(id) is none or listed.any(it => it.id == id)
+    }
+}
+
 // In alphabetical order.
 pub fn all(db: State) -> List<Department> {
-  // Every department is there, once.
-  claim every department in result { db.departments.row(department.id) == department.name }
-  claim every id: Text {
-    db.departments.row(id) is none or result.any(it => it.id == id)
-  }
-
-  claim result.all_distinct(it => it.id)
+  claim is_full_list(db, result)
 
   listed = db.departments.all().to_list().map(((id, name)) => Department { id, name })
   listed.sorted_by(it => unicode.name_key(it.name))

@@ -6,6 +6,8 @@ import ../share/tally { Tally }
 import ./access { Ballot, Lead }
 import ./departments { Department }
 import ./features { Prompt }
+import ./figures
+import ./roles { Role }
 import ./rows { Feature }
 import ./state { State }
 
@@ -33,12 +35,23 @@ pub data Report {
 pub data Comment { department: Text, reading: Reading?, text: Text }
 
 export query report(staff: Staff, db: State) -> Report {
+  claim succeeds == (staff.role >= Role.lead.rank())
+  claim if succeeds {
+    result.features.map(it => it.prompt.id) == db.features.entries().map(row => row.0)
+  }
+
+  claim if succeeds {
+    every shown in result.features { figures.is_true_result(db, shown) }
+  }
+
+  claim if succeeds { departments.is_full_list(db, result.departments) }
+
   lead = access.lead(staff)
   all_departments = departments.all(db)
   Report {
-    features: db.features.all().map(row => {
-      summarize(row.key(), row.value(), all_departments, access.ballots(db, lead, row.key()))
-    }),
+    features: db.features.all()
+      .to_list()
+      .map(((id, feature)) => { work_out(db, lead, id, feature, all_departments) }),
     departments: all_departments,
     headcount: db.placements.size(),
     respondents: Set.of(db.answers.all().keys().map(((_, author_id)) => copy author_id)).size,
@@ -46,12 +59,22 @@ export query report(staff: Staff, db: State) -> Report {
 }
 
 pub fn standing(db: State, lead: Lead, id: Str) -> Standing {
-  summarize(id, features.find(db, id), departments.all(db), access.ballots(db, lead, id)).standing
+  claim succeeds == db.features.has(id)
+  claim if succeeds {
+    result.prompt.id == id and figures.is_true_standing(db, result)
+  }
+
+  work_out(db, lead, id, features.find(db, id), departments.all(db)).standing
 }
 
 export query of_feature(staff: Staff, db: State, id: Text) -> FeatureResult {
-  ballots = access.ballots(db, access.lead(staff), id)
-  summarize(id, features.find(db, id), departments.all(db), ballots)
+  claim succeeds == (staff.role >= Role.lead.rank() and db.features.has(id))
+  claim if succeeds {
+    result.prompt.id == id and figures.is_true_result(db, result)
+  }
+
+  lead = access.lead(staff)
+  work_out(db, lead, id, features.find(db, id), departments.all(db))
 }
 
 export query comments(staff: Staff, db: State, id: Text) -> List<Comment> {
@@ -73,6 +96,42 @@ export query comments(staff: Staff, db: State, id: Text) -> List<Comment> {
   found
 }
 
+fn work_out(
+  db: State,
+  lead: Lead,
+  id: Str,
+  feature: Feature,
+  all_departments: [Department],
+) -> FeatureResult {
+  proved require db.features.row(id) == feature and departments.is_full_list(db, all_departments)
+  claim result.prompt.id == id and figures.is_true_result(db, result)
+
+  ballots = access.ballots(db, lead, id)
+  shown = summarize(id, feature, all_departments, ballots)
+  prove identical(ballots[..], access.saved_ballots(db, id))
+  prove shown.departments.size == all_departments.size
+  prove every i, it in shown.departments { it.id == all_departments[i].id }
+  prove every it in shown.departments {
+    db.departments.row(it.id) == it.name and figures.counts_its_own(it, ballots)
+  }
+
+  prove every other: Text {
+    db.departments.row(other) is none or shown.departments.any(it => it.id == other)
+  }
+
+  prove every it in shown.departments {
+    it.tally.cannot_live_without() == figures.cannot_live_without(it.id, ballots)
+  }
+
+  prove every other: Text {
+    shown.standing.dependents.has(other)
+      == shown.departments.any(it => it.id == other and it.tally.cannot_live_without())
+  }
+
+  prove figures.is_true_standing(db, shown.standing)
+  shown
+}
+
 fn summarize(
   id: Str,
   feature: Feature,
@@ -81,18 +140,10 @@ fn summarize(
 ) -> FeatureResult {
   // No answer is lost or counted twice, and every department is reported.
   claim result.overall.counted() + result.overall.set_aside == ballots.size
+  claim figures.counts_all(result.overall, ballots)
   claim result.departments.map(it => it.id) == all_departments.map(it => it.id)
-  claim every department in result.departments {
-    every reading: Reading {
-      department.tally.count(reading) == ballots.count(
-        it => it.department_id == department.id and it.reply.pair.reading() == reading
-      )
-    }
-  }
-
-  claim every department in result.departments {
-    department.tally.set_aside
-      == ballots.count(it => it.department_id == department.id and it.reply.pair.reading() is none)
+  claim every i, department in result.departments {
+    department.name == all_departments[i].name and figures.counts_its_own(department, ballots)
   }
 
   claim result.standing.dependents
