@@ -5,7 +5,7 @@ import ../share/readings { Reading }
 import ../share/tally { Tally }
 import ./access { Ballot, saved_ballots }
 import ./features { Prompt }
-import ./results { FeatureResult, Standing }
+import ./results { Comment, FeatureResult, Standing }
 import ./state { State }
 
 // In these two, a reading of none stands for what's set aside.
@@ -63,4 +63,63 @@ pub spec fn is_true_result(db: State, shown: FeatureResult) -> Bool {
     and every department in shown.departments {
       db.departments.row(department.id) == department.name and counts_its_own(department, ballots)
     }
+}
+
+// ## No answer falls between departments, or counts in two
+
+pub spec fn departments_add_up(shown: FeatureResult) -> Bool {
+  shown.departments.sum(it => it.tally.set_aside) == shown.overall.set_aside
+    and every reading: Reading {
+      shown.departments.sum(it => it.tally.count(reading)) == shown.overall.count(reading)
+    }
+}
+
+pub proof fn true_results_add_up(db: State, shown: FeatureResult) {
+  require db.is_valid(), is_true_result(db, shown)
+  claim departments_add_up(shown)
+
+  ballots = saved_ballots(db, shown.prompt.id)
+  prove every ballot in ballots { db.departments.row(ballot.department_id) is not none }
+  prove every ballot in ballots {
+    shown.departments.count(it => it.id == ballot.department_id) == 1
+  }
+
+  counts_add_up(shown.departments, ballots, none)
+  prove every reading: Reading {
+    shown.departments.sum(it => it.tally.count(reading)) == shown.overall.count(reading)
+  } by {
+    counts_add_up(shown.departments, ballots, reading)
+  }
+}
+
+proof fn counts_add_up(departments: [DepartmentTally], ballots: [Ballot], reading: Reading?) {
+  require every ballot in ballots { departments.count(it => it.id == ballot.department_id) == 1 }
+  claim departments.sum(it => count_in(ballots, it.id, reading)) == count_overall(ballots, reading)
+
+  // Each ballot that has this reading adds 1 to its own department, and 0 to the others.
+  sum_by_rows_or_columns(
+    departments,
+    ballots,
+    (it, ballot) => Int(ballot.department_id == it.id and ballot.reply.pair.reading() == reading),
+    it => count_in(ballots, it.id, reading),
+    ballot => Int(ballot.reply.pair.reading() == reading),
+  )
+}
+
+// ## Comments
+
+pub spec fn saved_comments(db: State, feature_id: Str) -> [Comment] {
+  saved_ballots(db, feature_id).filter(it => not it.reply.comment.is_blank()).map(it => Comment {
+    department: db.departments.row(it.department_id) else "",
+    reading: it.reply.pair.reading(),
+    text: it.reply.comment,
+  })
+}
+
+// They go by department, then by reading, and then by text. So only identical comments can tie.
+pub spec fn may_precede(first: Comment, second: Comment) -> Bool {
+  if first.department != second.department { return first.department < second.department }
+  if first.reading == second.reading { return first.text <= second.text }
+  later = second.reading else return true
+  first.reading is some(earlier) and Int(earlier) < Int(later)
 }

@@ -44,6 +44,10 @@ export query report(staff: Staff, db: State) -> Report {
     every shown in result.features { figures.is_true_result(db, shown) }
   }
 
+  claim if succeeds and db.is_valid() {
+    every shown in result.features { figures.departments_add_up(shown) }
+  }
+
   claim if succeeds { departments.is_full_list(db, result.departments) }
 
   lead = access.lead(staff)
@@ -73,11 +77,22 @@ export query of_feature(staff: Staff, db: State, id: Text) -> FeatureResult {
     result.prompt.id == id and figures.is_true_result(db, result)
   }
 
+  claim if succeeds and db.is_valid() { figures.departments_add_up(result) }
+
   lead = access.lead(staff)
   work_out(db, lead, id, features.find(db, id), departments.all(db))
 }
 
 export query comments(staff: Staff, db: State, id: Text) -> List<Comment> {
+  claim if succeeds { staff.role >= Role.lead.rank() }
+  claim if staff.role >= Role.lead.rank() and db.is_valid() { succeeds }
+  claim if succeeds { is_permutation(result, figures.saved_comments(db, id)) }
+
+  // Their order goes by nothing but what they show, so it can't point to who wrote which.
+  claim if succeeds {
+    every i in 1..result.size { figures.may_precede(result[i - 1], result[i]) }
+  }
+
   ballots = access.ballots(db, access.lead(staff), id)
   var found = ballots.filter(ballot => not ballot.reply.comment.is_blank()).map(ballot => Comment {
     department: departments.find(db, ballot.department_id),
@@ -105,6 +120,9 @@ fn work_out(
 ) -> FeatureResult {
   proved require db.features.row(id) == feature and departments.is_full_list(db, all_departments)
   claim result.prompt.id == id and figures.is_true_result(db, result)
+  claim if db.is_valid() { figures.departments_add_up(result) } by {
+    figures.true_results_add_up(db, result)
+  }
 
   ballots = access.ballots(db, lead, id)
   shown = summarize(id, feature, all_departments, ballots)
