@@ -15,6 +15,10 @@ pub fn own_reply(db: State, user: User, feature_id: Str) -> Reply? {
     db.answers.row((feature_id, user.id))?.reply.owner == user.id
   }
 
+  claim every reply: Reply {
+    (result == reply) == (db.answers.row((feature_id, user.id))?.reply == Private(user.id, reply))
+  }
+
   answer = try db.answers.get((feature_id, user.id))
   copy answer.reply.read(private_rows.read_as(user.id))
 }

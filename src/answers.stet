@@ -53,6 +53,39 @@ export mutation save(
   seen: Seen<Prompt>,
   change: Edit<Reply?>,
 ) -> Reply? {
+  spec key = (seen.value.id, old tx.user_id)
+  spec shown = (old db).features.row(seen.value.id)
+  spec is_as_seen = shown is some(it)
+    and it.decision is none
+    and seen.value == Prompt { id: seen.value.id, wording: it.wording, decision: none }
+
+  // What's saved is what was sent, and it's about the wording that its author read.
+  claim if succeeds {
+    is_as_seen
+      and result is some(sent)
+      and db.answers.row(key) is some(saved)
+      and saved.reply == Private(tx.user_id, sent)
+      and saved.revision == shown?.revision
+  }
+
+  claim if succeeds {
+    every was: Reply?, sent: Reply? {
+      if identical(change, Edit.of(was, sent)) { result == sent }
+    }
+  }
+
+  claim db.answers.differs_only_at((old db).answers, key)
+
+  // An up-to-date page is never refused, whichever pair it sends.
+  claim every sent: Reply {
+    if is_as_seen
+        and identical(change, Edit.of(access.own_reply(old db, user, seen.value.id), some(sent)))
+        and (old db).placements.row(tx.user_id) is some(department_id)
+        and (old db).departments.has(department_id) {
+      succeeds
+    }
+  }
+
   id = seen.value.id
   feature = features.find_open(db, id)
   seen.check_unchanged(
@@ -75,6 +108,16 @@ export mutation save(
 }
 
 export mutation withdraw(user: User, edit db: State, edit tx: Tx, seen: Seen<SavedReply>) {
+  spec id = seen.value.feature_id
+  claim db.answers.differs_only_at((old db).answers, (id, tx.user_id))
+  claim if access.own_reply(old db, user, id) == seen.value.reply
+      and (old db).features.has(id)
+      and not (old db).is_decided(id) {
+    succeeds and db.answers.row((id, tx.user_id)) is none
+  } else {
+    identical(db.answers, (old db).answers)
+  }
+
   feature_id = seen.value.feature_id
   reply = access.own_reply(db, user, feature_id) else return
   _ = features.find_open(db, feature_id)

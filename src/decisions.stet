@@ -3,6 +3,7 @@ import calls { Seen }
 import server/backend { Staff, Tx }
 import ./access
 import ./features
+import ./figures
 import ./results { Standing }
 import ./roles
 import ./rows { Decision, Feature }
@@ -19,6 +20,14 @@ export mutation decide(
   choice: Choice,
   note: Remark,
 ) {
+  // The lead saw the wording as it is, and just the departments that can't live without it now.
+  claim if succeeds { figures.is_true_standing(old db, seen.value) }
+  claim if succeeds {
+    db.features.row(seen.value.prompt.id)?.decision == Decision { choice, note, decided_at: tx.now }
+  }
+
+  claim db.features.differs_only_at((old db).features, seen.value.prompt.id)
+
   roles.check_is_lead(tx.role)  // The rules go by tx, and a proof can't tell that it's the staff's.
   id = seen.value.prompt.id
   seen.check_unchanged(
@@ -34,6 +43,14 @@ export mutation decide(
 }
 
 export mutation reopen(_: Staff, edit db: State, edit tx: Tx, seen: Seen<features.Prompt>) {
+  // It's only ever the decision that the lead saw that's removed.
+  claim if succeeds {
+    (old db).features.row(seen.value.id)?.decision == seen.value.decision
+      and not db.is_decided(seen.value.id)
+  }
+
+  claim db.features.differs_only_at((old db).features, seen.value.id)
+
   roles.check_is_lead(tx.role)
   id = seen.value.id
   feature = features.find(db, id)
