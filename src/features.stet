@@ -33,9 +33,9 @@ pub fn find_open(db: State, id: Str) -> Feature {
 pub data ManagedFeature { prompt: Prompt, answer_count: Int }
 
 export query managed(_: Staff, db: State) -> List<ManagedFeature> {
-  db.features.all().map(row => ManagedFeature {
-    prompt: Prompt(row.key(), row.value()),
-    answer_count: db.answer_count(row.key()),
+  db.features.all().to_list().map(((id, feature)) => ManagedFeature {
+    prompt: Prompt(id, feature),
+    answer_count: db.answer_count(id),
   })
 }
 
