@@ -5,8 +5,8 @@ import server/two_worlds
 import ./account { joined, signed_in }
 import ./answers { answer, reply_of, saving, small_survey }
 import ./decisions { deciding }
-import ./departments { add_department, engineer_in }
-import ./features { add_feature }
+import ./departments { Department, add_department, engineer_in }
+import ./features { add_feature, prompt_of }
 import ./main { play }
 import ./people { invited }
 
@@ -52,6 +52,13 @@ test "neither a colleague nor the platform team can tell what an engineer answer
       () => ann.post_call(saving(ann, survey.cache, reply_of(:pleased, :unhappy, "Vital"))),
       () => ann.post_call(saving(ann, survey.cache, reply_of(:unhappy, :pleased, "Awful"))),
     )
+
+    // The test can't make up these two, since what was seen has to agree with what's saved.
+    _ = pat.post_call(Server.features.delete(Seen.of(prompt_of(pat, survey.cache))))
+    _ = pat.post_call(Server.departments.delete(Seen.of(Department {
+      id: survey.web,
+      name: "Web",
+    })))
 
     pat.send(Server.departments.choose(survey.web))
     for outsider in [bo, pat] { answer(outsider, survey.cache, :pleased, :unhappy) }

@@ -76,6 +76,65 @@ test "two leads decide differently at once, and only one decision is published" 
   })
 }
 
+test "of an answer that shows a need and a decision that overlooks it, exactly one succeeds"
+    with scenarios {
+  play(() => {
+    survey = small_survey()
+    change = saving(survey.ann, survey.cache, reply_of(:indifferent, :unhappy))
+    retiring = deciding(survey.lead, survey.cache, :forgo)
+    simulate(only: [], () => {
+      saved = tasks.map_index(2, i => if i == 0 {
+        survey.ann.post_call(change).status() == 200
+      } else {
+        survey.lead.post_call(retiring).status() == 200
+      })
+
+      expect saved[0] != saved[1]
+      expect tallies(survey.lead, survey.cache) == [Tally { necessity: Int(saved[0]) }]
+      expect (prompt_of(survey.ann, survey.cache).decision is not none) == saved[1]
+    })
+  })
+}
+
+test "a move takes an answer along only if it beats the decision, which is then refused"
+    with scenarios {
+  play(() => {
+    survey = small_survey()
+    data = add_department(survey.lead, "Data")
+    answer(survey.ann, survey.cache, :pleased, :unhappy)
+    keeping = deciding(survey.lead, survey.cache, :provide)
+    simulate(only: [], () => {
+      saved = tasks.map_index(2, i => if i == 0 {
+        survey.ann.post_call(Server.departments.choose(data)).status() == 200
+      } else {
+        survey.lead.post_call(keeping).status() == 200
+      })
+
+      expect saved[0]
+      expect tallies(survey.lead, survey.cache)
+        == [Tally { both: Int(not saved[1]) }, Tally { both: Int(saved[1]) }]
+    })
+  })
+}
+
+test "an answer that's saved during a move ends up in the new department" with scenarios {
+  play(() => {
+    survey = small_survey()
+    data = add_department(survey.lead, "Data")
+    change = saving(survey.ann, survey.cache, reply_of(:pleased, :unhappy))
+    simulate(only: [], () => {
+      replies = tasks.map_index(2, i => if i == 0 {
+        survey.ann.post_call(change)
+      } else {
+        survey.ann.post_call(Server.departments.choose(data))
+      })
+
+      expect replies.all(reply => reply.status() == 200)
+      expect tallies(survey.lead, survey.cache) == [Tally { both: 1 }, Tally {}]
+    })
+  })
+}
+
 test "two of the team list the same feature at once, and it's listed once" with scenarios {
   play(() => {
     team = [small_survey().lead, invited("pat", :team).0]
