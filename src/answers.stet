@@ -54,37 +54,19 @@ export mutation save(
   change: Edit<Reply?>,
 ) -> Reply? {
   spec key = (seen.value.id, old tx.user_id)
-  spec shown = (old db).features.row(seen.value.id)
-  spec is_as_seen = shown is some(it)
-    and it.decision is none
-    and seen.value == Prompt { id: seen.value.id, wording: it.wording, decision: none }
+  spec sent = reply_sent(change, access.own_reply(old db, user, seen.value.id))
+
+  // An up-to-date page is never refused, whichever pair it sends, and any other always is.
+  claim succeeds == (sent is not none and may_answer(old db, old tx.user_id, seen.value))
 
   // What's saved is what was sent, and it's about the wording that its author read.
-  claim if succeeds {
-    is_as_seen
-      and result is some(sent)
-      and db.answers.row(key) is some(saved)
-      and saved.reply == Private(tx.user_id, sent)
-      and saved.revision == shown?.revision
-  }
-
-  claim if succeeds {
-    every was: Reply?, sent: Reply? {
-      if identical(change, Edit.of(was, sent)) { result == sent }
-    }
+  claim if succeeds and sent is some(reply) {
+    result == reply
+      and db.answers.row(key)?.reply == Private(tx.user_id, reply)
+      and db.answers.row(key)?.revision == db.features.row(key.0)?.revision
   }
 
   claim db.answers.differs_only_at((old db).answers, key)
-
-  // An up-to-date page is never refused, whichever pair it sends.
-  claim every sent: Reply {
-    if is_as_seen
-        and identical(change, Edit.of(access.own_reply(old db, user, seen.value.id), some(sent)))
-        and (old db).placements.row(tx.user_id) is some(department_id)
-        and (old db).departments.has(department_id) {
-      succeeds
-    }
-  }
 
   id = seen.value.id
   feature = features.find_open(db, id)
@@ -105,6 +87,20 @@ export mutation save(
 
   db.answers.put((id, tx.user_id), answer)
   reply
+}
+
+// It's none if the form was blank, or began from an answer that has since changed.
+fn reply_sent(change: Edit<Reply?>, saved: Reply?) -> Reply? {
+  change.over(saved) catch _ { none }
+}
+
+// The author has a department, and the feature is open and worded as they saw it.
+spec fn may_answer(db: State, author_id: Str, seen: Prompt) -> Bool {
+  feature = db.features.row(seen.id) else return false
+  department_id = db.placements.row(author_id) else return false
+  db.departments.has(department_id)
+    and feature.decision is none
+    and seen == Prompt { id: seen.id, wording: feature.wording, decision: none }
 }
 
 export mutation withdraw(user: User, edit db: State, edit tx: Tx, seen: Seen<SavedReply>) {
