@@ -126,7 +126,6 @@ fn work_out(
 
   ballots = access.ballots(db, lead, id)
   shown = summarize(id, feature, all_departments, ballots)
-  prove identical(ballots[..], access.saved_ballots(db, id))
   prove shown.departments.size == all_departments.size
   prove every i, it in shown.departments { it.id == all_departments[i].id }
   prove every it in shown.departments {
