@@ -3,7 +3,7 @@
 import server/backend { Staff, User }
 import server/private_rows { Private }
 import ./roles { Role }
-import ./rows { Answer, Feature, Reply }
+import ./rows { Answer, AnswerKey, Feature, Reply }
 import ./state { State }
 
 // Everyone who is signed in may read every feature. They come in the order that they were listed.
@@ -47,16 +47,38 @@ pub spec fn saved_ballots(db: State, feature_id: Str) -> [Ballot] {
 pub fn ballots(db: State, _lead: Lead, feature_id: Str) -> List<Ballot> {
   claim result == saved_ballots(db, feature_id)
 
-  found = db.answers.all().under(feature_id).to_list()
+  // Only the proof keeps the keys, since copying them would make a report much slower.
+  var found = List<Ballot>()
+  spec var walked: [(AnswerKey, Answer)] = []
+  for row in db.answers.all().under(feature_id) {
+    invariant identical(found, walked.map(it => unseal(it.1)))
+    invariant every it in walked {
+      it.0.0 == feature_id and identical(db.answers.row(it.0), some(it.1))
+    }
+
+    invariant walked.strictly_sorted((a, b) => a.0 < b.0)
+    invariant every it in walked {
+      every key: AnswerKey { not _rest.rows_left().has(key) or it.0 < key }
+    }
+
+    invariant every key: AnswerKey {
+      if key.0 == feature_id and db.answers.row(key) is some(answer) {
+        _rest.rows_left().has(key) or walked.has((key, answer))
+      }
+    }
+
+    found.push(unseal(row.value()))
+    spec walked = walked + [(row.key(), row.value())]
+  }
+
+  // The walk and the table's entries have the same rows, and both are in the order of their keys.
   spec wanted = db.answers.entries().filter(row => row.0.0 == feature_id)
-  prove every row in found { row.0.0 == feature_id and db.answers.row(row.0) == row.1 }
-  prove every row in found { db.answers.entries().has(row) }
-  prove every row in found { wanted.has(row) }
-  prove every row in wanted { found.has(row) }
-  prove found.strictly_sorted((a, b) => a.0 < b.0)
+  prove every row in walked { db.answers.entries().has(row) }
+  prove every row in walked { wanted.has(row) }
+  prove every row in wanted { walked.has(row) }
   prove wanted.strictly_sorted((a, b) => a.0 < b.0)
-  proof same_members_sorted(found, wanted, (a, b) => a.0 < b.0)
-  found.map(row => unseal(row.1))
+  proof same_members_sorted(walked, wanted, (a, b) => a.0 < b.0)
+  found
 }
 
 fn unseal(answer: Answer) -> Ballot {

@@ -55,7 +55,7 @@ export query report(staff: Staff, db: State) -> Report {
   Report {
     features: db.features.all()
       .to_list()
-      .map(((id, feature)) => { work_out(db, lead, id, feature, all_departments) }),
+      .map(((id, feature)) => work_out(db, lead, id, feature, all_departments)),
     departments: all_departments,
     headcount: db.placements.size(),
     respondents: Set.of(db.answers.all().keys().map(((_, author_id)) => copy author_id)).size,
@@ -126,6 +126,8 @@ fn work_out(
 
   ballots = access.ballots(db, lead, id)
   shown = summarize(id, feature, all_departments, ballots)
+
+  // These steps carry what summarize claims about its lists over to the saved rows.
   prove shown.departments.size == all_departments.size
   prove every i, it in shown.departments { it.id == all_departments[i].id }
   prove every it in shown.departments {

@@ -198,6 +198,7 @@ pub State is saved_state.Stored {
     kept_features = checks.keeps_rule("a feature that has answers exists", features_exist)
     proved require kept_features
 
+    // These two steps are for a start, when every saved answer counts as new.
     prove if checks.have_passed() {
       every key: AnswerKey {
         if answers.row(key) is not none and before.answers.row(key) is none {
