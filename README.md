@@ -14,25 +14,51 @@ Open http://127.0.0.1:8081 and sign in with those, as the platform lead. Add dep
 NOTES.md has the rules, and the questions that the brief left open. In the code, start with share/readings.stet and share/tally.stet, which read and count answers, then src/state.stet for the rules about saved data and src/access.stet for who sees what. The other files in src/ export what the screens in site/src/ call.
 
 ## What's proved
-For every mutation, taking Stet's store on trust:
-- Only you can give, change or withdraw your answer, or choose your department.
-- Only the platform team changes features and departments, and only a lead decides or reopens a feature.
-- A decided feature's wording and answers don't change until it's reopened.
-- A feature that has answers isn't deleted, and nor is a department that has people or answers.
+The proofs take Stet's store on trust, and its word for who is calling and what their role is. They're about calls that return, so they don't rule out a panic, which would save nothing.
 
-For the functions that count, given any answers:
+For every mutation, including any that's added later (src/state.stet):
+- Only you can give, change or withdraw your answer, or choose your department.
+- An answer is saved in its author's department. When they move, their answers on open features go with them, otherwise unchanged.
+- Only the platform team changes features and departments, and only a lead decides or reopens a feature.
+- A decided feature's decision, wording and answers don't change until it's reopened.
+- A feature's revision goes up just when it's reworded.
+- Every answer's feature and department exist, so neither is deleted from under it. Nor is a department that has people.
+
+For the mutations that there are today:
+- Saving an answer saves what was sent, as an answer to the current wording, and touches no other answer. It's accepted just when its author has a department, the feature is open and worded as they saw it, and the form is filled in and up to date.
+- Withdrawing removes the answer that its author saw, if the feature is open, and no other.
+- Choosing a department that exists is always accepted, and does nothing to the answers but move the chooser's open ones.
+- A decision is saved as it was sent, and only if the lead saw the current wording, and just the departments that can't live without the feature by the saved answers. Reopening removes only the decision that they saw.
+
+For the results that the server sends, against src/figures.stet:
+- A lead gets them, and nobody else does. They have every feature and every department, once each.
+- Each count of a reading, of what's set aside or of outdated answers is that of the saved answers. The departments' counts add up to the overall ones.
+- The departments that a decision rests on are just those that can't live without the feature.
+- The comments are just the saved ones that aren't blank. They're sorted by what they show, so their order doesn't say who wrote which.
+
+For the functions in share/ that read and count, which the page uses too:
 - Pleased both ways and unhappy both ways are set aside, and every other pair counts in exactly one category.
-- A department's count of each reading is that of its own answers.
 - The leading readings are those with the most answers, including all that tie.
 - A department is said to be unable to live without a feature just when NOTES.md says so. That's always if most of its counted answers are unhappy without it, and never if none is.
 - One department is singled out just when it's the only such department.
+- A result is thin just when it has one or two counted answers, and a share is rounded to the nearest percent.
 
-The compiler also checks that a saved answer has both halves, and that only two functions can look inside one. One reads the user's own, and the other takes a check that a lead passes.
+For what an answer says (src/privacy.stet):
+- It makes no difference to what anyone but its author or a lead gets from the queries about answers, features, departments and results. Nor does it change their reply or refusal when they save, withdraw, move, delete a feature or a department, or try to decide.
+- That covers just the exports that the file lists, one call at a time. It doesn't cover timing, or hide that someone has answered.
+
+The compiler also checks that a saved answer has both halves, and that only two functions can open one. One reads the user's own, and the other takes a check that's made from the request's caller, if they're a lead. Other code could still confirm an exact guess at an answer with `==`, which is what the proof above rules out.
+
+## What's checked as it runs
+- The rules in src/state.stet, again, at each change. A new release also checks that the saved rows' features and departments exist before it starts.
+- That only the platform team sets someone else's name, that no two features or departments share a name, and that text isn't too long. These aren't proved.
 
 ## What's only tested
-- That the answer that's saved is the one that was sent, and that the counting functions are given every saved answer.
-- Who sees what. Tests call every export as each role, and compare replies in two worlds to show that colleagues learn nothing of what an answer says, and that a lead isn't told who in a department gave it. Answers aren't anonymous, though: a lead may work out who said what in a small department or by watching the totals change, and whoever runs the server can read them.
-- Screens that are out of date, people acting at once, lost replies, crashes and restarts.
+- Accounts, and who may give out roles.
+- That the team's and the leads' valid changes are accepted, and that the team's are saved as they were sent.
+- The list of my own answers and its "reworded" marks, the team's counts, and how many people have answered. Generated actions compare most of these, and the results, with a plain model in src/model.tests.
+- The rest of who sees what. Tests call every export as each role and as a visitor. They also compare replies in two worlds, to show that no export tells a colleague what an answer says, and that a lead isn't told who in a department gave it. Answers aren't anonymous, though: a lead may work out who said what in a small department or by watching the totals change, and whoever runs the server can read them.
+- Screens that are out of date, people acting at once, lost replies, crashes and restarts. Each race is tried in only about ten orders.
 - Everything on the page, whose figures, chart and spreadsheet are compared with ones worked out by hand.
 
 Results are worked out afresh for each request. Measured once by hand, that took about 40 ms for 20,000 answers on 200 features in 20 departments.
