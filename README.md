@@ -47,10 +47,10 @@ For what an answer says (src/privacy.stet):
 - It makes no difference to what anyone but its author or a lead gets from the queries about answers, features, departments and results. Nor does it change their reply or refusal when they save, withdraw, move, delete a feature or a department, or try to decide.
 - That covers just the exports that the file lists, one call at a time. It doesn't cover timing, or hide that someone has answered.
 
-The compiler also checks that a saved answer has both halves, and that only two functions can open one. One reads the user's own, and the other takes a check that's made from the request's caller, if they're a lead. Other code could still confirm an exact guess at an answer with `==`, which is what the proof above rules out.
+The compiler also checks that a saved answer has both halves, and that only two functions can open one. One reads the user's own, and the other takes a check that's made from the request's caller, if they're a lead. Other code could still confirm an exact guess at an answer with `==`, which the proof above rules out for the exports that it lists.
 
 ## What's checked as it runs
-- The rules in src/state.stet, again, at each change. A new release also checks that the saved rows' features and departments exist before it starts.
+- The rules in src/state.stet, again, at each change. A release that changes the invariants there also checks them on the saved rows before it starts.
 - That only the platform team sets someone else's name, that no two features or departments share a name, and that text isn't too long. These aren't proved.
 
 ## What's only tested

@@ -22,8 +22,9 @@ export mutation decide(
 ) {
   // The lead saw the wording as it is, and just the departments that can't live without it now.
   claim if succeeds { figures.is_true_standing(old db, seen.value) }
-  claim if succeeds {
-    db.features.row(seen.value.prompt.id)?.decision == Decision { choice, note, decided_at: tx.now }
+  claim if succeeds and (old db).features.row(seen.value.prompt.id) is some(was) {
+    db.features.row(seen.value.prompt.id)
+      == Feature { ..was, decision: Decision { choice, note, decided_at: tx.now } }
   }
 
   claim db.features.differs_only_at((old db).features, seen.value.prompt.id)
