@@ -40,15 +40,15 @@ pub view Shell(children: view()) in Layout {
     <header>
       <a class="brand" href="/"><Icon name={icons.puzzle}/>{app_name}</a>
       <nav aria-label="Main">
-        <NavLink section=""><Icon name={icons.list_checks}/>"Answers"</NavLink>
-        <NavLink section="decisions"><Icon name={icons.signpost}/>"Decisions"</NavLink>
+        <NavLink to="/"><Icon name={icons.list_checks}/>"Answers"</NavLink>
+        <NavLink to="/decisions"><Icon name={icons.signpost}/>"Decisions"</NavLink>
         if @is_lead {
-          <NavLink section="results"><Icon name={icons.chart_bar_stacked}/>"Results"</NavLink>
+          <NavLink to="/results"><Icon name={icons.chart_bar_stacked}/>"Results"</NavLink>
         }
         if @is_on_team {
-          <NavLink section="features"><Icon name={icons.layers}/>"Features"</NavLink>
-          <NavLink section="departments"><Icon name={icons.building}/>"Departments"</NavLink>
-          <NavLink section="people"><Icon name={icons.users}/>"People"</NavLink>
+          <NavLink to="/features"><Icon name={icons.layers}/>"Features"</NavLink>
+          <NavLink to="/departments"><Icon name={icons.building}/>"Departments"</NavLink>
+          <NavLink to="/people"><Icon name={icons.users}/>"People"</NavLink>
         }
       </nav>
       <div class="row account">
@@ -65,11 +65,11 @@ pub view Shell(children: view()) in Layout {
   </div>
 }
 
-// `section` is the first segment of the screen's path.
-view NavLink(section: Str, children: view()) {
-  live is_current = (router.segments().first() else "") == section
+// It's marked as current on the screens under its address too.
+view NavLink(to: Href, children: view()) {
+  live is_current = to.text() == "/{router.segments().first() else ""}"
 
-  <a href="/{section}" aria-current={if @is_current { "page" }}>
+  <a href={to} aria-current={if @is_current { "page" }}>
     children()
   </a>
 }
