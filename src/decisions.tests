@@ -184,3 +184,15 @@ test "an answer that's overtaken by the decision is refused, and the engineer is
     expect saved_reply(survey.ann, survey.cache) is none
   })
 }
+
+test "an engineer is told of a rewording, even if the feature is decided before they're back"
+    with scenarios, test_tabs {
+  play(() => {
+    survey = small_survey()
+    answer(survey.ann, survey.cache, :indifferent, :unhappy)
+    rename_feature(survey.lead, survey.cache, "Mandatory sign-off")
+    survey.lead.send(deciding(survey.lead, survey.cache, :provide))
+    tab = survey.ann.open_tab("/decisions")
+    expect tab.texts(css(".own-answer > span")) == ["Necessity", "Reworded since"]
+  })
+}
