@@ -2,8 +2,11 @@
 import test_tabs { BrowserTab, css }
 import server/scenarios
 import ./answers { answer, small_survey }
+import ./decisions { deciding }
+import ./features { rename_feature }
 import ./main { play }
 import ./people { invited }
+import ./departments
 
 const main_links = "nav[aria-label=Main] a"
 
@@ -39,5 +42,46 @@ test "every link has an address, and each in the navigation opens its own screen
       expect tab.texts(css("a:not([href])")) == []
       expect tab.count(css(".problem")) == 0
     }
+  })
+}
+
+const readings = ":is(.reading, .tile, .bar, .missed)"
+
+// Each place on the screen that puts a reading beside this feature's name: the whole screen if it's
+// about that feature, and otherwise each row or card.
+fn readings_of(tab: BrowserTab, name: Str) -> List<Text> {
+  place = if tab.texts(css("h1")) == [name] { "main" } else { "main :is(li, tr, article)" }
+  tab.texts(css("{place}:has({readings})", showing: name))
+}
+
+fn warns_of_rewording(text: Str) -> Bool {
+  text.lower_ascii().contains("reworded") or text.contains("The wording has changed")
+}
+
+test "a reading comes with a warning just when it rests on an earlier wording"
+    with scenarios, test_tabs {
+  play(() => {
+    survey = small_survey()
+    (lead, cache, is_outdated) = (survey.lead, survey.cache, each(true, false))
+    lead.send(Server.departments.choose(survey.web))
+    answer(lead, cache, :pleased, :unhappy)
+    rename_feature(lead, cache, "Sign-off")
+    if not is_outdated { answer(lead, cache, :pleased, :unhappy) }
+    if each(true, false) { lead.send(deciding(lead, cache, :provide)) }
+
+    // The lead is also the answer's author, and so has every screen that shows it.
+    tab = lead.open_tab("/account")
+    var shown = List<Text>()
+    for address in screens_for(tab, cache) {
+      tab.visit(address)
+      shown.extend(readings_of(tab, "Sign-off"))
+    }
+
+    expect shown.size == 6
+    expect shown.filter(text => warns_of_rewording(text) != is_outdated) == []
+
+    tab.visit("/results")
+    tab.click("Download CSV")
+    expect warns_of_rewording(tab.downloads()[0].text().lines()[1]) == is_outdated
   })
 }
