@@ -40,7 +40,7 @@ Results:
 ## Other rules that a user would notice
 - A contradictory pair can be saved. Its author is warned first.
 - An answer may have a comment, which leads read beside its department and its reading.
-- An answer is refused if its feature has been reworded since I read it. Answers that were already saved still count, and both their authors and the leads are told that the wording has changed.
+- An answer is refused if its feature has been reworded since I read it. Answers that were already saved still count, and their authors and the leads are told of the rewording wherever those answers are shown, even after a decision.
 - A decision is refused if the wording, or the departments that can't live without the feature, have changed since the lead looked.
 - A feature can be deleted only while it's open and has no answers. A department can be deleted only while it has no people and no answers.
 - No two features have the same name, and nor do two departments, whatever their capitals.

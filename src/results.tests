@@ -192,11 +192,11 @@ test "the spreadsheet has a row for each feature in each department" with scenar
     lines = tab.downloads()[0].text().replace(`"`, "").lines().map(line => Text(line))
     expect lines.size == 1 + 8 * 4
     expect lines[0].ends_with(
-      "Can't live without it,Necessity,Both,Delight,Irrelevant,Unwanted,Set aside"
+      "Can't live without it,Necessity,Both,Delight,Irrelevant,Unwanted,Set aside,Warnings"
     )
-    expect lines[1] == "'=1+1,Might keep,Data,Both,yes,1,2,0,0,0,0"
-    expect lines[8] == "Device farm,Might keep,Web,Irrelevant,no,0,0,1,3,0,1"
-    expect lines[16] == "Merge queue,Might keep,Web,Necessity / Irrelevant,yes,2,1,0,2,0,0"
+    expect lines[1] == "'=1+1,Might keep,Data,Both,yes,1,2,0,0,0,0,reworded since"
+    expect lines[8] == "Device farm,Might keep,Web,Irrelevant,no,0,0,1,3,0,1,"
+    expect lines[16] == "Merge queue,Might keep,Web,Necessity / Irrelevant,yes,2,1,0,2,0,0,"
   })
 }
 

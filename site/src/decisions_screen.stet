@@ -2,7 +2,7 @@
 import ../../src/answers { Question }
 import ./decision_views { DecisionText, StatusBadge }
 import ./layout { Shell }
-import ./reading_views { ReadingChip }
+import ./reading_views { ReadingChip, RewordedBadge }
 
 view DecisionsScreen() at "/decisions" in Shell {
   live decided = await Server.answers.decided()
@@ -35,6 +35,7 @@ pub view Outcome(question: Question) {
     if question.reply is some(reply) {
       "Your answer: "
       <ReadingChip reading={reply.pair.reading()}/>
+      if question.is_reworded { <RewordedBadge/> }
     } else {
       "You didn't answer this one."
     }

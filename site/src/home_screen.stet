@@ -6,7 +6,7 @@ import ../../src/departments
 import ./decision_views { StatusBadge }
 import ./department_picker { DepartmentPicker }
 import ./layout { Shell }
-import ./reading_views { PairGrid, ReadingChip }
+import ./reading_views { PairGrid, ReadingChip, RewordedBadge }
 import ./words { feeling_label }
 
 view HomeScreen() at "/" in Shell {
@@ -108,7 +108,7 @@ view QuestionRow(question: Question) {
         <small>{@wording.description}</small>
       }
     </div>
-    if question.is_reworded { <span class="badge warning">"Reworded since"</span> }
+    if question.is_reworded { <RewordedBadge/> }
     if question.reply is some(reply) {
       <ReadingChip reading={reply.pair.reading()}/>
     } else {

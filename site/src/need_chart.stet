@@ -1,9 +1,10 @@
 // Sets how much each feature would be missed against how much it's enjoyed.
 import ../../share/tally { Tally }
 import ../../src/results { FeatureResult, Report }
+import ./reading_views { RewordedBadge }
 
 // `missed` and `enjoyed` are percentages of the counted answers.
-data Line { key id: Text, name: Text, missed: Int, enjoyed: Int, tally: Tally }
+data Line { key id: Text, name: Text, missed: Int, enjoyed: Int, tally: Tally, is_reworded: Bool }
 
 // For an id that's no department's, this is everyone's tally.
 fn tally_for(feature: FeatureResult, department_id: Str) -> Tally {
@@ -18,6 +19,7 @@ fn line_for(feature: FeatureResult, department_id: Str) -> Line? {
     missed: try tally.percent(tally.unhappy_without()),
     enjoyed: try tally.percent(tally.pleased_with()),
     tally,
+    is_reworded: feature.outdated > 0,
   }
 }
 
@@ -54,6 +56,7 @@ pub view NeedChart(report: Report, edit department_id: Text) {
               ", thin"
             }
           </small>
+          if line.is_reworded { <RewordedBadge/> }
         </span>
         <span
           class="missed"

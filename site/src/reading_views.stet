@@ -29,6 +29,9 @@ pub view ReadingChip(reading: Reading?) {
   </span>
 }
 
+// Goes beside any reading that rests on an answer to an earlier wording.
+pub view RewordedBadge() { <span class="badge warning">"Reworded since"</span> }
+
 // The nine pairs, each with its reading.
 pub view PairGrid() {
   <table class="pair-grid" aria-label="How each pair is read">

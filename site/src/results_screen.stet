@@ -5,6 +5,7 @@ import ../../src/results { FeatureResult, Report }
 import ./decision_views { StatusBadge }
 import ./layout { Shell }
 import ./need_chart { NeedChart }
+import ./reading_views { RewordedBadge }
 import ./results_sheet { download_results }
 import ./results_table { ResultsTable }
 import ./tally_views { NeedMark, TallyBar }
@@ -42,7 +43,7 @@ view ResultsScreen(edit department: Text = "") at "/results" in Shell {
     <ResultsTable report={@report}/>
     <p class="muted footnote">
       <NeedMark/>
-      " A department can't live without a feature when those who'd be unhappy without it (necessity and both) outnumber each other reading. A thin result has only one or two counted answers."
+      " A department can't live without a feature when those who'd be unhappy without it (necessity and both) outnumber each other reading. A thin result has only one or two counted answers. “Reworded since” marks a feature that has answers to an earlier wording, which still count."
     </p>
   </section>
   <section><NeedChart report={@report} department_id={edit @department}/></section>
@@ -88,6 +89,7 @@ view SoleNeed(feature: FeatureResult, department: DepartmentTally) {
       <span class="end"><StatusBadge prompt={feature.prompt}/></span>
     </div>
     <h3><a href="/results/{feature.prompt.id}">{feature.prompt.wording.name}</a></h3>
+    if feature.outdated > 0 { <div><RewordedBadge/></div> }
     <TallyBar tally={@tally}/>
     <p>
       "{@tally.unhappy_without()} of {@tally.counted()} in {department.name} would be unhappy without it"

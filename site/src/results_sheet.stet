@@ -22,6 +22,7 @@ fn results_sheet(report: Report) -> Text {
   ]
   for reading in Reading.all { headings.push(reading_label(reading)) }
   headings.push(reading_label(none))
+  headings.push("Warnings")
   sheet.write_row(headings)
 
   for feature in report.features {
@@ -31,7 +32,8 @@ fn results_sheet(report: Report) -> Text {
         status_label(feature.prompt),
         department.name,
       ]
-      sheet.write_row(names + tally_cells(department.tally))
+      warnings = if feature.outdated > 0 { "reworded since" } else { "" }
+      sheet.write_row(names + tally_cells(department.tally) + [warnings])
     }
   }
 

@@ -3,6 +3,7 @@ import fields
 import extra/data_table
 import ../../share/breakdown
 import ../../src/results { FeatureResult, Report }
+import ./reading_views { RewordedBadge }
 import ./tally_views { LeadingTile }
 import ./words { status_label }
 
@@ -49,6 +50,7 @@ pub view ResultsTable(report: Report) {
         "name" => <div class="two-lines">
           <a href="/results/{row.feature.prompt.id}">{row.name}</a>
           <small>{row.status}</small>
+          if row.feature.outdated > 0 { <div><RewordedBadge/></div> }
         </div>
         "status" => "{row.status}"
         "dependents" => "{row.dependents} of {report.departments.size}"
