@@ -197,6 +197,8 @@ test "the spreadsheet has a row for each feature in each department" with scenar
     expect lines[1] == "'=1+1,Might keep,Data,Both,yes,1,2,0,0,0,0,reworded since"
     expect lines[8] == "Device farm,Might keep,Web,Irrelevant,no,0,0,1,3,0,1,"
     expect lines[16] == "Merge queue,Might keep,Web,Necessity / Irrelevant,yes,2,1,0,2,0,0,"
+    expect lines[23] == "Weekly build digest,Might keep,Security,,unknown,0,0,0,0,0,0,"
+    expect lines[27] == "Deploy audit trail,Might keep,Security,Necessity,yes,1,0,0,0,0,0,thin"
   })
 }
 
