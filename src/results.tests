@@ -202,6 +202,32 @@ test "the spreadsheet has a row for each feature in each department" with scenar
   })
 }
 
+// The company has clear leads, ties, thin results and silent departments. This adds one that has
+// only a contradiction.
+test "the spreadsheet says the same as the overview about every department"
+    with scenarios, test_tabs {
+  play(() => {
+    company = surveyed_company()
+    answer(company.engineer("Sam"), company.id("Flaky test quarantine"), :unhappy, :unhappy)
+    tab = company.lead.open_tab("/results")
+    tab.click("Download CSV")
+    sheet = tab.downloads()[0].text()
+    (headings, features) = (tab.texts(css("thead th")), tab.texts(css("tbody .two-lines a")))
+    for line in sheet.lines()[1..] {
+      [feature, _, department, leading, is_needed, _, _, _, _, _, _, warnings] =
+        line.split(',').list() else panic("a row has twelve cells")
+      row = features.find_where(it => it == feature) else panic("it's on the screen")
+      column = headings.find_where(it => it == department) else panic("it's on the screen")
+      tile: Text = "tbody tr:nth-child({row + 1}) td:nth-child({column + 1}) .tile"
+
+      expect leading == tab.texts(css("{tile} b")).join(" / ")
+      expect (is_needed == "yes") == (tab.count(css("{tile}.needed")) == 1)
+      expect (is_needed == "unknown") == leading.is_empty()
+      expect warnings.contains("thin") == tab.has_text(css(tile), "thin")
+    }
+  })
+}
+
 // ## One feature
 
 fn counts_in_row(tab: BrowserTab, row: Int) -> List<Text> {
