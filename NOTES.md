@@ -44,5 +44,5 @@ Results:
 - A decision is refused if the wording, or the departments that can't live without the feature, have changed since the lead looked.
 - A feature can be deleted only while it's open and has no answers. A department can be deleted only while it has no people and no answers.
 - No two features have the same name, and nor do two departments, whatever their capitals.
-- A result that rests on fewer than three counted answers is marked as thin.
+- A result that rests on one or two counted answers is marked as thin, in the spreadsheet too. Where a department has none, the spreadsheet says "unknown" for whether it can live without the feature.
 - The answers of someone whose account is disabled still count.

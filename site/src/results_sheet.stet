@@ -3,7 +3,7 @@ import browser
 import csv
 import ../../share/readings { Reading }
 import ../../share/tally { Tally }
-import ../../src/results { Report }
+import ../../src/results { FeatureResult, Report }
 import ./words { reading_label, status_label }
 
 pub fn download_results(report: Report) {
@@ -32,8 +32,7 @@ fn results_sheet(report: Report) -> Text {
         status_label(feature.prompt),
         department.name,
       ]
-      warnings = if feature.outdated > 0 { "reworded since" } else { "" }
-      sheet.write_row(names + tally_cells(department.tally) + [warnings])
+      sheet.write_row(names + tally_cells(department.tally) + [warnings(feature, department.tally)])
     }
   }
 
@@ -43,10 +42,23 @@ fn results_sheet(report: Report) -> Text {
 fn tally_cells(tally: Tally) -> List<Text> {
   var cells: List<Text> = [
     tally.leading().map(reading => Text(reading_label(reading))).join(" / "),
-    if tally.cannot_live_without() { "yes" } else { "no" },
+    if tally.counted() == 0 {
+      "unknown"
+    } else if tally.cannot_live_without() {
+      "yes"
+    } else {
+      "no"
+    },
   ]
 
   for reading in Reading.all { cells.push("{tally.count(reading)}") }
   cells.push("{tally.set_aside}")
   cells
+}
+
+fn warnings(feature: FeatureResult, tally: Tally) -> Text {
+  var found = List<Text>()
+  if tally.is_thin() { found.push("thin") }
+  if feature.outdated > 0 { found.push("reworded since") }
+  found.join(" / ")
 }
