@@ -2,7 +2,7 @@ import test_tabs { css }
 import server/scenarios { TestClient, becomes_true, wait }
 import ../share/tally { Tally }
 import ./answers { SavedReply, answer, pick, reply_of, saved_reply, saving, small_survey }
-import ./departments { add_department }
+import ./departments { add_department, engineer_in }
 import ./features { add_feature, prompt_of, rename_feature }
 import ./main { play }
 import ./people { invited }
@@ -96,6 +96,21 @@ test "a feature isn't retired by a lead who hasn't seen that a department needs 
     // An answer that leaves the same departments in need stops nothing.
     answer(survey.ann, survey.cache, :pleased, :indifferent)
     survey.lead.send(retiring)
+  })
+}
+
+test "renaming a department that needs a feature doesn't stop its decision" with scenarios {
+  play(() => {
+    survey = small_survey()
+    (lead, cache) = (survey.lead, survey.cache)
+    data = add_department(lead, "Data")
+    for engineer in [copy survey.ann, engineer_in(data, "bo")] {
+      answer(engineer, cache, :pleased, :unhappy)
+    }
+
+    keeping = deciding(lead, cache, :provide)
+    _ = lead.send(Server.departments.rename(survey.web, calls.Edit.of("Web", "Apps")))
+    expect lead.send(keeping) succeeds
   })
 }
 
