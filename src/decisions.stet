@@ -5,7 +5,7 @@ import ./access
 import ./features
 import ./figures
 import ./results { Standing }
-import ./roles
+import ./roles { Role }
 import ./rows { Decision, Feature }
 import ./state { State }
 
@@ -21,7 +21,12 @@ export mutation decide(
   note: Remark,
 ) {
   // The lead saw the wording as it is, and just the departments that can't live without it now.
-  claim if succeeds { figures.is_true_standing(old db, seen.value) }
+  // Nothing else stops a lead from deciding an open feature.
+  claim succeeds
+    == (min(staff.role, old tx.role) >= Role.lead.rank()
+      and figures.is_true_standing(old db, seen.value)
+      and not (old db).is_decided(seen.value.prompt.id))
+
   claim if succeeds and (old db).features.row(seen.value.prompt.id) is some(was) {
     db.features.row(seen.value.prompt.id)
       == Feature { ..was, decision: Decision { choice, note, decided_at: tx.now } }
