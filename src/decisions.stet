@@ -36,8 +36,10 @@ export mutation decide(
 
   roles.check_is_lead(tx.role)  // The rules go by tx, and a proof can't tell that it's the staff's.
   id = seen.value.prompt.id
+  standing = results.standing(db, access.lead(staff), id)
+  proof figures.true_standings_agree(db, standing, seen.value)
   seen.check_unchanged(
-    results.standing(db, access.lead(staff), id),
+    standing,
     message: "This feature, or who can't live without it, has just changed. Look again before you decide.",
   )
 

@@ -48,6 +48,12 @@ pub spec fn is_true_standing(db: State, standing: Standing) -> Bool {
     }
 }
 
+pub proof fn true_standings_agree(db: State, one: Standing, other: Standing) {
+  claim if one.prompt.id == other.prompt.id and is_true_standing(db, one) {
+    is_true_standing(db, other) == (one == other)
+  }
+}
+
 // It has every department once, and each of its figures counts just the saved answers it should.
 pub spec fn is_true_result(db: State, shown: FeatureResult) -> Bool {
   feature = db.features.row(shown.prompt.id) else return false

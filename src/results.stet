@@ -13,7 +13,7 @@ import ./state { State }
 
 // What a lead's decision rests on. `dependents` has the ids of the departments that can't live
 // without the feature.
-pub data Standing { prompt: Prompt, dependents: List<Text> }
+pub data Standing { prompt: Prompt, dependents: Set<Text> }
 
 // `outdated` counts the answers that were given before the feature was last reworded.
 pub data FeatureResult {
@@ -142,11 +142,6 @@ fn work_out(
     it.tally.cannot_live_without() == figures.cannot_live_without(it.id, ballots)
   }
 
-  prove every other: Text {
-    shown.standing.dependents.has(other)
-      == shown.departments.any(it => it.id == other and it.tally.cannot_live_without())
-  }
-
   prove figures.is_true_standing(db, shown.standing)
   shown
 }
@@ -165,8 +160,10 @@ fn summarize(
     department.name == all_departments[i].name and figures.counts_its_own(department, ballots)
   }
 
-  claim result.standing.dependents
-    == result.departments.filter(it => it.tally.cannot_live_without()).map(it => it.id)
+  claim every other: Text {
+    result.standing.dependents.has(other)
+      == result.departments.any(it => it.id == other and it.tally.cannot_live_without())
+  }
 
   votes =
     ballots.map(ballot => Vote { department_id: ballot.department_id, pair: ballot.reply.pair })
@@ -178,6 +175,9 @@ fn summarize(
     overall: Tally.of(votes.map(vote => vote.pair)),
     departments: tallies,
     outdated: ballots.count(ballot => ballot.revision != feature.revision),
-    standing: Standing { prompt, dependents: breakdown.dependents(tallies).map(it => it.id) },
+    standing: Standing {
+      prompt,
+      dependents: Set.of(breakdown.dependents(tallies).map(it => it.id)),
+    },
   }
 }
