@@ -246,3 +246,13 @@ test "the grid of pairs has each reading in its place" with scenarios, test_tabs
     ]
   })
 }
+
+test "a phone shows all of a feature's name, even if it has no spaces" with scenarios, test_tabs {
+  play(() => {
+    survey = small_survey()
+    id = add_feature(survey.lead, "experimental_remote_cache_compression")
+    tab = survey.ann.open_tab("/answer/{id}")
+    tab.resize(390, 800)
+    expect not tab.overflows_horizontally(css("html"))
+  })
+}
