@@ -3,10 +3,10 @@ import test_tabs { BrowserTab, css }
 import server/scenarios
 import ./answers { answer, small_survey }
 import ./decisions { deciding }
-import ./features { rename_feature }
+import ./features { Wording, add_feature, rename_feature }
 import ./main { play }
 import ./people { invited }
-import ./departments
+import ./departments { add_department }
 
 const main_links = "nav[aria-label=Main] a"
 
@@ -83,5 +83,29 @@ test "a reading comes with a warning just when it rests on an earlier wording"
     tab.visit("/results")
     tab.click("Download CSV")
     expect warns_of_rewording(tab.downloads()[0].text().lines()[1]) == is_outdated
+  })
+}
+
+test "every screen fits a phone, with the longest words and a hundred features"
+    with scenarios, test_tabs {
+  set_time_limit(5m)
+  play(() => {
+    (lead, _) = invited("w".repeat(50), :lead)
+    (name, remark) = ("W".repeat(80), "W".repeat(500))
+    lead.send(Server.departments.choose(add_department(lead, "W".repeat(40))))
+    id = lead.send(Server.features.add(Wording { name, description: remark, kind: :existing }))
+    for number in 1..100 { _ = add_feature(lead, "Feature {number}") }
+    answer(lead, id, :pleased, :unhappy, comment: remark)
+    if each(false, true) { lead.send(deciding(lead, id, :provide, note: remark)) }
+
+    tab = lead.open_tab("/account")
+    tab.resize(390, 800)
+    var too_wide = List<Text>()
+    for address in screens_for(tab, id) {
+      tab.visit(address)
+      if tab.overflows_horizontally(css("html")) { too_wide.push(address) }
+    }
+
+    expect too_wide == []
   })
 }
