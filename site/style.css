@@ -17,10 +17,14 @@
 .sign-in-again::backdrop { background: var(--background) }
 fieldset[name=code] { display: contents }
 
+/* A name may be one long word, as a flag's or a package's is. */
+h1, h2, h3, p, .owner, .department-picker button { overflow-wrap: anywhere }
+
 .two-lines { display: grid; gap: 0.125rem; padding-block: 0.375rem }
 .two-lines small { color: var(--muted-foreground) }
 .problem { justify-items: center; align-items: center; padding: 5rem 1.25rem; text-align: center }
 .short-form { max-width: 24rem }
+.department-picker button { height: auto; max-width: 100%; white-space: normal }
 .department-picker [aria-pressed=true] { background: var(--primary); color: var(--primary-foreground) }
 .callout .department-picker button { background: var(--background); box-shadow: inset 0 0 0 1px var(--input) }
 
@@ -53,7 +57,7 @@ fieldset[name=code] { display: contents }
 .progress { display: flex; flex-wrap: wrap; align-items: center; gap: 1rem 2rem }
 .progress > .stack { flex: 1 1 14rem; --gap: 0.625rem }
 .progress progress { width: 100% }
-.prose { white-space: pre-line; overflow-wrap: anywhere }
+.prose { white-space: pre-line }
 .list-title { margin-top: 0.75rem }
 
 /* A row's link covers the whole row. */
@@ -74,4 +78,4 @@ fieldset[name=code] { display: contents }
 
 .decisions { max-width: 46rem }
 .decision { justify-items: start; align-items: start; --gap: 0.625rem }
-.decision :is(h2, p) { margin: 0; overflow-wrap: anywhere }
+.decision :is(h2, p) { margin: 0 }

@@ -8,7 +8,7 @@
 .tile small { color: var(--ink, var(--muted-foreground)); font-size: 0.75rem; white-space: normal }
 .needed { box-shadow: inset 0 0 0 1.5px var(--foreground) }
 
-.need-mark { display: inline-grid; place-items: center; width: 1rem; height: 1rem; border-radius: 50%; background: var(--foreground); color: var(--background); print-color-adjust: exact }
+.need-mark { display: inline-grid; flex: none; place-items: center; width: 1rem; height: 1rem; border-radius: 50%; background: var(--foreground); color: var(--background); print-color-adjust: exact }
 .need-mark::before { content: "!"; font-size: 0.75rem; font-weight: 700; line-height: 1 }
 .tile .need-mark { position: absolute; inset-block-start: -0.25rem; inset-inline-end: -0.25rem }
 
