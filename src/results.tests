@@ -183,6 +183,14 @@ test "the chart ranks features by how much they'd be missed, overall or in one d
   })
 }
 
+test "an old link to a deleted department's chart says that it shows everyone"
+    with scenarios, test_tabs {
+  play(() => {
+    tab = small_survey().lead.open_tab("/results?department=deleted")
+    expect tab.texts(css("[aria-label='Whose answers'] :checked")) == ["Everyone"]
+  })
+}
+
 test "the spreadsheet has a row for each feature in each department" with scenarios, test_tabs {
   play(() => {
     company = surveyed_company()
