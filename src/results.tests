@@ -1,6 +1,7 @@
 // The expected figures were worked out by hand, from the letters in company.tests.
+import calls { Edit, Seen }
 import test_tabs { BrowserTab, css }
-import server/scenarios { TestClient, becomes_true }
+import server/scenarios { TestClient, becomes_true, wait }
 import ./account { signed_in }
 import ./answers { answer, small_survey }
 import ./company { surveyed_company }
@@ -188,6 +189,28 @@ test "an old link to a deleted department's chart says that it shows everyone"
   play(() => {
     tab = small_survey().lead.open_tab("/results?department=deleted")
     expect tab.texts(css("[aria-label='Whose answers'] :checked")) == ["Everyone"]
+  })
+}
+
+test "the chart says whose figures it draws, whatever happens to the department that's picked"
+    with scenarios, test_tabs {
+  play(() => {
+    survey = small_survey()
+    (lead, data) = (survey.lead, add_department(survey.lead, "Data"))
+    answer(survey.ann, survey.cache, :pleased, :unhappy)
+    tab = lead.open_tab("/results")
+    tab.type("Whose answers", "Data")
+
+    whose = each("Data", "Analytics", "Everyone")
+    if whose == "Everyone" {
+      lead.send(Server.departments.delete(Seen.of(Department { id: data, name: "Data" })))
+    } else {
+      _ = lead.send(Server.departments.rename(data, Edit.of("Data", whose)))
+    }
+
+    wait(15s)
+    expect tab.texts(css("[aria-label='Whose answers'] :checked")) == [whose]
+    expect tab.count(css(".need-chart li")) == Int(whose == "Everyone")
   })
 }
 
