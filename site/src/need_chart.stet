@@ -24,13 +24,15 @@ fn line_for(feature: FeatureResult, department_id: Str) -> Line? {
 }
 
 pub view NeedChart(report: Report, edit department_id: Text) {
+  // The id comes from the address, so its department may have been deleted.
+  live shown_id = report.departments.first_where(it => it.id == @department_id)?.id else ""
   live lines = report.features
-    .filter_map(feature => line_for(feature, @department_id))
+    .filter_map(feature => line_for(feature, @shown_id))
     .sorted_by(line => (-line.missed, -line.enjoyed))
 
   <header>
     <h2>"Missed, or merely liked?"</h2>
-    <select aria-label="Whose answers" value={edit @department_id}>
+    <select aria-label="Whose answers" value={@shown_id} on.change={@department_id = value}>
       <option value="">"Everyone"</option>
       for department in report.departments {
         <option value={department.id}>{department.name}</option>
