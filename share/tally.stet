@@ -71,6 +71,8 @@ pub fn Tally.leading(self) -> List<Reading> {
       == (@count(reading) > 0 and every other: Reading { @count(other) <= @count(reading) })
   }
 
+  claim result.all_distinct(reading => reading)  // A repeat would be shown as a tie.
+
   most = max(max(@necessity, @both), max(@delight, max(@irrelevant, @unwanted)))
   Reading.all.filter(reading => most > 0 and @count(reading) == most)
 }
