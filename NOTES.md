@@ -5,7 +5,7 @@ Each has an answer for today, which the owner may want to change.
 
 - **Which pair is which reading?** The brief names five readings and two contradictions. The app uses the usual Kano table, below, so the three pairs that prefer life without a feature are all "unwanted".
 - **When can't a department live without a feature?** When its people who'd be unhappy without it (necessity and both, added together) outnumber those of each other reading. So a department whose need is split between necessity and both isn't overlooked, even if "irrelevant" leads.
-- **Are answers anonymous?** No. No screen puts a name to an answer, but small departments aren't hidden, since finding their needs is the point. A lead may be able to tell who said what in one, and engineers are told so.
+- **Are answers anonymous?** No. No screen puts a name to an answer, but small departments aren't hidden, since finding their needs is the point. A lead may be able to tell who said what in one. In a department of any size they can also watch the figures change as someone answers, or see someone's comments change department when that person moves. Engineers are told so. Hiding that would take results that are only published in batches.
 - **Where does an answer count if its author moved while the feature was decided, and it's then reopened?** In the old department, until its author saves it again or next chooses a department. Moving it at the reopening would have a lead change someone else's answer, and would change the figures that the decision rested on before anyone had answered again.
 - **Does the rest of the platform team see results?** No, only leads do. The team sees how many have answered each feature.
 - **May the platform team and leads answer?** Yes, like anyone else, once they've chosen a department.
