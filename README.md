@@ -4,7 +4,7 @@ A web app for a platform team that wants to know which of its tools are necessit
 
     ADMIN_EMAIL=you@example.com ADMIN_PASSWORD=a-long-password stet run --watch
 
-Open http://127.0.0.1:8081 and sign in with those, as the platform lead. Add departments and features, and then create an account in another browser to answer as an engineer. `stet run` prints the mail that it would send. It needs Node 22.15 or later, as do the tests, and two of those need Chromium.
+Open http://127.0.0.1:8081 and sign in with those, as the platform lead. Add departments and features, and then create an account in another browser to answer as an engineer. `stet run` prints the mail that it would send. It needs Node 22.15 or later, as do the tests, and a few of those need Chromium.
 
     stet prove             # proves the claims
     stet test --scripts    # runs the tests, and opens the built server's page in Chromium
@@ -18,7 +18,7 @@ The proofs take Stet's store on trust, and its word for who is calling and what 
 
 For every mutation, including any that's added later (src/state.stet):
 - Only you can give, change or withdraw your answer, or choose your department.
-- An answer is saved in its author's department. When they move, their answers on open features go with them, otherwise unchanged.
+- An answer is saved in its author's department. When they move, their answers on open features go with them, otherwise unchanged. Those on decided features stay behind, even if the feature is then reopened.
 - Only the platform team changes features and departments, and only a lead decides or reopens a feature.
 - A decided feature's decision, wording and answers don't change until it's reopened.
 - A feature's revision goes up just when it's reworded.
@@ -28,7 +28,8 @@ For the mutations that there are today:
 - Saving an answer saves what was sent, as an answer to the current wording, and touches no other answer. It's accepted just when its author has a department, the feature is open and worded as they saw it, and the form is filled in and up to date.
 - Withdrawing removes the answer that its author saw, if the feature is open, and no other.
 - Choosing a department that exists is always accepted, and does nothing to the answers but move the chooser's open ones.
-- A decision is saved as it was sent, and only if the lead saw the current wording, and just the departments that can't live without the feature by the saved answers. Reopening removes only the decision that they saw.
+- A lead's decision on an open feature is saved as it was sent. It's accepted just when their page had the current wording, and the current list of departments that can't live without the feature.
+- Reopening removes only the decision that the lead saw.
 
 For the results that the server sends, against src/figures.stet:
 - A lead gets them, and nobody else does. They have every feature and every department, once each.
@@ -55,13 +56,13 @@ The compiler also checks that a saved answer has both halves, and that only two 
 
 ## What's only tested
 - Accounts, and who may give out roles.
-- That the team's and the leads' valid changes are accepted, and that the team's are saved as they were sent.
+- That the team's valid changes and a lead's reopenings are accepted, and that the team's are saved as they were sent.
 - The list of my own answers and its "reworded" marks, the team's counts, and how many people have answered. Generated actions compare most of these, and the results, with a plain model in src/model.tests.
-- The rest of who sees what. Tests call every export as each role and as a visitor. They also compare replies in two worlds, to show that no export tells a colleague what an answer says, and that a lead isn't told who in a department gave it. Answers aren't anonymous, though: a lead may work out who said what in a small department or by watching the totals change, and whoever runs the server can read them.
+- The rest of who sees what. Tests call every export as each role and as a visitor. They also compare replies in two worlds, to show that no export tells a colleague what an answer says, and that a lead isn't told who in a department gave it. Answers aren't anonymous, though: a lead may work out who said what in a small department, or by watching the results as someone answers or moves, and whoever runs the server can read them.
 - Screens that are out of date, people acting at once, lost replies, crashes and restarts. Each race is tried in only about ten orders.
-- Everything on the page, whose figures, chart and spreadsheet are compared with ones worked out by hand.
+- Everything on the page, whose figures, chart and spreadsheet are compared with ones worked out by hand. That includes showing the marks for thin and reworded results. src/screens.tests goes through every screen in the navigation, for its links, its warnings of a rewording and its fit on a phone.
 
-Results are worked out afresh for each request. Measured once by hand, that took about 40 ms for 20,000 answers on 200 features in 20 departments.
+Results are worked out afresh for each request. Measured once by hand, that took about 40 ms for 60,000 answers on 200 features in 50 departments.
 
 ## Stet's parts
 The page uses the starter's look, data_table, dialog, menus, toasts, shortcuts, avatar and icons. The grid of nine pairs is a plain table, since it's a fixed legend with nothing to sort or search. Departments are picked with buttons and not a combobox, since a newcomer should see them all. There's no part for charts, so the bars are drawn with CSS.
