@@ -3,15 +3,16 @@
 ## Open questions about the spec
 Each has an answer for today, which the owner may want to change.
 
-- **Which pair is which reading?** The brief names five readings and two contradictions. The app uses the usual Kano table, below, so the three pairs that prefer life without a feature are all "unwanted".
-- **When can't a department live without a feature?** When its people who'd be unhappy without it (necessity and both, added together) outnumber those of each other reading. So a department whose need is split between necessity and both isn't overlooked, even if "irrelevant" leads.
-- **Are answers anonymous?** No. No screen puts a name to an answer, but small departments aren't hidden, since finding their needs is the point. A lead may be able to tell who said what in one. In a department of any size they can also watch the figures change as someone answers, or see someone's comments change department when that person moves. Engineers are told so. Hiding that would take results that are only published in batches.
 - **Where does an answer count if its author moved while the feature was decided, and it's then reopened?** In the old department, until its author saves it again or next chooses a department. Nobody is told, so the lead may read that only the old department needs the feature, while its author reads that they're answering for the new one. Moving it at the reopening would have a lead change someone else's answer, and would change the figures that the decision rested on before anyone had answered again.
-- **Who may answer?** Anyone who can reach the server and receive mail, at any address. So one engineer with `ann+1@…` and `ann+2@…` can make a small department seem to need a feature, and disabling those accounts doesn't take their answers back. The alternative is to join only by invitation (share/joining.stet).
-- **Does someone who is disabled still count?** Yes. Their answers do, and so do they, in their department's headcount and in how many could have answered. Nobody else can move them, so that department can never be deleted. The alternative is to leave them out of whatever is still open.
 - **Are names that only look alike the same?** No. "Mobile Apps" may be listed again with two spaces in it, which the page draws the same way, and its people would then be split in two until they all chose one. Refusing that needs a rule for such pairs that are already saved.
-- **Does the rest of the platform team see results?** No, only leads do. The team sees how many have answered each feature.
-- **May the platform team and leads answer?** Yes, like anyone else, once they've chosen a department.
+
+## Questions that the owner has settled
+- **Answers aren't anonymous.** No screen puts a name to an answer, but small departments are shown, since finding their needs is the point. A lead may be able to tell who said what in one. In a department of any size they can also watch the figures change as someone answers, or see someone's comments change department when that person moves. Engineers are told so.
+- **Anyone with an address may join,** even someone who has already joined with another. The platform team and leads may answer too, once they've chosen a department.
+- **Only leads see results.** The rest of the team sees how many have answered each feature.
+- **Someone who is disabled still counts,** and so do their answers, since disabling mustn't be a way to take back what a person said. They stay in their department's headcount and in how many could have answered. Nobody else can move them, so that department can't be deleted.
+- **A department can't live without a feature** when its people who'd be unhappy without it (necessity and both, added together) outnumber those of each other reading. So a department whose need is split between necessity and both isn't overlooked, even if "irrelevant" leads.
+- **Pairs are read by the usual Kano table,** so the three that prefer life without a feature are all "unwanted".
 
 | With it ↓, without it → | Pleased | Indifferent | Unhappy |
 |-|-|-|-|

@@ -11,7 +11,7 @@ Open http://127.0.0.1:8081 and sign in with those, as the platform lead. Add dep
     stet accept            # records the stored types, after they change
     stet release           # writes the server, with the page in it, to out/
 
-NOTES.md has the rules, and the questions that the brief left open. In the code, start with share/readings.stet and share/tally.stet, which read and count answers, then src/state.stet for the rules about saved data and src/access.stet for who sees what. The other files in src/ export what the screens in site/src/ call.
+NOTES.md has the rules, and the owner's answers to what the brief left open. In the code, start with share/readings.stet and share/tally.stet, which read and count answers, then src/state.stet for the rules about saved data and src/access.stet for who sees what. The other files in src/ export what the screens in site/src/ call.
 
 ## What's proved
 The proofs take Stet's store on trust, and its word for who is calling and what their role is. They're about calls that return, so they don't rule out a panic, which would save nothing.
