@@ -1,7 +1,7 @@
 import test_tabs { css }
 import server/scenarios { TestClient, becomes_true, wait }
 import ../share/tally { Tally }
-import ./answers { SavedReply, answer, pick, reply_of, saved_reply, saving, small_survey }
+import ./answers { SavedReply, Survey, answer, pick, reply_of, saved_reply, saving, small_survey }
 import ./departments { add_department, engineer_in }
 import ./features { add_feature, prompt_of, rename_feature }
 import ./main { play }
@@ -209,5 +209,63 @@ test "an engineer is told of a rewording, even if the feature is decided before 
     survey.lead.send(deciding(survey.lead, survey.cache, :provide))
     tab = survey.ann.open_tab("/decisions")
     expect tab.texts(css(".own-answer > span")) == ["Necessity", "Reworded since"]
+  })
+}
+
+// ## An answer that's left behind
+
+// Ann answers from Web, and moves to Data once Cache has been decided.
+fn left_behind() -> Survey {
+  survey = small_survey()
+  answer(survey.ann, survey.cache, :indifferent, :unhappy)
+  survey.lead.send(deciding(survey.lead, survey.cache, :provide))
+  survey.ann.send(Server.departments.choose(add_department(survey.lead, "Data")))
+  survey
+}
+
+test "an answer on a decided feature says where it counts, until its author moves back"
+    with scenarios, test_tabs {
+  play(() => {
+    survey = left_behind()
+    tab = survey.ann.open_tab(each("/decisions", "/answer/{survey.cache}"))
+    expect tab.texts(css(".own-answer > span")) == ["Necessity", "Counted in Web"]
+    expect not tab.screen().contains("Save again")
+
+    survey.ann.send(Server.departments.choose(survey.web))
+    expect becomes_true(15s, () => tab.texts(css(".own-answer > span")) == ["Necessity"])
+  })
+}
+
+test "after a reopening, its author is told where an answer counts and how to move it"
+    with scenarios, test_tabs {
+  play(() => {
+    Survey { lead, web, cache, ann } = left_behind()
+    lead.send(Server.decisions.reopen(Seen.of(prompt_of(lead, cache))))
+    _ = lead.send(Server.departments.rename(web, calls.Edit.of("Web", "Frontend")))
+    expect tallies(lead, cache) == [Tally {}, Tally { necessity: 1 }]  // Data, and then Frontend
+
+    tab = ann.open_tab("/")
+    expect tab.is_visible("Counted in Frontend")
+    tab.click("Cache")
+    expect tab.texts(css("form .alert")) == ["Counted in Frontend. Save again to count it in Data."]
+
+    tab.click("Save and continue")
+    expect tab.address() == "/" and not tab.screen().contains("Counted in")
+    expect tallies(lead, cache) == [Tally { necessity: 1 }, Tally {}]
+  })
+}
+
+test "nobody sees a mark on an answer that moved with them, or on someone else's"
+    with scenarios, test_tabs {
+  play(() => {
+    Survey { lead, web, cache, .. } = left_behind()
+    (bo, queue) = (engineer_in(web, "bo"), add_feature(lead, "Queue"))
+    answer(bo, queue, :pleased, :unhappy)
+    bo.send(Server.departments.choose(bo.send(Server.departments.list())[0].id))
+    tab = each(copy bo, copy lead).open_tab("/")
+    for address in ["/", "/decisions", "/answer/{cache}", "/answer/{queue}", "/results/{cache}"] {
+      tab.visit(address)
+      expect not tab.screen().contains("Counted in")
+    }
   })
 }
