@@ -2,7 +2,7 @@ import test_tabs { css }
 import server/scenarios { TestClient, becomes_true, wait }
 import ../share/tally { Tally }
 import ./answers { SavedReply, Survey, answer, pick, reply_of, saved_reply, saving, small_survey }
-import ./departments { add_department, engineer_in }
+import ./departments { add_department, engineer_in, rename_department }
 import ./features { add_feature, prompt_of, rename_feature }
 import ./main { play }
 import ./people { invited }
@@ -241,7 +241,7 @@ test "after a reopening, its author is told where an answer counts and how to mo
   play(() => {
     Survey { lead, web, cache, ann } = left_behind()
     lead.send(Server.decisions.reopen(Seen.of(prompt_of(lead, cache))))
-    _ = lead.send(Server.departments.rename(web, calls.Edit.of("Web", "Frontend")))
+    rename_department(lead, web, "Frontend")
     expect tallies(lead, cache) == [Tally {}, Tally { necessity: 1 }]  // Data, and then Frontend
 
     tab = ann.open_tab("/")

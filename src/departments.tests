@@ -8,6 +8,12 @@ pub fn add_department(team: TestClient, name: Str) -> Text {
   team.send(Server.departments.add(name))
 }
 
+pub fn rename_department(team: TestClient, id: Str, name: Str) {
+  department = team.send(Server.departments.list()).first_where(it => it.id == id)
+  before = department?.name else panic("no such department")
+  _ = team.send(Server.departments.rename(id, Edit.of(before, name)))
+}
+
 // Returns a new engineer who has chosen that department.
 pub fn engineer_in(department_id: Str, name: Str) -> TestClient {
   engineer = joined(name)

@@ -1,12 +1,14 @@
 // What has to be true on every screen.
+import calls { Seen }
 import test_tabs { BrowserTab, css }
 import server/scenarios
-import ./answers { answer, small_survey }
+import ./answers { Survey, answer, small_survey }
 import ./decisions { deciding }
-import ./features { Wording, add_feature, rename_feature }
+import ./features { Wording, add_feature, prompt_of, rename_feature }
 import ./main { play }
 import ./people { invited }
-import ./departments { add_department }
+import ./departments { add_department, rename_department }
+import ./results
 
 const main_links = "nav[aria-label=Main] a"
 
@@ -83,6 +85,57 @@ test "a reading comes with a warning just when it rests on an earlier wording"
     tab.visit("/results")
     tab.click("Download CSV")
     expect warns_of_rewording(tab.downloads()[0].text().lines()[1]) == is_outdated
+  })
+}
+
+type Unit = first | second | third
+type Event = move(Unit) | rename(Unit) | decide_or_reopen | save_again
+type Events = List<Event> where it.size <= 6
+
+// Puts Ann's answer about Cache through these events, beginning with a decision.
+fn survey_after(events: [Event]) -> Survey {
+  survey = small_survey()
+  Survey { lead, web, cache, ann } = copy survey
+  ids = [web, add_department(lead, "Data"), add_department(lead, "Mobile")]
+  answer(ann, cache, :pleased, :unhappy)
+  lead.send(deciding(lead, cache, :provide))
+  for step, event in events {
+    prompt = prompt_of(lead, cache)
+    match event {
+      :move(unit) => ann.send(Server.departments.choose(ids[Int(unit)]))
+      :rename(unit) => rename_department(lead, ids[Int(unit)], "Unit {step}")
+      :decide_or_reopen if prompt.decision is none => lead.send(deciding(lead, cache, :provide))
+      :decide_or_reopen => lead.send(Server.decisions.reopen(Seen.of(prompt)))
+      :save_again => if prompt.decision is none { answer(ann, cache, :pleased, :unhappy) }
+    }
+  }
+
+  survey
+}
+
+test "my reading names the department that the lead counts it in, just when that isn't mine" (
+  events: Events,
+) with scenarios, test_tabs {
+  set_time_limit(5m)
+  play(() => {
+    Survey { lead, cache, ann, .. } = survey_after(events)
+    counted = lead.send(Server.results.of_feature(cache)).departments
+        .first_where(it => it.tally.both == 1)
+      else panic("her answer counts somewhere")
+    is_elsewhere = ann.send(Server.departments.mine())?.id != counted.id
+
+    tab = ann.open_tab("/account")
+    var shown = List<Text>()
+    for address in screens_for(tab, cache) {
+      tab.visit(address)
+      shown.extend(readings_of(tab, "Cache"))
+    }
+
+    expect shown.size == 2
+    for text in shown {
+      expect text.contains("Counted in") == is_elsewhere
+      expect text.contains("Counted in {counted.name}") == is_elsewhere
+    }
   })
 }
 
