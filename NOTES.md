@@ -3,7 +3,6 @@
 ## Open questions about the spec
 Each has an answer for today, which the owner may want to change.
 
-- **Where does an answer count if its author moved while the feature was decided, and it's then reopened?** In the old department, until its author saves it again or next chooses a department. Nobody is told, so the lead may read that only the old department needs the feature, while its author reads that they're answering for the new one. Moving it at the reopening would have a lead change someone else's answer, and would change the figures that the decision rested on before anyone had answered again.
 - **Are names that only look alike the same?** No. "Mobile Apps" may be listed again with two spaces in it, which the page draws the same way, and its people would then be split in two until they all chose one. Refusing that needs a rule for such pairs that are already saved.
 
 ## Questions that the owner has settled
@@ -34,6 +33,7 @@ Answers:
 - I have at most one answer for each feature.
 - An answer is saved in its author's department. When I change department, my answers on open features move with me, and nothing else about them changes.
 - Once a feature is decided, its decision, its wording and its answers stay as they were, unless a lead reopens it. So those answers stay where they were counted, even if their authors move.
+- If my answer counts in a department that isn't mine, I'm told which.
 
 Results:
 - Pleased both ways or unhappy both ways is set aside as contradictory, and never affects a leading reading.
@@ -45,6 +45,8 @@ Results:
 - A contradictory pair can be saved. Its author is warned first.
 - An answer may have a comment, which leads read beside its department and its reading.
 - An answer is refused if its feature has been reworded since I read it. Answers that were already saved still count, and their authors and the leads are told of the rewording wherever those answers are shown, even after a decision.
+- A reopening moves no answer. One that was left behind stays in its old department until its author saves it again or next chooses a department.
+- Wherever I'm shown such an answer of mine, open or decided, it's marked "Counted in Web", by that department's present name. The form adds "Save again to count it in Data." Nobody else sees the mark.
 - A decision is refused if the wording, or the departments that can't live without the feature, have changed since the lead looked.
 - A feature can be deleted only while it's open and has no answers. A department can be deleted only while it has no people and no answers.
 - No two features have the same name, and nor do two departments, whatever their capitals.

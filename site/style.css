@@ -44,6 +44,8 @@ h1, h2, h3, p, .owner, .department-picker button { overflow-wrap: anywhere }
 .reading svg { width: 0.875rem; height: 0.875rem }
 .reading[data-reading=set_aside], .pair-grid [data-reading=set_aside] { outline: 1px dashed var(--mark); outline-offset: -1px }
 
+.counted-in { flex: 0 1 auto; height: auto; white-space: normal; overflow-wrap: anywhere }
+
 .pair-grid { table-layout: fixed; border-collapse: separate; border-spacing: 3px; font-size: 0.75rem }
 .pair-grid th { color: var(--muted-foreground); font-weight: 500 }
 .pair-grid :is(th, td) { height: auto; padding: 0.25rem 0; border: 0; font-size: inherit; text-align: center; white-space: normal }
@@ -62,6 +64,7 @@ h1, h2, h3, p, .owner, .department-picker button { overflow-wrap: anywhere }
 
 /* A row's link covers the whole row. */
 .questions li { position: relative }
+.questions li > div { min-width: 9rem }  /* so that marks wrap before they squeeze the name */
 .questions a { color: inherit; font-weight: 600; text-decoration: none }
 .questions a::after { position: absolute; inset: 0; content: "" }
 .questions li:hover a { color: var(--primary-text) }

@@ -10,25 +10,43 @@ import ./state { State }
 
 pub type Reply = rows.Reply
 
-// A feature, and what the user has said about it.
-pub data Question { prompt: Prompt, reply: Reply?, is_reworded: Bool }
+// A feature, and what the user has said about it. `counted_in` names the department that their
+// answer counts in, if that isn't their own.
+pub data Question { prompt: Prompt, reply: Reply?, is_reworded: Bool, counted_in: Text? }
 
 // A reply as the user saw it when they chose to withdraw it.
 pub data SavedReply { feature_id: Text, reply: Reply }
 
 // The open features, in the order that they were listed.
 export query questions(user: User, db: State) -> List<Question> {
+  claim if succeeds {
+    every shown in result { says_where_it_counts(db, user, shown) }
+  }
+
   all(db, user).filter(question => question.prompt.decision is none)
 }
 
 // The features that have been decided, with the latest decision first.
 export query decided(user: User, db: State) -> List<Question> {
+  claim if succeeds {
+    every shown in result { says_where_it_counts(db, user, shown) }
+  }
+
   closed = all(db, user).filter(question => question.prompt.decision is not none)
   closed.sorted_by(question => question.prompt.decision?.decided_at else Moment.epoch()).reversed()
 }
 
 export query question(user: User, db: State, feature_id: Text) -> Question {
+  claim if succeeds { says_where_it_counts(db, user, result) }
+
   describe(db, user, feature_id, features.find(db, feature_id))
+}
+
+// The user is told which department their answer counts in, just when that isn't their own.
+spec fn says_where_it_counts(db: State, user: User, shown: Question) -> Bool {
+  answer = db.answers.row((shown.prompt.id, user.id)) else return shown.counted_in is none
+  if db.placements.row(user.id) == answer.department_id { return shown.counted_in is none }
+  shown.counted_in is some(name) and db.departments.row(answer.department_id) == name
 }
 
 fn all(db: State, user: User) -> List<Question> {
@@ -41,7 +59,15 @@ fn describe(db: State, user: User, id: Str, feature: Feature) -> Question {
     reply: access.own_reply(db, user, id),
     is_reworded: db.answers.get((id, user.id)) is some(answer)
       and answer.revision != feature.revision,
+    counted_in: other_department(db, user, id),
   }
+}
+
+// This compares ids, since two departments' names may look alike.
+fn other_department(db: State, user: User, feature_id: Str) -> Text? {
+  answer = try db.answers.get((feature_id, user.id))
+  if db.placements.get(user.id) == answer.department_id { return none }
+  departments.find(db, answer.department_id)
 }
 
 // `seen` keeps anyone from answering words that they haven't read, and `change` keeps a late save

@@ -147,6 +147,10 @@ fn Office.compare_own_answers(self, model: Model) {
       question = @people[Int(person)].send(Server.answers.question(@topics[Int(topic)]))
       expect question.reply?.pair == model.find(person, topic)?.pair
       expect question.is_reworded == (model.find(person, topic)?.is_outdated else false)
+
+      counted = model.find(person, topic)?.department
+      is_elsewhere = counted != model.placements.get(person)
+      expect question.counted_in == (if is_elsewhere { counted?.name } else { none })
     }
   }
 }

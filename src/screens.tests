@@ -149,7 +149,13 @@ test "every screen fits a phone, with the longest words and a hundred features"
     id = lead.send(Server.features.add(Wording { name, description: remark, kind: :existing }))
     for number in 1..100 { _ = add_feature(lead, "Feature {number}") }
     answer(lead, id, :pleased, :unhappy, comment: remark)
-    if each(false, true) { lead.send(deciding(lead, id, :provide, note: remark)) }
+
+    // The answer is left behind in that department, and so has a mark with its name.
+    lead.send(deciding(lead, id, :provide, note: remark))
+    lead.send(Server.departments.choose(add_department(lead, "M".repeat(40))))
+    if each(true, false) {
+      lead.send(Server.decisions.reopen(Seen.of(prompt_of(lead, id))))
+    }
 
     tab = lead.open_tab("/account")
     tab.resize(390, 800)

@@ -23,7 +23,7 @@ const commands: List<Command<Shortcut>> = [
   Command { id: :save, label: "Save and continue", keys: "mod+enter" },
 ]
 
-pub view AnswerForm(question: Question, next: Href) {
+pub view AnswerForm(question: Question, own_department: Str, next: Href) {
   live is_existing = question.prompt.wording.kind == :existing
   live decision = calls.deciding_on(question.prompt)
   var draft = Draft.of(question.reply)
@@ -54,6 +54,9 @@ pub view AnswerForm(question: Question, next: Href) {
       <p class="alert warning">
         "This has been reworded since you answered. Save again if you still agree."
       </p>
+    }
+    if question.counted_in is some(name) {
+      <p class="alert warning">"Counted in {name}. Save again to count it in {own_department}."</p>
     }
     <Feelings name="with_it" half="with it" feeling={edit @draft.pair.with_it}>
       "How would you feel " <strong>"with it"</strong>

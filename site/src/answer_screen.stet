@@ -28,11 +28,15 @@ view AnswerScreen(id: Text) at "/answer/{id}" in Shell {
         <Outcome question={@question}/>
         <a href="/">"See what's still open"</a>
       </div>
-    } else if @department is none {
+    } else if @department is some(department) {
+      <AnswerForm
+        question={@question}
+        own_department={department.name}
+        next={address_after(@questions, id)}
+      />
+    } else {
       <h2>"First, which department are you in?"</h2>
       <DepartmentPicker choices={@choices} current={none}/>
-    } else {
-      <AnswerForm question={@question} next={address_after(@questions, id)}/>
     }
   </div>
 }

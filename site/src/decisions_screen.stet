@@ -2,7 +2,7 @@
 import ../../src/answers { Question }
 import ./decision_views { DecisionText, StatusBadge }
 import ./layout { Shell }
-import ./reading_views { ReadingChip, RewordedBadge }
+import ./reading_views { CountedInBadge, ReadingChip, RewordedBadge }
 
 view DecisionsScreen() at "/decisions" in Shell {
   live decided = await Server.answers.decided()
@@ -36,6 +36,7 @@ pub view Outcome(question: Question) {
       "Your answer: "
       <ReadingChip reading={reply.pair.reading()}/>
       if question.is_reworded { <RewordedBadge/> }
+      if question.counted_in is some(name) { <CountedInBadge department={name}/> }
     } else {
       "You didn't answer this one."
     }

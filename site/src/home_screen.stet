@@ -6,7 +6,7 @@ import ../../src/departments
 import ./decision_views { StatusBadge }
 import ./department_picker { DepartmentPicker }
 import ./layout { Shell }
-import ./reading_views { PairGrid, ReadingChip, RewordedBadge }
+import ./reading_views { CountedInBadge, PairGrid, ReadingChip, RewordedBadge }
 import ./words { feeling_label }
 
 view HomeScreen() at "/" in Shell {
@@ -109,6 +109,7 @@ view QuestionRow(question: Question) {
       }
     </div>
     if question.is_reworded { <RewordedBadge/> }
+    if question.counted_in is some(name) { <CountedInBadge department={name}/> }
     if question.reply is some(reply) {
       <ReadingChip reading={reply.pair.reading()}/>
     } else {

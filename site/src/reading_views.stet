@@ -32,6 +32,11 @@ pub view ReadingChip(reading: Reading?) {
 // Goes beside any reading that rests on an answer to an earlier wording.
 pub view RewordedBadge() { <span class="badge warning">"Reworded since"</span> }
 
+// Goes beside the user's own reading, if it counts in a department that isn't theirs.
+pub view CountedInBadge(department: Str) {
+  <span class="badge warning counted-in">"Counted in {department}"</span>
+}
+
 // The nine pairs, each with its reading.
 pub view PairGrid() {
   <table class="pair-grid" aria-label="How each pair is read">
