@@ -5,6 +5,7 @@ import ./account { joined, signed_in }
 import ./departments { add_department, engineer_in }
 import ./features { add_feature }
 import ./main { play }
+import ./results
 
 pub fn reply_of(with_it: Feeling, without_it: Feeling, comment: Str = "") -> Reply {
   Reply { pair: Pair { with_it, without_it }, comment }
@@ -210,6 +211,22 @@ test "a survey can be answered with the keyboard alone" with scenarios, test_tab
     tab.press("ctrl+enter")
     expect saved_reply(ann, cache) == reply_of(:pleased, :indifferent)
     expect saved_reply(ann, queue)?.pair == Pair { with_it: :indifferent, without_it: :unhappy }
+  })
+}
+
+test "an answer that was begun with the keys is back after a reload, and isn't saved"
+    with scenarios, test_tabs {
+  play(() => {
+    Survey { lead, cache, ann, .. } = small_survey()
+    tab = ann.open_tab("/answer/{cache}")
+    tab.press("1")
+    if each(true, false) { tab.press("6") } else { tab.click("Unhappy without it") }
+    tab.type("Anything to add?", "We lose a day a week.")
+    tab.reload()
+    expect tab.is_checked("Pleased with it") and tab.is_checked("Unhappy without it")
+    expect tab.value("Anything to add?") == "We lose a day a week."
+    expect tab.texts(css(".preview .reading")) == ["Both"]
+    expect lead.send(Server.results.report()).respondents == 0
   })
 }
 
