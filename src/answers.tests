@@ -230,6 +230,62 @@ test "an answer that was begun with the keys is back after a reload, and isn't s
   })
 }
 
+type Means = key | click
+type Entry = with_it(Feeling, Means) | without_it(Feeling, Means) | comment(u8)
+type Entries = List<Entry> where it.size <= 5
+
+fn choose(tab: BrowserTab, half: Str, first_key: Int, feeling: Feeling, means: Means) {
+  match means {
+    :key => tab.press_in("Skip", "{first_key + Int(feeling)}")  // outside the comment
+    :click => tab.click(css("input[name={half}][value={feeling.name}]"))
+  }
+}
+
+fn chosen(tab: BrowserTab, half: Str) -> Feeling? {
+  Feeling.all.first_where(it => tab.is_checked(css("input[name={half}][value={it.name}]")))
+}
+
+test "the form comes back as it was left, however it was filled in" (
+  saved: Pair?,
+  entries: Entries,
+  leaves_by_link: Bool,
+) with scenarios, test_tabs {
+  set_time_limit(5m)
+  play(() => {
+    Survey { cache, ann, .. } = small_survey()
+    if saved is some(pair) { answer(ann, cache, pair.with_it, pair.without_it) }
+    tab = ann.open_tab("/answer/{cache}")
+    var with_it = saved?.with_it, without_it = saved?.without_it, comment = ""
+    for entry in entries {
+      match entry {
+        :with_it(feeling, means) => {
+          choose(tab, "with_it", 1, feeling, means)
+          with_it = feeling
+        }
+        :without_it(feeling, means) => {
+          choose(tab, "without_it", 4, feeling, means)
+          without_it = feeling
+        }
+        :comment(days) => {
+          comment = "We lose {days} days."
+          tab.type("Anything to add?", comment)
+        }
+      }
+    }
+
+    if leaves_by_link {
+      tab.click("Decisions")
+      tab.back()
+    } else {
+      tab.reload()
+    }
+
+    expect (chosen(tab, "with_it"), chosen(tab, "without_it")) == (with_it, without_it)
+    expect tab.value("Anything to add?") == comment
+    expect saved_reply(ann, cache) == saved.map(pair => Reply { pair })
+  })
+}
+
 test "an answer is saved whatever the network does" with scenarios, test_tabs {
   play(() => {
     Survey { cache, ann, .. } = small_survey()
