@@ -43,6 +43,7 @@ Results:
 
 ## Other rules that a user would notice
 - A contradictory pair can be saved. Its author is warned first.
+- An answer that I've begun is back in its form after a reload, whether I used the number keys, clicks or both. Nothing is saved until I save.
 - An answer may have a comment, which leads read beside its department and its reading.
 - An answer is refused if its feature has been reworded since I read it. Answers that were already saved still count, and their authors and the leads are told of the rewording wherever those answers are shown, even after a decision.
 - A reopening moves no answer. One that was left behind stays in its old department until its author saves it again or next chooses a department.

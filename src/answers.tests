@@ -230,8 +230,21 @@ test "an answer that was begun with the keys is back after a reload, and isn't s
   })
 }
 
+test "a feeling that was picked and then changed is back after a reload" with scenarios, test_tabs {
+  play(() => {
+    Survey { cache, ann, .. } = small_survey()
+    (tab, means) = (ann.open_tab("/answer/{cache}"), each(Means.key, Means.click))
+    for feeling in [Feeling.unhappy, Feeling.pleased] {
+      choose(tab, "without_it", 4, feeling, means)
+    }
+
+    tab.reload()
+    expect chosen(tab, "without_it") == :pleased
+  })
+}
+
 type Means = key | click
-type Entry = with_it(Feeling, Means) | without_it(Feeling, Means) | comment(u8)
+type Entry = with_it(Feeling, Means) | without_it(Feeling, Means) | comment(u8) | reload
 type Entries = List<Entry> where it.size <= 5
 
 fn choose(tab: BrowserTab, half: Str, first_key: Int, feeling: Feeling, means: Means) {
@@ -270,6 +283,7 @@ test "the form comes back as it was left, however it was filled in" (
           comment = "We lose {days} days."
           tab.type("Anything to add?", comment)
         }
+        :reload => tab.reload()
       }
     }
 

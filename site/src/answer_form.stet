@@ -31,8 +31,8 @@ pub view AnswerForm(question: Question, own_department: Str, next: Href) {
 
   <form
     on.keydown={match @listener.press(event, commands) {
-      some(:with_it(feeling)) => @draft.pair.with_it.set(feeling)
-      some(:without_it(feeling)) => @draft.pair.without_it.set(feeling)
+      some(:with_it(feeling)) => click_feeling("with_it", feeling)
+      some(:without_it(feeling)) => click_feeling("without_it", feeling)
       some(:save) => form.submit()
       none => {}
     }}
@@ -97,6 +97,13 @@ pub view AnswerForm(question: Question, own_department: Str, next: Href) {
   </form>
 }
 
+// A key clicks its button, and doesn't set the draft, since only what's entered in a field is put
+// back after a reload.
+fn click_feeling(name: Str, feeling: Feeling) {
+  Window.click_match("input[name={name}][value={feeling.name}]", 0)
+}
+
+// These buttons have no aria-label. If each has its own, a choice that was changed isn't put back.
 view Feelings(name: HtmlName, half: Str, edit feeling: Draft<Feeling>, children: view()) {
   <fieldset class="feelings" name={name}>
     <legend>children()</legend>
@@ -105,13 +112,12 @@ view Feelings(name: HtmlName, half: Str, edit feeling: Draft<Feeling>, children:
         <input
           type="radio"
           name={name}
-          aria-label="{feeling_label(choice)} {half}"
           value={choice}
           checked={edit @feeling}
           required
         />
         <Face feeling={choice}/>
-        {feeling_label(choice)}
+        <span>{feeling_label(choice)} <span class="sr-only">" {half}"</span></span>
       </label>
     }
   </fieldset>
