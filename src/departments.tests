@@ -90,3 +90,20 @@ test "a department isn't deleted once someone has chosen it, or chosen once it's
       and e.message == "That department has been deleted."
   })
 }
+
+test "a department can't take another's name by its spaces, or by what can't be seen"
+    with scenarios {
+  play(() => {
+    lead = signed_in("lead")
+    (dev_ops, web) = (add_department(lead, "Dev Ops"), add_department(lead, "Web"))
+    taken = "Another department has that name."
+    for name in ["dev  ops", "Dev\u{a0}Ops", "W\u{200b}eb"] {
+      expect add_department(lead, name) fails e and e.message == taken
+    }
+
+    expect rename_department(lead, web, "Dev  Ops") fails e and e.message == taken
+    _ = add_department(lead, "DevOps")
+    rename_department(lead, dev_ops, "Dev ops")
+    expect lead.send(Server.departments.list()).map(it => it.name) == ["Dev ops", "DevOps", "Web"]
+  })
+}

@@ -101,6 +101,16 @@ test "two features can't share a name, whatever its capitals" with scenarios {
   })
 }
 
+test "a feature can't take another's name by its spaces" with scenarios {
+  play(() => {
+    lead = signed_in("lead")
+    (_, cache) = (add_feature(lead, "Merge queue"), add_feature(lead, "Cache"))
+    taken = "Another feature has that name."
+    expect add_feature(lead, "Merge  queue") fails e and e.message == taken
+    expect rename_feature(lead, cache, "Merge  queue") fails e and e.message == taken
+  })
+}
+
 test "an engineer can't list a feature, and a visitor can't see any" with scenarios {
   play(() => {
     expect add_feature(joined("ann"), "Pony") fails e and e.kind is :forbidden
