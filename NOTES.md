@@ -1,9 +1,9 @@
 # Notes
 
 ## Open questions about the spec
-Each has an answer for today, which the owner may want to change.
+This has an answer for today, which the owner may want to change.
 
-- **Are names that only look alike the same?** No. "Mobile Apps" may be listed again with two spaces in it, which the page draws the same way, and its people would then be split in two until they all chose one. Refusing that needs a rule for such pairs that are already saved.
+- **May one of a pair that already shares a name be respelled,** as from "Dev  Ops" to "Dev  ops" while "Dev Ops" is listed? No, since that's renaming it to another's name. It can keep its name exactly, or take one that's free.
 
 ## Questions that the owner has settled
 - **Answers aren't anonymous.** No screen puts a name to an answer, but small departments are shown, since finding their needs is the point. A lead may be able to tell who said what in one. In a department of any size they can also watch the figures change as someone answers, or see someone's comments change department when that person moves. Engineers are told so.
@@ -26,6 +26,10 @@ Who may see and do what:
 - The **platform team** also lists features and departments. Nobody else changes those.
 - A **platform lead** also sees the results, and decides what happens to each feature. Nobody else does either.
 - Nobody is shown who gave an answer that isn't their own.
+
+Names and saved data:
+- No addition or renaming makes two departments, or two features, share a name.
+- Everything that's already saved still opens, with the same results.
 
 Answers:
 - Only I can give, change or withdraw my answer. Not even a lead can, by deleting its feature or its department.
@@ -50,5 +54,6 @@ Results:
 - Wherever I'm shown such an answer of mine, open or decided, it's marked "Counted in Web", by that department's present name. The form adds "Save again to count it in Data." Nobody else sees the mark.
 - A decision is refused if the wording, or the departments that can't live without the feature, have changed since the lead looked.
 - A feature can be deleted only while it's open and has no answers. A department can be deleted only while it has no people and no answers.
-- No two features have the same name, and nor do two departments, whatever their capitals.
+- Names are compared without U+200B, U+2060, U+FEFF and U+00AD, and with each run of white space, no-break spaces included, as one space. Capitals, spaces at the ends and how an accent was typed make no difference either.
+- Two features or departments that were saved with the same name stay apart, each with its own people and answers. Either can be renamed, and a change that leaves its name alone is accepted.
 - A result that rests on one or two counted answers is marked as thin, in the spreadsheet too. Where a department has none, the spreadsheet says "unknown" for whether it can live without the feature.

@@ -20,6 +20,7 @@ For every mutation, including any that's added later (src/state.stet):
 - Only you can give, change or withdraw your answer, or choose your department.
 - An answer is saved in its author's department. When they move, their answers on open features go with them, otherwise unchanged. Those on decided features stay behind, even if the feature is then reopened.
 - Only the platform team changes features and departments, and only a lead decides or reopens a feature.
+- No addition or renaming gives a feature another feature's name, or a department another department's. Which spellings count as the same name is only tested.
 - A decided feature's decision, wording and answers don't change until it's reopened.
 - A feature's revision goes up just when it's reworded.
 - Every answer's feature and department exist, so neither is deleted from under it. Nor is a department that has people.
@@ -30,6 +31,9 @@ For the mutations that there are today:
 - Choosing a department that exists is always accepted, and does nothing to the answers but move the chooser's open ones.
 - A lead's decision on an open feature is saved as it was sent. It's accepted just when their page had the current wording, and the current list of departments that can't live without the feature.
 - Reopening removes only the decision that the lead saw.
+
+For the queries that send you your own answers:
+- Each comes with the present name of the department that it counts in, just when that isn't your own.
 
 For the results that the server sends, against src/figures.stet:
 - A lead gets them, and nobody else does. They have every feature and every department, once each.
@@ -52,20 +56,21 @@ The compiler also checks that a saved answer has both halves, and that only two 
 
 ## What's checked as it runs
 - The rules in src/state.stet, again, at each change. A release that changes the invariants there also checks them on the saved rows before it starts.
-- That only the platform team sets someone else's name, that no two features or departments share a name, and that text isn't too long. These aren't proved.
+- That only the platform team sets someone else's name, and that text isn't too long. These aren't proved.
 
 ## What's only tested
 - Accounts, and who may give out roles.
 - That the team's valid changes and a lead's reopenings are accepted, and that the team's are saved as they were sent.
+- Which spellings count as the same name, and that pairs which were saved with the same name still open and can be edited. Look-alike letters from other alphabets aren't caught, so "Web" can be listed again with a Cyrillic "е".
 - The list of my own answers and its "reworded" marks, the team's counts, and how many people have answered. Generated actions compare most of these, and the results, with a plain model in src/model.tests.
 - The rest of who sees what. Tests call every export as each role and as a visitor. They also compare replies in two worlds, to show that no export tells a colleague what an answer says, and that a lead isn't told who in a department gave it. Answers aren't anonymous, though: a lead may work out who said what in a small department, or by watching the results as someone answers or moves, and whoever runs the server can read them.
 - Screens that are out of date, people acting at once, lost replies, crashes and restarts. Each race is tried in only about ten orders.
-- Everything on the page, whose figures, chart and spreadsheet are compared with ones worked out by hand. That includes showing the marks for thin and reworded results. src/screens.tests goes through every screen in the navigation, for its links, its warnings of a rewording and its fit on a phone.
+- Everything on the page, whose figures, chart and spreadsheet are compared with ones worked out by hand. That includes showing the marks for thin and reworded results, and putting an unsaved answer back after a reload. src/screens.tests goes through every screen in the navigation, for its links, its warnings of a rewording, its "Counted in" marks and its fit on a phone.
 
 Results are worked out afresh for each request. Measured once by hand, that took about 40 ms for 60,000 answers on 200 features in 50 departments.
 
 ## Stet's parts
-The page uses the starter's look, data_table, dialog, menus, toasts, shortcuts, avatar and icons. The grid of nine pairs is a plain table, since it's a fixed legend with nothing to sort or search. Departments are picked with buttons and not a combobox, since a newcomer should see them all. There's no part for charts, so the bars are drawn with CSS.
+The page uses the starter's look, data_table, dialog, menus, toasts, shortcuts, avatar and icons. The grid of nine pairs is a plain table, since it's a fixed legend with nothing to sort or search. Departments are picked with buttons and not a combobox, since a newcomer should see them all. An unsaved answer is kept by the page itself and not by drafts.Autosave, which would also keep it after Skip or a sign-out. There's no part for charts, so the bars are drawn with CSS.
 
 ## Putting it online
 Stet's pages are experimental. Anyone who can reach the server can join, with a code that's mailed to them, and someone with two addresses can answer twice. So keep it on the company's network, or set `anyone_may_join` to false in share/joining.stet and invite people.

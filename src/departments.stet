@@ -118,9 +118,9 @@ pub fn find(db: State, id: Str) -> DepartmentName { db.departments.get(id) else 
 
 fn gone() -> calls.CallError { calls.not_found("That department has been deleted.") }
 
+// A department may always keep the name that it has.
 fn check_name_is_free(db: State, id: Str, name: Str) {
-  (holder_id, _) = db.departments.find(it => it.name, unicode.name_key(name)) else return
-  if holder_id != id {
+  if db.departments.get(id) != name and db.another_department_has(id, name) {
     fail calls.invalid("Another department has that name.", field: "name")
   }
 }

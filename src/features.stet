@@ -1,6 +1,5 @@
 // The platform team's list of features that it might keep or add.
 import calls { Edit, Seen }
-import unicode
 import server/backend { Staff, Tx, User }
 import ./rows { Feature }
 import ./state { State }
@@ -70,9 +69,9 @@ export mutation delete(_: Staff, edit db: State, seen: Seen<Prompt>) {
   db.features.remove(id)
 }
 
+// A feature may always keep the name that it has.
 fn check_name_is_free(db: State, id: Str, name: Str) {
-  (holder_id, _) = db.features.find(it => it.name, unicode.name_key(name)) else return
-  if holder_id != id {
+  if db.features.get(id)?.wording.name != name and db.another_feature_has(id, name) {
     fail calls.invalid("Another feature has that name.", field: "name")
   }
 }

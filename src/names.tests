@@ -1,10 +1,19 @@
 // No two departments share a name, and nor do two features.
+import calls { Edit }
 import unicode
+import server/private_rows { Private }
+import server/rules
+import server/saved_state
 import server/scenarios { TestClient }
+import server/store
+import ../share/tally { Tally }
+import ./answers { reply_of }
+import ./results { tallies }
+import ./rows { Answer, AnswerKey, DepartmentName, Feature, Wording }
 import ./account { signed_in }
 import ./departments { add_department, rename_department }
-import ./features { add_feature, rename_feature }
-import ./main { play }
+import ./features { add_feature, prompt_of, rename_feature }
+import ./main { play, scene_settings }
 
 // These are all different names, however they're typed.
 table Name | plain: Str {
@@ -90,5 +99,75 @@ test "a name is refused just when it's another's, however either was typed" (
         listed[listing.save(lead, id, spelling.typed())] = spelling.name
       }
     }
+  })
+}
+
+// ## Pairs that an older release saved
+
+// The app's tables, without its rules.
+type OlderState {
+  features: store.Table<Text, Feature> = store.Table(),
+  departments: store.Table<Text, DepartmentName> = store.Table(),
+  answers: store.Table<AnswerKey, Answer> = store.Table(),
+}
+
+OlderState is store.Tables
+
+OlderState is saved_state.Stored {
+  fn rules(_before: OlderState, _after: OlderState, edit _tx: saved_state.Tx) {}
+}
+
+// Each of the two departments has an answer about one of the two features.
+fn save_pairs() {
+  older = saved_state.Database<OlderState>.new()
+  with saved_state.Store = older.open() {
+    older.change(rules.no_caller(), (db, _) => {
+      for (id, gap, reply) in [
+        ("1", " ", reply_of(:pleased, :unhappy)),
+        ("2", "  ", reply_of(:pleased, :indifferent)),
+      ] {
+        db.departments.put(id, "Dev{gap}Ops")
+        db.features.put(id, Feature {
+          wording: Wording { name: "Merge{gap}queue", kind: :existing },
+        })
+
+        db.answers.put((id, "ann"), Answer {
+          department_id: id,
+          revision: 1,
+          reply: Private("ann", reply),
+        })
+      }
+    })
+  }
+}
+
+fn main_after_older_release() -> u8 {
+  save_pairs() catch _ { panic("the pairs weren't saved") }
+  main.main()
+}
+
+test "pairs that share a name still open, and can be edited and renamed" with scenarios {
+  scenarios.run(main_after_older_release, settings: scene_settings(), () => {
+    lead = signed_in("lead")
+    expect lead.send(Server.departments.list()).map(it => it.name) == ["Dev  Ops", "Dev Ops"]
+    expect tallies(lead, "1") == [Tally {}, Tally { both: 1 }]
+    expect tallies(lead, "2") == [Tally { delight: 1 }, Tally {}]
+
+    for id in ["1", "2"] {
+      before = prompt_of(lead, id).wording
+      wording = Wording { ..before, description: "Tests each change." }
+      expect lead.send(Server.features.reword(id, Edit.of(before, wording))) == wording
+      expect rename_feature(lead, id, "MERGE QUEUE") fails e
+        and e.message == "Another feature has that name."
+    }
+
+    taken = "Another department has that name."
+    expect add_department(lead, "DEV   OPS") fails e and e.message == taken
+    expect rename_department(lead, "2", "Dev Ops") fails e and e.message == taken
+    rename_department(lead, "2", "Dev  Ops")
+    rename_department(lead, "2", "Platform")
+    rename_feature(lead, "1", "Merge train")
+    expect lead.send(Server.departments.list()).map(it => it.name) == ["Dev Ops", "Platform"]
+    expect tallies(lead, "2") == [Tally {}, Tally { delight: 1 }]
   })
 }

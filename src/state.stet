@@ -6,7 +6,7 @@ import server/store
 import ./roles { Role }
 import ./rows {
   Answer, AnswerIndexes, AnswerKey, DepartmentIndexes, DepartmentName, Feature, FeatureIndexes,
-  PlacementIndexes, UserName,
+  PlacementIndexes, UserName, name_key,
 }
 
 pub type State {
@@ -27,7 +27,7 @@ pub fn State.headcount(self, department_id: Str) -> Int {
   @placements.count_by(it => it.department, department_id)
 }
 
-// The rules and the mutations both call the next three, so only their claims would notice a
+// The rules and the mutations both call the next five, so only their claims would notice a
 // mistake.
 
 pub fn State.is_unused(self, department_id: Str) -> Bool {
@@ -54,6 +54,22 @@ pub fn State.answer_count(self, feature_id: Str) -> Int {
   }
 
   @answers.count_under(feature_id)
+}
+
+pub fn State.another_feature_has(self, id: Str, name: Str) -> Bool {
+  claim result == any other: Text {
+    other != id and @features.row(other) is some(it) and name_key(it.wording.name) == name_key(name)
+  }
+
+  @features.all_with_key(it => it.name, name_key(name)).keys().any(other => other != id)
+}
+
+pub fn State.another_department_has(self, id: Str, name: Str) -> Bool {
+  claim result == any other: Text {
+    other != id and @departments.row(other) is some(it) and name_key(it) == name_key(name)
+  }
+
+  @departments.all_with_key(it => it.name, name_key(name)).keys().any(other => other != id)
 }
 
 // Every answer has a feature and a department to be counted under. The invariants keep this true.
@@ -98,6 +114,19 @@ pub State is saved_state.Stored {
     kept_lists =
       tx.keeps_rule("only the platform team changes the features and departments", only_team_lists)
     proved require kept_lists
+
+    // This isn't an invariant, since a pair that was saved before this rule may keep its names.
+    names_differ = features.all_changes(before.features, (id, old_feature, new_feature) => {
+      name = new_feature?.wording.name else return true
+      old_feature?.wording.name == name or not after.another_feature_has(id, name)
+    })
+      and departments.all_changes(before.departments, (id, old_name, new_name) => {
+        name = new_name else return true
+        old_name == name or not after.another_department_has(id, name)
+      })
+
+    kept_names = tx.keeps_rule("no feature or department is given another's name", names_differ)
+    proved require kept_names
 
     only_own_placement = placements.all_changes(before.placements, (id, _, _) => id == tx.user_id)
     kept_placements = tx.keeps_rule("everyone chooses their own department", only_own_placement)

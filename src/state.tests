@@ -57,6 +57,15 @@ test "only the platform team changes the features and departments" {
   expect broken_rule("ann", :engineer, db => db.departments.put(id, "Games")) == rule
 }
 
+test "no feature or department is given another's name" {
+  rule = "no feature or department is given another's name"
+  docs = Feature { ..feature_named(each("Docs", "do\u{ad}cs")), revision: 2 }
+  expect broken_rule("pat", :team, db => db.features.put(each("cache", "new"), docs)) == rule
+  name = each("web", "W\u{200b}eb")
+  expect broken_rule("pat", :team, db => db.departments.put(each("data", "new"), name)) == rule
+  expect broken_rule("pat", :team, db => db.departments.put("web", name)) is none
+}
+
 test "everyone chooses their own department" {
   expect broken_rule("ann", :engineer, db => db.placements.put("ann", "data")) is none
   expect broken_rule("lee", :lead, db => db.placements.put("ann", "data"))
