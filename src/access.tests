@@ -2,8 +2,9 @@ import calls { Seen }
 import server/access_test { Customer }
 import server/scenarios { TestClient, anonymous }
 import server/two_worlds
+import ../share/readings { Feeling }
 import ./account { joined, signed_in }
-import ./answers { answer, reply_of, saving, small_survey }
+import ./answers { Reply, Survey, answer, reply_of, saving, small_survey }
 import ./decisions { deciding }
 import ./departments { Department, add_department, engineer_in }
 import ./features { add_feature, prompt_of }
@@ -43,14 +44,15 @@ test "only the platform team can tell what an engineer's email address is" with 
 
 test "neither a colleague nor the platform team can tell what an engineer answered" with scenarios {
   set_time_limit(5m)
+  (praise, blame) = each(("Vital", "Awful"), ("", ""))
   two_worlds.run(play, worlds => {
     survey = small_survey()
     (ann, bo, (pat, _)) = (survey.ann, engineer_in(survey.web, "bo"), invited("pat", :team))
     _ = worlds.secretly_either(
       owner: ann,
       outsiders: [bo, pat, anonymous()],
-      () => ann.post_call(saving(ann, survey.cache, reply_of(:pleased, :unhappy, "Vital"))),
-      () => ann.post_call(saving(ann, survey.cache, reply_of(:unhappy, :pleased, "Awful"))),
+      () => ann.post_call(saving(ann, survey.cache, reply_of(:pleased, :unhappy, praise))),
+      () => ann.post_call(saving(ann, survey.cache, reply_of(:unhappy, :pleased, blame))),
     )
 
     // The test can't make up these two, since what was seen has to agree with what's saved.
@@ -63,6 +65,45 @@ test "neither a colleague nor the platform team can tell what an engineer answer
     pat.send(Server.departments.choose(survey.web))
     for outsider in [bo, pat] { answer(outsider, survey.cache, :pleased, :unhappy) }
   })
+}
+
+// There's a feature for each of the nine pairs, and the outsiders give it that pair. So does Ann in
+// one world, and in the other she gives them all one reply that nobody could guess.
+test "no export confirms a guess at an answer, whichever pair is guessed" with scenarios {
+  set_time_limit(5m)
+  guesses =
+    Feeling.all.flat_map(with_it => Feeling.all.map(without_it => reply_of(with_it, without_it)))
+  unguessable = guesses.map(_ => reply_of(:pleased, :pleased, "Who would have thought it?"))
+  are_decided = each(false, true)
+  two_worlds.run(play, worlds => {
+    Survey { lead, web, cache, ann } = small_survey()
+    (bo, (pat, _)) = (engineer_in(web, "bo"), invited("pat", :team))
+    var ids: List<Text> = [cache]
+    for number in 1..guesses.size { ids.push(add_feature(lead, "Feature {number}")) }
+    _ = worlds.secretly_either(
+      owner: ann,
+      outsiders: [bo, pat, anonymous()],
+      () => answer_each(ann, ids, guesses),
+      () => answer_each(ann, ids, unguessable),
+    )
+
+    pat.send(Server.departments.choose(web))
+    for outsider in [bo, pat] { _ = answer_each(outsider, ids, guesses) }
+    if are_decided {
+      for id in ids { lead.send(deciding(lead, id, :provide)) }
+    }
+  })
+}
+
+// Returns the server's last reply.
+fn answer_each(engineer: TestClient, feature_ids: [Text], replies: [Reply]) -> scenarios.Reply {
+  var sent = List<scenarios.Reply>()
+  for i, id in feature_ids {
+    sent.push(engineer.post_call(saving(engineer, id, replies[i])))
+  }
+
+  expect sent.all(it => it.status() == 200)
+  sent[sent.size - 1]
 }
 
 test "a lead can't tell which of two people in a department gave which answer" with scenarios {
