@@ -7,11 +7,14 @@ import ../share/readings { Pair }
 pub type UserName = Text
   where not it.is_blank() and it.char_count() <= 100, "Enter a name of up to 100 characters."
 
-// Two features or departments share a name if their keys are equal. Older releases saved such pairs,
-// so an index of these keys mustn't be unique, or the server wouldn't start on their data.
+// Two features or departments share a name if their keys are equal. Older releases saved such
+// pairs, so an index of these keys mustn't be unique, or the server wouldn't start on their data.
 pub fn name_key(name: Str) -> Text {
   var visible = Text(name)
-  for unseen in ["\u{200b}", "\u{2060}", "\u{feff}", "\u{ad}"] { visible = visible.replace(unseen, "") }
+  for unseen in ["\u{200b}", "\u{2060}", "\u{feff}", "\u{ad}"] {
+    visible = visible.replace(unseen, "")
+  }
+
   unicode.name_key(unicode.words(visible).join(" "))
 }
 
@@ -39,9 +42,7 @@ pub data Feature { wording: Wording, revision: Int = 1, decision: Decision? = no
 pub data FeatureIndexes { name: store.Index<Text> }
 
 pub FeatureIndexes is store.Indexes<Text, Feature> {
-  fn add_keys(edit self, _id: Text, feature: Feature) {
-    @name.add(name_key(feature.wording.name))
-  }
+  fn add_keys(edit self, _id: Text, feature: Feature) { @name.add(name_key(feature.wording.name)) }
 }
 
 // ## Departments
@@ -52,9 +53,7 @@ pub type DepartmentName = Text
 pub data DepartmentIndexes { name: store.Index<Text> }
 
 pub DepartmentIndexes is store.Indexes<Text, DepartmentName> {
-  fn add_keys(edit self, _id: Text, name: DepartmentName) {
-    @name.add(name_key(name))
-  }
+  fn add_keys(edit self, _id: Text, name: DepartmentName) { @name.add(name_key(name)) }
 }
 
 pub data PlacementIndexes { department: store.Index<Text> }

@@ -109,13 +109,7 @@ view Feelings(name: HtmlName, half: Str, edit feeling: Draft<Feeling>, children:
     <legend>children()</legend>
     for choice in Feeling.all {
       <label>
-        <input
-          type="radio"
-          name={name}
-          value={choice}
-          checked={edit @feeling}
-          required
-        />
+        <input type="radio" name={name} value={choice} checked={edit @feeling} required/>
         <Face feeling={choice}/>
         <span>{feeling_label(choice)} <span class="sr-only">" {half}"</span></span>
       </label>
