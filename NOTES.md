@@ -26,6 +26,7 @@ Who may see and do what:
 - The **platform team** also lists features and departments. Nobody else changes those.
 - A **platform lead** also sees the results, and decides what happens to each feature. Nobody else does either.
 - Nobody is shown who gave an answer that isn't their own.
+- Only its author and the leads can learn what an answer says, even by guessing.
 
 Names and saved data:
 - No addition or renaming makes two departments, or two features, share a name.

@@ -52,7 +52,7 @@ For what an answer says (src/privacy.stet):
 - It makes no difference to what anyone but its author or a lead gets from the queries about answers, features, departments and results. Nor does it change their reply or refusal when they save, withdraw, move, delete a feature or a department, or try to decide.
 - That covers just the exports that the file lists, one call at a time. It doesn't cover timing, or hide that someone has answered.
 
-The compiler also checks that a saved answer has both halves, and that only two functions can open one. One reads the user's own, and the other takes a check that's made from the request's caller, if they're a lead. Other code could still confirm an exact guess at an answer with `==`, which the proof above rules out for the exports that it lists.
+The compiler also checks that a saved answer has both halves, and that only two functions can open one. One reads the user's own, and the other takes a check that's made from the request's caller, if they're a lead. It checks too that only `answers.save` can seal a reply, so no other export, listed or not, can make a guess to compare with a saved answer. Code could still compare two saved answers by one author with `==`. The proof above rules that out for the exports that it lists, and the rest are only tested.
 
 ## What's checked as it runs
 - The rules in src/state.stet, again, at each change. A release that changes the invariants there also checks them on the saved rows before it starts.
@@ -63,7 +63,7 @@ The compiler also checks that a saved answer has both halves, and that only two 
 - That the team's valid changes and a lead's reopenings are accepted, and that the team's are saved as they were sent.
 - Which spellings count as the same name, and that pairs which were saved with the same name still open and can be edited. Look-alike letters from other alphabets aren't caught, so "Web" can be listed again with a Cyrillic "е".
 - The list of my own answers and its "reworded" marks, the team's counts, and how many people have answered. Generated actions compare most of these, and the results, with a plain model in src/model.tests.
-- The rest of who sees what. Tests call every export as each role and as a visitor. They also compare replies in two worlds, to show that no export tells a colleague what an answer says, and that a lead isn't told who in a department gave it. Answers aren't anonymous, though: a lead may work out who said what in a small department, or by watching the results as someone answers or moves, and whoever runs the server can read them.
+- The rest of who sees what. Tests call every export as each role and as a visitor. They also compare replies in two worlds, to show that no export tells a colleague what an answer says or confirms a guess at any of the nine pairs, and that a lead isn't told who in a department gave it. Answers aren't anonymous, though: a lead may work out who said what in a small department, or by watching the results as someone answers or moves, and whoever runs the server can read them.
 - Screens that are out of date, people acting at once, lost replies, crashes and restarts. Each race is tried in only about ten orders.
 - Everything on the page, whose figures, chart and spreadsheet are compared with ones worked out by hand. That includes showing the marks for thin and reworded results, and putting an unsaved answer back after a reload. src/screens.tests goes through every screen in the navigation, for its links, its warnings of a rewording, its "Counted in" marks and its fit on a phone.
 

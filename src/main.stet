@@ -13,6 +13,7 @@ import server/http
 import server/private_rows
 import server/saved_state
 import ./access
+import ./answers
 import ./people
 import ./privacy  // so that its claims are proved
 import ./routes
@@ -21,6 +22,9 @@ import ./state { database }
 // Nothing else can look inside a saved answer.
 claim never uses private_rows.read_as except [access.own_reply, access.ballots]
 claim never uses private_rows.Private.read_for_index
+
+// Nor can other code seal a guess, to compare it with a saved answer.
+claim never uses private_rows.Private.new except [answers.save]
 
 fn main() {
   system.private_file_modes()  // so that this machine's other users can't read what it saves
