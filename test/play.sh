@@ -4,11 +4,22 @@
 # It's skipped if Chromium doesn't start. To have it fail instead, as in CI, remove --skip-without-chromium.
 cd "$(dirname "$0")/.." || exit
 
-# Chromium may still be writing its profile to a disk when that's removed, which fails the script
-# with ENOTEMPTY. So keep the profile in memory where that's possible.
-if scratch=$(mktemp -d /dev/shm/play.XXXXXX 2>/dev/null); then
-  trap 'rm -rf "$scratch"' EXIT
-  export TMPDIR="$scratch"
+# Chromium's helpers may still be writing its profile when screenshots.mjs removes that, which fails
+# with ENOTEMPTY. So have Chromium keep its profile in a folder that this script removes instead.
+if REAL_CHROME=$(command -v "${CHROME:-${CHROME_PATH:-chromium}}"); then
+  scratch=$(mktemp -d) || exit
+  trap 'rm -rf "$scratch" 2>/dev/null || { sleep 1; rm -rf "$scratch"; }' EXIT
+  cat > "$scratch/chromium" <<'END'
+#!/bin/sh
+for flag; do
+  shift
+  case $flag in --user-data-dir=*) flag="--user-data-dir=${0%/*}/profile" ;; esac
+  set -- "$@" "$flag"
+done
+exec "$REAL_CHROME" "$@"
+END
+  chmod +x "$scratch/chromium"
+  export REAL_CHROME CHROME="$scratch/chromium"
 fi
 
 node "$STET_ROOT/web/browser/screenshots.mjs" --skip-without-chromium "$PROGRAM" tmp/frames.png
