@@ -1,15 +1,17 @@
 # Notes
 
 ## Open questions about the spec
-This has an answer for today, which the owner may want to change.
+These have answers for today, which the owner may want to change.
 
-- **May one of a pair that already shares a name be respelled,** as from "Dev  Ops" to "Dev  ops" while "Dev Ops" is listed? No, since that's renaming it to another's name. It can keep its name exactly, or take one that's free.
+- **Is a reopening refused if a round has closed since the lead looked?** No. It goes by the decision that they saw, and adds the feature to whichever round is current.
+- **Where does someone count in the turnout if they've moved since they answered?** In the department that they're in now, or were in at closing, even if all their answers were left behind in another.
 
 ## Questions that the owner has settled
 - **Answers aren't anonymous.** No screen puts a name to an answer, but small departments are shown, since finding their needs is the point. A lead may be able to tell who said what in one. In a department of any size they can also watch the figures change as someone answers, or see someone's comments change department when that person moves. Engineers are told so.
 - **Anyone with an address may join,** even someone who has already joined with another. The platform team and leads may answer too, once they've chosen a department.
 - **Only leads see results.** The rest of the team sees how many have answered each feature.
-- **Someone who is disabled still counts,** and so do their answers, since disabling mustn't be a way to take back what a person said. They stay in their department's headcount and in how many could have answered. Nobody else can move them, so that department can't be deleted.
+- **Someone who is disabled still counts,** and so do their answers, since disabling mustn't be a way to take back what a person said. They stay in that round's headcounts, and are left out of any round that starts while they're disabled, unless they're enabled during it. Nobody else can move them, so their department can't be deleted.
+- **One of a pair that already shares a name can't be respelled,** as from "Dev  Ops" to "Dev  ops" while "Dev Ops" is listed. It can keep its name exactly, or take one that's free.
 - **A department can't live without a feature** when its people who'd be unhappy without it (necessity and both, added together) outnumber those of each other reading. So a department whose need is split between necessity and both isn't overlooked, even if "irrelevant" leads.
 - **Pairs are read by the usual Kano table,** so the three that prefer life without a feature are all "unwanted".
 
@@ -21,26 +23,32 @@ This has an answer for today, which the owner may want to change.
 
 ## Rules that must always hold
 Who may see and do what:
-- A visitor sees no feature, department, answer or result.
-- An **engineer** sees the features, the departments, the decisions and their own answers. They choose their own department.
+- A visitor sees no round, feature, department, answer or result.
+- An **engineer** sees the current round's name, the features, the departments, the decisions and their own answers. They choose their own department.
 - The **platform team** also lists features and departments. Nobody else changes those.
-- A **platform lead** also sees the results, and decides what happens to each feature. Nobody else does either.
+- A **platform lead** also sees each round's results, comments, turnout and changes, decides what happens to each feature, and renames and starts rounds. Nobody else does any of those.
 - Nobody is shown who gave an answer that isn't their own.
-- Only its author and the leads can learn what an answer says, even by guessing.
+- In every round, only its author and the leads can learn what an answer says, even by guessing.
 
 Names and saved data:
-- No addition or renaming makes two departments, or two features, share a name.
-- Everything that's already saved still opens, with the same results.
+- No addition or renaming makes two departments, two features or two rounds share a name.
+- Everything that's already saved still opens, with the same results. What was saved before there were rounds is "Round 1".
+
+Rounds:
+- Exactly one round is current, and starting the next closes it for good. A round that has no answers can't be closed.
+- Nothing that happens later changes what a closed round shows. It keeps the features, wordings, decisions, departments, names and headcounts that it had at closing.
+- A new round has every open feature, and no answers. A decided feature isn't in later rounds, unless a lead reopens it, which adds it to the current one with no answers.
+- A save, withdrawal, decision, renaming or start that was meant for a round since closed is refused, saying why.
 
 Answers:
 - Only I can give, change or withdraw my answer. Not even a lead can, by deleting its feature or its department.
 - Both halves of my answer are saved together, or neither is.
-- I have at most one answer for each feature.
-- An answer is saved in its author's department. When I change department, my answers on open features move with me, and nothing else about them changes.
+- An answer counts in just the round that I gave it for, and I have at most one for each feature in each round.
+- An answer is saved in its author's department. When I change department, my answers on the current round's open features move with me, and nothing else about them changes.
 - Once a feature is decided, its decision, its wording and its answers stay as they were, unless a lead reopens it. So those answers stay where they were counted, even if their authors move.
 - If my answer counts in a department that isn't mine, I'm told which.
 
-Results:
+Results, within each round:
 - Pleased both ways or unhappy both ways is set aside as contradictory, and never affects a leading reading.
 - Every other pair counts in exactly one category, and in exactly one department.
 - A department's leading reading is the commonest among its counted answers. A tie is shown as a tie.
@@ -52,9 +60,19 @@ Results:
 - An answer may have a comment, which leads read beside its department and its reading.
 - An answer is refused if its feature has been reworded since I read it. Answers that were already saved still count, and their authors and the leads are told of the rewording wherever those answers are shown, even after a decision.
 - A reopening moves no answer. One that was left behind stays in its old department until its author saves it again or next chooses a department.
-- Wherever I'm shown such an answer of mine, open or decided, it's marked "Counted in Web", by that department's present name. The form adds "Save again to count it in Data." Nobody else sees the mark.
+- Wherever I'm shown such an answer of mine, open or decided, it's marked "Counted in Web", by that department's present name, or the one that it had at closing if the answer's round is closed. The form adds "Save again to count it in Data." Nobody else sees the mark.
 - A decision is refused if the wording, or the departments that can't live without the feature, have changed since the lead looked.
-- A feature can be deleted only while it's open and has no answers. A department can be deleted only while it has no people and no answers.
+- A feature can be deleted only while it's open and has no answers in the current round. A department can be deleted only while it has no people, and no answers in the current round.
 - Names are compared without U+200B, U+2060, U+FEFF and U+00AD, and with each run of white space, no-break spaces included, as one space. Capitals, spaces at the ends and how an accent was typed make no difference either.
 - Two features or departments that were saved with the same name stay apart, each with its own people and answers. Either can be renamed, and a change that leaves its name alone is accepted.
 - A result that rests on one or two counted answers is marked as thin, in the spreadsheet too. Where a department has none, the spreadsheet says "unknown" for whether it can live without the feature.
+- A round's name has up to 40 characters, as a department's does.
+- Results opens on the current round, and each round also has an address that stays with it. The spreadsheet's last column names its round.
+- The form quotes my latest answer from an earlier round, even one that was set aside, with "Reworded since" if the feature has been reworded since I gave it. "Same again" fills in its two feelings, leaves the comment alone, and saves nothing.
+- If a round closes while my form is open, the form starts blank for the new round, and says why.
+- A decided feature shows my answer from the round that decided it, and names that round if it's closed. A lead reopens such a feature from Decisions.
+- Each feature is compared with the latest earlier round in which it had a counted answer. Features and departments are matched by what they are, and not by name.
+- From the second round on, "What changed" has a line for each feature and department whose leading readings differ, ties included, or whose "can't live without" does. There's none if either side has no counted answer. Lines go in the order that features were listed, and then by department name.
+- Such a line is thin if either side is. It's marked as reworded if the two rounds' wordings differ, so not if a rewording was undone.
+- A department's turnout is how many of its people have any answer in that round, even one that's set aside, out of its headcount.
+- In the results table, "Needed by" names the department if there's just one. The table says so when it has more departments than fit.
