@@ -6,6 +6,10 @@
 .account a { display: flex; align-items: center; gap: 0.5rem; min-width: 0; color: inherit; text-decoration: none }
 .account a .wide-only { overflow: hidden; text-overflow: ellipsis; white-space: nowrap }
 
+.current-round { margin: 0; color: var(--muted-foreground); font-size: 0.8125rem }
+header .current-round { padding-inline: 0.5rem }
+.current-round strong { color: var(--foreground) }
+
 /* At the foot of the window, a toast would cover the next answer's Save button. */
 .toasts { --toasts-inset: 0.5rem 1rem auto auto }
 

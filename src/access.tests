@@ -136,6 +136,7 @@ const only_for_the_team: List<Text> = [
   "/_calls/results/*",
   "/_calls/decisions/*",
   "/_calls/features/*",
+  "/_calls/rounds/* except /_calls/rounds/current",
   "/_calls/departments/* except /_calls/departments/list /_calls/departments/mine /_calls/departments/choose",
 ]
 
@@ -170,6 +171,7 @@ fn set_up_users(name: Str) -> Customer {
     refused: [
       (signed_out, "/_calls/account/my_name"),
       (copy teammate, only_for_leads),
+      (copy teammate, "/_calls/rounds/* except /_calls/rounds/current"),
       (teammate, "/_calls/results/* /_calls/decisions/*"),
     ],
     leavers: [(leaver, lead.new_call(Server.people.set_disabled(leaver_id, true)))],

@@ -18,6 +18,14 @@ pub fn name_key(name: Str) -> Text {
   unicode.name_key(unicode.words(visible).join(" "))
 }
 
+// ## Rounds
+
+pub type RoundName = Text
+  where not it.is_blank() and it.char_count() <= 40, "Name the round, in up to 40 characters."
+
+// Rounds are numbered from 1, in the order that they were started.
+pub data CurrentRound { number: Int, name: RoundName }
+
 // ## Features
 
 pub type FeatureName = Text

@@ -5,8 +5,8 @@ import server/saved_state
 import server/store
 import ./roles { Role }
 import ./rows {
-  Answer, AnswerIndexes, AnswerKey, DepartmentIndexes, DepartmentName, Feature, FeatureIndexes,
-  PlacementIndexes, UserName, name_key,
+  Answer, AnswerIndexes, AnswerKey, CurrentRound, DepartmentIndexes, DepartmentName, Feature,
+  FeatureIndexes, PlacementIndexes, UserName, name_key,
 }
 
 pub type State {
@@ -19,6 +19,7 @@ pub type State {
   // The id of each person's department, by user id.
   pub placements: store.Table<Text, Text, store.InMemory, PlacementIndexes> = store.Table(),
   pub answers: store.Table<AnswerKey, Answer, store.InMemory, AnswerIndexes> = store.Table(),
+  pub round: CurrentRound = CurrentRound { number: 1, name: "Round 1" },
 }
 
 pub State is store.Tables
@@ -103,7 +104,7 @@ pub State is saved_state.Stored {
   // This runs after every change, and nothing is saved if a rule is broken. Each `proved require`
   // has `stet prove` show that no mutation can break its rule, including any that's added later.
   fn rules(before: State, after: State, edit tx: saved_state.Tx) {
-    State { names, features, departments, placements, answers } = after
+    State { names, features, departments, placements, answers, round } = after
     is_team = tx.role >= Role.team.rank()
 
     only_own_name = names.all_changes(before.names, (member_id, _, _) => member_id == tx.user_id)
@@ -193,6 +194,10 @@ pub State is saved_state.Stored {
 
     kept_moves = tx.keeps_rule("my open answers move with me, just as they are", answers_follow)
     proved require kept_moves
+
+    only_lead_runs_rounds = round == before.round or tx.role >= Role.lead.rank()
+    kept_rounds = tx.keeps_rule("only a lead renames or starts a round", only_lead_runs_rounds)
+    proved require kept_rounds
   }
 
   // These are proved too, and a release tests them on the rows that it starts with.

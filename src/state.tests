@@ -170,3 +170,9 @@ test "each rewording is a new revision" {
   not_reworded = Feature { ..feature_named("Cache"), revision: 2 }
   expect broken_rule("pat", :team, db => db.features.put("cache", not_reworded)) == rule
 }
+
+test "only a lead renames or starts a round" {
+  expect broken_rule("lee", :lead, db => { db.round.name = "Spring" }) is none
+  expect broken_rule("pat", :team, db => { db.round.name = "Spring" })
+    == "only a lead renames or starts a round"
+}

@@ -5,6 +5,7 @@ import router
 import widgets/dialog
 import widgets/toasts
 import ../../src/account
+import ../../src/rounds
 import ./sign_in { SignInAgain }
 
 pub const app_name = "Missed If It Were Gone"
@@ -33,12 +34,14 @@ pub view Shell(children: view()) in Layout {
   live name = await Server.account.my_name()
   live is_on_team = await Server.account.is_on_team()
   live is_lead = await Server.account.is_lead()
+  live round = await Server.rounds.current()
 
   task live { await Server.follow_changes() }
 
   <div class="shell side">
     <header>
       <a class="brand" href="/"><Icon name={icons.puzzle}/>{app_name}</a>
+      <div class="wide-only"><CurrentRound name={@round.name}/></div>
       <nav aria-label="Main">
         <NavLink to="/"><Icon name={icons.list_checks}/>"Answers"</NavLink>
         <NavLink to="/decisions"><Icon name={icons.signpost}/>"Decisions"</NavLink>
@@ -61,8 +64,15 @@ pub view Shell(children: view()) in Layout {
         </button>
       </div>
     </header>
-    <main class="flow">children()</main>
+    <main class="flow">
+      <div class="narrow-only"><CurrentRound name={@round.name}/></div>
+      children()
+    </main>
   </div>
+}
+
+view CurrentRound(name: Str) {
+  <p class="current-round">"Current round: " <strong>{name}</strong></p>
 }
 
 // It's marked as current on the screens under its address too.

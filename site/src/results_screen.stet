@@ -2,17 +2,20 @@
 import icons { Icon }
 import ../../share/breakdown { DepartmentTally }
 import ../../src/results { FeatureResult, Report }
+import ../../src/rounds
 import ./decision_views { StatusBadge }
 import ./layout { Shell }
 import ./need_chart { NeedChart }
 import ./reading_views { RewordedBadge }
 import ./results_sheet { download_results }
 import ./results_table { ResultsTable }
+import ./round_controls { RoundMenu }
 import ./tally_views { NeedMark, TallyBar }
 import ./words { listed }
 
 view ResultsScreen(edit department: Text = "") at "/results" in Shell {
   live report = await Server.results.report()
+  live current = await Server.rounds.current()
 
   <title>"Results"</title>
   <header>
@@ -20,6 +23,7 @@ view ResultsScreen(edit department: Text = "") at "/results" in Shell {
       <h1>"Results"</h1>
       <p>"What each department would miss, and what it merely enjoys."</p>
     </hgroup>
+    <RoundMenu current={@current}/>
     <button on.click={download_results(@report)}>
       <Icon name={icons.download}/>"Download CSV"
     </button>
