@@ -9,17 +9,18 @@ import ./state { State }
 // Everyone who is signed in may read every feature. They come in the order that they were listed.
 pub fn features(db: State, _user: User) -> List<(Text, Feature)> { db.features.all().to_list() }
 
-// What the user said about a feature, if anything.
-pub fn own_reply(db: State, user: User, feature_id: Str) -> Reply? {
+// What the user said about a feature in that round, if anything.
+pub fn own_reply(db: State, user: User, round: Int, feature_id: Str) -> Reply? {
   claim if result is not none {
-    db.answers.row((feature_id, user.id))?.reply.owner == user.id
+    db.answers.row((round, feature_id, user.id))?.reply.owner == user.id
   }
 
   claim every reply: Reply {
-    (result == reply) == (db.answers.row((feature_id, user.id))?.reply == Private(user.id, reply))
+    (result == reply)
+      == (db.answers.row((round, feature_id, user.id))?.reply == Private(user.id, reply))
   }
 
-  answer = try db.answers.get((feature_id, user.id))
+  answer = try db.answers.get((round, feature_id, user.id))
   copy answer.reply.read(private_rows.read_as(user.id))
 }
 
@@ -39,21 +40,23 @@ pub fn lead(caller: Staff) -> Lead {
 // An answer without its author.
 pub data Ballot { department_id: Text, revision: Int, reply: Reply }
 
-// Every saved answer about a feature, whoever gave it and whichever wording they read.
-pub spec fn saved_ballots(db: State, feature_id: Str) -> [Ballot] {
-  db.answers.entries().filter(row => row.0.0 == feature_id).map(row => unseal(row.1))
+// A round's answers about a feature, whoever gave them and whichever wording they read.
+pub spec fn saved_ballots(db: State, round: Int, feature_id: Str) -> [Ballot] {
+  db.answers.entries()
+    .filter(row => row.0.0 == round and row.0.1 == feature_id)
+    .map(row => unseal(row.1))
 }
 
-pub fn ballots(db: State, _lead: Lead, feature_id: Str) -> List<Ballot> {
-  claim result == saved_ballots(db, feature_id)
+pub fn ballots(db: State, _lead: Lead, round: Int, feature_id: Str) -> List<Ballot> {
+  claim result == saved_ballots(db, round, feature_id)
 
   // Only the proof keeps the keys, since copying them would make a report much slower.
   var found = List<Ballot>()
   spec var walked: [(AnswerKey, Answer)] = []
-  for row in db.answers.all().under(feature_id) {
+  for row in db.answers.all().under((round, feature_id)) {
     invariant identical(found, walked.map(it => unseal(it.1)))
     invariant every it in walked {
-      it.0.0 == feature_id and identical(db.answers.row(it.0), some(it.1))
+      it.0.0 == round and it.0.1 == feature_id and identical(db.answers.row(it.0), some(it.1))
     }
 
     invariant walked.strictly_sorted((a, b) => a.0 < b.0)
@@ -62,7 +65,7 @@ pub fn ballots(db: State, _lead: Lead, feature_id: Str) -> List<Ballot> {
     }
 
     invariant every key: AnswerKey {
-      if key.0 == feature_id and db.answers.row(key) is some(answer) {
+      if key.0 == round and key.1 == feature_id and db.answers.row(key) is some(answer) {
         _rest.rows_left().has(key) or walked.has((key, answer))
       }
     }
@@ -72,7 +75,7 @@ pub fn ballots(db: State, _lead: Lead, feature_id: Str) -> List<Ballot> {
   }
 
   // The walk and the table's entries have the same rows, and both are in the order of their keys.
-  spec wanted = db.answers.entries().filter(row => row.0.0 == feature_id)
+  spec wanted = db.answers.entries().filter(row => row.0.0 == round and row.0.1 == feature_id)
   prove every row in walked { db.answers.entries().has(row) }
   prove every row in walked { wanted.has(row) }
   prove every row in wanted { walked.has(row) }

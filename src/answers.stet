@@ -44,7 +44,8 @@ export query question(user: User, db: State, feature_id: Text) -> Question {
 
 // The user is told which department their answer counts in, just when that isn't their own.
 spec fn says_where_it_counts(db: State, user: User, shown: Question) -> Bool {
-  answer = db.answers.row((shown.prompt.id, user.id)) else return shown.counted_in is none
+  answer =
+    db.answers.row((db.round.number, shown.prompt.id, user.id)) else return shown.counted_in is none
   if db.placements.row(user.id) == answer.department_id { return shown.counted_in is none }
   shown.counted_in is some(name) and db.departments.row(answer.department_id) == name
 }
@@ -56,8 +57,8 @@ fn all(db: State, user: User) -> List<Question> {
 fn describe(db: State, user: User, id: Str, feature: Feature) -> Question {
   Question {
     prompt: Prompt(id, feature),
-    reply: access.own_reply(db, user, id),
-    is_reworded: db.answers.get((id, user.id)) is some(answer)
+    reply: access.own_reply(db, user, db.round.number, id),
+    is_reworded: db.answers.get((db.round.number, id, user.id)) is some(answer)
       and answer.revision != feature.revision,
     counted_in: other_department(db, user, id),
   }
@@ -65,7 +66,7 @@ fn describe(db: State, user: User, id: Str, feature: Feature) -> Question {
 
 // This compares ids, since two departments' names may look alike.
 fn other_department(db: State, user: User, feature_id: Str) -> Text? {
-  answer = try db.answers.get((feature_id, user.id))
+  answer = try db.answers.get((db.round.number, feature_id, user.id))
   if db.placements.get(user.id) == answer.department_id { return none }
   departments.find(db, answer.department_id)
 }
@@ -79,8 +80,9 @@ export mutation save(
   seen: Seen<Prompt>,
   change: Edit<Reply?>,
 ) -> Reply? {
-  spec key = (seen.value.id, old tx.user_id)
-  spec sent = reply_sent(change, access.own_reply(old db, user, seen.value.id))
+  spec key = ((old db).round.number, seen.value.id, old tx.user_id)
+  spec sent =
+    reply_sent(change, access.own_reply(old db, user, (old db).round.number, seen.value.id))
 
   // An up-to-date page is never refused, whichever pair it sends, and any other always is.
   claim succeeds == (sent is not none and may_answer(old db, old tx.user_id, seen.value))
@@ -89,7 +91,7 @@ export mutation save(
   claim if succeeds and sent is some(reply) {
     result == reply
       and db.answers.row(key)?.reply == Private(tx.user_id, reply)
-      and db.answers.row(key)?.revision == db.features.row(key.0)?.revision
+      and db.answers.row(key)?.revision == db.features.row(key.1)?.revision
   }
 
   claim db.answers.differs_only_at((old db).answers, key)
@@ -103,15 +105,15 @@ export mutation save(
 
   department = departments.chosen_by(db, tx.user_id)
     else fail calls.invalid("Choose your department before you answer.")
-  reply =
-    change.over(access.own_reply(db, user, id)) else fail calls.invalid("Answer both questions.")
+  reply = change.over(access.own_reply(db, user, db.round.number, id))
+    else fail calls.invalid("Answer both questions.")
   answer = Answer {
     department_id: department.id,
     revision: feature.revision,
     reply: Private(tx.user_id, reply),
   }
 
-  db.answers.put((id, tx.user_id), answer)
+  db.answers.put((db.round.number, id, tx.user_id), answer)
   reply
 }
 
@@ -131,18 +133,18 @@ spec fn may_answer(db: State, author_id: Str, seen: Prompt) -> Bool {
 
 export mutation withdraw(user: User, edit db: State, edit tx: Tx, seen: Seen<SavedReply>) {
   spec id = seen.value.feature_id
-  claim db.answers.differs_only_at((old db).answers, (id, tx.user_id))
-  claim if access.own_reply(old db, user, id) == seen.value.reply
+  claim db.answers.differs_only_at((old db).answers, (db.round.number, id, tx.user_id))
+  claim if access.own_reply(old db, user, (old db).round.number, id) == seen.value.reply
       and (old db).features.has(id)
       and not (old db).is_decided(id) {
-    succeeds and db.answers.row((id, tx.user_id)) is none
+    succeeds and db.answers.row((db.round.number, id, tx.user_id)) is none
   } else {
     identical(db.answers, (old db).answers)
   }
 
   feature_id = seen.value.feature_id
-  reply = access.own_reply(db, user, feature_id) else return
+  reply = access.own_reply(db, user, db.round.number, feature_id) else return
   _ = features.find_open(db, feature_id)
   seen.check_unchanged(SavedReply { feature_id, reply })
-  db.answers.remove((feature_id, tx.user_id))
+  db.answers.remove((db.round.number, feature_id, tx.user_id))
 }

@@ -45,8 +45,11 @@ export mutation choose(edit db: State, edit tx: Tx, id: Text) {
   // No answer is added or lost, and the only difference is where the user's open ones count.
   claim if succeeds {
     every key: AnswerKey {
-      is_open = db.features.row(key.0) is some(feature) and feature.decision is none
-      if key.1 == tx.user_id and is_open and (old db).answers.row(key) is some(was) {
+      is_open = db.features.row(key.1) is some(feature) and feature.decision is none
+      if key.0 == db.round.number
+          and key.2 == tx.user_id
+          and is_open
+          and (old db).answers.row(key) is some(was) {
         db.answers.row(key) == Answer { ..was, department_id: id }
       } else {
         db.answers.row(key) == (old db).answers.row(key)
@@ -57,11 +60,14 @@ export mutation choose(edit db: State, edit tx: Tx, id: Text) {
   if not db.departments.has(id) { fail gone() }
   db.placements.put(tx.user_id, id)
 
-  // Their answers move with them, unless a decision already rests on them.
+  // Their answers in this round move with them, unless a decision already rests on them.
   feature_ids = db.features.all().keys()
   for done, feature_id in feature_ids {
     invariant every key: AnswerKey {
-      is_moved = key.1 == tx.user_id and feature_ids[..done].has(key.0) and not db.is_decided(key.0)
+      is_moved = key.0 == db.round.number
+        and key.2 == tx.user_id
+        and feature_ids[..done].has(key.1)
+        and not db.is_decided(key.1)
       if is_moved and (old db).answers.row(key) is some(was) {
         db.answers.row(key) == Answer { ..was, department_id: id }
       } else {
@@ -70,7 +76,9 @@ export mutation choose(edit db: State, edit tx: Tx, id: Text) {
     }
 
     if db.is_decided(feature_id) { continue }
-    _ = db.answers.update((feature_id, tx.user_id), answer => { answer.department_id = id })
+    _ = db.answers.update((db.round.number, feature_id, tx.user_id), answer => {
+      answer.department_id = id
+    })
   }
 }
 

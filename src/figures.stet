@@ -44,7 +44,7 @@ pub spec fn is_true_standing(db: State, standing: Standing) -> Bool {
     and every department_id: Text {
       standing.dependents.has(department_id)
         == (db.departments.row(department_id) is not none
-          and cannot_live_without(department_id, saved_ballots(db, id)))
+          and cannot_live_without(department_id, saved_ballots(db, db.round.number, id)))
     }
 }
 
@@ -57,7 +57,7 @@ pub proof fn true_standings_agree(db: State, one: Standing, other: Standing) {
 // It has every department once, and each of its figures counts just the saved answers it should.
 pub spec fn is_true_result(db: State, shown: FeatureResult) -> Bool {
   feature = db.features.row(shown.prompt.id) else return false
-  ballots = saved_ballots(db, shown.prompt.id)
+  ballots = saved_ballots(db, db.round.number, shown.prompt.id)
   shown.prompt == shown.standing.prompt
     and is_true_standing(db, shown.standing)
     and counts_all(shown.overall, ballots)
@@ -84,7 +84,7 @@ pub proof fn true_results_add_up(db: State, shown: FeatureResult) {
   require db.is_valid(), is_true_result(db, shown)
   claim departments_add_up(shown)
 
-  ballots = saved_ballots(db, shown.prompt.id)
+  ballots = saved_ballots(db, db.round.number, shown.prompt.id)
   prove every ballot in ballots { db.departments.row(ballot.department_id) is not none }
   prove every ballot in ballots {
     shown.departments.count(it => it.id == ballot.department_id) == 1
@@ -115,11 +115,13 @@ proof fn counts_add_up(departments: [DepartmentTally], ballots: [Ballot], readin
 // ## Comments
 
 pub spec fn saved_comments(db: State, feature_id: Str) -> [Comment] {
-  saved_ballots(db, feature_id).filter(it => not it.reply.comment.is_blank()).map(it => Comment {
-    department: db.departments.row(it.department_id) else "",
-    reading: it.reply.pair.reading(),
-    text: it.reply.comment,
-  })
+  saved_ballots(db, db.round.number, feature_id)
+    .filter(it => not it.reply.comment.is_blank())
+    .map(it => Comment {
+      department: db.departments.row(it.department_id) else "",
+      reading: it.reply.pair.reading(),
+      text: it.reply.comment,
+    })
 }
 
 // They go by department, then by reading, and then by text. So only identical comments can tie.

@@ -9,7 +9,7 @@ import server/store
 import ../share/tally { Tally }
 import ./answers { reply_of }
 import ./results { tallies }
-import ./rows { Answer, AnswerKey, DepartmentName, Feature, Wording }
+import ./rows { Answer, DepartmentName, Feature, Wording }
 import ./account { signed_in }
 import ./departments { add_department, rename_department }
 import ./features { add_feature, prompt_of, rename_feature }
@@ -104,11 +104,11 @@ test "a name is refused just when it's another's, however either was typed" (
 
 // ## Pairs that an older release saved
 
-// The app's tables, without its rules.
+// The app's tables as they were, without its rules.
 type OlderState {
   features: store.Table<Text, Feature> = store.Table(),
   departments: store.Table<Text, DepartmentName> = store.Table(),
-  answers: store.Table<AnswerKey, Answer> = store.Table(),
+  answers: store.Table<(Text, Text), Answer> = store.Table(),
 }
 
 OlderState is store.Tables

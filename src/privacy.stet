@@ -16,7 +16,7 @@ import ./state { State }
 // Something else that the answer with this key might have said.
 pub data Secret { key: AnswerKey, reply: Reply }
 
-fn Secret.author_id(self) -> Str { @key.1 }
+fn Secret.author_id(self) -> Str { @key.2 }
 
 fn with_secret(db: State, secret: Secret) -> State {
   var other = copy db

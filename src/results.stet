@@ -58,7 +58,9 @@ export query report(staff: Staff, db: State) -> Report {
       .map(((id, feature)) => work_out(db, lead, id, feature, all_departments)),
     departments: all_departments,
     headcount: db.placements.size(),
-    respondents: Set.of(db.answers.all().keys().map(((_, author_id)) => copy author_id)).size,
+    respondents: Set.of(
+      db.answers.all().under(db.round.number).keys().map(((_, _, author_id)) => copy author_id)
+    ).size,
   }
 }
 
@@ -93,7 +95,7 @@ export query comments(staff: Staff, db: State, id: Text) -> List<Comment> {
     every i in 1..result.size { figures.may_precede(result[i - 1], result[i]) }
   }
 
-  ballots = access.ballots(db, access.lead(staff), id)
+  ballots = access.ballots(db, access.lead(staff), db.round.number, id)
   var found = ballots.filter(ballot => not ballot.reply.comment.is_blank()).map(ballot => Comment {
     department: departments.find(db, ballot.department_id),
     reading: ballot.reply.pair.reading(),
@@ -124,7 +126,7 @@ fn work_out(
     figures.true_results_add_up(db, result)
   }
 
-  ballots = access.ballots(db, lead, id)
+  ballots = access.ballots(db, lead, db.round.number, id)
   shown = summarize(id, feature, all_departments, ballots)
 
   // These steps carry what summarize claims about its lists over to the saved rows.

@@ -78,11 +78,18 @@ pub data Reply { pair: Pair, comment: Remark = "" }
 // `revision` is that of the wording that was answered. Only access.stet can look inside `reply`.
 pub data Answer { department_id: Text, revision: Int, reply: Private<Reply> }
 
-// A feature's id and then its author's, so nobody can have two answers for one feature.
-pub type AnswerKey = (Text, Text)
+// A round's number, a feature's id and then its author's. So an answer is in just one round, and
+// nobody can have two for one feature there.
+pub type AnswerKey = (Int, Text, Text)
 
-pub data AnswerIndexes { department: store.Index<Text> }
+// An answer that was saved before there were rounds is in the first.
+pub fn in_first_round(key: (Text, Text)) -> AnswerKey? { (1, key.0, key.1) }
+
+// By round, and then by department.
+pub data AnswerIndexes { department: store.Index<(Int, Text)> }
 
 pub AnswerIndexes is store.Indexes<AnswerKey, Answer> {
-  fn add_keys(edit self, _key: AnswerKey, answer: Answer) { @department.add(answer.department_id) }
+  fn add_keys(edit self, key: AnswerKey, answer: Answer) {
+    @department.add((key.0, answer.department_id))
+  }
 }

@@ -22,14 +22,14 @@ pub type State {
   pub round: CurrentRound = CurrentRound { number: 1, name: "Round 1" },
 }
 
-pub State is store.Tables
+pub State is store.Tables { answers as store.key_version(2, by: rows.in_first_round) }
 
 pub fn State.headcount(self, department_id: Str) -> Int {
   @placements.count_by(it => it.department, department_id)
 }
 
 // The rules and the mutations both call the next five, so only their claims would notice a
-// mistake.
+// mistake. They go by the current round's answers.
 
 pub fn State.is_unused(self, department_id: Str) -> Bool {
   claim if result {
@@ -37,10 +37,13 @@ pub fn State.is_unused(self, department_id: Str) -> Bool {
   }
 
   claim if result {
-    every key: AnswerKey { @answers.row(key)?.department_id != department_id }
+    every key: AnswerKey {
+      key.0 != @round.number or @answers.row(key)?.department_id != department_id
+    }
   }
 
-  @headcount(department_id) == 0 and @answers.count_by(it => it.department, department_id) == 0
+  @headcount(department_id) == 0
+    and @answers.count_by(it => it.department, (@round.number, department_id)) == 0
 }
 
 pub fn State.is_decided(self, feature_id: Str) -> Bool {
@@ -51,10 +54,10 @@ pub fn State.is_decided(self, feature_id: Str) -> Bool {
 
 pub fn State.answer_count(self, feature_id: Str) -> Int {
   claim if result == 0 {
-    every author_id: Text { @answers.row((feature_id, author_id)) is none }
+    every author_id: Text { @answers.row((@round.number, feature_id, author_id)) is none }
   }
 
-  @answers.count_under(feature_id)
+  @answers.count_under((@round.number, feature_id))
 }
 
 pub fn State.another_feature_has(self, id: Str, name: Str) -> Bool {
@@ -77,7 +80,7 @@ pub fn State.another_department_has(self, id: Str, name: Str) -> Bool {
 pub spec fn State.is_valid(self) -> Bool {
   every key: AnswerKey {
     if @answers.row(key) is some(answer) {
-      @features.row(key.0) is not none and @departments.row(answer.department_id) is not none
+      @features.row(key.1) is not none and @departments.row(answer.department_id) is not none
     }
   }
 }
@@ -135,7 +138,7 @@ pub State is saved_state.Stored {
 
     only_own_answers = answers.all_changes(
       before.answers,
-      ((_, author_id), _, _) => author_id == tx.user_id,
+      ((_, _, author_id), _, _) => author_id == tx.user_id,
     )
       and answers.all_new_values(
         before.answers,
@@ -152,7 +155,10 @@ pub State is saved_state.Stored {
     kept_decisions = tx.keeps_rule("only a lead decides or reopens a feature", only_lead_decides)
     proved require kept_decisions
 
-    stays_closed = answers.all_changes(before.answers, ((id, _), _, _) => not before.is_decided(id))
+    stays_closed = answers.all_changes(
+      before.answers,
+      ((_, id, _), _, _) => not before.is_decided(id),
+    )
       and features.all_changes(before.features, (_, old_feature, new_feature) => {
         old_feature?.decision is none or new_feature?.wording == old_feature?.wording
       })
@@ -177,7 +183,7 @@ pub State is saved_state.Stored {
     kept_revisions = tx.keeps_rule("each rewording is a new revision", tracks_wording)
     proved require kept_revisions
 
-    is_filed_right = answers.all_changes(before.answers, ((_, author_id), _, answer) => {
+    is_filed_right = answers.all_changes(before.answers, ((_, _, author_id), _, answer) => {
       answer is none or answer?.department_id == placements.get(author_id)
     })
 
@@ -187,8 +193,9 @@ pub State is saved_state.Stored {
     answers_follow = placements.all_changes(before.placements, (author_id, _, placement) => {
       department_id = placement else return true
       features.all().keys().all(id => {
-        was = before.answers.get((id, author_id)) else return true
-        before.is_decided(id) or answers.get((id, author_id)) == Answer { ..was, department_id }
+        was = before.answers.get((round.number, id, author_id)) else return true
+        before.is_decided(id)
+          or answers.get((round.number, id, author_id)) == Answer { ..was, department_id }
       })
     })
 
@@ -198,6 +205,14 @@ pub State is saved_state.Stored {
     only_lead_runs_rounds = round == before.round or tx.role >= Role.lead.rank()
     kept_rounds = tx.keeps_rule("only a lead renames or starts a round", only_lead_runs_rounds)
     proved require kept_rounds
+
+    in_current_round = answers.all_changes(before.answers, ((number, _, _), _, _) => {
+      number == before.round.number and number == round.number
+    })
+
+    kept_answers_in_round =
+      tx.keeps_rule("only the current round's answers change", in_current_round)
+    proved require kept_answers_in_round
   }
 
   // These are proved too, and a release tests them on the rows that it starts with.
@@ -223,7 +238,7 @@ pub State is saved_state.Stored {
 
     features_exist = answers.all_changes(
       before.answers,
-      ((id, _), _, answer) => answer is none or features.has(id),
+      ((_, id, _), _, answer) => answer is none or features.has(id),
     )
       and features.all_changes(
         before.features,
@@ -236,7 +251,7 @@ pub State is saved_state.Stored {
     prove if checks.have_passed() {
       every key: AnswerKey {
         if answers.row(key) is not none and before.answers.row(key) is none {
-          features.row(key.0) is not none
+          features.row(key.1) is not none
         }
       }
     }

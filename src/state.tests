@@ -27,7 +27,10 @@ fn sample_state() -> State {
   for id in ["web", "data", "mobile"] { sample.departments.insert(id, id) }
   sample.placements.insert("ann", "web")
   sample.placements.insert("di", "lost")
-  for id in ["cache", "docs"] { sample.answers.insert((id, "bo"), answer_by("bo", "mobile")) }
+  for id in ["cache", "docs"] {
+    sample.answers.insert((1, id, "bo"), answer_by("bo", "mobile"))
+  }
+
   sample
 }
 
@@ -81,27 +84,29 @@ test "a department that's in use exists" {
   expect broken_rule(
     "di",
     :engineer,
-    db => db.answers.put(("cache", "di"), answer_by("di", "lost")),
+    db => db.answers.put((1, "cache", "di"), answer_by("di", "lost")),
   ) == rule
 }
 
 test "only I can give, change or withdraw my answer" {
   rule = "only I can give, change or withdraw my answer"
-  expect broken_rule("ann", :engineer, db => db.answers.put(("cache", "ann"), answer_by("ann")))
+  expect broken_rule("ann", :engineer, db => db.answers.put((1, "cache", "ann"), answer_by("ann")))
     is none
-  expect broken_rule("bo", :engineer, db => db.answers.remove(("cache", "bo"))) is none
+  expect broken_rule("bo", :engineer, db => db.answers.remove((1, "cache", "bo"))) is none
 
   role = each(Role.engineer, Role.lead)
-  expect broken_rule("ann", role, db => db.answers.remove(("cache", "bo"))) == rule
-  expect broken_rule("ann", role, db => db.answers.put(("cache", "ann"), answer_by("bo"))) == rule
+  expect broken_rule("ann", role, db => db.answers.remove((1, "cache", "bo"))) == rule
+  expect broken_rule("ann", role, db => db.answers.put((1, "cache", "ann"), answer_by("bo")))
+    == rule
   theirs = answer_by(each("ann", "bo"))
-  expect broken_rule("ann", role, db => db.answers.put(("cache", each("bo", "cy")), theirs)) == rule
+  expect broken_rule("ann", role, db => db.answers.put((1, "cache", each("bo", "cy")), theirs))
+    == rule
 }
 
 test "an answer is saved in its author's department" {
   (author, department_id) = each(("ann", "data"), ("bo", "web"))  // Bo hasn't got one.
   answer = answer_by(author, department_id)
-  expect broken_rule(author, :engineer, db => db.answers.put(("cache", author), answer))
+  expect broken_rule(author, :engineer, db => db.answers.put((1, "cache", author), answer))
     == "an answer is saved in its author's department"
 }
 
@@ -109,8 +114,8 @@ test "an answer is saved in its author's department" {
 fn broken_by_move(answer: Answer?) -> Text? {
   broken_rule("bo", :engineer, db => {
     db.placements.put("bo", "web")
-    db.answers.remove(("cache", "bo"))
-    if answer is some(kept) { db.answers.put(("cache", "bo"), kept) }
+    db.answers.remove((1, "cache", "bo"))
+    if answer is some(kept) { db.answers.put((1, "cache", "bo"), kept) }
   })
 }
 
@@ -128,7 +133,7 @@ test "my open answers move with me, just as they are" {
 test "a feature that has answers exists" {
   rule = "a feature that has answers exists"
   expect broken_rule("lee", :lead, db => db.features.remove("cache")) == rule
-  expect broken_rule("ann", :engineer, db => db.answers.put(("pony", "ann"), answer_by("ann")))
+  expect broken_rule("ann", :engineer, db => db.answers.put((1, "pony", "ann"), answer_by("ann")))
     == rule
 }
 
@@ -142,10 +147,13 @@ test "only a lead decides or reopens a feature" {
 test "a decided feature keeps its wording and its answers" {
   rule = "a decided feature keeps its wording and its answers"
   expect broken_rule("lee", :lead, db => db.features.put("docs", decided("Manuals"))) == rule
-  expect broken_rule("bo", :engineer, db => db.answers.remove(("docs", "bo"))) == rule
+  expect broken_rule("bo", :engineer, db => db.answers.remove((1, "docs", "bo"))) == rule
   author = each("ann", "bo")
-  expect broken_rule(author, :engineer, db => db.answers.put(("docs", author), answer_by(author)))
-    == rule
+  expect broken_rule(
+    author,
+    :engineer,
+    db => db.answers.put((1, "docs", author), answer_by(author)),
+  ) == rule
 }
 
 test "all that can happen to a decision is reopening" {
@@ -175,4 +183,9 @@ test "only a lead renames or starts a round" {
   expect broken_rule("lee", :lead, db => { db.round.name = "Spring" }) is none
   expect broken_rule("pat", :team, db => { db.round.name = "Spring" })
     == "only a lead renames or starts a round"
+}
+
+test "only the current round's answers change" {
+  expect broken_rule("ann", :engineer, db => db.answers.put((2, "cache", "ann"), answer_by("ann")))
+    == "only the current round's answers change"
 }
