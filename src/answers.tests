@@ -226,7 +226,7 @@ test "an answer that was begun with the keys is back after a reload, and isn't s
     expect tab.is_checked("Pleased with it") and tab.is_checked("Unhappy without it")
     expect tab.value("Anything to add?") == "We lose a day a week."
     expect tab.texts(css(".preview .reading")) == ["Both"]
-    expect lead.send(Server.results.report()).respondents == 0
+    expect lead.send(Server.results.report()).turnout.map(it => it.answered) == [0]
   })
 }
 

@@ -2,10 +2,12 @@
 import calls { Edit, Seen }
 import unicode
 import server/backend { Staff, Tx, User }
+import ./figures
 import ./rows { Answer, AnswerKey }
 import ./state { State }
 
 pub type DepartmentName = rows.DepartmentName
+pub type Turnout = rows.Turnout
 
 pub data Department { key id: Text, name: DepartmentName }
 
@@ -27,6 +29,21 @@ pub fn all(db: State) -> List<Department> {
 
   listed = db.departments.all().to_list().map(((id, name)) => Department { id, name })
   listed.sorted_by(it => unicode.name_key(it.name))
+}
+
+// In the current round. Everyone counts in their own department, wherever their answers do.
+pub fn turnout(db: State) -> List<Turnout> {
+  claim is_full_list(db, result.map(it => Department { id: it.id, name: it.name }))
+  claim every shown in result { figures.is_true_turnout(db, shown) }
+
+  authors = Set.of(db.answers.all().under(db.round.number).keys().map(key => copy key.2))
+  people = db.placements.all().to_list()
+  all(db).map(department => Turnout {
+    id: department.id,
+    name: department.name,
+    answered: people.count(person => person.1 == department.id and authors.has(person.0)),
+    headcount: people.count(person => person.1 == department.id),
+  })
 }
 
 export query list(_user: User, db: State) -> List<Department> { all(db) }

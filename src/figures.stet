@@ -6,6 +6,7 @@ import ../share/tally { Tally }
 import ./access { Ballot, saved_ballots }
 import ./features { Prompt }
 import ./results { Comment, FeatureResult, Standing }
+import ./rows { Turnout }
 import ./state { State }
 
 // In these two, a reading of none stands for what's set aside.
@@ -110,6 +111,19 @@ proof fn counts_add_up(departments: [DepartmentTally], ballots: [Ballot], readin
     it => count_in(ballots, it.id, reading),
     ballot => Int(ballot.reply.pair.reading() == reading),
   )
+}
+
+// ## Turnout
+
+spec fn has_answered(db: State, user_id: Str) -> Bool {
+  any feature_id: Text {
+    db.answers.row((db.round.number, feature_id, user_id)) is not none
+  }
+}
+
+pub spec fn is_true_turnout(db: State, shown: Turnout) -> Bool {
+  people = db.placements.entries().filter(row => row.1 == shown.id)
+  shown.headcount == people.size and shown.answered == people.count(row => has_answered(db, row.0))
 }
 
 // ## Comments

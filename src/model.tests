@@ -125,8 +125,10 @@ fn Office.perform(self, action: Action, step: Int) {
 
 fn Office.compare_results(self, model: Model) {
   report = @lead.send(Server.results.report())
-  expect report.headcount == model.placements.size
-  expect report.respondents == Person.all.count(person => model.said.any(it => it.author == person))
+  expect report.turnout.map(it => (it.answered, it.headcount)) == Department.all.map(department => {
+    people = Person.all.filter(person => model.placements.get(person) == department)
+    (Int(people.count(person => model.said.any(it => it.author == person))), Int(people.size))
+  })
 
   listed = @lead.send(Server.features.managed())
   for topic in Topic.all {

@@ -4,7 +4,7 @@ import ../share/breakdown { DepartmentTally, Vote }
 import ../share/readings { Reading }
 import ../share/tally { Tally }
 import ./access { Ballot, Lead }
-import ./departments { Department }
+import ./departments { Department, Turnout }
 import ./features { Prompt }
 import ./figures
 import ./roles { Role }
@@ -24,12 +24,10 @@ pub data FeatureResult {
   standing: Standing,
 }
 
-// `headcount` is how many have chosen a department, and `respondents` have answered at least once.
 pub data Report {
   features: List<FeatureResult>,
   departments: List<Department>,
-  headcount: Int,
-  respondents: Int,
+  turnout: List<Turnout>,
 }
 
 pub data Comment { department: Text, reading: Reading?, text: Text }
@@ -57,10 +55,7 @@ export query report(staff: Staff, db: State) -> Report {
       .to_list()
       .map(((id, feature)) => work_out(db, lead, id, feature, all_departments)),
     departments: all_departments,
-    headcount: db.placements.size(),
-    respondents: Set.of(
-      db.answers.all().under(db.round.number).keys().map(((_, _, author_id)) => copy author_id)
-    ).size,
+    turnout: departments.turnout(db),
   }
 }
 

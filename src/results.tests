@@ -2,11 +2,12 @@
 import calls { Edit, Seen }
 import test_tabs { BrowserTab, css }
 import server/scenarios { TestClient, becomes_true, wait }
-import ./account { signed_in }
-import ./answers { answer, small_survey }
+import ./account { joined, signed_in }
+import ./answers { Survey, answer, small_survey }
 import ./company { surveyed_company }
+import ./decisions { deciding }
 import ./departments { add_department, engineer_in }
-import ./features { rename_feature }
+import ./features { add_feature, rename_feature }
 import ./main { play }
 import ./people { invited }
 
@@ -93,14 +94,14 @@ test "the overview has the totals, and each department's leading reading"
     _ = engineer_in(company.id("Web"), "silent")
     tab = company.lead.open_tab("/results")
     expect tab.texts(css(".stats dd")) == ["12 of 13", "75", "3"]
-    expect tab.texts(css("thead th"))
+    expect tab.texts(css(".matrix thead th"))
       == ["Feature", "Needed by", "Everyone", "Data", "Mobile", "Security", "Web"]
     expect tab.texts(css("tbody .two-lines > :first-child")) == [
       "Remote build cache", "Merge queue", "Device farm", "Preview environments",
       "Deploy audit trail", "AI commit summaries", "Weekly build digest", "Flaky test quarantine",
     ]
 
-    expect tab.texts(css("tbody td:nth-child(2)"))
+    expect tab.texts(css(".matrix tbody td:nth-child(2)"))
       == ["4 of 4", "3 of 4", "1 of 4", "1 of 4", "1 of 4", "0 of 4", "0 of 4", "0 of 4"]
     expect tiles(tab, 2) == [
       "Necessity / 6 of 12",
@@ -120,6 +121,32 @@ test "the overview has the totals, and each department's leading reading"
 
     expect tab.texts(css("tbody tr:nth-child(3) .needed small")) == ["2 of 3"]
     expect tab.count(css("tbody .need-mark")) == 10
+  })
+}
+
+// Each row of the turnout, as in "Web: 1 of 2".
+pub fn turnout_on(tab: BrowserTab) -> List<Text> {
+  tab.texts(css(".turnout tbody td")).chunks(2).map(cells => cells.join(": "))
+}
+
+test "the turnout counts each person once, in their own department, whatever they said"
+    with scenarios, test_tabs {
+  play(() => {
+    Survey { lead, web, cache, ann } = small_survey()
+    (data, queue) = (add_department(lead, "Data"), add_feature(lead, "Queue"))
+    _ = (add_department(lead, "Mobile"), engineer_in(web, "silent"), joined("unplaced"))
+    for id in [cache, queue] { answer(ann, id, :pleased, :unhappy) }
+    answer(engineer_in(web, "bo"), cache, :pleased, :pleased)
+
+    // Cy's only answer stays behind in Web.
+    cy = engineer_in(web, "cy")
+    answer(cy, queue, :pleased, :unhappy)
+    lead.send(deciding(lead, queue, :provide))
+    cy.send(Server.departments.choose(data))
+
+    tab = lead.open_tab("/results")
+    expect turnout_on(tab) == ["Data: 1 of 1", "Mobile: 0 of 0", "Web: 2 of 3"]
+    expect tab.texts(css(".stats dd"))[0] == "3 of 4"
   })
 }
 
@@ -243,7 +270,8 @@ test "the spreadsheet says the same as the overview about every department"
     tab = company.lead.open_tab("/results")
     tab.click("Download CSV")
     sheet = tab.downloads()[0].text()
-    (headings, features) = (tab.texts(css("thead th")), tab.texts(css("tbody .two-lines a")))
+    (headings, features) =
+      (tab.texts(css(".matrix thead th")), tab.texts(css("tbody .two-lines a")))
     for line in sheet.lines()[1..] {
       [feature, _, department, leading, is_needed, _, _, _, _, _, _, warnings] =
         line.split(',').list() else panic("a row has twelve cells")

@@ -70,6 +70,9 @@ pub PlacementIndexes is store.Indexes<Text, Text> {
   fn add_keys(edit self, _user_id: Text, department_id: Text) { @department.add(department_id) }
 }
 
+// How many of a department's people have answered anything in a round.
+pub data Turnout { key id: Text, name: DepartmentName, answered: Int, headcount: Int }
+
 // ## Answers
 
 // What an engineer said.

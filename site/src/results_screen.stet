@@ -11,6 +11,7 @@ import ./results_sheet { download_results }
 import ./results_table { ResultsTable }
 import ./round_controls { RoundMenu }
 import ./tally_views { NeedMark, TallyBar }
+import ./turnout_table { TurnoutTable }
 import ./words { listed }
 
 view ResultsScreen(edit department: Text = "") at "/results" in Shell {
@@ -51,12 +52,18 @@ view ResultsScreen(edit department: Text = "") at "/results" in Shell {
     </p>
   </section>
   <section><NeedChart report={@report} department_id={edit @department}/></section>
+  <section>
+    <h2>"Turnout"</h2>
+    <TurnoutTable turnout={@report.turnout}/>
+    <p class="muted footnote">"Any answer counts here, even one that was set aside."</p>
+  </section>
 }
 
 view Totals(report: Report) {
   <dl class="stats">
     <div>
-      <dt>"People who've answered"</dt><dd>"{report.respondents} of {report.headcount}"</dd>
+      <dt>"People who've answered"</dt>
+      <dd>"{report.turnout.sum(it => it.answered)} of {report.turnout.sum(it => it.headcount)}"</dd>
     </div>
     <div>
       <dt>"Answers counted"</dt>
