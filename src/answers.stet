@@ -5,17 +5,24 @@ import server/private_rows { Private }
 import ./access
 import ./departments
 import ./features { Prompt }
+import ./rounds { Round }
 import ./rows { Answer, Feature }
 import ./state { State }
 
 pub type Reply = rows.Reply
 
-// A feature, and what the user has said about it. `counted_in` names the department that their
-// answer counts in, if that isn't their own.
-pub data Question { prompt: Prompt, reply: Reply?, is_reworded: Bool, counted_in: Text? }
+// A feature, and what the user has said about it in `round`. `counted_in` names the department that
+// their answer counts in, if that isn't their own.
+pub data Question {
+  prompt: Prompt,
+  round: Round,
+  reply: Reply?,
+  is_reworded: Bool,
+  counted_in: Text?,
+}
 
 // A reply as the user saw it when they chose to withdraw it.
-pub data SavedReply { feature_id: Text, reply: Reply }
+pub data SavedReply { round: Int, feature_id: Text, reply: Reply }
 
 // The open features, in the order that they were listed.
 export query questions(user: User, db: State) -> List<Question> {
@@ -57,6 +64,7 @@ fn all(db: State, user: User) -> List<Question> {
 fn describe(db: State, user: User, id: Str, feature: Feature) -> Question {
   Question {
     prompt: Prompt(id, feature),
+    round: rounds.find(db, db.round.number),
     reply: access.own_reply(db, user, db.round.number, id),
     is_reworded: db.answers.get((db.round.number, id, user.id)) is some(answer)
       and answer.revision != feature.revision,
@@ -77,15 +85,15 @@ export mutation save(
   user: User,
   edit db: State,
   edit tx: Tx,
+  round: Int,
   seen: Seen<Prompt>,
   change: Edit<Reply?>,
 ) -> Reply? {
-  spec key = ((old db).round.number, seen.value.id, old tx.user_id)
-  spec sent =
-    reply_sent(change, access.own_reply(old db, user, (old db).round.number, seen.value.id))
+  spec key = (round, seen.value.id, old tx.user_id)
+  spec sent = reply_sent(change, access.own_reply(old db, user, round, seen.value.id))
 
   // An up-to-date page is never refused, whichever pair it sends, and any other always is.
-  claim succeeds == (sent is not none and may_answer(old db, old tx.user_id, seen.value))
+  claim succeeds == (sent is not none and may_answer(old db, round, old tx.user_id, seen.value))
 
   // What's saved is what was sent, and it's about the wording that its author read.
   claim if succeeds and sent is some(reply) {
@@ -96,6 +104,7 @@ export mutation save(
 
   claim db.answers.differs_only_at((old db).answers, key)
 
+  rounds.check_is_current(db, round)
   id = seen.value.id
   feature = features.find_open(db, id)
   seen.check_unchanged(
@@ -105,7 +114,7 @@ export mutation save(
 
   department = departments.chosen_by(db, tx.user_id)
     else fail calls.invalid("Choose your department before you answer.")
-  reply = change.over(access.own_reply(db, user, db.round.number, id))
+  reply = change.over(access.own_reply(db, user, round, id))
     else fail calls.invalid("Answer both questions.")
   answer = Answer {
     department_id: department.id,
@@ -113,7 +122,7 @@ export mutation save(
     reply: Private(tx.user_id, reply),
   }
 
-  db.answers.put((db.round.number, id, tx.user_id), answer)
+  db.answers.put((round, id, tx.user_id), answer)
   reply
 }
 
@@ -122,29 +131,34 @@ fn reply_sent(change: Edit<Reply?>, saved: Reply?) -> Reply? {
   change.over(saved) catch _ { none }
 }
 
-// The author has a department, and the feature is open and worded as they saw it.
-spec fn may_answer(db: State, author_id: Str, seen: Prompt) -> Bool {
+// The round is current, the author has a department, and the feature is open and worded as they saw
+// it.
+spec fn may_answer(db: State, round: Int, author_id: Str, seen: Prompt) -> Bool {
   feature = db.features.row(seen.id) else return false
   department_id = db.placements.row(author_id) else return false
-  db.departments.has(department_id)
+  round == db.round.number
+    and db.departments.has(department_id)
     and feature.decision is none
     and seen == Prompt { id: seen.id, wording: feature.wording, decision: none }
 }
 
 export mutation withdraw(user: User, edit db: State, edit tx: Tx, seen: Seen<SavedReply>) {
-  spec id = seen.value.feature_id
-  claim db.answers.differs_only_at((old db).answers, (db.round.number, id, tx.user_id))
-  claim if access.own_reply(old db, user, (old db).round.number, id) == seen.value.reply
-      and (old db).features.has(id)
-      and not (old db).is_decided(id) {
-    succeeds and db.answers.row((db.round.number, id, tx.user_id)) is none
+  spec key = (seen.value.round, seen.value.feature_id, old tx.user_id)
+  claim db.answers.differs_only_at((old db).answers, key)
+  claim if key.0 != (old db).round.number { fails }
+  claim if key.0 == (old db).round.number
+      and access.own_reply(old db, user, key.0, key.1) == seen.value.reply
+      and (old db).features.has(key.1)
+      and not (old db).is_decided(key.1) {
+    succeeds and db.answers.row(key) is none
   } else {
     identical(db.answers, (old db).answers)
   }
 
-  feature_id = seen.value.feature_id
-  reply = access.own_reply(db, user, db.round.number, feature_id) else return
+  SavedReply { round, feature_id, .. } = seen.value
+  rounds.check_is_current(db, round)
+  reply = access.own_reply(db, user, round, feature_id) else return
   _ = features.find_open(db, feature_id)
-  seen.check_unchanged(SavedReply { feature_id, reply })
-  db.answers.remove((db.round.number, feature_id, tx.user_id))
+  seen.check_unchanged(SavedReply { round, feature_id, reply })
+  db.answers.remove((round, feature_id, tx.user_id))
 }

@@ -14,7 +14,7 @@ pub fn reply_of(with_it: Feeling, without_it: Feeling, comment: Str = "") -> Rep
 // The call that an up-to-date page would make.
 pub fn saving(engineer: TestClient, feature_id: Str, reply: Reply) -> calls.ExportCall<Reply?> {
   shown = engineer.send(Server.answers.question(feature_id))
-  Server.answers.save(Seen.of(shown.prompt), Edit.of(shown.reply, some(reply)))
+  Server.answers.save(shown.round.number, Seen.of(shown.prompt), Edit.of(shown.reply, some(reply)))
 }
 
 pub fn answer(
@@ -48,7 +48,7 @@ test "each engineer gives, changes and withdraws only their own answer" with sce
     expect saved_reply(bo, cache) is none and saved_reply(lead, cache) is none
 
     // Bo and the lead send the very call that would withdraw Ann's answer if she sent it.
-    anns = SavedReply { feature_id: cache, reply: reply_of(:pleased, :unhappy) }
+    anns = SavedReply { round: 1, feature_id: cache, reply: reply_of(:pleased, :unhappy) }
     for other in [copy bo, copy lead] { other.send(Server.answers.withdraw(Seen.of(anns))) }
     answer(bo, cache, :unhappy, :pleased)
     answer(bo, cache, :indifferent, :pleased)
@@ -67,12 +67,13 @@ test "an answer needs a department, a feature and something to say" with scenari
       and e.message == "Choose your department before you answer."
 
     prompt = ann.send(Server.answers.question(cache)).prompt
-    expect ann.send(Server.answers.save(Seen.of(prompt), Edit.of(none, none))) fails e
+    expect ann.send(Server.answers.save(1, Seen.of(prompt), Edit.of(none, none))) fails e
       and e.message == "Answer both questions."
 
     change = Edit.of(none, some(reply_of(:pleased, :unhappy)))
-    expect ann.send(Server.answers.save(Seen.of(Prompt { ..prompt, id: "none" }), change)) fails e
-      and e.message == "That feature has been deleted."
+    expect ann.send(
+      Server.answers.save(1, Seen.of(Prompt { ..prompt, id: "none" }), change)
+    ) fails e and e.message == "That feature has been deleted."
   })
 }
 
@@ -81,7 +82,7 @@ test "a late save or withdrawal doesn't undo a newer answer" with scenarios {
     Survey { cache, ann, .. } = small_survey()
     answer(ann, cache, :pleased, :indifferent)
     late_save = saving(ann, cache, reply_of(:unhappy, :pleased))
-    as_it_was = SavedReply { feature_id: cache, reply: reply_of(:pleased, :indifferent) }
+    as_it_was = SavedReply { round: 1, feature_id: cache, reply: reply_of(:pleased, :indifferent) }
     answer(ann, cache, :indifferent, :unhappy)
     expect ann.send(late_save) fails e and e.code == "changed_elsewhere"
     expect ann.send(Server.answers.withdraw(Seen.of(as_it_was))) fails e

@@ -75,6 +75,6 @@ fn collect_answers(company: Company, topic: Topic) {
   for position, name in company.engineers.keys() {
     reply = reply_for(letters[position]) else continue
     change = Edit.of(none, some(Reply { ..reply, comment: comment_on(topic, name) }))
-    _ = company.engineer(name).send(Server.answers.save(seen, change))
+    _ = company.engineer(name).send(Server.answers.save(1, seen, change))
   }
 }

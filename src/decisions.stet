@@ -6,6 +6,7 @@ import ./features
 import ./figures
 import ./results { Standing }
 import ./roles { Role }
+import ./rounds
 import ./rows { Decision, Feature }
 import ./state { State }
 
@@ -24,17 +25,21 @@ export mutation decide(
   // Nothing else stops a lead from deciding an open feature.
   claim succeeds
     == (min(staff.role, old tx.role) >= Role.lead.rank()
+      and seen.value.round == (old db).round.number
       and figures.is_true_standing(old db, seen.value)
       and not (old db).is_decided(seen.value.prompt.id))
 
   claim if succeeds and (old db).features.row(seen.value.prompt.id) is some(was) {
-    db.features.row(seen.value.prompt.id)
-      == Feature { ..was, decision: Decision { choice, note, decided_at: tx.now } }
+    db.features.row(seen.value.prompt.id) == Feature {
+      ..was,
+      decision: Decision { choice, note, decided_at: tx.now, round: db.round.number },
+    }
   }
 
   claim db.features.differs_only_at((old db).features, seen.value.prompt.id)
 
   roles.check_is_lead(tx.role)  // The rules go by tx, and a proof can't tell that it's the staff's.
+  rounds.check_is_current(db, seen.value.round)
   id = seen.value.prompt.id
   standing = results.standing(db, access.lead(staff), id)
   proof figures.true_standings_agree(db, standing, seen.value)
@@ -46,7 +51,7 @@ export mutation decide(
   feature = features.find_open(db, id)
   db.features.put(id, Feature {
     ..feature,
-    decision: Decision { choice, note, decided_at: tx.now },
+    decision: Decision { choice, note, decided_at: tx.now, round: db.round.number },
   })
 }
 

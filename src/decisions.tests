@@ -24,7 +24,7 @@ test "a decided feature keeps its wording and its answers until it's reopened" w
     late_save = saving(ann, cache, reply_of(:unhappy, :pleased))
     lead.send(deciding(lead, cache, :provide))
 
-    saved = SavedReply { feature_id: cache, reply: reply_of(:pleased, :unhappy) }
+    saved = SavedReply { round: 1, feature_id: cache, reply: reply_of(:pleased, :unhappy) }
     expect ann.send(late_save) fails e and e.message == closed
     expect ann.send(Server.answers.withdraw(Seen.of(saved))) fails e and e.message == closed
     expect rename_feature(lead, cache, "Other") fails e and e.message == closed

@@ -28,6 +28,11 @@ pub fn find_open(db: State, id: Str) -> Feature {
   feature
 }
 
+// In the order that they were listed.
+pub fn in_round(db: State, round: Int) -> List<(Text, Feature)> {
+  db.features.all().to_list().filter(row => row.1.last_round(round) == round)
+}
+
 // A feature as the platform team sees it.
 pub data ManagedFeature { prompt: Prompt, answer_count: Int }
 

@@ -108,7 +108,7 @@ fn Office.perform(self, action: Action, step: Int) {
     :withdraw(author, topic) => {
       (client, feature_id) = (@people[Int(author)], @topics[Int(topic)])
       reply = saved_reply(client, feature_id) else fail calls.invalid("There's no such button.")
-      client.send(Server.answers.withdraw(Seen.of(SavedReply { feature_id, reply })))
+      client.send(Server.answers.withdraw(Seen.of(SavedReply { round: 1, feature_id, reply })))
     }
     :move(person, department) =>
       @people[Int(person)].send(Server.departments.choose(@departments[Int(department)]))

@@ -10,6 +10,7 @@ import ./departments { Department }
 import ./features { Prompt }
 import ./results { Standing }
 import ./roles { Role }
+import ./rounds { RoundName }
 import ./rows { Answer, AnswerKey, Choice, Remark, Reply }
 import ./state { State }
 
@@ -101,6 +102,7 @@ pub fn answering_hides(
   tx: Tx,
   secret: Secret,
   user: User,
+  round: Int,
   seen: Seen<Prompt>,
   change: Edit<Reply?>,
   saved: Seen<SavedReply>,
@@ -112,7 +114,7 @@ pub fn answering_hides(
     db,
     tx,
     secret,
-    (it, its_tx) => answers.save(user, edit it, edit its_tx, seen, change),
+    (it, its_tx) => answers.save(user, edit it, edit its_tx, round, seen, change),
   )
   withdrawing =
     write_hides(db, tx, secret, (it, its_tx) => answers.withdraw(user, edit it, edit its_tx, saved))
@@ -139,6 +141,24 @@ pub fn deleting_hides(
   of_department =
     write_hides(db, tx, secret, (it, _) => departments.delete(staff, edit it, department))
   proof_only(of_feature and of_department)
+}
+
+pub fn starting_hides(
+  db: State,
+  tx: Tx,
+  secret: Secret,
+  staff: Staff,
+  closing: Int,
+  name: RoundName,
+) -> ProofOnly<Bool> fails nothing {
+  claim result
+
+  write_hides(
+    db,
+    tx,
+    secret,
+    (it, its_tx) => rounds.start(staff, edit it, edit its_tx, closing, name),
+  )
 }
 
 // Otherwise the team could find out who needs a feature, by guessing until a refusal changed.

@@ -13,7 +13,7 @@ import ./state { State }
 
 // What a lead's decision rests on. `dependents` has the ids of the departments that can't live
 // without the feature.
-pub data Standing { prompt: Prompt, dependents: Set<Text> }
+pub data Standing { round: Int, prompt: Prompt, dependents: Set<Text> }
 
 // `outdated` counts the answers that were given before the feature was last reworded.
 pub data FeatureResult {
@@ -51,8 +51,7 @@ export query report(staff: Staff, db: State) -> Report {
   lead = access.lead(staff)
   all_departments = departments.all(db)
   Report {
-    features: db.features.all()
-      .to_list()
+    features: features.in_round(db, db.round.number)
       .map(((id, feature)) => work_out(db, lead, id, feature, all_departments)),
     departments: all_departments,
     turnout: departments.turnout(db),
@@ -122,7 +121,7 @@ fn work_out(
   }
 
   ballots = access.ballots(db, lead, db.round.number, id)
-  shown = summarize(id, feature, all_departments, ballots)
+  shown = summarize(db.round.number, id, feature, all_departments, ballots)
 
   // These steps carry what summarize claims about its lists over to the saved rows.
   prove shown.departments.size == all_departments.size
@@ -144,6 +143,7 @@ fn work_out(
 }
 
 fn summarize(
+  round: Int,
   id: Str,
   feature: Feature,
   all_departments: [Department],
@@ -173,6 +173,7 @@ fn summarize(
     departments: tallies,
     outdated: ballots.count(ballot => ballot.revision != feature.revision),
     standing: Standing {
+      round,
       prompt,
       dependents: Set.of(breakdown.dependents(tallies).map(it => it.id)),
     },

@@ -1,13 +1,30 @@
+import calls { Seen }
 import test_tabs { css }
 import server/scenarios { TestClient, anonymous, becomes_true }
-import ./answers { small_survey }
+import ../share/tally { Tally }
+import ./answers { SavedReply, Survey, answer, reply_of, saved_reply, saving, small_survey }
+import ./decisions { deciding }
+import ./features { add_feature }
 import ./main { play }
 import ./people { invited }
+import ./results { tallies }
 
 pub fn current_round(client: TestClient) -> Round { client.send(Server.rounds.current()) }
 
 pub fn rename_round(lead: TestClient, name: Str) {
-  _ = lead.send(Server.rounds.rename(Edit.of(current_round(lead).name, name)))
+  round = current_round(lead)
+  _ = lead.send(Server.rounds.rename(round.number, Edit.of(round.name, name)))
+}
+
+pub fn start_round(lead: TestClient, name: Str) {
+  lead.send(Server.rounds.start(current_round(lead).number, name))
+}
+
+// Ann has said that Cache is a delight, which is enough to let Round 1 close.
+pub fn answered_survey() -> Survey {
+  survey = small_survey()
+  answer(survey.ann, survey.cache, :pleased, :indifferent)
+  survey
 }
 
 test "a new site is in Round 1, which a lead renames for everyone" with scenarios, test_tabs {
@@ -28,12 +45,86 @@ test "a new site is in Round 1, which a lead renames for everyone" with scenario
   })
 }
 
-test "only a lead renames a round, and a visitor isn't told its name" with scenarios {
+test "only a lead renames or starts a round, and a visitor isn't told its name" with scenarios {
   play(() => {
-    for other in [small_survey().ann, invited("pat", :team).0] {
+    for other in [answered_survey().ann, invited("pat", :team).0] {
       expect rename_round(other, "Mine") fails e and e.kind is :forbidden
+      expect start_round(other, "Mine") fails e and e.kind is :forbidden
     }
 
     expect current_round(anonymous()) fails e and e.kind is :signed_out
+  })
+}
+
+test "a new round has the open features and no answers, and can't close until it has one"
+    with scenarios {
+  play(() => {
+    Survey { lead, cache, ann, .. } = answered_survey()
+    lead.send(deciding(lead, add_feature(lead, "Queue"), :provide))
+    start_round(lead, "Autumn")
+    expect lead.send(Server.results.report()).features.map(it => it.prompt.id) == [cache]
+    expect tallies(lead, cache) == [Tally {}] and saved_reply(ann, cache) is none
+    expect start_round(lead, "Winter") fails e
+      and e.message == "Nobody has answered in Autumn yet, so it can't be closed."
+
+    answer(ann, cache, :pleased, :pleased)
+    start_round(lead, "Winter")
+    expect current_round(ann) == Round { number: 3, name: "Winter", is_closed: false }
+  })
+}
+
+test "a round can't take the name of any other, however it's typed" with scenarios {
+  play(() => {
+    Survey { lead, cache, ann, .. } = answered_survey()
+    start_round(lead, "Autumn")
+    answer(ann, cache, :pleased, :unhappy)
+    taken = "Another round has that name."
+    for name in ["Round 1", "round  1", " Round\u{a0}1", "Rou\u{200b}nd 1"] {
+      expect start_round(lead, name) fails e and e.message == taken
+      expect rename_round(lead, name) fails e and e.message == taken
+    }
+
+    expect start_round(lead, "AUTUMN") fails e and e.message == taken
+    rename_round(lead, "AUTUMN")
+    rename_round(lead, "Fall")
+    start_round(lead, "Autumn")
+  })
+}
+
+pub const round_1_has_closed =
+  "Round 1 has closed, so nothing was changed. The current round is Autumn."
+
+// Ann gives the same answer in both rounds, so the round is all that's out of date in these calls.
+test "whatever was meant for a round since closed is refused, saying why" with scenarios {
+  play(() => {
+    Survey { lead, cache, ann, .. } = answered_survey()
+    late_save = saving(ann, cache, reply_of(:unhappy, :pleased))
+    late_decision = deciding(lead, cache, :forgo)
+    saved = SavedReply { round: 1, feature_id: cache, reply: reply_of(:pleased, :indifferent) }
+    start_round(lead, "Autumn")
+    if each(true, false) { answer(ann, cache, :pleased, :indifferent) }
+    before = lead.send(Server.results.report())
+
+    why = round_1_has_closed
+    expect ann.send(late_save) fails e and e.message == why
+    expect ann.send(Server.answers.withdraw(Seen.of(saved))) fails e and e.message == why
+    expect lead.send(late_decision) fails e and e.message == why
+    expect lead.send(Server.rounds.start(1, "Winter")) fails e and e.message == why
+    expect lead.send(Server.rounds.rename(1, Edit.of("Autumn", "Fall"))) fails e
+      and e.message == why
+    expect lead.send(Server.rounds.start(3, "Winter")) fails e and e.kind is :not_found
+    expect lead.send(Server.results.report()) == before
+  })
+}
+
+test "renaming a round stops nothing that was meant for it" with scenarios {
+  play(() => {
+    Survey { lead, cache, ann, .. } = answered_survey()
+    (save, decision) =
+      (saving(ann, cache, reply_of(:unhappy, :pleased)), deciding(lead, cache, :forgo))
+    rename_round(lead, "Summer")
+    _ = ann.send(save)
+    lead.send(decision)
+    expect lead.send(Server.rounds.start(1, "Autumn")) succeeds
   })
 }

@@ -26,6 +26,20 @@ pub type RoundName = Text
 // Rounds are numbered from 1, in the order that they were started.
 pub data CurrentRound { number: Int, name: RoundName }
 
+// What a round had when it closed, by which its answers are still read. Features are in the order
+// that they were listed, and departments in alphabetical order.
+pub data ClosedRound {
+  name: RoundName,
+  features: Map<Text, Feature>,
+  departments: Map<Text, Turnout>,
+}
+
+pub data RoundIndexes { name: store.Index<Text> }
+
+pub RoundIndexes is store.Indexes<Int, ClosedRound> {
+  fn add_keys(edit self, _number: Int, round: ClosedRound) { @name.add(name_key(round.name)) }
+}
+
 // ## Features
 
 pub type FeatureName = Text
@@ -42,10 +56,14 @@ pub data Wording { name: FeatureName, description: Remark = "", kind: Kind }
 // To provide a feature is to keep or build it, and to forgo it is to retire it or leave it unbuilt.
 pub type Choice = provide | forgo
 
-pub data Decision { choice: Choice, note: Remark, decided_at: Moment }
+// A decision that was saved before there were rounds is from the first.
+pub data Decision { choice: Choice, note: Remark, decided_at: Moment, round: Int = 1 }
 
 // `revision` goes up each time that the wording changes. A feature is open until it has a decision.
 pub data Feature { wording: Wording, revision: Int = 1, decision: Decision? = none }
+
+// The round that decided it is its last. An open feature is in the current one.
+pub fn Feature.last_round(self, current: Int) -> Int { @decision?.round else current }
 
 pub data FeatureIndexes { name: store.Index<Text> }
 

@@ -5,8 +5,8 @@ import server/saved_state
 import server/store
 import ./roles { Role }
 import ./rows {
-  Answer, AnswerIndexes, AnswerKey, CurrentRound, DepartmentIndexes, DepartmentName, Feature,
-  FeatureIndexes, PlacementIndexes, UserName, name_key,
+  Answer, AnswerIndexes, AnswerKey, ClosedRound, CurrentRound, DepartmentIndexes, DepartmentName,
+  Feature, FeatureIndexes, PlacementIndexes, RoundIndexes, UserName, name_key,
 }
 
 pub type State {
@@ -20,6 +20,7 @@ pub type State {
   pub placements: store.Table<Text, Text, store.InMemory, PlacementIndexes> = store.Table(),
   pub answers: store.Table<AnswerKey, Answer, store.InMemory, AnswerIndexes> = store.Table(),
   pub round: CurrentRound = CurrentRound { number: 1, name: "Round 1" },
+  pub closed_rounds: store.Table<Int, ClosedRound, store.InMemory, RoundIndexes> = store.Table(),
 }
 
 pub State is store.Tables { answers as store.key_version(2, by: rows.in_first_round) }
@@ -28,8 +29,8 @@ pub fn State.headcount(self, department_id: Str) -> Int {
   @placements.count_by(it => it.department, department_id)
 }
 
-// The rules and the mutations both call the next five, so only their claims would notice a
-// mistake. They go by the current round's answers.
+// The rules and the mutations both call these, so only their claims would notice a mistake. The
+// answers that they count are the current round's.
 
 pub fn State.is_unused(self, department_id: Str) -> Bool {
   claim if result {
@@ -76,11 +77,55 @@ pub fn State.another_department_has(self, id: Str, name: Str) -> Bool {
   @departments.all_with_key(it => it.name, name_key(name)).keys().any(other => other != id)
 }
 
-// Every answer has a feature and a department to be counted under. The invariants keep this true.
+pub fn State.a_closed_round_has(self, name: Str) -> Bool {
+  claim result == any number: Int {
+    @closed_rounds.row(number) is some(it) and name_key(it.name) == name_key(name)
+  }
+
+  not @closed_rounds.all_with_key(it => it.name, name_key(name)).keys().is_empty()
+}
+
+// A feature as that round has it, if it does.
+pub fn State.feature_in(self, round: Int, id: Str) -> Feature? {
+  claim result
+    == if round != @round.number {
+      @closed_rounds.row(round)?.features.get(id)
+    } else if @features.row(id) is some(it)
+        and (it.decision is none or it.decision?.round == round) {
+          some(it)
+        } else {
+          none
+        }
+
+  if round != @round.number {
+    return try @closed_rounds.read(round, it => copy it.features.get(id))
+  }
+
+  feature = try @features.get(id)
+  if feature.last_round(round) == round { feature } else { none }
+}
+
+// A department's name in that round, if it was there.
+pub fn State.department_in(self, round: Int, id: Str) -> DepartmentName? {
+  claim result
+    == if round == @round.number {
+      @departments.row(id)
+    } else {
+      @closed_rounds.row(round)?.departments.get(id)?.name
+    }
+
+  if round == @round.number { return @departments.get(id) }
+  try @closed_rounds.read(round, closed => copy closed.departments.get(id)?.name)
+}
+
+// Every answer's round has begun, and has a feature and a department to count it under. The
+// invariants keep this true.
 pub spec fn State.is_valid(self) -> Bool {
   every key: AnswerKey {
     if @answers.row(key) is some(answer) {
-      @features.row(key.1) is not none and @departments.row(answer.department_id) is not none
+      key.0 <= @round.number
+        and @feature_in(key.0, key.1) is not none
+        and @department_in(key.0, answer.department_id) is not none
     }
   }
 }
@@ -107,7 +152,7 @@ pub State is saved_state.Stored {
   // This runs after every change, and nothing is saved if a rule is broken. Each `proved require`
   // has `stet prove` show that no mutation can break its rule, including any that's added later.
   fn rules(before: State, after: State, edit tx: saved_state.Tx) {
-    State { names, features, departments, placements, answers, round } = after
+    State { names, features, departments, placements, answers, round, closed_rounds } = after
     is_team = tx.role >= Role.team.rank()
 
     only_own_name = names.all_changes(before.names, (member_id, _, _) => member_id == tx.user_id)
@@ -213,22 +258,43 @@ pub State is saved_state.Stored {
     kept_answers_in_round =
       tx.keeps_rule("only the current round's answers change", in_current_round)
     proved require kept_answers_in_round
+
+    has_started = round.number != before.round.number
+    closes_for_good = closed_rounds.all_changes(before.closed_rounds, (number, was, _) => {
+      was is none and number == before.round.number and has_started
+    })
+      and (not has_started
+        or (round.number == before.round.number + 1 and closed_rounds.has(before.round.number)))
+    kept_closings =
+      tx.keeps_rule("a round closes as the next starts, and for good", closes_for_good)
+    proved require kept_closings
+
+    is_name_free = round == before.round or not after.a_closed_round_has(round.name)
+    kept_round_names = tx.keeps_rule("no round is given another's name", is_name_free)
+    proved require kept_round_names
+
+    decided_now = features.all_changes(before.features, (_, old_feature, new_feature) => {
+      decision = new_feature?.decision else return true
+      old_feature?.decision == decision or decision.round == round.number
+    })
+
+    kept_decision_rounds = tx.keeps_rule("a decision is made in the current round", decided_now)
+    proved require kept_decision_rounds
   }
 
   // These are proved too, and a release tests them on the rows that it starts with.
   fn invariants(before: State, after: State, edit checks: saved_state.Checks) {
-    State { features, departments, placements, answers, .. } = after
+    State { features, departments, placements, answers, round, .. } = after
 
     departments_exist = placements.all_new_values(
       before.placements,
       id => id,
       id => departments.has(id),
     )
-      and answers.all_new_values(
-        before.answers,
-        answer => answer.department_id,
-        id => departments.has(id),
-      )
+      and answers.all_changes(before.answers, ((number, _, _), _, answer) => {
+        id = answer?.department_id else return true
+        after.department_in(number, id) is not none
+      })
       and departments.all_changes(
         before.departments,
         (id, _, _) => departments.has(id) or after.is_unused(id),
@@ -238,11 +304,12 @@ pub State is saved_state.Stored {
 
     features_exist = answers.all_changes(
       before.answers,
-      ((_, id, _), _, answer) => answer is none or features.has(id),
+      ((number, id, _), _, answer) => answer is none
+        or (number <= round.number and after.feature_in(number, id) is not none),
     )
       and features.all_changes(
         before.features,
-        (id, _, _) => features.has(id) or after.answer_count(id) == 0,
+        (id, _, _) => after.feature_in(round.number, id) is not none or after.answer_count(id) == 0,
       )
     kept_features = checks.keeps_rule("a feature that has answers exists", features_exist)
     proved require kept_features
@@ -251,7 +318,7 @@ pub State is saved_state.Stored {
     prove if checks.have_passed() {
       every key: AnswerKey {
         if answers.row(key) is not none and before.answers.row(key) is none {
-          features.row(key.1) is not none
+          key.0 <= round.number and after.feature_in(key.0, key.1) is not none
         }
       }
     }
@@ -259,7 +326,7 @@ pub State is saved_state.Stored {
     prove if checks.have_passed() {
       every key: AnswerKey {
         if answers.row(key) is some(answer) and before.answers.row(key) is none {
-          departments.row(answer.department_id) is not none
+          after.department_in(key.0, answer.department_id) is not none
         }
       }
     }

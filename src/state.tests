@@ -2,7 +2,7 @@
 // rule were weakened or removed.
 import server/private_rows { Private }
 import ../share/readings { Pair }
-import ./rows { Decision, Reply, Wording }
+import ./rows { Decision, Reply, Turnout, Wording }
 
 fn feature_named(name: Str) -> Feature { Feature { wording: Wording { name, kind: :existing } } }
 
@@ -36,7 +36,10 @@ fn sample_state() -> State {
 
 // Returns the name of the rule that stops `user_id` from making this edit to the sample, if any.
 fn broken_rule(user_id: Str, role: Role, make_edit: fn(edit State)) -> Text? {
-  before = sample_state()
+  broken_from(sample_state(), user_id, role, make_edit)
+}
+
+fn broken_from(before: State, user_id: Str, role: Role, make_edit: fn(edit State)) -> Text? {
   var after = copy before, tx = saved_state.fake_tx(user_id, Moment.epoch(), role.rank())
   make_edit(edit after)
   saved_state.run_rules(before, after, edit tx)
@@ -188,4 +191,64 @@ test "only a lead renames or starts a round" {
 test "only the current round's answers change" {
   expect broken_rule("ann", :engineer, db => db.answers.put((2, "cache", "ann"), answer_by("ann")))
     == "only the current round's answers change"
+}
+
+fn start_autumn(edit db: State) {
+  db.closed_rounds.put(1, ClosedRound {
+    name: db.round.name,
+    features: db.features.all().to_map(),
+    departments: Map.of(
+      ["mobile"],
+      id => (Text(id), Turnout { id, name: id, answered: 0, headcount: 0 }),
+    ),
+  })
+
+  db.round = CurrentRound { number: 2, name: "Autumn" }
+}
+
+// The same as broken_rule, once the sample's round has closed.
+fn broken_in_autumn(user_id: Str, role: Role, make_edit: fn(edit State)) -> Text? {
+  var before = sample_state()
+  start_autumn(edit before)
+  broken_from(before, user_id, role, make_edit)
+}
+
+test "not even its author can change an answer in a closed round" {
+  rule = "only the current round's answers change"
+  expect broken_in_autumn("bo", :engineer, db => db.answers.remove((1, "cache", "bo"))) == rule
+  anns = answer_by("ann")
+  expect broken_in_autumn("ann", :engineer, db => db.answers.put((1, "cache", "ann"), anns)) == rule
+  expect broken_in_autumn("ann", :engineer, db => db.answers.put((2, "cache", "ann"), anns)) is none
+}
+
+test "a round closes as the next starts, and for good" {
+  rule = "a round closes as the next starts, and for good"
+  expect broken_rule("lee", :lead, db => start_autumn(edit db)) is none
+  expect broken_rule("lee", :lead, db => { db.round.number = 2 }) == rule
+  number = each(1, 3)
+  expect broken_rule("lee", :lead, db => {
+    start_autumn(edit db)
+    db.round.number = number
+  }) == rule
+
+  expect broken_in_autumn("lee", :lead, db => { db.round.number = 1 }) == rule
+  expect broken_in_autumn("lee", :lead, db => db.closed_rounds.remove(1)) == rule
+  expect broken_in_autumn("lee", :lead, db => {
+    _ = db.closed_rounds.update(1, round => { round.name = "Summer" })
+  }) == rule
+}
+
+test "no round is given another's name" {
+  expect broken_in_autumn("lee", :lead, db => { db.round.name = "round  1" })
+    == "no round is given another's name"
+}
+
+test "a decision is made in the current round" {
+  expect broken_in_autumn("lee", :lead, db => db.features.put("cache", decided("Cache")))
+    == "a decision is made in the current round"
+}
+
+test "a closed round's answers keep no feature or department from being deleted" {
+  expect broken_in_autumn("pat", :team, db => db.features.remove("cache")) is none
+  expect broken_in_autumn("pat", :team, db => db.departments.remove("mobile")) is none
 }

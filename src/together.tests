@@ -152,7 +152,8 @@ test "a hand-written request can't save half an answer, or answer as a visitor" 
     survey = small_survey()
     seen =
       `"seen":{"id":"ID","wording":{"name":"Cache","kind":"existing"}}`.replace("ID", survey.cache)
-    request = `{SEEN,"change":{"now":{"pair":{"with_it":"pleased"REST}}}}`.replace("SEEN", seen)
+    request =
+      `{"round":1,SEEN,"change":{"now":{"pair":{"with_it":"pleased"REST}}}}`.replace("SEEN", seen)
     (half, whole) =
       (request.replace("REST", ""), request.replace("REST", `,"without_it":"unhappy"`))
     expect survey.ann.post("/_calls/answers/save", half).status() == 400

@@ -39,7 +39,7 @@ pub view AnswerForm(question: Question, own_department: Str, next: Href) {
     edits={edit @draft}
     key={question.prompt.id}
     on.submit={
-      await Server.answers.save(@decision.seen, form)
+      await Server.answers.save(question.round.number, @decision.seen, form)
       toasts.show(
         "Saved your answer on {question.prompt.wording.name}.",
         kind: :success,
@@ -87,7 +87,7 @@ pub view AnswerForm(question: Question, own_department: Str, next: Href) {
     <footer>
       if question.reply is some(reply) {
         <WithdrawButton
-          saved={SavedReply { feature_id: question.prompt.id, reply }}
+          saved={SavedReply { round: question.round.number, feature_id: question.prompt.id, reply }}
           on.done={router.push("/")}
         />
       }

@@ -26,7 +26,7 @@ view RenameDialog(round: Round, on.close) {
       edits={edit @draft}
       key={round.number}
       on.submit={
-        await Server.rounds.rename(form)
+        await Server.rounds.rename(round.number, form)
         on.close()
       }
     >
