@@ -1,9 +1,10 @@
 import calls { Seen }
-import test_tabs { css }
-import server/scenarios { TestClient, anonymous, becomes_true }
+import test_tabs { BrowserTab, css }
+import server/scenarios { TestClient, anonymous, becomes_true, wait }
 import ../share/tally { Tally }
-import ./answers { SavedReply, Survey, answer, reply_of, saved_reply, saving, small_survey }
+import ./answers { SavedReply, Survey, answer, pick, reply_of, saved_reply, saving, small_survey }
 import ./decisions { deciding }
+import ./departments { engineer_in }
 import ./features { add_feature }
 import ./main { play }
 import ./people { invited }
@@ -35,7 +36,7 @@ test "a new site is in Round 1, which a lead renames for everyone" with scenario
     expect tab.texts(current) == ["Current round: Round 1"]
 
     office.click("Manage rounds")
-    office.click("Rename this round")
+    office.click("Rename the current round")
     office.type("Name", "W".repeat(41))
     office.click("Save")
     expect office.has_text(css("dialog"), "Name the round, in up to 40 characters.")
@@ -126,5 +127,108 @@ test "renaming a round stops nothing that was meant for it" with scenarios {
     _ = ann.send(save)
     lead.send(decision)
     expect lead.send(Server.rounds.start(1, "Autumn")) succeeds
+  })
+}
+
+// ## Through the page
+
+// Fills in all of the dialog but its confirmation.
+fn name_next_round(office: BrowserTab, name: Str) {
+  office.click("Manage rounds")
+  office.click("Start the next round")
+  office.type("The next round's name", name)
+}
+
+test "a lead names the next round, and has to confirm that this one closes for good"
+    with scenarios, test_tabs {
+  play(() => {
+    lead = answered_survey().lead
+    office = lead.open_tab("/results")
+    name_next_round(office, "round  1")
+    office.click("Start it")
+    expect office.count(css("dialog .field-error")) == 1 and current_round(lead).number == 1
+
+    office.click("Close Round 1 for good")
+    office.click("Start it")
+    expect office.has_text(css("dialog"), "Another round has that name.")
+    office.type("The next round's name", "Autumn")
+    office.click("Start it")
+    expect office.texts(css("header .current-round")) == ["Current round: Autumn"]
+    expect office.texts(css(".stats dd")) == ["0 of 1", "0", "0"]
+  })
+}
+
+test "a dialog that was opened for one round doesn't close or rename the next"
+    with scenarios, test_tabs {
+  play(() => {
+    Survey { lead, cache, ann, .. } = answered_survey()
+    (office, is_starting) = (lead.open_tab("/results"), each(true, false))
+    if is_starting {
+      name_next_round(office, "Frost")
+      office.click("Close Round 1 for good")
+    } else {
+      office.click("Manage rounds")
+      office.click("Rename the current round")
+      office.type("Name", "Frost")
+    }
+
+    start_round(invited("lee", :lead).0, "Autumn")
+    answer(ann, cache, :pleased, :unhappy)
+    wait(15s)
+    office.click(if is_starting { "Start it" } else { "Save" })
+    expect office.has_text(css("dialog"), round_1_has_closed)
+    expect current_round(lead).name == "Autumn"
+  })
+}
+
+test "a form that's open when its round closes starts blank, and says why"
+    with scenarios, test_tabs {
+  play(() => {
+    Survey { lead, web, cache, ann } = answered_survey()
+    engineer = each(copy ann, engineer_in(web, "bo"))
+    tab = engineer.open_tab("/answer/{cache}")
+    pick(tab, "Unhappy", "Pleased")
+    tab.type("Anything to add?", "Too slow.")
+    start_round(lead, "Autumn")
+    wait(15s)
+    expect tab.has_text(css(".alert"), "Round 1 has closed")
+    if each(true, false) { tab.reload() }
+    expect tab.count(css("input:checked")) == 0 and tab.value("Anything to add?") == ""
+    tab.click("Save and continue")
+    expect saved_reply(engineer, cache) is none
+
+    pick(tab, "Pleased", "Unhappy")
+    tab.click("Save and continue")
+    expect saved_reply(engineer, cache) == reply_of(:pleased, :unhappy)
+  })
+}
+
+test "an answer that was begun in a closed round isn't put back in the next"
+    with scenarios, test_tabs {
+  play(() => {
+    Survey { lead, web, cache, .. } = answered_survey()
+    tab = engineer_in(web, "bo").open_tab("/answer/{cache}")
+    pick(tab, "Unhappy", "Pleased")
+    tab.click("Decisions")
+    start_round(lead, "Autumn")
+    wait(15s)
+    tab.back()
+    expect tab.texts(css("h1")) == ["Cache"] and tab.count(css("input:checked")) == 0
+  })
+}
+
+test "a save or a withdrawal that's overtaken by the next round is refused, saying why"
+    with scenarios, test_tabs {
+  play(() => {
+    Survey { lead, cache, ann, .. } = answered_survey()
+    tab = ann.open_tab("/answer/{cache}")
+    is_saving = each(true, false)
+    if is_saving { pick(tab, "Unhappy", "Pleased") } else { tab.click("Withdraw") }
+    tab.set_network(:late_request(2s))
+    tab.click(if is_saving { "Save and continue" } else { "Withdraw it" })
+    start_round(lead, "Autumn")
+    wait(5s)
+    expect tab.screen().contains(round_1_has_closed)
+    expect saved_reply(ann, cache) is none
   })
 }

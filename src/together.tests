@@ -12,6 +12,7 @@ import ./features { Wording, prompt_of }
 import ./main { play }
 import ./people { invited }
 import ./results { tallies }
+import ./rounds { answered_survey, current_round }
 
 test "five engineers answer at once, and each is counted once" with scenarios {
   play(() => {
@@ -131,6 +132,22 @@ test "an answer that's saved during a move ends up in the new department" with s
 
       expect replies.all(reply => reply.status() == 200)
       expect tallies(survey.lead, survey.cache) == [Tally { both: 1 }, Tally {}]
+    })
+  })
+}
+
+test "two leads start a round at once, and just one starts" with scenarios {
+  play(() => {
+    leads = [answered_survey().lead, invited("lee", :lead).0]
+    names = ["Winter", "Frost"]
+    simulate(only: [], () => {
+      started = tasks.map_index(
+        2,
+        i => leads[i].post_call(Server.rounds.start(1, names[i])).status() == 200,
+      )
+      expect started[0] != started[1]
+      round = current_round(leads[0])
+      expect round.number == 2 and round.name == names[Int(started[1])]
     })
   })
 }

@@ -37,7 +37,7 @@ pub view AnswerForm(question: Question, own_department: Str, next: Href) {
       none => {}
     }}
     edits={edit @draft}
-    key={question.prompt.id}
+    key={(question.round.number, question.prompt.id)}
     on.submit={
       await Server.answers.save(question.round.number, @decision.seen, form)
       toasts.show(

@@ -6,6 +6,7 @@ import ./decision_views { StatusBadge }
 import ./decisions_screen { Outcome }
 import ./department_picker { DepartmentPicker }
 import ./layout { Shell }
+import ./round_controls { NewRoundNotice }
 
 view AnswerScreen(id: Text) at "/answer/{id}" in Shell {
   live question = await Server.answers.question(id)
@@ -29,7 +30,9 @@ view AnswerScreen(id: Text) at "/answer/{id}" in Shell {
         <a href="/">"See what's still open"</a>
       </div>
     } else if @department is some(department) {
+      <NewRoundNotice key={id} round={@question.round}/>
       <AnswerForm
+        key={@question.round.number}
         question={@question}
         own_department={department.name}
         next={address_after(@questions, id)}
