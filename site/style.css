@@ -81,6 +81,7 @@ h1, h2, h3, p, .owner, .department-picker button { overflow-wrap: anywhere }
   .matrix th:nth-child(n + 3) { padding-inline-start: 0.9rem }
   .matrix th:nth-child(n + 3), .matrix th:nth-child(n + 3) * { white-space: normal }
 }
+.round-picker { width: auto; max-width: min(14rem, 100%) }
 .turnout { max-width: 32rem }
 .turnout strong { overflow-wrap: anywhere }
 .by-department .bar { min-width: 10rem }

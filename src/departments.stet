@@ -14,26 +14,37 @@ pub data Department { key id: Text, name: DepartmentName }
 // A department as the platform team sees it.
 pub data ManagedDepartment { department: Department, headcount: Int, may_delete: Bool }
 
-// Whether the list has every department once, and nothing else.
-pub spec fn is_full_list(db: State, listed: [Department]) -> Bool {
+// Whether the list has each of that round's departments once, and nothing else.
+pub spec fn is_full_list(db: State, round: Int, listed: [Department]) -> Bool {
   listed.all_distinct(it => it.id)
-    and every department in listed { db.departments.row(department.id) == department.name }
+    and every department in listed { db.department_in(round, department.id) == department.name }
     and every id: Text {
-      db.departments.row(id) is none or listed.any(it => it.id == id)
+      db.department_in(round, id) is none or listed.any(it => it.id == id)
     }
 }
 
 // In alphabetical order.
 pub fn all(db: State) -> List<Department> {
-  claim is_full_list(db, result)
+  claim is_full_list(db, db.round.number, result)
 
   listed = db.departments.all().to_list().map(((id, name)) => Department { id, name })
   listed.sorted_by(it => unicode.name_key(it.name))
 }
 
+// In alphabetical order, by the names that they have in that round.
+pub fn in_round(db: State, round: Int) -> List<Department> {
+  claim is_full_list(db, round, result)
+
+  if round == db.round.number { return all(db) }
+  db.closed_rounds.read(round, closed => closed.departments.map((id, it) => Department {
+    id,
+    name: it.name,
+  })) else []
+}
+
 // In the current round. Everyone counts in their own department, wherever their answers do.
 pub fn turnout(db: State) -> List<Turnout> {
-  claim is_full_list(db, result.map(it => Department { id: it.id, name: it.name }))
+  claim is_full_list(db, db.round.number, result.map(it => Department { id: it.id, name: it.name }))
   claim every shown in result { figures.is_true_turnout(db, shown) }
 
   authors = Set.of(db.answers.all().under(db.round.number).keys().map(key => copy key.2))
@@ -140,6 +151,10 @@ export mutation delete(_: Staff, edit db: State, seen: Seen<Department>) {
 }
 
 pub fn find(db: State, id: Str) -> DepartmentName { db.departments.get(id) else fail gone() }
+
+pub fn name_in(db: State, round: Int, id: Str) -> DepartmentName {
+  db.department_in(round, id) else fail gone()
+}
 
 fn gone() -> calls.CallError { calls.not_found("That department has been deleted.") }
 

@@ -1,6 +1,7 @@
 // The platform team's list of features that it might keep or add.
 import calls { Edit, Seen }
 import server/backend { Staff, Tx, User }
+import ./figures
 import ./rows { Feature }
 import ./state { State }
 
@@ -28,9 +29,17 @@ pub fn find_open(db: State, id: Str) -> Feature {
   feature
 }
 
-// In the order that they were listed.
+// A round's features, in the order that they were listed.
 pub fn in_round(db: State, round: Int) -> List<(Text, Feature)> {
-  db.features.all().to_list().filter(row => row.1.last_round(round) == round)
+  claim every row in result { db.feature_in(round, row.0) == row.1 }
+  claim result.map(row => row.0) == figures.feature_ids(db, round)
+
+  if round == db.round.number {
+    return db.features.all().to_list().filter(row => row.1.last_round(round) == round)
+  }
+
+  closed = db.closed_rounds.get(round) else return []
+  closed.features.map((id, feature) => (copy id, copy feature))
 }
 
 // A feature as the platform team sees it.

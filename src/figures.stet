@@ -9,6 +9,23 @@ import ./results { Comment, FeatureResult, Standing }
 import ./rows { Turnout }
 import ./state { State }
 
+// The current round has the features that are open, or were decided in it.
+pub spec fn feature_ids(db: State, round: Int) -> [Text] {
+  if round == db.round.number {
+    db.features.entries()
+      .filter(row => row.1.decision is none or row.1.decision?.round == round)
+      .map(row => row.0)
+  } else if db.closed_rounds.row(round) is some(closed) {
+    closed.features.keys()
+  } else {
+    []
+  }
+}
+
+pub spec fn has_round(db: State, round: Int) -> Bool {
+  round == db.round.number or db.closed_rounds.row(round) is not none
+}
+
 // In these two, a reading of none stands for what's set aside.
 spec fn count_overall(ballots: [Ballot], reading: Reading?) -> Int {
   ballots.count(it => it.reply.pair.reading() == reading)
@@ -37,38 +54,43 @@ pub spec fn cannot_live_without(department_id: Str, ballots: [Ballot]) -> Bool {
     and unhappy_without > count_in(ballots, department_id, :unwanted)
 }
 
-// It has the feature as it's saved, and just the departments that can't live without it.
+// It has the feature as its round has it, and just the departments that can't live without it.
 pub spec fn is_true_standing(db: State, standing: Standing) -> Bool {
-  id = standing.prompt.id
-  feature = db.features.row(id) else return false
+  (round, id) = (standing.round, standing.prompt.id)
+  feature = db.feature_in(round, id) else return false
   standing.prompt == Prompt { id, wording: feature.wording, decision: feature.decision }
     and every department_id: Text {
       standing.dependents.has(department_id)
-        == (db.departments.row(department_id) is not none
-          and cannot_live_without(department_id, saved_ballots(db, db.round.number, id)))
+        == (db.department_in(round, department_id) is not none
+          and cannot_live_without(department_id, saved_ballots(db, round, id)))
     }
 }
 
 pub proof fn true_standings_agree(db: State, one: Standing, other: Standing) {
-  claim if one.prompt.id == other.prompt.id and is_true_standing(db, one) {
+  claim if one.round == other.round
+      and one.prompt.id == other.prompt.id
+      and is_true_standing(db, one) {
     is_true_standing(db, other) == (one == other)
   }
 }
 
 // It has every department once, and each of its figures counts just the saved answers it should.
 pub spec fn is_true_result(db: State, shown: FeatureResult) -> Bool {
-  feature = db.features.row(shown.prompt.id) else return false
-  ballots = saved_ballots(db, db.round.number, shown.prompt.id)
+  round = shown.round.number
+  feature = db.feature_in(round, shown.prompt.id) else return false
+  ballots = saved_ballots(db, round, shown.prompt.id)
   shown.prompt == shown.standing.prompt
+    and round == shown.standing.round
     and is_true_standing(db, shown.standing)
     and counts_all(shown.overall, ballots)
     and shown.outdated == ballots.count(ballot => ballot.revision != feature.revision)
     and shown.departments.all_distinct(it => it.id)
     and every id: Text {
-      db.departments.row(id) is none or shown.departments.any(it => it.id == id)
+      db.department_in(round, id) is none or shown.departments.any(it => it.id == id)
     }
     and every department in shown.departments {
-      db.departments.row(department.id) == department.name and counts_its_own(department, ballots)
+      db.department_in(round, department.id) == department.name
+        and counts_its_own(department, ballots)
     }
 }
 
@@ -85,8 +107,9 @@ pub proof fn true_results_add_up(db: State, shown: FeatureResult) {
   require db.is_valid(), is_true_result(db, shown)
   claim departments_add_up(shown)
 
-  ballots = saved_ballots(db, db.round.number, shown.prompt.id)
-  prove every ballot in ballots { db.departments.row(ballot.department_id) is not none }
+  round = shown.round.number
+  ballots = saved_ballots(db, round, shown.prompt.id)
+  prove every ballot in ballots { db.department_in(round, ballot.department_id) is not none }
   prove every ballot in ballots {
     shown.departments.count(it => it.id == ballot.department_id) == 1
   }
@@ -128,11 +151,11 @@ pub spec fn is_true_turnout(db: State, shown: Turnout) -> Bool {
 
 // ## Comments
 
-pub spec fn saved_comments(db: State, feature_id: Str) -> [Comment] {
-  saved_ballots(db, db.round.number, feature_id)
+pub spec fn saved_comments(db: State, round: Int, feature_id: Str) -> [Comment] {
+  saved_ballots(db, round, feature_id)
     .filter(it => not it.reply.comment.is_blank())
     .map(it => Comment {
-      department: db.departments.row(it.department_id) else "",
+      department: db.department_in(round, it.department_id) else "",
       reading: it.reply.pair.reading(),
       text: it.reply.comment,
     })

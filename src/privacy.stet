@@ -86,14 +86,19 @@ pub fn features_hide(db: State, secret: Secret, staff: Staff) -> ProofOnly<Bool>
   hides(db, secret, it => features.managed(staff, it))
 }
 
-pub fn results_hide(db: State, secret: Secret, staff: Staff, id: Text) -> ProofOnly<Bool>
-    fails nothing {
+pub fn results_hide(
+  db: State,
+  secret: Secret,
+  staff: Staff,
+  id: Text,
+  round: Int?,
+) -> ProofOnly<Bool> fails nothing {
   claim result
 
   if staff.role >= Role.lead.rank() { return proof_only(true) }
-  report = hides(db, secret, it => results.report(staff, it))
-  one = hides(db, secret, it => results.of_feature(staff, it, id))
-  comments = hides(db, secret, it => results.comments(staff, it, id))
+  report = hides(db, secret, it => results.report(staff, it, round))
+  one = hides(db, secret, it => results.of_feature(staff, it, id, round))
+  comments = hides(db, secret, it => results.comments(staff, it, id, round))
   proof_only(report and one and comments)
 }
 

@@ -1,4 +1,6 @@
-// What the platform lead sees. Everything here is worked out afresh from the saved answers.
+// What the platform lead sees. Everything here is worked out afresh from the saved answers,
+// and for a closed round, from the features and departments that it kept.
+import calls
 import server/backend { Staff }
 import ../share/breakdown { DepartmentTally, Vote }
 import ../share/readings { Reading }
@@ -8,6 +10,7 @@ import ./departments { Department, Turnout }
 import ./features { Prompt }
 import ./figures
 import ./roles { Role }
+import ./rounds { Round }
 import ./rows { Feature }
 import ./state { State }
 
@@ -17,6 +20,7 @@ pub data Standing { round: Int, prompt: Prompt, dependents: Set<Text> }
 
 // `outdated` counts the answers that were given before the feature was last reworded.
 pub data FeatureResult {
+  round: Round,
   prompt: Prompt,
   overall: Tally,
   departments: List<DepartmentTally>,
@@ -25,6 +29,7 @@ pub data FeatureResult {
 }
 
 pub data Report {
+  round: Round,
   features: List<FeatureResult>,
   departments: List<Department>,
   turnout: List<Turnout>,
@@ -32,66 +37,81 @@ pub data Report {
 
 pub data Comment { department: Text, reading: Reading?, text: Text }
 
-export query report(staff: Staff, db: State) -> Report {
-  claim succeeds == (staff.role >= Role.lead.rank())
+export query report(staff: Staff, db: State, round: Int? = none) -> Report {
+  spec number = round else db.round.number
+  claim succeeds == (staff.role >= Role.lead.rank() and figures.has_round(db, number))
   claim if succeeds {
-    result.features.map(it => it.prompt.id) == db.features.entries().map(row => row.0)
+    result.round.number == number
+      and result.features.map(it => it.prompt.id) == figures.feature_ids(db, number)
   }
 
   claim if succeeds {
-    every shown in result.features { figures.is_true_result(db, shown) }
+    every shown in result.features {
+      shown.round == result.round and figures.is_true_result(db, shown)
+    }
   }
 
   claim if succeeds and db.is_valid() {
     every shown in result.features { figures.departments_add_up(shown) }
   }
 
-  claim if succeeds { departments.is_full_list(db, result.departments) }
+  claim if succeeds { departments.is_full_list(db, number, result.departments) }
 
   lead = access.lead(staff)
-  all_departments = departments.all(db)
+  picked = rounds.asked_for(db, round)
+  all_departments = departments.in_round(db, picked.number)
   Report {
-    features: features.in_round(db, db.round.number)
-      .map(((id, feature)) => work_out(db, lead, id, feature, all_departments)),
+    round: picked,
+    features: features.in_round(db, picked.number)
+      .map(((id, feature)) => work_out(db, lead, picked, id, feature, all_departments)),
     departments: all_departments,
-    turnout: departments.turnout(db),
+    turnout: db.closed_rounds.read(picked.number, it => it.departments.values())
+      else departments.turnout(db),
   }
 }
 
+// In the current round.
 pub fn standing(db: State, lead: Lead, id: Str) -> Standing {
-  claim succeeds == db.features.has(id)
+  claim succeeds == (db.feature_in(db.round.number, id) is not none)
   claim if succeeds {
-    result.prompt.id == id and figures.is_true_standing(db, result)
+    result.round == db.round.number
+      and result.prompt.id == id
+      and figures.is_true_standing(db, result)
   }
 
-  work_out(db, lead, id, features.find(db, id), departments.all(db)).standing
+  result_in(db, lead, rounds.find(db, db.round.number), id).standing
 }
 
-export query of_feature(staff: Staff, db: State, id: Text) -> FeatureResult {
-  claim succeeds == (staff.role >= Role.lead.rank() and db.features.has(id))
+export query of_feature(staff: Staff, db: State, id: Text, round: Int? = none) -> FeatureResult {
+  spec number = round else db.round.number
+  claim succeeds == (staff.role >= Role.lead.rank() and db.feature_in(number, id) is not none)
   claim if succeeds {
-    result.prompt.id == id and figures.is_true_result(db, result)
+    result.round.number == number and result.prompt.id == id and figures.is_true_result(db, result)
   }
 
   claim if succeeds and db.is_valid() { figures.departments_add_up(result) }
 
   lead = access.lead(staff)
-  work_out(db, lead, id, features.find(db, id), departments.all(db))
+  result_in(db, lead, rounds.asked_for(db, round), id)
 }
 
-export query comments(staff: Staff, db: State, id: Text) -> List<Comment> {
+export query comments(staff: Staff, db: State, id: Text, round: Int? = none) -> List<Comment> {
+  spec wanted = round else db.round.number
   claim if succeeds { staff.role >= Role.lead.rank() }
   claim if staff.role >= Role.lead.rank() and db.is_valid() { succeeds }
-  claim if succeeds { is_permutation(result, figures.saved_comments(db, id)) }
+  claim if succeeds {
+    is_permutation(result, figures.saved_comments(db, wanted, id))
+  }
 
   // Their order goes by nothing but what they show, so it can't point to who wrote which.
   claim if succeeds {
     every i in 1..result.size { figures.may_precede(result[i - 1], result[i]) }
   }
 
-  ballots = access.ballots(db, access.lead(staff), db.round.number, id)
+  number = round else db.round.number
+  ballots = access.ballots(db, access.lead(staff), number, id)
   var found = ballots.filter(ballot => not ballot.reply.comment.is_blank()).map(ballot => Comment {
-    department: departments.find(db, ballot.department_id),
+    department: departments.name_in(db, number, ballot.department_id),
     reading: ballot.reply.pair.reading(),
     text: ballot.reply.comment,
   })
@@ -107,31 +127,42 @@ export query comments(staff: Staff, db: State, id: Text) -> List<Comment> {
   found
 }
 
+fn result_in(db: State, lead: Lead, round: Round, id: Str) -> FeatureResult {
+  feature = db.feature_in(round.number, id) else {
+    if not round.is_closed { _ = features.find(db, id) }  // This says so if it has been deleted.
+    fail calls.not_found("That feature isn't in {round.name}.")
+  }
+
+  work_out(db, lead, round, id, feature, departments.in_round(db, round.number))
+}
+
 fn work_out(
   db: State,
   lead: Lead,
+  round: Round,
   id: Str,
   feature: Feature,
   all_departments: [Department],
 ) -> FeatureResult {
-  proved require db.features.row(id) == feature and departments.is_full_list(db, all_departments)
-  claim result.prompt.id == id and figures.is_true_result(db, result)
+  proved require db.feature_in(round.number, id) == feature
+  proved require departments.is_full_list(db, round.number, all_departments)
+  claim result.round == round and result.prompt.id == id and figures.is_true_result(db, result)
   claim if db.is_valid() { figures.departments_add_up(result) } by {
     figures.true_results_add_up(db, result)
   }
 
-  ballots = access.ballots(db, lead, db.round.number, id)
-  shown = summarize(db.round.number, id, feature, all_departments, ballots)
+  ballots = access.ballots(db, lead, round.number, id)
+  shown = summarize(round, id, feature, all_departments, ballots)
 
   // These steps carry what summarize claims about its lists over to the saved rows.
   prove shown.departments.size == all_departments.size
   prove every i, it in shown.departments { it.id == all_departments[i].id }
   prove every it in shown.departments {
-    db.departments.row(it.id) == it.name and figures.counts_its_own(it, ballots)
+    db.department_in(round.number, it.id) == it.name and figures.counts_its_own(it, ballots)
   }
 
   prove every other: Text {
-    db.departments.row(other) is none or shown.departments.any(it => it.id == other)
+    db.department_in(round.number, other) is none or shown.departments.any(it => it.id == other)
   }
 
   prove every it in shown.departments {
@@ -143,7 +174,7 @@ fn work_out(
 }
 
 fn summarize(
-  round: Int,
+  round: Round,
   id: Str,
   feature: Feature,
   all_departments: [Department],
@@ -168,12 +199,13 @@ fn summarize(
   tallies =
     all_departments.map(department => DepartmentTally(department.id, department.name, votes))
   FeatureResult {
+    round,
     prompt,
     overall: Tally.of(votes.map(vote => vote.pair)),
     departments: tallies,
     outdated: ballots.count(ballot => ballot.revision != feature.revision),
     standing: Standing {
-      round,
+      round: round.number,
       prompt,
       dependents: Set.of(breakdown.dependents(tallies).map(it => it.id)),
     },

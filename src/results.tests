@@ -250,13 +250,14 @@ test "the spreadsheet has a row for each feature in each department" with scenar
     lines = tab.downloads()[0].text().replace(`"`, "").lines().map(line => Text(line))
     expect lines.size == 1 + 8 * 4
     expect lines[0].ends_with(
-      "Can't live without it,Necessity,Both,Delight,Irrelevant,Unwanted,Set aside,Warnings"
+      "Can't live without it,Necessity,Both,Delight,Irrelevant,Unwanted,Set aside,Warnings,Round"
     )
-    expect lines[1] == "'=1+1,Might keep,Data,Both,yes,1,2,0,0,0,0,reworded since"
-    expect lines[8] == "Device farm,Might keep,Web,Irrelevant,no,0,0,1,3,0,1,"
-    expect lines[16] == "Merge queue,Might keep,Web,Necessity / Irrelevant,yes,2,1,0,2,0,0,"
-    expect lines[23] == "Weekly build digest,Might keep,Security,,unknown,0,0,0,0,0,0,"
-    expect lines[27] == "Deploy audit trail,Might keep,Security,Necessity,yes,1,0,0,0,0,0,thin"
+    expect lines[1] == "'=1+1,Might keep,Data,Both,yes,1,2,0,0,0,0,reworded since,Round 1"
+    expect lines[8] == "Device farm,Might keep,Web,Irrelevant,no,0,0,1,3,0,1,,Round 1"
+    expect lines[16] == "Merge queue,Might keep,Web,Necessity / Irrelevant,yes,2,1,0,2,0,0,,Round 1"
+    expect lines[23] == "Weekly build digest,Might keep,Security,,unknown,0,0,0,0,0,0,,Round 1"
+    expect lines[27]
+      == "Deploy audit trail,Might keep,Security,Necessity,yes,1,0,0,0,0,0,thin,Round 1"
   })
 }
 
@@ -273,8 +274,8 @@ test "the spreadsheet says the same as the overview about every department"
     (headings, features) =
       (tab.texts(css(".matrix thead th")), tab.texts(css("tbody .two-lines a")))
     for line in sheet.lines()[1..] {
-      [feature, _, department, leading, is_needed, _, _, _, _, _, _, warnings] =
-        line.split(',').list() else panic("a row has twelve cells")
+      [feature, _, department, leading, is_needed, _, _, _, _, _, _, warnings, _] =
+        line.split(',').list() else panic("a row has thirteen cells")
       row = features.find_where(it => it == feature) else panic("it's on the screen")
       column = headings.find_where(it => it == department) else panic("it's on the screen")
       tile: Text = "tbody tr:nth-child({row + 1}) td:nth-child({column + 1}) .tile"

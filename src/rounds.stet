@@ -22,6 +22,9 @@ pub fn find(db: State, number: Int) -> Round {
   Round { number, name, is_closed: true }
 }
 
+// A query that names no round is about the current one.
+pub fn asked_for(db: State, number: Int?) -> Round { find(db, number else db.round.number) }
+
 // A call says which round it's meant for, since it may arrive after that has closed.
 pub fn check_is_current(db: State, number: Int) {
   claim succeeds == (number == db.round.number)
@@ -35,6 +38,12 @@ pub fn check_is_current(db: State, number: Int) {
 }
 
 export query current(_user: User, db: State) -> Round { find(db, db.round.number) }
+
+// For a lead to pick from, with the latest first.
+export query list(staff: Staff, db: State) -> List<Round> {
+  roles.check_is_lead(staff.role)
+  (db.closed_rounds.all().keys() + [db.round.number]).reversed().map(number => find(db, number))
+}
 
 export mutation rename(
   _: Staff,

@@ -26,7 +26,9 @@ pub view DecisionText(decision: Decision) {
 pub view DecisionPanel(feature: FeatureResult) {
   live decision = calls.deciding_on(feature.prompt)
 
-  if feature.prompt.decision is some(made) {
+  if feature.round.is_closed {
+    <PastDecision feature={feature}/>
+  } else if feature.prompt.decision is some(made) {
     <div class="stack decision">
       <StatusBadge prompt={feature.prompt}/>
       <DecisionText decision={made}/>
@@ -46,12 +48,27 @@ pub view DecisionPanel(feature: FeatureResult) {
   }
 }
 
+view PastDecision(feature: FeatureResult) {
+  <div class="stack decision">
+    if feature.prompt.decision is some(made) {
+      <StatusBadge prompt={feature.prompt}/>
+      <DecisionText decision={made}/>
+    } else {
+      <p>"{feature.round.name} has closed, with no decision about this."</p>
+    }
+  </div>
+}
+
 view DecisionForm(feature: FeatureResult) {
   live decision = calls.deciding_on(feature.standing)
   live dependents = breakdown.dependents(feature.departments).map(it => it.name)
   var picked: Choice? = none
 
-  <form class="decision-form" on.submit={await Server.decisions.decide(@decision.seen, form)}>
+  <form
+    class="decision-form"
+    key={(feature.round.number, feature.prompt.id)}
+    on.submit={await Server.decisions.decide(@decision.seen, form)}
+  >
     <fieldset name="choice">
       <legend>"What will the team do?"</legend>
       for choice in Choice.all {

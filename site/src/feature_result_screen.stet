@@ -9,18 +9,21 @@ import ../../src/results { Comment, FeatureResult }
 import ./decision_views { DecisionPanel, StatusBadge }
 import ./layout { Shell }
 import ./reading_views { ReadingChip }
+import ./round_controls { NewRoundNotice }
 import ./tally_views { LeadingTile, NeedMark, TallyBar }
 import ./words { listed, reading_label }
 
-view FeatureResultScreen(id: Text) at "/results/{id}" in Shell {
-  live feature = await Server.results.of_feature(id)
-  live comments = await Server.results.comments(id)
+view FeatureResultScreen(id: Text, round: Int? = none) at "/results/{id}" in Shell {
+  live feature = await Server.results.of_feature(id, round)
+  live comments = await Server.results.comments(id, round)
   live wording = @feature.prompt.wording
 
   <title>"Results for {@wording.name}"</title>
   <header>
     <hgroup>
-      <a class="back" href="/results"><Icon name={icons.arrow_left}/>"All results"</a>
+      <a class="back" href="/results?round={@feature.round.number}">
+        <Icon name={icons.arrow_left}/>"All results for {@feature.round.name}"
+      </a>
       <h1>{@wording.name}</h1>
       <p class="prose">
         <StatusBadge prompt={@feature.prompt}/> " {@wording.description}"
@@ -44,7 +47,8 @@ view FeatureResultScreen(id: Text) at "/results/{id}" in Shell {
     </section>
     <section>
       <h2>"Decision"</h2>
-      <DecisionPanel feature={@feature}/>
+      if round is none { <NewRoundNotice key={id} round={@feature.round}/> }
+      <DecisionPanel key={@feature.round.number} feature={@feature}/>
     </section>
   </div>
 }

@@ -2,6 +2,7 @@
 import ../../share/tally { Tally }
 import ../../src/results { FeatureResult, Report }
 import ./reading_views { RewordedBadge }
+import ./words { result_address }
 
 // `missed` and `enjoyed` are percentages of the counted answers.
 data Line { key id: Text, name: Text, missed: Int, enjoyed: Int, tally: Tally, is_reworded: Bool }
@@ -52,7 +53,7 @@ pub view NeedChart(report: Report, edit department_id: Text) {
     for line in @lines {
       <li class="line">
         <span class="name">
-          <a href="/results/{line.id}">{line.name}</a>
+          <a href={result_address(report.round, line.id)}>{line.name}</a>
           <small>
             {line.tally.counted().with_noun("answer", "answers")} if line.tally.is_thin() {
               ", thin"

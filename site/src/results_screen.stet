@@ -9,21 +9,27 @@ import ./need_chart { NeedChart }
 import ./reading_views { RewordedBadge }
 import ./results_sheet { download_results }
 import ./results_table { ResultsTable }
-import ./round_controls { RoundMenu }
+import ./round_controls { RoundMenu, RoundPicker }
 import ./tally_views { NeedMark, TallyBar }
 import ./turnout_table { TurnoutTable }
-import ./words { listed }
+import ./words { listed, result_address }
 
-view ResultsScreen(edit department: Text = "") at "/results" in Shell {
-  live report = await Server.results.report()
+view ResultsScreen(round: Int? = none, edit department: Text = "") at "/results" in Shell {
+  live report = await Server.results.report(round)
+  live all_rounds = await Server.rounds.list()
   live current = await Server.rounds.current()
 
-  <title>"Results"</title>
+  <title>"Results for {@report.round.name}"</title>
   <header>
     <hgroup>
       <h1>"Results"</h1>
-      <p>"What each department would miss, and what it merely enjoys."</p>
+      if @report.round.is_closed {
+        <p>"{@report.round.name} has closed. This is how it stood then."</p>
+      } else {
+        <p>"What each department would miss, and what it merely enjoys."</p>
+      }
     </hgroup>
+    <RoundPicker choices={@all_rounds} shown={@report.round}/>
     <RoundMenu current={@current}/>
     <button on.click={download_results(@report)}>
       <Icon name={icons.download}/>"Download CSV"
@@ -99,7 +105,9 @@ view SoleNeed(feature: FeatureResult, department: DepartmentTally) {
       <span class="owner"><NeedMark/>{department.name}</span>
       <span class="end"><StatusBadge prompt={feature.prompt}/></span>
     </div>
-    <h3><a href="/results/{feature.prompt.id}">{feature.prompt.wording.name}</a></h3>
+    <h3>
+      <a href={result_address(feature.round, feature.prompt.id)}>{feature.prompt.wording.name}</a>
+    </h3>
     if feature.outdated > 0 { <div><RewordedBadge/></div> }
     <TallyBar tally={@tally}/>
     <p>

@@ -12,7 +12,6 @@ pub fn download_results(report: Report) {
 }
 
 fn results_sheet(report: Report) -> Text {
-  var sheet = csv.Writer.for_people(',', [:words, :words, :words])
   var headings: List<Text> = [
     "Feature",
     "Status",
@@ -23,6 +22,10 @@ fn results_sheet(report: Report) -> Text {
   for reading in Reading.all { headings.push(reading_label(reading)) }
   headings.push(reading_label(none))
   headings.push("Warnings")
+  headings.push("Round")
+
+  // A spreadsheet might turn a round called 3-4 into a date. Counts are written as they are.
+  var sheet = csv.Writer.for_people(',', List.filled(headings.size, csv.ColumnFormat.words))
   sheet.write_row(headings)
 
   for feature in report.features {
@@ -32,7 +35,8 @@ fn results_sheet(report: Report) -> Text {
         status_label(feature.prompt),
         department.name,
       ]
-      sheet.write_row(names + tally_cells(department.tally) + [warnings(feature, department.tally)])
+      notes: List<Text> = [warnings(feature, department.tally), report.round.name]
+      sheet.write_row(names + tally_cells(department.tally) + notes)
     }
   }
 

@@ -5,7 +5,7 @@ import ../../share/breakdown
 import ../../src/results { FeatureResult, Report }
 import ./reading_views { RewordedBadge }
 import ./tally_views { LeadingTile }
-import ./words { status_label }
+import ./words { result_address, status_label }
 
 data ResultRow { name: Text, status: Text, dependents: Int, feature: FeatureResult }
 
@@ -48,7 +48,7 @@ pub view ResultsTable(report: Report) {
     view cell(row, field) {
       match field {
         "name" => <div class="two-lines">
-          <a href="/results/{row.feature.prompt.id}">{row.name}</a>
+          <a href={result_address(report.round, row.feature.prompt.id)}>{row.name}</a>
           <small>{row.status}</small>
           if row.feature.outdated > 0 { <div><RewordedBadge/></div> }
         </div>

@@ -1,4 +1,4 @@
-// Where a lead renames the current round, or starts the next, and how others hear of that.
+// Where a lead picks, renames and starts rounds, and how others hear that one has started.
 import editing { Draft }
 import icons { Icon }
 import router
@@ -6,6 +6,21 @@ import widgets/dialog
 import widgets/menus
 import ../../src/rounds { Round }
 import ./layout { Field }
+
+pub view RoundPicker(choices: [Round], shown: Round) {
+  <select
+    class="round-picker"
+    aria-label="Round"
+    value={shown.number}
+    on.change={router.push("/results?round={value}")}
+  >
+    for round in choices {
+      <option value={round.number}>
+        if round.is_closed { "{round.name}" } else { "{round.name} (current)" }
+      </option>
+    }
+  </select>
+}
 
 pub view RoundMenu(current: Round) {
   // A dialog stays with the round that it was opened for, even if another lead starts the next.

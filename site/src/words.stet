@@ -2,6 +2,7 @@
 import ../../share/readings { Feeling, Reading }
 import ../../src/decisions { Choice }
 import ../../src/features { Kind, Prompt }
+import ../../src/rounds { Round }
 
 pub table feeling_label(feeling: Feeling) -> Str {
   :pleased     => "Pleased"
@@ -46,6 +47,11 @@ pub table choice_label(kind: Kind, choice: Choice) -> Str {
   :existing | :forgo   => "Retire it"
   :proposed | :provide => "Build it"
   :proposed | :forgo   => "Don't build it"
+}
+
+// It names the round, so it leads to the same results once that has closed.
+pub fn result_address(round: Round, feature_id: Str) -> Href {
+  "/results/{feature_id}?round={round.number}"
 }
 
 // As in "Data, Mobile and Web".
