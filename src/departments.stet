@@ -11,8 +11,13 @@ pub type Turnout = rows.Turnout
 
 pub data Department { key id: Text, name: DepartmentName }
 
-// A department as the platform team sees it.
-pub data ManagedDepartment { department: Department, headcount: Int, may_delete: Bool }
+// A department as the platform team sees it. Those who are `left_out` aren't in its `headcount`.
+pub data ManagedDepartment {
+  department: Department,
+  headcount: Int,
+  left_out: Int,
+  may_delete: Bool,
+}
 
 // Whether the list has each of that round's departments once, and nothing else.
 pub spec fn is_full_list(db: State, round: Int, listed: [Department]) -> Bool {
@@ -48,7 +53,7 @@ pub fn turnout(db: State) -> List<Turnout> {
   claim every shown in result { figures.is_true_turnout(db, shown) }
 
   authors = Set.of(db.answers.all().under(db.round.number).keys().map(key => copy key.2))
-  people = db.placements.all().to_list()
+  people = db.placements.all().to_list().filter(person => not db.left_out.has(person.0))
   all(db).map(department => Turnout {
     id: department.id,
     name: department.name,
@@ -116,6 +121,7 @@ export query managed(_: Staff, db: State) -> List<ManagedDepartment> {
   all(db).map(department => ManagedDepartment {
     department,
     headcount: db.headcount(department.id),
+    left_out: db.people_in(department.id) - db.headcount(department.id),
     may_delete: db.is_unused(department.id),
   })
 }

@@ -145,7 +145,8 @@ spec fn has_answered(db: State, user_id: Str) -> Bool {
 }
 
 pub spec fn is_true_turnout(db: State, shown: Turnout) -> Bool {
-  people = db.placements.entries().filter(row => row.1 == shown.id)
+  people =
+    db.placements.entries().filter(row => row.1 == shown.id and db.left_out.row(row.0) is none)
   shown.headcount == people.size and shown.answered == people.count(row => has_answered(db, row.0))
 }
 

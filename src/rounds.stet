@@ -105,6 +105,11 @@ export mutation start(_: Staff, edit db: State, edit tx: Tx, closing: Int, name:
   })
 
   db.round = CurrentRound { number: closing + 1, name }
+
+  // Those who were left out of the last round are still disabled, so they stay left out.
+  for id in db.placements.all().keys() {
+    if tx.members.get(id)?.disabled == true { db.left_out.put(id, ()) }
+  }
 }
 
 fn name_taken() -> calls.CallError { calls.invalid("Another round has that name.", field: "name") }

@@ -4,10 +4,10 @@ import server/scenarios { TestClient, anonymous, becomes_true, wait }
 import ../share/tally { Tally }
 import ./answers { SavedReply, Survey, answer, pick, reply_of, saved_reply, saving, small_survey }
 import ./decisions { deciding }
-import ./departments { engineer_in }
+import ./departments { add_department, engineer_in }
 import ./features { add_feature }
 import ./main { play }
-import ./people { invited }
+import ./people { invited, set_disabled_by_name }
 import ./results { tallies }
 
 pub fn current_round(client: TestClient) -> Round { client.send(Server.rounds.current()) }
@@ -127,6 +127,55 @@ test "renaming a round stops nothing that was meant for it" with scenarios {
     _ = ann.send(save)
     lead.send(decision)
     expect lead.send(Server.rounds.start(1, "Autumn")) succeeds
+  })
+}
+
+// ## People who are disabled
+
+// Results and the list of departments have to agree.
+fn headcounts(lead: TestClient) -> List<Int> {
+  counts = lead.send(Server.results.report()).turnout.map(it => it.headcount)
+  expect lead.send(Server.departments.managed()).map(it => it.headcount) == counts
+  counts
+}
+
+test "someone is left out of each round that they're disabled for from its start" with scenarios {
+  play(() => {
+    Survey { lead, web, cache, ann } = answered_survey()
+    _ = engineer_in(web, "ed")
+    set_disabled_by_name(lead, "ed", true)
+    expect headcounts(lead) == [2]
+    for name in ["Autumn", "Winter"] {
+      start_round(lead, name)
+      answer(ann, cache, :pleased, :unhappy)
+      expect headcounts(lead) == [1]
+    }
+
+    for is_disabled in [false, true] {
+      set_disabled_by_name(lead, "ed", is_disabled)
+      expect headcounts(lead) == [2]
+    }
+
+    start_round(lead, "Spring")
+    expect [1, 2, 3, 4].map(round => lead.send(Server.results.report(round)).turnout[0].headcount)
+      == [2, 1, 2, 1]
+  })
+}
+
+test "someone who is left out keeps their department, so it can't be deleted"
+    with scenarios, test_tabs {
+  play(() => {
+    lead = answered_survey().lead
+    _ = engineer_in(add_department(lead, "Data"), "ed")
+    set_disabled_by_name(lead, "ed", true)
+    start_round(lead, "Autumn")
+    expect lead.open_tab("/departments").texts(css("main li small"))
+      == ["0 people, and 1 disabled since before this round", "1 person"]
+
+    data = lead.send(Server.departments.managed())[0]
+    expect not data.may_delete
+    expect lead.send(Server.departments.delete(Seen.of(data.department))) fails e
+      and e.kind is :invalid
   })
 }
 

@@ -21,12 +21,23 @@ pub type State {
   pub answers: store.Table<AnswerKey, Answer, store.InMemory, AnswerIndexes> = store.Table(),
   pub round: CurrentRound = CurrentRound { number: 1, name: "Round 1" },
   pub closed_rounds: store.Table<Int, ClosedRound, store.InMemory, RoundIndexes> = store.Table(),
+
+  // The ids of those who were disabled when the current round started, and still are.
+  pub left_out: store.Table<Text, ()> = store.Table(),
 }
 
 pub State is store.Tables { answers as store.key_version(2, by: rows.in_first_round) }
 
-pub fn State.headcount(self, department_id: Str) -> Int {
+// With those who are left out of the current round.
+pub fn State.people_in(self, department_id: Str) -> Int {
   @placements.count_by(it => it.department, department_id)
+}
+
+pub fn State.headcount(self, department_id: Str) -> Int {
+  @placements
+    .all_with_key(it => it.department, department_id)
+    .keys()
+    .count(id => not @left_out.has(id))
 }
 
 // The rules and the mutations both call these, so only their claims would notice a mistake. The
@@ -43,7 +54,7 @@ pub fn State.is_unused(self, department_id: Str) -> Bool {
     }
   }
 
-  @headcount(department_id) == 0
+  @people_in(department_id) == 0
     and @answers.count_by(it => it.department, (@round.number, department_id)) == 0
 }
 
@@ -152,7 +163,8 @@ pub State is saved_state.Stored {
   // This runs after every change, and nothing is saved if a rule is broken. Each `proved require`
   // has `stet prove` show that no mutation can break its rule, including any that's added later.
   fn rules(before: State, after: State, edit tx: saved_state.Tx) {
-    State { names, features, departments, placements, answers, round, closed_rounds } = after
+    State { names, features, departments, placements, answers, round, closed_rounds, left_out } =
+      after
     is_team = tx.role >= Role.team.rank()
 
     only_own_name = names.all_changes(before.names, (member_id, _, _) => member_id == tx.user_id)
@@ -268,6 +280,16 @@ pub State is saved_state.Stored {
     kept_closings =
       tx.keeps_rule("a round closes as the next starts, and for good", closes_for_good)
     proved require kept_closings
+
+    left_out_at_start = left_out.all_changes(before.left_out, (_, _, now) => {
+      if now is none { is_team } else { has_started }
+    })
+
+    kept_headcounts = tx.keeps_rule(
+      "people are left out as a round starts, until the team says otherwise",
+      left_out_at_start,
+    )
+    proved require kept_headcounts
 
     is_name_free = round == before.round or not after.a_closed_round_has(round.name)
     kept_round_names = tx.keeps_rule("no round is given another's name", is_name_free)

@@ -252,3 +252,13 @@ test "a closed round's answers keep no feature or department from being deleted"
   expect broken_in_autumn("pat", :team, db => db.features.remove("cache")) is none
   expect broken_in_autumn("pat", :team, db => db.departments.remove("mobile")) is none
 }
+
+test "people are left out as a round starts, until the team says otherwise" {
+  rule = "people are left out as a round starts, until the team says otherwise"
+  expect broken_rule("lee", :lead, db => db.left_out.put("ann", ())) == rule
+
+  var before = sample_state()
+  before.left_out.put("ann", ())
+  expect broken_from(before, "pat", :team, db => db.left_out.remove("ann")) is none
+  expect broken_from(before, "bo", :engineer, db => db.left_out.remove("ann")) == rule
+}

@@ -46,7 +46,10 @@ view DepartmentRow(managed: ManagedDepartment) {
     } else {
       <div>
         <strong>{@department.name}</strong>
-        <small>{managed.headcount.with_noun("person", "people")}</small>
+        <small>
+          {managed.headcount.with_noun("person", "people")}
+          if managed.left_out > 0 { ", and {managed.left_out} disabled since before this round" }
+        </small>
       </div>
       if managed.may_delete {
         <button
