@@ -11,8 +11,9 @@ import ./state { State }
 
 pub type Reply = rows.Reply
 
-// A feature, and what the user has said about it in `round`. `counted_in` names the department that
-// their answer counts in, if that isn't their own.
+// A feature, and what the user said about it in `round`, which is the current one unless an earlier
+// one decided it. `counted_in` names the department that their answer counts in, if that isn't
+// their own.
 pub data Question {
   prompt: Prompt,
   round: Round,
@@ -49,12 +50,14 @@ export query question(user: User, db: State, feature_id: Text) -> Question {
   describe(db, user, feature_id, features.find(db, feature_id))
 }
 
-// The user is told which department their answer counts in, just when that isn't their own.
+// The user is told which department their answer counts in, just when that isn't their own. It's
+// their answer from the round that decided the feature, if one has.
 spec fn says_where_it_counts(db: State, user: User, shown: Question) -> Bool {
-  answer =
-    db.answers.row((db.round.number, shown.prompt.id, user.id)) else return shown.counted_in is none
+  round = shown.prompt.decision?.round else db.round.number
+  if shown.round.number != round { return false }
+  answer = db.answers.row((round, shown.prompt.id, user.id)) else return shown.counted_in is none
   if db.placements.row(user.id) == answer.department_id { return shown.counted_in is none }
-  shown.counted_in is some(name) and db.departments.row(answer.department_id) == name
+  shown.counted_in is some(name) and db.department_in(round, answer.department_id) == name
 }
 
 fn all(db: State, user: User) -> List<Question> {
@@ -62,21 +65,25 @@ fn all(db: State, user: User) -> List<Question> {
 }
 
 fn describe(db: State, user: User, id: Str, feature: Feature) -> Question {
+  round = feature.last_round(db.round.number)
   Question {
     prompt: Prompt(id, feature),
-    round: rounds.find(db, db.round.number),
-    reply: access.own_reply(db, user, db.round.number, id),
-    is_reworded: db.answers.get((db.round.number, id, user.id)) is some(answer)
-      and answer.revision != feature.revision,
-    counted_in: other_department(db, user, id),
+    round: rounds.find(db, round),
+    reply: access.own_reply(db, user, round, id),
+    is_reworded: is_reworded(db, user, round, id, feature),
+    counted_in: other_department(db, user, round, id),
   }
 }
 
+fn is_reworded(db: State, user: User, round: Int, id: Str, feature: Feature) -> Bool {
+  db.answers.get((round, id, user.id)) is some(answer) and answer.revision != feature.revision
+}
+
 // This compares ids, since two departments' names may look alike.
-fn other_department(db: State, user: User, feature_id: Str) -> Text? {
-  answer = try db.answers.get((db.round.number, feature_id, user.id))
+fn other_department(db: State, user: User, round: Int, feature_id: Str) -> Text? {
+  answer = try db.answers.get((round, feature_id, user.id))
   if db.placements.get(user.id) == answer.department_id { return none }
-  departments.find(db, answer.department_id)
+  departments.name_in(db, round, answer.department_id)
 }
 
 // `seen` keeps anyone from answering words that they haven't read, and `change` keeps a late save

@@ -55,11 +55,19 @@ export mutation decide(
   })
 }
 
+// A feature that an earlier round decided joins the current one.
 export mutation reopen(_: Staff, edit db: State, edit tx: Tx, seen: Seen<features.Prompt>) {
   // It's only ever the decision that the lead saw that's removed.
   claim if succeeds {
     (old db).features.row(seen.value.id)?.decision == seen.value.decision
       and not db.is_decided(seen.value.id)
+  }
+
+  claim if succeeds { db.feature_in(db.round.number, seen.value.id) is not none }
+  claim if (old db).is_valid() and (old db).feature_in(db.round.number, seen.value.id) is none {
+    every author_id: Text {
+      db.answers.row((db.round.number, seen.value.id, author_id)) is none
+    }
   }
 
   claim db.features.differs_only_at((old db).features, seen.value.id)

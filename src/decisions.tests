@@ -2,11 +2,12 @@ import test_tabs { css }
 import server/scenarios { TestClient, becomes_true, wait }
 import ../share/tally { Tally }
 import ./answers { SavedReply, Survey, answer, pick, reply_of, saved_reply, saving, small_survey }
-import ./departments { add_department, engineer_in, rename_department }
+import ./departments { Department, add_department, engineer_in, rename_department }
 import ./features { add_feature, prompt_of, rename_feature }
 import ./main { play }
 import ./people { invited }
 import ./results { tallies }
+import ./rounds { start_round }
 
 // The call that a lead's page would make if it were opened now.
 pub fn deciding(lead: TestClient, id: Str, choice: Choice, note: Str = "") -> calls.ExportCall<()> {
@@ -267,5 +268,53 @@ test "nobody sees a mark on an answer that moved with them, or on someone else's
       tab.visit(address)
       expect not tab.screen().contains("Counted in")
     }
+  })
+}
+
+// ## A decision from a closed round
+
+test "my answer is the one from the round that decided it, with that round's names"
+    with scenarios, test_tabs {
+  play(() => {
+    Survey { lead, web, cache, ann } = small_survey()
+    answer(ann, cache, :pleased, :indifferent)
+    start_round(lead, "Autumn")
+    answer(ann, cache, :indifferent, :unhappy)
+    lead.send(deciding(lead, cache, :provide))
+    tab = ann.open_tab(each("/decisions", "/answer/{cache}"))
+    expect tab.texts(css(".own-answer")) == ["Your answer: Necessity"]
+
+    start_round(lead, "Winter")
+    rename_department(lead, web, "Frontend")
+    tab.reload()
+    expect tab.texts(css(".own-answer")) == ["Your answer in Autumn: Necessity"]
+    expect not tab.is_visible("Reopen")
+
+    ann.send(Server.departments.choose(add_department(lead, "Data")))
+    lead.send(Server.departments.delete(Seen.of(Department { id: web, name: "Frontend" })))
+    tab.reload()
+    expect tab.texts(css(".own-answer > span")) == ["Necessity", "Counted in Web"]
+  })
+}
+
+test "a lead reopens it into the current round, where it has no answers" with scenarios, test_tabs {
+  play(() => {
+    Survey { lead, cache, ann, .. } = left_behind()
+    start_round(lead, "Autumn")
+    office = lead.open_tab("/results/{cache}")
+    expect office.texts(css("h1")) == ["That feature isn't in Autumn."]
+    office.visit("/results/{cache}?round=1")
+    office.click("the list of decisions")
+    expect office.is_visible("You didn't answer this one in Round 1.")
+    office.click("Reopen")
+    office.click("Reopen it")
+
+    expect tallies(lead, cache) == [Tally {}, Tally {}]
+    tab = ann.open_tab("/")
+    expect tab.is_visible("You've answered 0 of 1") and not tab.screen().contains("Counted in")
+    lead.send(deciding(lead, cache, :forgo))
+    tab.click("Decisions")
+    expect tab.is_visible("You didn't answer this one.")
+    expect lead.send(Server.results.of_feature(cache, 1)).prompt.decision?.choice == :provide
   })
 }

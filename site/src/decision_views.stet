@@ -24,28 +24,37 @@ pub view DecisionText(decision: Decision) {
 }
 
 pub view DecisionPanel(feature: FeatureResult) {
-  live decision = calls.deciding_on(feature.prompt)
-
   if feature.round.is_closed {
     <PastDecision feature={feature}/>
   } else if feature.prompt.decision is some(made) {
     <div class="stack decision">
       <StatusBadge prompt={feature.prompt}/>
       <DecisionText decision={made}/>
-      <button
-        on.click={
-          detail = "The decision and its note will be removed, and engineers can answer again."
-          if await dialog.confirm("Reopen this feature?", detail: detail, accept: "Reopen it") {
-            await Server.decisions.reopen(@decision.seen)
-          }
-        }
-      >
-        "Reopen"
-      </button>
+      <ReopenButton prompt={feature.prompt}/>
     </div>
   } else {
     <DecisionForm feature={feature}/>
   }
+}
+
+pub view ReopenButton(prompt: Prompt) {
+  live decision = calls.deciding_on(prompt)
+
+  <button
+    on.click={
+      detail =
+        "The decision and its note will be removed, and engineers can answer in the current round."
+      if await dialog.confirm(
+        "Reopen {prompt.wording.name}?",
+        detail: detail,
+        accept: "Reopen it",
+      ) {
+        await Server.decisions.reopen(@decision.seen)
+      }
+    }
+  >
+    "Reopen"
+  </button>
 }
 
 view PastDecision(feature: FeatureResult) {
@@ -53,6 +62,10 @@ view PastDecision(feature: FeatureResult) {
     if feature.prompt.decision is some(made) {
       <StatusBadge prompt={feature.prompt}/>
       <DecisionText decision={made}/>
+      <small class="muted">
+        "If this still stands, you can reopen the feature from "
+        <a href="/decisions">"the list of decisions"</a> "."
+      </small>
     } else {
       <p>"{feature.round.name} has closed, with no decision about this."</p>
     }

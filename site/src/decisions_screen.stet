@@ -1,11 +1,13 @@
 // What came of everyone's answers.
+import ../../src/account
 import ../../src/answers { Question }
-import ./decision_views { DecisionText, StatusBadge }
+import ./decision_views { DecisionText, ReopenButton, StatusBadge }
 import ./layout { Shell }
 import ./reading_views { CountedInBadge, ReadingChip, RewordedBadge }
 
 view DecisionsScreen() at "/decisions" in Shell {
   live decided = await Server.answers.decided()
+  live is_lead = await Server.account.is_lead()
 
   <title>"Decisions"</title>
   <header>
@@ -23,6 +25,9 @@ view DecisionsScreen() at "/decisions" in Shell {
           <StatusBadge prompt={question.prompt}/>
         </div>
         <Outcome question={question}/>
+
+        // It isn't in the current round's results, where the others are reopened.
+        if @is_lead and question.round.is_closed { <ReopenButton prompt={question.prompt}/> }
       </article>
     }
   </div>
@@ -30,15 +35,17 @@ view DecisionsScreen() at "/decisions" in Shell {
 
 // A feature's decision, beside what the user said about it.
 pub view Outcome(question: Question) {
+  live in_round = if question.round.is_closed { " in {question.round.name}" } else { "" }
+
   if question.prompt.decision is some(decision) { <DecisionText decision={decision}/> }
   <p class="row muted own-answer">
     if question.reply is some(reply) {
-      "Your answer: "
+      "Your answer{@in_round}: "
       <ReadingChip reading={reply.pair.reading()}/>
       if question.is_reworded { <RewordedBadge/> }
       if question.counted_in is some(name) { <CountedInBadge department={name}/> }
     } else {
-      "You didn't answer this one."
+      "You didn't answer this one{@in_round}."
     }
   </p>
 }
