@@ -2,6 +2,7 @@
 import calls { Edit, Seen }
 import server/backend { Tx, User }
 import server/private_rows { Private }
+import ../share/readings { Pair }
 import ./access
 import ./departments
 import ./features { Prompt }
@@ -21,6 +22,9 @@ pub data Question {
   is_reworded: Bool,
   counted_in: Text?,
 }
+
+// What the user said in an earlier round, and whether the feature has been reworded since.
+pub data EarlierAnswer { round: Round, pair: Pair, is_reworded: Bool }
 
 // A reply as the user saw it when they chose to withdraw it.
 pub data SavedReply { round: Int, feature_id: Text, reply: Reply }
@@ -48,6 +52,36 @@ export query question(user: User, db: State, feature_id: Text) -> Question {
   claim if succeeds { says_where_it_counts(db, user, result) }
 
   describe(db, user, feature_id, features.find(db, feature_id))
+}
+
+// The user's latest answer from an earlier round, for the form to quote.
+export query earlier(user: User, db: State, feature_id: Text) -> EarlierAnswer? {
+  claim if succeeds and result is some(quoted) {
+    quoted.round.number < db.round.number
+      and access.own_reply(db, user, quoted.round.number, feature_id)?.pair == quoted.pair
+      and quoted.is_reworded
+        == (db.answers.row((quoted.round.number, feature_id, user.id))?.revision
+          != db.features.row(feature_id)?.revision)
+  }
+
+  claim if succeeds {
+    every round in 1..db.round.number {
+      round <= (result?.round.number else 0)
+        or access.own_reply(db, user, round, feature_id) is none
+    }
+  }
+
+  feature = features.find(db, feature_id)
+  for round in reverse 1..db.round.number {
+    reply = access.own_reply(db, user, round, feature_id) else continue
+    return EarlierAnswer {
+      round: rounds.find(db, round),
+      pair: reply.pair,
+      is_reworded: is_reworded(db, user, round, feature_id, feature),
+    }
+  }
+
+  none
 }
 
 // The user is told which department their answer counts in, just when that isn't their own. It's

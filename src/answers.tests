@@ -3,9 +3,10 @@ import server/scenarios { TestClient, kill, start, wait }
 import ../share/readings { Feeling, Pair }
 import ./account { joined, signed_in }
 import ./departments { add_department, engineer_in }
-import ./features { add_feature }
+import ./features { add_feature, rename_feature }
 import ./main { play }
 import ./results
+import ./rounds { answered_survey, start_round }
 
 pub fn reply_of(with_it: Feeling, without_it: Feeling, comment: Str = "") -> Reply {
   Reply { pair: Pair { with_it, without_it }, comment }
@@ -342,5 +343,53 @@ test "a phone shows all of a feature's name, even if it has no spaces" with scen
     tab = survey.ann.open_tab("/answer/{id}")
     tab.resize(390, 800)
     expect not tab.overflows_horizontally(css("html"))
+  })
+}
+
+// ## Answering again
+
+test "the form quotes my own latest answer from an earlier round, and says if it's been reworded"
+    with scenarios, test_tabs {
+  play(() => {
+    Survey { lead, web, cache, ann } = answered_survey()
+    (tab, quote) = (ann.open_tab("/answer/{cache}"), css(".quote > :not(button)"))
+    expect tab.texts(quote) == []
+
+    start_round(lead, "Autumn")
+    rename_feature(lead, cache, "Build cache")
+    answer(ann, cache, :unhappy, :unhappy)
+    tab.reload()
+    expect tab.texts(quote)
+      == ["In Round 1 you said: pleased with it, indifferent without it", "Reworded since"]
+
+    // Only Bo answers in Winter.
+    start_round(lead, "Winter")
+    answer(engineer_in(web, "bo"), cache, :pleased, :unhappy)
+    start_round(lead, "Spring")
+    tab.reload()
+    expect tab.texts(quote) == ["In Autumn you said: unhappy with it, unhappy without it"]
+    expect engineer_in(web, "cy").open_tab("/answer/{cache}").texts(quote) == []
+  })
+}
+
+test "Same again fills in both feelings, leaves the comment alone, and saves nothing"
+    with scenarios, test_tabs {
+  play(() => {
+    Survey { lead, cache, ann, .. } = small_survey()
+    answer(ann, cache, :pleased, :indifferent, comment: "Handy")
+    start_round(lead, "Autumn")
+    tab = ann.open_tab("/answer/{cache}")
+    expect tab.count(css("input:checked")) == 0 and tab.value("Anything to add?") == ""
+
+    comment = each("", "Still handy")
+    tab.type("Anything to add?", comment)
+    if each(true, false) { pick(tab, "Unhappy", "Pleased") }
+    tab.click("Same again")
+    if each(true, false) { tab.reload() }
+    expect tab.is_checked("Pleased with it") and tab.is_checked("Indifferent without it")
+    expect saved_reply(ann, cache) is none
+
+    tab.click("Save and continue")
+    expect saved_reply(ann, cache) == reply_of(:pleased, :indifferent, comment)
   })
 }

@@ -70,6 +70,14 @@ pub fn questions_hide(db: State, secret: Secret, user: User, id: Text) -> ProofO
   proof_only(open and decided and one)
 }
 
+pub fn quotes_hide(db: State, secret: Secret, user: User, id: Text) -> ProofOnly<Bool>
+    fails nothing {
+  claim result
+
+  if user.id == secret.author_id() { return proof_only(true) }
+  hides(db, secret, it => answers.earlier(user, it, id))
+}
+
 pub fn departments_hide(db: State, secret: Secret, user: User, staff: Staff) -> ProofOnly<Bool>
     fails nothing {
   claim result

@@ -14,5 +14,7 @@ form { position: relative; gap: 1.125rem }
 .feelings :global(.field-error) { grid-column: 1 / -1; order: 1 }
 
 .preview { display: flex; max-width: none; margin: 0; align-items: center; gap: 0.75rem; min-height: 3.25rem; padding: 0.625rem 0.875rem; border-radius: var(--radius); background: var(--muted) }
+.quote { padding-inline-start: 0.875rem; border-inline-start: 3px solid var(--input) }
+.quote p { margin: 0 }
 .withdraw { margin-inline-end: auto }
 .keys { margin: 0; color: var(--muted-foreground); font-size: 0.8125rem }

@@ -7,8 +7,8 @@ import widgets/dialog
 import widgets/shortcuts { Command, KeyCaps }
 import widgets/toasts
 import ../../share/readings { Feeling, Pair }
-import ../../src/answers { Question, SavedReply }
-import ./reading_views { Face, ReadingChip }
+import ../../src/answers { EarlierAnswer, Question, SavedReply }
+import ./reading_views { Face, ReadingChip, RewordedBadge }
 import ./words { feeling_label, reading_meaning }
 
 type Shortcut = with_it(Feeling) | without_it(Feeling) | save
@@ -23,7 +23,7 @@ const commands: List<Command<Shortcut>> = [
   Command { id: :save, label: "Save and continue", keys: "mod+enter" },
 ]
 
-pub view AnswerForm(question: Question, own_department: Str, next: Href) {
+pub view AnswerForm(question: Question, earlier: EarlierAnswer?, own_department: Str, next: Href) {
   live is_existing = question.prompt.wording.kind == :existing
   live decision = calls.deciding_on(question.prompt)
   var draft = Draft.of(question.reply)
@@ -58,6 +58,7 @@ pub view AnswerForm(question: Question, own_department: Str, next: Href) {
     if question.counted_in is some(name) {
       <p class="alert warning">"Counted in {name}. Save again to count it in {own_department}."</p>
     }
+    if earlier is some(quoted) { <Quote earlier={quoted}/> }
     <Feelings name="with_it" half="with it" feeling={edit @draft.pair.with_it}>
       "How would you feel " <strong>"with it"</strong>
       if @is_existing { ", if it stayed?" } else { ", if it were built?" }
@@ -97,8 +98,29 @@ pub view AnswerForm(question: Question, own_department: Str, next: Href) {
   </form>
 }
 
-// A key clicks its button, and doesn't set the draft, since only what's entered in a field is put
-// back after a reload.
+view Quote(earlier: EarlierAnswer) {
+  live pair = earlier.pair
+
+  <div class="row quote">
+    <p>
+      "In {earlier.round.name} you said: {@pair.with_it.name} with it, {@pair.without_it.name} without it"
+    </p>
+    if earlier.is_reworded { <RewordedBadge/> }
+    <button
+      type="button"
+      class="small end"
+      on.click={
+        click_feeling("with_it", @pair.with_it)
+        click_feeling("without_it", @pair.without_it)
+      }
+    >
+      "Same again"
+    </button>
+  </div>
+}
+
+// This clicks the feeling's button, and doesn't set the draft, since only what's entered in a field
+// is put back after a reload.
 fn click_feeling(name: Str, feeling: Feeling) {
   Window.click_match("input[name={name}][value={feeling.name}]", 0)
 }

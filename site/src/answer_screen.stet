@@ -10,6 +10,7 @@ import ./round_controls { NewRoundNotice }
 
 view AnswerScreen(id: Text) at "/answer/{id}" in Shell {
   live question = await Server.answers.question(id)
+  live earlier = await Server.answers.earlier(id)
   live questions = await Server.answers.questions()
   live department = await Server.departments.mine()
   live choices = await Server.departments.list()
@@ -34,6 +35,7 @@ view AnswerScreen(id: Text) at "/answer/{id}" in Shell {
       <AnswerForm
         key={@question.round.number}
         question={@question}
+        earlier={@earlier}
         own_department={department.name}
         next={address_after(@questions, id)}
       />
