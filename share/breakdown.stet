@@ -21,6 +21,14 @@ pub fn DepartmentTally.new(id: Str, name: Str, votes: [Vote]) -> DepartmentTally
   DepartmentTally { id, name, tally: Tally.of(pairs) }
 }
 
+// It's empty for a department that isn't listed.
+pub fn tally_of(departments: [DepartmentTally], id: Str) -> Tally {
+  claim departments.any(it => it.id == id and it.tally == result)
+    or (result == Tally {} and departments.all(it => it.id != id))
+
+  departments.first_where(it => it.id == id)?.tally else Tally {}
+}
+
 // The departments that can't live without the feature.
 pub fn dependents(departments: [DepartmentTally]) -> List<DepartmentTally> {
   claim every department: DepartmentTally {

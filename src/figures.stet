@@ -136,6 +136,23 @@ proof fn counts_add_up(departments: [DepartmentTally], ballots: [Ballot], readin
   )
 }
 
+// ## Comparing rounds
+
+pub spec fn has_counted_answer(db: State, round: Int, feature_id: Str) -> Bool {
+  db.feature_in(round, feature_id) is not none
+    and saved_ballots(db, round, feature_id).any(it => it.reply.pair.reading() is not none)
+}
+
+// It's the result from the latest round before this one that counted an answer, if any did.
+pub spec fn is_true_earlier(db: State, round: Int, id: Str, earlier: FeatureResult?) -> Bool {
+  shown = earlier else return every number in 1..round { not has_counted_answer(db, number, id) }
+  shown.prompt.id == id
+    and is_true_result(db, shown)
+    and shown.round.number < round
+    and has_counted_answer(db, shown.round.number, id)
+    and every number in shown.round.number + 1..round { not has_counted_answer(db, number, id) }
+}
+
 // ## Turnout
 
 spec fn has_answered(db: State, user_id: Str) -> Bool {

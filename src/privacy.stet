@@ -107,7 +107,8 @@ pub fn results_hide(
   report = hides(db, secret, it => results.report(staff, it, round))
   one = hides(db, secret, it => results.of_feature(staff, it, id, round))
   comments = hides(db, secret, it => results.comments(staff, it, id, round))
-  proof_only(report and one and comments)
+  earlier = hides(db, secret, it => results.earlier(staff, it, id, round))
+  proof_only(report and one and comments and earlier)
 }
 
 pub fn answering_hides(

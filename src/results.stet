@@ -95,6 +95,17 @@ export query of_feature(staff: Staff, db: State, id: Text, round: Int? = none) -
   result_in(db, lead, rounds.asked_for(db, round), id)
 }
 
+// What a feature's result in this round is compared with.
+export query earlier(staff: Staff, db: State, id: Text, round: Int? = none) -> FeatureResult? {
+  spec number = round else db.round.number
+  claim if succeeds {
+    staff.role >= Role.lead.rank() and figures.is_true_earlier(db, number, id, result)
+  }
+
+  lead = access.lead(staff)
+  earlier_result(db, lead, rounds.asked_for(db, round).number, id)
+}
+
 export query comments(staff: Staff, db: State, id: Text, round: Int? = none) -> List<Comment> {
   spec wanted = round else db.round.number
   claim if succeeds { staff.role >= Role.lead.rank() }
@@ -134,6 +145,19 @@ fn result_in(db: State, lead: Lead, round: Round, id: Str) -> FeatureResult {
   }
 
   work_out(db, lead, round, id, feature, departments.in_round(db, round.number))
+}
+
+fn earlier_result(db: State, lead: Lead, round: Int, id: Str) -> FeatureResult? {
+  claim succeeds and figures.is_true_earlier(db, round, id, result)
+
+  for number in reverse 1..round {
+    if db.feature_in(number, id) is none { continue }
+    if access.ballots(db, lead, number, id).any(it => it.reply.pair.reading() is not none) {
+      return result_in(db, lead, rounds.find(db, number), id)
+    }
+  }
+
+  none
 }
 
 fn work_out(

@@ -2,20 +2,22 @@
 import fields
 import icons { Icon }
 import extra/data_table
-import ../../share/breakdown { DepartmentTally }
+import ../../share/breakdown
 import ../../share/readings { Reading }
 import ../../share/tally { Tally }
 import ../../src/results { Comment, FeatureResult }
+import ../../src/rounds { Round }
 import ./decision_views { DecisionPanel, StatusBadge }
 import ./layout { Shell }
 import ./reading_views { ReadingChip }
 import ./round_controls { NewRoundNotice }
 import ./tally_views { LeadingTile, NeedMark, TallyBar }
-import ./words { listed, reading_label }
+import ./words { listed, reading_label, result_address }
 
 view FeatureResultScreen(id: Text, round: Int? = none) at "/results/{id}" in Shell {
   live feature = await Server.results.of_feature(id, round)
   live comments = await Server.results.comments(id, round)
+  live earlier = await Server.results.earlier(id, round)
   live wording = @feature.prompt.wording
 
   <title>"Results for {@wording.name}"</title>
@@ -38,7 +40,12 @@ view FeatureResultScreen(id: Text, round: Int? = none) at "/results/{id}" in She
   }
   <section>
     <h2>"By department"</h2>
-    <DepartmentTable departments={@feature.departments}/>
+    if @earlier is some(compared) {
+      <ComparedWith earlier={compared} later={@feature}/>
+    } else if @feature.round.number > 1 {
+      <p class="muted compared">"No earlier round has a counted answer to compare these with."</p>
+    }
+    <DepartmentTable feature={@feature} earlier={@earlier}/>
   </section>
   <div class="columns">
     <section>
@@ -81,17 +88,31 @@ view Summary(feature: FeatureResult) {
   </div>
 }
 
+view ComparedWith(earlier: FeatureResult, later: FeatureResult) {
+  <p class="muted compared">
+    "Compared with "
+    <a href={result_address(earlier.round, earlier.prompt.id)}>{earlier.round.name}</a> "."
+    if earlier.prompt.wording != later.prompt.wording {
+      " The wording has changed since then."
+    } else if earlier.outdated > 0 {
+      " The wording has changed since {earlier.outdated} of its answers."
+    }
+  </p>
+}
+
 data DepartmentRow { name: Text, id: Text, tally: Tally }
 
 DepartmentRow is fields.Fields
 
-fn department_columns() -> List<data_table.Column> {
-  var columns: List<data_table.Column> = [
-    data_table.column("name", "Department"),
-    data_table.column("leading", "Leading reading", has_data: false),
-    data_table.column("spread", "Spread", has_data: false),
-  ]
+fn department_columns(round: Round, earlier: Round?) -> List<data_table.Column> {
+  var columns: List<data_table.Column> = [data_table.column("name", "Department")]
+  if earlier is some(compared) {
+    columns.push(data_table.column("earlier", "In {compared.name}", has_data: false))
+  }
 
+  heading: Text = if earlier is none { "Leading reading" } else { "In {round.name}" }
+  columns.push(data_table.column("leading", heading, has_data: false))
+  columns.push(data_table.column("spread", "Spread", has_data: false))
   for reading in Reading.all {
     columns.push(data_table.column("tally.{reading.name}", reading_label(reading)))
   }
@@ -100,9 +121,10 @@ fn department_columns() -> List<data_table.Column> {
   columns
 }
 
-view DepartmentTable(departments: [DepartmentTally]) {
-  live rows = departments.map(it => DepartmentRow { name: it.name, id: it.id, tally: it.tally })
-  live columns = department_columns()
+view DepartmentTable(feature: FeatureResult, earlier: FeatureResult?) {
+  live rows =
+    feature.departments.map(it => DepartmentRow { name: it.name, id: it.id, tally: it.tally })
+  live columns = department_columns(feature.round, earlier?.round)
   live table = data_table.table(@rows, row => row.id, @columns)
 
   <data_table.Table
@@ -115,6 +137,10 @@ view DepartmentTable(departments: [DepartmentTally]) {
     view cell(row, field) {
       match field {
         "name" => <strong>{row.name}</strong>
+        "earlier" => if earlier is some(compared) {
+          tally = breakdown.tally_of(compared.departments, row.id)
+          <LeadingTile tally={tally} is_needed={tally.cannot_live_without()}/>
+        }
         "leading" => <LeadingTile tally={row.tally} is_needed={row.tally.cannot_live_without()}/>
         "spread" => <TallyBar tally={row.tally}/>
         else => "{@table.cell_text(row, field)}"
