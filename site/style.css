@@ -73,8 +73,8 @@ h1, h2, h3, p, .owner, .department-picker button { overflow-wrap: anywhere }
 .questions a::after { position: absolute; inset: 0; content: "" }
 .questions li:hover a { color: var(--primary-text) }
 
-.matrix a { color: inherit; font-weight: 600; text-decoration: none }
-.matrix a:hover { color: var(--primary-text); text-decoration: underline }
+:is(.matrix, .changes) a { color: inherit; font-weight: 600; text-decoration: none }
+:is(.matrix, .changes) a:hover { color: var(--primary-text); text-decoration: underline }
 .matrix .two-lines { min-width: 10.5rem }
 @media (width >= 40rem) {
   .matrix td.tile-cell { padding: 0.4rem 0.3rem }
@@ -83,7 +83,8 @@ h1, h2, h3, p, .owner, .department-picker button { overflow-wrap: anywhere }
 }
 .round-picker { width: auto; max-width: min(14rem, 100%) }
 .turnout { max-width: 32rem }
-.turnout strong { overflow-wrap: anywhere }
+.side-cell { max-width: 16rem; white-space: normal }
+.turnout strong, .changes :is(a, strong, small) { overflow-wrap: anywhere }
 .by-department .bar { min-width: 10rem }
 
 .decisions { max-width: 46rem }

@@ -4,6 +4,7 @@ import ../share/breakdown { DepartmentTally }
 import ../share/readings { Reading }
 import ../share/tally { Tally }
 import ./access { Ballot, saved_ballots }
+import ./changes { Change }
 import ./features { Prompt }
 import ./results { Comment, FeatureResult, Standing }
 import ./rows { Turnout }
@@ -151,6 +152,32 @@ pub spec fn is_true_earlier(db: State, round: Int, id: Str, earlier: FeatureResu
     and shown.round.number < round
     and has_counted_answer(db, shown.round.number, id)
     and every number in shown.round.number + 1..round { not has_counted_answer(db, number, id) }
+}
+
+spec fn leads(tally: Tally, reading: Reading) -> Bool {
+  every other: Reading { tally.count(other) <= tally.count(reading) }
+}
+
+pub spec fn is_a_change(before: Tally, after: Tally) -> Bool {
+  if before.counted() == 0 or after.counted() == 0 { return false }
+  before.cannot_live_without() != after.cannot_live_without()
+    or any reading: Reading { leads(before, reading) != leads(after, reading) }
+}
+
+// It has one department's figures from each round, under the later names, with the right marks.
+pub spec fn is_true_change(earlier: FeatureResult, later: FeatureResult, line: Change) -> Bool {
+  line.feature_id == later.prompt.id
+    and line.feature == later.prompt.wording.name
+    and line.before.round == earlier.round
+    and line.after.round == later.round
+    and earlier.departments.any(it => it.id == line.department_id and it.tally == line.before.tally)
+    and later.departments.any(
+      it => it.id == line.department_id
+        and it.name == line.department
+        and it.tally == line.after.tally
+    )
+    and line.is_thin == (min(line.before.tally.counted(), line.after.tally.counted()) <= 2)
+    and line.is_reworded == (earlier.prompt.wording != later.prompt.wording)
 }
 
 // ## Turnout

@@ -6,6 +6,7 @@ import ../share/breakdown { DepartmentTally, Vote }
 import ../share/readings { Reading }
 import ../share/tally { Tally }
 import ./access { Ballot, Lead }
+import ./changes { Change }
 import ./departments { Department, Turnout }
 import ./features { Prompt }
 import ./figures
@@ -33,6 +34,7 @@ pub data Report {
   features: List<FeatureResult>,
   departments: List<Department>,
   turnout: List<Turnout>,
+  changes: List<Change>,
 }
 
 pub data Comment { department: Text, reading: Reading?, text: Text }
@@ -60,10 +62,12 @@ export query report(staff: Staff, db: State, round: Int? = none) -> Report {
   lead = access.lead(staff)
   picked = rounds.asked_for(db, round)
   all_departments = departments.in_round(db, picked.number)
+  worked_out = features.in_round(db, picked.number)
+    .map(((id, feature)) => work_out(db, lead, picked, id, feature, all_departments))
   Report {
     round: picked,
-    features: features.in_round(db, picked.number)
-      .map(((id, feature)) => work_out(db, lead, picked, id, feature, all_departments)),
+    changes: worked_out.flat_map(later => changes_to(db, lead, later)),
+    features: worked_out,
     departments: all_departments,
     turnout: db.closed_rounds.read(picked.number, it => it.departments.values())
       else departments.turnout(db),
@@ -158,6 +162,11 @@ fn earlier_result(db: State, lead: Lead, round: Int, id: Str) -> FeatureResult? 
   }
 
   none
+}
+
+fn changes_to(db: State, lead: Lead, later: FeatureResult) -> List<Change> {
+  compared = earlier_result(db, lead, later.round.number, later.prompt.id) else return []
+  changes.between(compared, later)
 }
 
 fn work_out(

@@ -3,6 +3,7 @@ import icons { Icon }
 import ../../share/breakdown { DepartmentTally }
 import ../../src/results { FeatureResult, Report }
 import ../../src/rounds
+import ./changes_table { ChangesTable }
 import ./decision_views { StatusBadge }
 import ./layout { Shell }
 import ./need_chart { NeedChart }
@@ -35,7 +36,7 @@ view ResultsScreen(round: Int? = none, edit department: Text = "") at "/results"
       <Icon name={icons.download}/>"Download CSV"
     </button>
   </header>
-  if @report.features.is_empty() or @report.departments.is_empty() {
+  if @report.round.number == 1 and (@report.features.is_empty() or @report.departments.is_empty()) {
     <p class="empty">
       <span>
         "Results appear once you've listed some " <a href="/departments">"departments"</a> " and "
@@ -57,6 +58,15 @@ view ResultsScreen(round: Int? = none, edit department: Text = "") at "/results"
       " A department can't live without a feature when those who'd be unhappy without it (necessity and both) outnumber each other reading. A thin result has only one or two counted answers. “Reworded since” marks a feature that has answers to an earlier wording, which still count."
     </p>
   </section>
+  if @report.round.number > 1 {
+    <section>
+      <h2>"What changed"</h2>
+      <ChangesTable key={@report.round.number} changes={@report.changes}/>
+      <p class="muted footnote">
+        "Each feature is compared with the latest earlier round in which it had a counted answer. “Reworded” means that those two rounds worded it differently."
+      </p>
+    </section>
+  }
   <section><NeedChart report={@report} department_id={edit @department}/></section>
   <section>
     <h2>"Turnout"</h2>

@@ -44,7 +44,12 @@ pub view ResultsTable(report: Report) {
   live table =
     data_table.table(@rows, row => row.feature.prompt.id, @columns, default_sort: "-dependents")
 
-  <data_table.DataTable table={@table} label="Leading readings" class="pin-first matrix">
+  <data_table.DataTable
+    table={@table}
+    label="Leading readings"
+    empty="This round has no features."
+    class="pin-first matrix"
+  >
     view cell(row, field) {
       match field {
         "name" => <div class="two-lines">
