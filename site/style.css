@@ -75,6 +75,8 @@ h1, h2, h3, p, .owner, .department-picker button { overflow-wrap: anywhere }
 
 :is(.matrix, .changes) a { color: inherit; font-weight: 600; text-decoration: none }
 :is(.matrix, .changes) a:hover { color: var(--primary-text); text-decoration: underline }
+.sole-dependent { display: inline-block; width: max-content; max-width: 9rem; white-space: normal; overflow-wrap: anywhere }
+@media screen { .matrix.cut-off { mask-image: linear-gradient(to left, transparent, #000 4rem) } }
 .matrix .two-lines { min-width: 10.5rem }
 @media (width >= 40rem) {
   .matrix td.tile-cell { padding: 0.4rem 0.3rem }
