@@ -5,14 +5,17 @@ import server/scenarios { TestClient, kill, start }
 import ../share/readings { Pair }
 import ../share/tally { Tally }
 import ./account { joined, signed_in }
-import ./answers { SavedReply, answer, saved_reply }
-import ./decisions { deciding }
-import ./departments { add_department }
+import ./answers { SavedReply, answer }
+import ./decisions
+import ./departments { add_department, engineer_in }
 import ./features { add_feature, prompt_of, rename_feature }
 import ./main { play }
+import ./people { set_disabled_by_name }
 import ./results
+import ./rounds { start_round }
 
-// There are few of each, so that actions often meet. Departments are in alphabetical order.
+// There are few of each, so that actions often meet. Departments are in alphabetical order. Di is
+// in Web too, but never answers.
 type Person = ann | bo | cy
 type Topic = cache | queue
 type Department = mobile | web
@@ -24,56 +27,136 @@ type Action =
   | reword(Topic)
   | decide(Topic)
   | reopen(Topic)
+  | start
+  | disable_di(Bool)
   | crash
 
 type Actions = List<Action> where it.size <= 24
 
-data Said { author: Person, topic: Topic, pair: Pair, department: Department, is_outdated: Bool }
+// A wording is known by how many came before it.
+data Said { author: Person, topic: Topic, pair: Pair, department: Department, wording: Int }
 
-data Model {
+// Everything about one round. A closed one is a copy, which no action can reach.
+data Sheet {
   placements: Map<Person, Department> = Map(),
-  decided: Set<Topic> = Set(),
+  wordings: List<Int> = [0, 0],
+  decided_in: Map<Topic, Int> = Map(),
   said: List<Said> = [],
+  counts_di: Bool = true,
+}
+
+data Model { closed: List<Sheet> = [], now: Sheet = Sheet {}, is_di_disabled: Bool = false }
+
+fn Model.round(self) -> Int { @closed.size + 1 }
+
+fn Model.sheet(self, round: Int) -> Sheet {
+  if round == @round() { @now } else { @closed[round - 1] }
 }
 
 // Returns whether the action is accepted.
 fn Model.apply(edit self, action: Action) -> Bool {
+  round = @round()
   match action {
     :say(author, topic, pair) => {
-      department = copy @placements.get(author) else return false
-      if @decided.has(topic) { return false }
-      @said.retain(it => (it.author, it.topic) != (author, topic))
-      @said.push(Said { author, topic, pair, department, is_outdated: false })
+      department = copy @now.placements.get(author) else return false
+      if @now.decided_in.has(topic) { return false }
+      @now.said.retain(it => (it.author, it.topic) != (author, topic))
+      @now.said.push(Said { author, topic, pair, department, wording: @now.wordings[Int(topic)] })
     }
     :withdraw(author, topic) => {
-      if @decided.has(topic) or @find(author, topic) is none { return false }
-      @said.retain(it => (it.author, it.topic) != (author, topic))
+      if @now.decided_in.has(topic) or @now.find(author, topic) is none { return false }
+      @now.said.retain(it => (it.author, it.topic) != (author, topic))
     }
     :move(person, department) => {
-      @placements[person] = department
-      for edit it in @said {
-        if it.author == person and not @decided.has(it.topic) { it.department = department }
+      @now.placements[person] = department
+      for edit it in @now.said {
+        if it.author == person and not @now.decided_in.has(it.topic) { it.department = department }
       }
     }
     :reword(topic) => {
-      if @decided.has(topic) { return false }
-      for edit it in @said {
-        if it.topic == topic { it.is_outdated = true }
-      }
+      if @now.decided_in.has(topic) { return false }
+      @now.wordings[Int(topic)] += 1
     }
     :decide(topic) => {
-      if @decided.has(topic) { return false }
-      @decided.add(topic)
+      if @now.decided_in.has(topic) { return false }
+      @now.decided_in[topic] = round
     }
-    :reopen(topic) => _ = @decided.swap_remove(topic)
+    :reopen(topic) => _ = @now.decided_in.swap_remove(topic)
+    :start => {
+      if @now.said.is_empty() { return false }
+      @closed.push(@now)
+      @now.said = []
+      @now.counts_di = not @is_di_disabled
+    }
+    :disable_di(is_disabled) => {
+      @is_di_disabled = is_disabled
+      if not is_disabled { @now.counts_di = true }
+    }
     :crash => {}
   }
 
   true
 }
 
-fn Model.find(self, author: Person, topic: Topic) -> Said? {
+fn Sheet.find(self, author: Person, topic: Topic) -> Said? {
   @said.first_where(it => it.author == author and it.topic == topic)
+}
+
+fn Sheet.tally(self, topic: Topic, department: Department) -> Tally {
+  count_by_hand(@said.filter(it => it.topic == topic and it.department == department))
+}
+
+// The counts, less what's set aside, with necessity and both first.
+fn counts(tally: Tally) -> List<Int> {
+  [tally.necessity, tally.both, tally.delight, tally.irrelevant, tally.unwanted]
+}
+
+// Which readings lead, and whether the department can't live without the feature.
+fn verdict(tally: Tally) -> (List<Bool>, Bool) {
+  all = counts(tally)
+  (all.map(count => count == all.max()), all[2..].all(count => all[0] + all[1] > count))
+}
+
+fn Model.compared_with(self, round: Int, topic: Topic) -> Int? {
+  for earlier in reverse 1..round {
+    if Department.all.any(it => counts(@sheet(earlier).tally(topic, it)).sum() > 0) {
+      return earlier
+    }
+  }
+
+  none
+}
+
+data Line {
+  topic: Int?,
+  department: Text,
+  since: Int,
+  sides: (Tally, Tally),
+  is_thin: Bool,
+  is_reworded: Bool,
+}
+
+fn Model.changes(self, round: Int) -> List<Line> {
+  var lines = List<Line>()
+  for topic in Topic.all {
+    since = @compared_with(round, topic) else continue
+    (earlier, later) = (@sheet(since), @sheet(round))
+    for department in Department.all {
+      (before, after) = (earlier.tally(topic, department), later.tally(topic, department))
+      fewest = min(counts(before).sum(), counts(after).sum())
+      if fewest == 0 or verdict(before) == verdict(after) { continue }
+      lines.push(Line {
+        topic: Int(topic),
+        department: department.name,
+        since,
+        sides: (before, after),
+        is_thin: fewest < 3,
+        is_reworded: earlier.wordings[Int(topic)] != later.wordings[Int(topic)],
+      })
+    }
+  }
+
+  lines
 }
 
 fn count_by_hand(said: [Said]) -> Tally {
@@ -107,15 +190,27 @@ fn Office.perform(self, action: Action, step: Int) {
       answer(@people[Int(author)], @topics[Int(topic)], pair.with_it, pair.without_it)
     :withdraw(author, topic) => {
       (client, feature_id) = (@people[Int(author)], @topics[Int(topic)])
-      reply = saved_reply(client, feature_id) else fail calls.invalid("There's no such button.")
-      client.send(Server.answers.withdraw(Seen.of(SavedReply { round: 1, feature_id, reply })))
+      shown = client.send(Server.answers.question(feature_id))
+      reply = shown.reply else fail calls.invalid("There's no such button.")
+      client.send(Server.answers.withdraw(Seen.of(SavedReply {
+        round: shown.round.number,
+        feature_id,
+        reply,
+      })))
     }
     :move(person, department) =>
       @people[Int(person)].send(Server.departments.choose(@departments[Int(department)]))
     :reword(topic) => rename_feature(@lead, @topics[Int(topic)], "Wording {step}")
-    :decide(topic) => @lead.send(deciding(@lead, @topics[Int(topic)], :provide))
+    :decide(topic) => {
+      id = @topics[Int(topic)]
+      round = @lead.send(Server.answers.question(id)).round.number
+      standing = @lead.send(Server.results.of_feature(id, round)).standing
+      @lead.send(Server.decisions.decide(Seen.of(standing), :provide, ""))
+    }
     :reopen(topic) =>
       @lead.send(Server.decisions.reopen(Seen.of(prompt_of(@lead, @topics[Int(topic)]))))
+    :start => start_round(@lead, "Step {step}")
+    :disable_di(is_disabled) => set_disabled_by_name(@lead, "di", is_disabled)
     :crash => {
       kill()
       start([])
@@ -123,37 +218,60 @@ fn Office.perform(self, action: Action, step: Int) {
   }
 }
 
-fn Office.compare_results(self, model: Model) {
-  report = @lead.send(Server.results.report())
+fn Office.compare_results(self, model: Model, round: Int) {
+  (report, sheet) = (@lead.send(Server.results.report(round)), model.sheet(round))
   expect report.turnout.map(it => (it.answered, it.headcount)) == Department.all.map(department => {
-    people = Person.all.filter(person => model.placements.get(person) == department)
-    (Int(people.count(person => model.said.any(it => it.author == person))), Int(people.size))
+    people = Person.all.filter(person => sheet.placements.get(person) == department)
+    answered: Int = people.count(person => sheet.said.any(it => it.author == person))
+    (answered, Int(people.size) + Int(department == :web and sheet.counts_di))
   })
 
-  listed = @lead.send(Server.features.managed())
-  for topic in Topic.all {
-    (shown, said) = (report.features[Int(topic)], model.said.filter(it => it.topic == topic))
-    expect listed[Int(topic)].answer_count == said.size
-    expect (shown.prompt.decision is not none) == model.decided.has(topic)
-    expect shown.outdated == said.count(it => it.is_outdated)
+  topics = Topic.all.filter(topic => (sheet.decided_in.get(topic) else round) == round)
+  expect report.features.map(it => it.prompt.id) == topics.map(topic => @topics[Int(topic)])
+  for position, topic in topics {
+    (shown, said) = (report.features[position], sheet.said.filter(it => it.topic == topic))
+    expect (shown.prompt.decision is not none) == sheet.decided_in.has(topic)
+    expect shown.outdated == said.count(it => it.wording != sheet.wordings[Int(topic)])
     expect shown.overall == count_by_hand(said)
-    expect shown.departments.map(it => it.tally) == Department.all.map(
-      department => count_by_hand(said.filter(it => it.department == department))
-    )
+    expect shown.departments.map(it => it.tally) == Department.all.map(it => sheet.tally(topic, it))
+  }
+
+  expect model.changes(round) == report.changes.map(it => Line {
+    topic: @topics.find(it.feature_id),
+    department: it.department,
+    since: it.before.round.number,
+    sides: (it.before.tally, it.after.tally),
+    is_thin: it.is_thin,
+    is_reworded: it.is_reworded,
+  })
+}
+
+fn Office.compare_own_answers(self, model: Model, person: Person, topic: Topic) {
+  (client, id, wording) =
+    (@people[Int(person)], @topics[Int(topic)], model.now.wordings[Int(topic)])
+  round = model.now.decided_in.get(topic) else model.round()
+  (question, said) =
+    (client.send(Server.answers.question(id)), model.sheet(round).find(person, topic))
+  expect question.round.number == round and question.reply?.pair == said?.pair
+  expect question.is_reworded == (said is some(it) and it.wording != wording)
+
+  is_elsewhere = said?.department != model.now.placements.get(person)
+  expect question.counted_in == (if is_elsewhere { said?.department.name } else { none })
+
+  last = model.closed.find_last_where(it => it.find(person, topic) is not none)
+  quote = client.send(Server.answers.earlier(id))
+  expect quote?.round.number == last.map(position => Int(position) + 1)
+  if quote is some(shown) and model.sheet(shown.round.number).find(person, topic) is some(quoted) {
+    expect shown.pair == quoted.pair and shown.is_reworded == (quoted.wording != wording)
   }
 }
 
-fn Office.compare_own_answers(self, model: Model) {
-  for person in Person.all {
-    for topic in Topic.all {
-      question = @people[Int(person)].send(Server.answers.question(@topics[Int(topic)]))
-      expect question.reply?.pair == model.find(person, topic)?.pair
-      expect question.is_reworded == (model.find(person, topic)?.is_outdated else false)
-
-      counted = model.find(person, topic)?.department
-      is_elsewhere = counted != model.placements.get(person)
-      expect question.counted_in == (if is_elsewhere { counted?.name } else { none })
-    }
+fn Office.compare_all(self, model: Model) {
+  for round in 1..=model.round() { @compare_results(model, round) }
+  listed = @lead.send(Server.features.managed())
+  for topic in Topic.all {
+    expect listed[Int(topic)].answer_count == model.now.said.count(it => it.topic == topic)
+    for person in Person.all { @compare_own_answers(model, person, topic) }
   }
 }
 
@@ -166,6 +284,7 @@ fn compare(actions: [Action]) {
     departments: Department.all.map(it => add_department(lead, it.name)),
   }
 
+  _ = engineer_in(office.departments[Int(Department.web)], "di")
   var model = Model {}
   for step, action in actions {
     if model.apply(action) {
@@ -174,14 +293,18 @@ fn compare(actions: [Action]) {
       expect office.perform(action, step) fails e and e.kind is :invalid
     }
 
-    office.compare_results(model)
-    office.compare_own_answers(model)
+    office.compare_all(model)
   }
 }
 
 // Ann and Bo start with a department and an answer, so that most actions have something to act on.
-test "the server agrees with a plain model" (actions: Actions, first: Pair, second: Pair)
-    with scenarios {
+// If Ann answers `again`, they begin in the second round.
+test "the server agrees with a plain model" (
+  actions: Actions,
+  first: Pair,
+  second: Pair,
+  again: Pair?,
+) with scenarios {
   set_time_limit(5m)
   opening: List<Action> = [
     :move(:ann, :web),
@@ -189,5 +312,11 @@ test "the server agrees with a plain model" (actions: Actions, first: Pair, seco
     :say(:ann, :cache, first),
     :say(:bo, :cache, second),
   ]
-  play(() => compare(opening + actions))
+  second_round: List<Action> = if again is some(pair) {
+    [:start, :say(:ann, :cache, pair)]
+  } else {
+    []
+  }
+
+  play(() => compare(opening + second_round + actions))
 }
