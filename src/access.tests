@@ -1,4 +1,4 @@
-import calls { Seen }
+import calls { Edit, Seen }
 import server/access_test { Customer }
 import server/scenarios { TestClient, anonymous }
 import server/two_worlds
@@ -10,6 +10,7 @@ import ./departments { Department, add_department, engineer_in }
 import ./features { add_feature, prompt_of }
 import ./main { play }
 import ./people { invited }
+import ./rounds { rename_round, start_round }
 
 // This fails if a user can see or change what's another's, or use what's only for staff. It finds
 // each export by itself. What the app is meant to share is listed here.
@@ -39,12 +40,14 @@ test "only the platform team can tell what an engineer's email address is" with 
 
     bo.send(Server.departments.choose(survey.web))
     answer(bo, survey.cache, :pleased, :unhappy)
+    _ = bo.post_call(Server.rounds.rename(1, Edit.of("Round 1", "Spring")))
   })
 }
 
 test "neither a colleague nor the platform team can tell what an engineer answered" with scenarios {
   set_time_limit(5m)
   (praise, blame) = each(("Vital", "Awful"), ("", ""))
+  is_closed = each(false, true)
   two_worlds.run(play, worlds => {
     survey = small_survey()
     (ann, bo, (pat, _)) = (survey.ann, engineer_in(survey.web, "bo"), invited("pat", :team))
@@ -62,6 +65,7 @@ test "neither a colleague nor the platform team can tell what an engineer answer
       name: "Web",
     })))
 
+    if is_closed { start_round(survey.lead, "Autumn") }
     pat.send(Server.departments.choose(survey.web))
     for outsider in [bo, pat] { answer(outsider, survey.cache, :pleased, :unhappy) }
   })
@@ -70,11 +74,11 @@ test "neither a colleague nor the platform team can tell what an engineer answer
 // There's a feature for each of the nine pairs, and the outsiders give it that pair. So does Ann in
 // one world, and in the other she gives them all one reply that nobody could guess.
 test "no export confirms a guess at an answer, whichever pair is guessed" with scenarios {
-  set_time_limit(5m)
+  set_time_limit(15m)
   guesses =
     Feeling.all.flat_map(with_it => Feeling.all.map(without_it => reply_of(with_it, without_it)))
   unguessable = guesses.map(_ => reply_of(:pleased, :pleased, "Who would have thought it?"))
-  are_decided = each(false, true)
+  (are_decided, is_closed) = each((false, false), (true, false), (false, true), (true, true))
   two_worlds.run(play, worlds => {
     Survey { lead, web, cache, ann } = small_survey()
     (bo, (pat, _)) = (engineer_in(web, "bo"), invited("pat", :team))
@@ -92,6 +96,11 @@ test "no export confirms a guess at an answer, whichever pair is guessed" with s
     if are_decided {
       for id in ids { lead.send(deciding(lead, id, :provide)) }
     }
+
+    if is_closed { start_round(lead, "Autumn") }
+    if is_closed and not are_decided {
+      for outsider in [bo, pat] { _ = answer_each(outsider, ids, guesses) }
+    }
   })
 }
 
@@ -108,6 +117,7 @@ fn answer_each(engineer: TestClient, feature_ids: [Text], replies: [Reply]) -> s
 
 test "a lead can't tell which of two people in a department gave which answer" with scenarios {
   set_time_limit(5m)
+  is_closed = each(false, true)
   two_worlds.run(play, worlds => {
     survey = small_survey()
     (ann, (bo, _)) = (survey.ann, invited("bo"))
@@ -119,8 +129,10 @@ test "a lead can't tell which of two people in a department gave which answer" w
       () => disagree(survey.cache, fan: bo, critic: ann),
     )
 
+    if is_closed { start_round(survey.lead, "Autumn") }
     survey.lead.send(Server.departments.choose(survey.web))
     answer(survey.lead, survey.cache, :pleased, :unhappy)
+    rename_round(survey.lead, "Spring")
   })
 }
 

@@ -9,6 +9,7 @@ import ./main { play }
 import ./people { invited }
 import ./departments { add_department, rename_department }
 import ./results
+import ./rounds { rename_round, start_round }
 
 const main_links = "nav[aria-label=Main] a"
 
@@ -166,5 +167,48 @@ test "every screen fits a phone, with the longest words and a hundred features"
     }
 
     expect too_wide == []
+  })
+}
+
+test "every screen fits a phone in a later round, with the longest names"
+    with scenarios, test_tabs {
+  set_time_limit(5m)
+  play(() => {
+    Survey { lead, web, cache, ann } = small_survey()
+    queue = add_feature(lead, "Queue")
+    lead.send(Server.departments.choose(web))
+    rename_department(lead, web, "W".repeat(40))
+    rename_round(lead, "W".repeat(40))
+    for number in 1..12 { _ = add_department(lead, "Unit {number}") }
+    for id in [cache, queue] { answer(lead, id, :indifferent, :unhappy) }
+    lead.send(deciding(lead, queue, :provide))
+
+    start_round(lead, "M".repeat(40))
+    answer(ann, cache, :pleased, :indifferent)
+    answer(lead, cache, :indifferent, :indifferent)
+    rename_feature(lead, cache, "W".repeat(80))
+
+    tab = lead.open_tab("/account")
+    tab.resize(390, 800)
+    var too_wide = List<Text>()
+    for address in screens_for(tab, cache) + ["/results?round=1", "/results/{cache}?round=1"] {
+      tab.visit(address)
+      if tab.overflows_horizontally(css("html")) { too_wide.push(address) }
+    }
+
+    expect too_wide == []
+
+    // A table could hide its overflow from the page, by scrolling.
+    tab.visit("/results")
+    expect tab.count(css(".changes tbody tr")) == 1
+    for part in [".round-picker", ".turnout", ".changes"] {
+      box = tab.bounding_box(css(part))
+      expect box.x >= 0.0 and box.x + box.width <= 390.0
+    }
+
+    expect [".turnout", ".changes"].filter(part => tab.overflows_horizontally(css(part))) == []
+    tab.click("Manage rounds")
+    tab.click("Start the next round")
+    expect not tab.overflows_horizontally(css("dialog"))
   })
 }
