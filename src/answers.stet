@@ -44,7 +44,13 @@ export query decided(user: User, db: State) -> List<Question> {
     every shown in result { says_where_it_counts(db, user, shown) }
   }
 
-  closed = all(db, user).filter(question => question.prompt.decision is not none)
+  latest_decided_first(all(db, user))
+}
+
+fn latest_decided_first(asked: [Question]) -> List<Question> {
+  claim every shown in result { asked.has(shown) }
+
+  closed = asked.filter(question => question.prompt.decision is not none)
   closed.sorted_by(question => question.prompt.decision?.decided_at else Moment.epoch()).reversed()
 }
 
@@ -65,20 +71,33 @@ export query earlier(user: User, db: State, feature_id: Text) -> EarlierAnswer? 
   }
 
   claim if succeeds {
-    every round in 1..db.round.number {
-      round <= (result?.round.number else 0)
-        or access.own_reply(db, user, round, feature_id) is none
+    every round in (result?.round.number else 0) + 1..db.round.number {
+      db.answers.row((round, feature_id, user.id)) is none
     }
   }
 
   feature = features.find(db, feature_id)
+  round = try last_answered_in(db, user, feature_id)
+  reply = access.own_reply(db, user, round, feature_id) else panic("an answer is its author's")
+  EarlierAnswer {
+    round: rounds.find(db, round),
+    pair: reply.pair,
+    is_reworded: is_reworded(db, user, round, feature_id, feature),
+  }
+}
+
+// The latest closed round in which the user answered about a feature.
+fn last_answered_in(db: State, user: User, feature_id: Str) -> Int? {
+  claim if result is some(found) {
+    1 <= found < db.round.number and db.answers.row((found, feature_id, user.id)) is not none
+  }
+
+  claim every round in (result else 0) + 1..db.round.number {
+    db.answers.row((round, feature_id, user.id)) is none
+  }
+
   for round in reverse 1..db.round.number {
-    reply = access.own_reply(db, user, round, feature_id) else continue
-    return EarlierAnswer {
-      round: rounds.find(db, round),
-      pair: reply.pair,
-      is_reworded: is_reworded(db, user, round, feature_id, feature),
-    }
+    if db.answers.has((round, feature_id, user.id)) { return round }
   }
 
   none

@@ -47,19 +47,45 @@ pub fn in_round(db: State, round: Int) -> List<Department> {
   })) else []
 }
 
+pub fn turnout_in(db: State, round: Int) -> List<Turnout> {
+  if round == db.round.number { return turnout(db) }
+  db.closed_rounds.read(round, closed => closed.departments.values()) else []
+}
+
 // In the current round. Everyone counts in their own department, wherever their answers do.
 pub fn turnout(db: State) -> List<Turnout> {
   claim is_full_list(db, db.round.number, result.map(it => Department { id: it.id, name: it.name }))
   claim every shown in result { figures.is_true_turnout(db, shown) }
 
-  authors = Set.of(db.answers.all().under(db.round.number).keys().map(key => copy key.2))
-  people = db.placements.all().to_list().filter(person => not db.left_out.has(person.0))
-  all(db).map(department => Turnout {
+  authors = respondents(db)
+  people = db.placements.all().to_list()
+  all(db).map(department => turnout_of(db, department, people, authors))
+}
+
+fn respondents(db: State) -> Set<Text> {
+  claim every id: Text { result.has(id) == figures.has_answered(db, id) }
+
+  Set.of(db.answers.all().under(db.round.number).keys().map(key => copy key.2))
+}
+
+fn turnout_of(
+  db: State,
+  department: Department,
+  people: [(Text, Text)],
+  authors: Set<Text>,
+) -> Turnout {
+  proved require people == db.placements.entries()
+  proved require every id: Text { authors.has(id) == figures.has_answered(db, id) }
+  claim result.id == department.id and result.name == department.name
+  claim figures.is_true_turnout(db, result)
+
+  counted = people.filter(person => person.1 == department.id and not db.left_out.has(person.0))
+  Turnout {
     id: department.id,
     name: department.name,
-    answered: people.count(person => person.1 == department.id and authors.has(person.0)),
-    headcount: people.count(person => person.1 == department.id),
-  })
+    answered: counted.count(person => authors.has(person.0)),
+    headcount: counted.size,
+  }
 }
 
 export query list(_user: User, db: State) -> List<Department> { all(db) }

@@ -144,14 +144,18 @@ pub spec fn has_counted_answer(db: State, round: Int, feature_id: Str) -> Bool {
     and saved_ballots(db, round, feature_id).any(it => it.reply.pair.reading() is not none)
 }
 
-// It's the result from the latest round before this one that counted an answer, if any did.
+// `earlier` is the latest round before this one that counted an answer about the feature.
+pub spec fn is_compared_with(db: State, round: Int, id: Str, earlier: Int) -> Bool {
+  earlier < round
+    and has_counted_answer(db, earlier, id)
+    and every number in earlier + 1..round { not has_counted_answer(db, number, id) }
+}
+
 pub spec fn is_true_earlier(db: State, round: Int, id: Str, earlier: FeatureResult?) -> Bool {
   shown = earlier else return every number in 1..round { not has_counted_answer(db, number, id) }
   shown.prompt.id == id
     and is_true_result(db, shown)
-    and shown.round.number < round
-    and has_counted_answer(db, shown.round.number, id)
-    and every number in shown.round.number + 1..round { not has_counted_answer(db, number, id) }
+    and is_compared_with(db, round, id, shown.round.number)
 }
 
 spec fn leads(tally: Tally, reading: Reading) -> Bool {
@@ -182,10 +186,8 @@ pub spec fn is_true_change(earlier: FeatureResult, later: FeatureResult, line: C
 
 // ## Turnout
 
-spec fn has_answered(db: State, user_id: Str) -> Bool {
-  any feature_id: Text {
-    db.answers.row((db.round.number, feature_id, user_id)) is not none
-  }
+pub spec fn has_answered(db: State, user_id: Str) -> Bool {
+  db.answers.entries().any(row => row.0.0 == db.round.number and row.0.2 == user_id)
 }
 
 pub spec fn is_true_turnout(db: State, shown: Turnout) -> Bool {

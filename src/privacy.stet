@@ -59,15 +59,27 @@ fn write_hides<T, E>(
   proof_only(identical(first, second))
 }
 
-pub fn questions_hide(db: State, secret: Secret, user: User, id: Text) -> ProofOnly<Bool>
+pub fn questions_hide(db: State, secret: Secret, user: User) -> ProofOnly<Bool> fails nothing {
+  claim result
+
+  if user.id == secret.author_id() { return proof_only(true) }
+  hides(db, secret, it => answers.questions(user, it))
+}
+
+pub fn decided_questions_hide(db: State, secret: Secret, user: User) -> ProofOnly<Bool>
     fails nothing {
   claim result
 
   if user.id == secret.author_id() { return proof_only(true) }
-  open = hides(db, secret, it => answers.questions(user, it))
-  decided = hides(db, secret, it => answers.decided(user, it))
-  one = hides(db, secret, it => answers.question(user, it, id))
-  proof_only(open and decided and one)
+  hides(db, secret, it => answers.decided(user, it))
+}
+
+pub fn question_hides(db: State, secret: Secret, user: User, id: Text) -> ProofOnly<Bool>
+    fails nothing {
+  claim result
+
+  if user.id == secret.author_id() { return proof_only(true) }
+  hides(db, secret, it => answers.question(user, it, id))
 }
 
 pub fn quotes_hide(db: State, secret: Secret, user: User, id: Text) -> ProofOnly<Bool>
@@ -78,14 +90,27 @@ pub fn quotes_hide(db: State, secret: Secret, user: User, id: Text) -> ProofOnly
   hides(db, secret, it => answers.earlier(user, it, id))
 }
 
-pub fn departments_hide(db: State, secret: Secret, user: User, staff: Staff) -> ProofOnly<Bool>
-    fails nothing {
+pub fn departments_hide(db: State, secret: Secret, user: User) -> ProofOnly<Bool> fails nothing {
   claim result
 
   listed = hides(db, secret, it => departments.list(user, it))
   own = hides(db, secret, it => departments.mine(user, it))
-  managed = hides(db, secret, it => departments.managed(staff, it))
-  proof_only(listed and own and managed)
+  proof_only(listed and own)
+}
+
+pub fn headcounts_hide(db: State, secret: Secret, staff: Staff) -> ProofOnly<Bool> fails nothing {
+  claim result
+
+  hides(db, secret, it => departments.managed(staff, it))
+}
+
+pub fn rounds_hide(db: State, secret: Secret, user: User, staff: Staff) -> ProofOnly<Bool>
+    fails nothing {
+  claim result
+
+  current = hides(db, secret, it => rounds.current(user, it))
+  listed = hides(db, secret, it => rounds.list(staff, it))
+  proof_only(current and listed)
 }
 
 pub fn features_hide(db: State, secret: Secret, staff: Staff) -> ProofOnly<Bool> fails nothing {

@@ -58,6 +58,24 @@ export query report(staff: Staff, db: State, round: Int? = none) -> Report {
   }
 
   claim if succeeds { departments.is_full_list(db, number, result.departments) }
+  claim if succeeds and number == db.round.number {
+    departments.is_full_list(db, number, result.turnout.map(it => Department {
+      id: it.id,
+      name: it.name,
+    })) and every shown in result.turnout { figures.is_true_turnout(db, shown) }
+  }
+
+  claim if succeeds and number != db.round.number {
+    result.turnout == db.closed_rounds.row(number)?.departments.values()
+  }
+
+  // The rest of what a line says is claimed in changes.stet.
+  claim if succeeds {
+    every line in result.changes {
+      line.after.round == result.round
+        and figures.is_compared_with(db, number, line.feature_id, line.before.round.number)
+    }
+  }
 
   lead = access.lead(staff)
   picked = rounds.asked_for(db, round)
@@ -69,8 +87,7 @@ export query report(staff: Staff, db: State, round: Int? = none) -> Report {
     changes: worked_out.flat_map(later => changes_to(db, lead, later)),
     features: worked_out,
     departments: all_departments,
-    turnout: db.closed_rounds.read(picked.number, it => it.departments.values())
-      else departments.turnout(db),
+    turnout: departments.turnout_in(db, picked.number),
   }
 }
 
@@ -165,6 +182,13 @@ fn earlier_result(db: State, lead: Lead, round: Int, id: Str) -> FeatureResult? 
 }
 
 fn changes_to(db: State, lead: Lead, later: FeatureResult) -> List<Change> {
+  claim succeeds and every line in result {
+    line.after.round == later.round
+      and figures.is_compared_with(
+        db, later.round.number, line.feature_id, line.before.round.number,
+      )
+  }
+
   compared = earlier_result(db, lead, later.round.number, later.prompt.id) else return []
   changes.between(compared, later)
 }

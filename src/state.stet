@@ -9,6 +9,8 @@ import ./rows {
   Feature, FeatureIndexes, PlacementIndexes, RoundIndexes, UserName, name_key,
 }
 
+pub type Placements = store.Table<Text, Text, store.InMemory, PlacementIndexes>
+
 pub type State {
   // By user id. Show these to others, and not email addresses.
   pub names: store.Table<Text, UserName> = store.Table(),
@@ -17,7 +19,7 @@ pub type State {
     store.Table(),
 
   // The id of each person's department, by user id.
-  pub placements: store.Table<Text, Text, store.InMemory, PlacementIndexes> = store.Table(),
+  pub placements: Placements = store.Table(),
   pub answers: store.Table<AnswerKey, Answer, store.InMemory, AnswerIndexes> = store.Table(),
   pub round: CurrentRound = CurrentRound { number: 1, name: "Round 1" },
   pub closed_rounds: store.Table<Int, ClosedRound, store.InMemory, RoundIndexes> = store.Table(),
@@ -34,25 +36,29 @@ pub fn State.people_in(self, department_id: Str) -> Int {
 }
 
 pub fn State.headcount(self, department_id: Str) -> Int {
-  @placements
+  count_present(@placements, @left_out, department_id)
+}
+
+// This isn't given the State, so the proofs in privacy.stet can tell that it reads no answer.
+fn count_present(
+  placements: Placements,
+  left_out: store.Table<Text, ()>,
+  department_id: Str,
+) -> Int {
+  placements
     .all_with_key(it => it.department, department_id)
     .keys()
-    .count(id => not @left_out.has(id))
+    .count(id => not left_out.has(id))
 }
 
 // The rules and the mutations both call these, so only their claims would notice a mistake. The
 // answers that they count are the current round's.
 
 pub fn State.is_unused(self, department_id: Str) -> Bool {
-  claim if result {
-    every id: Text { @placements.row(id) != department_id }
-  }
-
-  claim if result {
-    every key: AnswerKey {
+  claim result
+    == (every id: Text { @placements.row(id) != department_id } and every key: AnswerKey {
       key.0 != @round.number or @answers.row(key)?.department_id != department_id
-    }
-  }
+    })
 
   @people_in(department_id) == 0
     and @answers.count_by(it => it.department, (@round.number, department_id)) == 0
@@ -93,7 +99,7 @@ pub fn State.a_closed_round_has(self, name: Str) -> Bool {
     @closed_rounds.row(number) is some(it) and name_key(it.name) == name_key(name)
   }
 
-  not @closed_rounds.all_with_key(it => it.name, name_key(name)).keys().is_empty()
+  @closed_rounds.all_with_key(it => it.name, name_key(name)).keys().any(_ => true)
 }
 
 // A feature as that round has it, if it does.
