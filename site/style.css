@@ -85,9 +85,16 @@ h1, h2, h3, p, dialog label, .owner, .department-picker button { overflow-wrap: 
 }
 .round-picker { width: auto; max-width: min(14rem, 100%) }
 .turnout { max-width: 32rem }
+.changes td:has(.side-cell) { vertical-align: top }
 .side-cell { max-width: 16rem; white-space: normal }
 .turnout strong, .changes :is(a, strong, small) { overflow-wrap: anywhere }
 .by-department .bar { min-width: 10rem }
+
+/* The earlier round's column mustn't push the last count out of sight. */
+.with-earlier .bar { min-width: 4rem }
+.with-earlier :is(th, td):not(:first-child, :last-child) { padding-inline: 0.5rem }
+.with-earlier th:is(:nth-child(2), :nth-child(3)) { white-space: normal; overflow-wrap: anywhere }
+
 
 .decisions { max-width: 46rem }
 .decision { justify-items: start; align-items: start; --gap: 0.625rem }

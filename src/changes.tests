@@ -26,6 +26,8 @@ test "a feature's screen names the latest earlier round that counted an answer, 
     expect tab.texts(css("thead th"))[..3] == ["Department", "In Round 1", "In Winter"]
     expect tab.texts(css("tbody :is(strong, .tile > :first-child)"))
       == ["Data", "No answers", "Unwanted", "Frontend", "Delight", "Necessity"]
+    tab.resize(1280, 800)
+    expect not tab.overflows_horizontally(css(".by-department"))
 
     start_round(lead, "Spring")
     rename_feature(lead, cache, "Build cache")

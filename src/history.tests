@@ -31,13 +31,15 @@ test "Results opens on the current round, and each round has an address of its o
 
     tab.type("Round", "Round 1")
     expect tab.address() == "/results?round=1"
+    tab.type("Whose answers", "Web")
     tab.reload()
     expect tab.texts(css(".round-picker :checked")) == ["Round 1"]
     expect sheet_on(tab) == ["Cache,Might keep,Web,Delight,no,0,0,1,0,0,0,thin,Round 1"]
 
     tab.click(css("{each(".matrix", ".need-chart")} a"))
     expect tab.texts(css(".by-department .tile b")) == ["Delight"]
-    expect tab.is_visible("Round 1 has closed, with no decision about this.")
+    expect tab.is_visible("Round 1 has closed. This is how it stood then.")
+    expect tab.is_visible("Nothing was decided about this in Round 1.")
     tab.click("All results for Round 1")
     expect tab.address() == "/results?round=1"
 

@@ -67,7 +67,7 @@ view PastDecision(feature: FeatureResult) {
         <a href="/decisions">"the list of decisions"</a> "."
       </small>
     } else {
-      <p>"{feature.round.name} has closed, with no decision about this."</p>
+      <p>"Nothing was decided about this in {feature.round.name}."</p>
     }
   </div>
 }

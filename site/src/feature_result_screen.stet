@@ -12,7 +12,7 @@ import ./layout { Shell }
 import ./reading_views { ReadingChip }
 import ./round_controls { NewRoundNotice }
 import ./tally_views { LeadingTile, NeedMark, TallyBar }
-import ./words { listed, reading_label, result_address }
+import ./words { closed_note, listed, reading_label, result_address }
 
 view FeatureResultScreen(id: Text, round: Int? = none) at "/results/{id}" in Shell {
   live feature = await Server.results.of_feature(id, round)
@@ -32,6 +32,7 @@ view FeatureResultScreen(id: Text, round: Int? = none) at "/results/{id}" in She
       </p>
     </hgroup>
   </header>
+  if @feature.round.is_closed { <p class="alert">{closed_note(@feature.round)}</p> }
   <Summary feature={@feature}/>
   if @feature.outdated > 0 {
     <p class="alert warning">
@@ -132,6 +133,7 @@ view DepartmentTable(feature: FeatureResult, earlier: FeatureResult?) {
     label="By department"
     empty="There are no departments yet."
     class="pin-first by-department"
+    class.with-earlier={earlier is not none}
     cards={false}
   >
     view cell(row, field) {

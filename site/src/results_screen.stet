@@ -13,7 +13,7 @@ import ./results_table { ResultsTable }
 import ./round_controls { RoundMenu, RoundPicker }
 import ./tally_views { NeedMark, TallyBar }
 import ./turnout_table { TurnoutTable }
-import ./words { listed, result_address }
+import ./words { closed_note, listed, result_address }
 
 view ResultsScreen(round: Int? = none, edit department: Text = "") at "/results" in Shell {
   live report = await Server.results.report(round)
@@ -25,7 +25,7 @@ view ResultsScreen(round: Int? = none, edit department: Text = "") at "/results"
     <hgroup>
       <h1>"Results"</h1>
       if @report.round.is_closed {
-        <p>"{@report.round.name} has closed. This is how it stood then."</p>
+        <p>{closed_note(@report.round)}</p>
       } else {
         <p>"What each department would miss, and what it merely enjoys."</p>
       }

@@ -49,6 +49,8 @@ pub table choice_label(kind: Kind, choice: Choice) -> Str {
   :proposed | :forgo   => "Don't build it"
 }
 
+pub fn closed_note(round: Round) -> Text { "{round.name} has closed. This is how it stood then." }
+
 // It names the round, so it leads to the same results once that has closed.
 pub fn result_address(round: Round, feature_id: Str) -> Href {
   "/results/{feature_id}?round={round.number}"
