@@ -69,10 +69,10 @@ Results, within each round:
 - A round's name has up to 40 characters, as a department's does.
 - Results opens on the current round, and each round also has an address that stays with it. The spreadsheet's last column names its round.
 - The form quotes my latest answer from an earlier round, even one that was set aside, with "Reworded since" if the feature has been reworded since I gave it. "Same again" fills in its two feelings, leaves the comment alone, and saves nothing.
-- If a round closes while my form is open, the form starts blank for the new round, and says why.
+- If a round closes while my answer's form is open, the form starts blank for the new round, and says why.
 - A decided feature shows my answer from the round that decided it, and names that round if it's closed. A lead reopens such a feature from Decisions.
 - Each feature is compared with the latest earlier round in which it had a counted answer. Features and departments are matched by what they are, and not by name.
 - From the second round on, "What changed" has a line for each feature and department whose leading readings differ, ties included, or whose "can't live without" does. There's none if either side has no counted answer. Lines go in the order that features were listed, and then by department name.
-- Such a line is thin if either side is. It's marked as reworded if the two rounds' wordings differ, so not if a rewording was undone.
-- A department's turnout is how many of its people have any answer in that round, even one that's set aside, out of its headcount.
+- Such a line is thin if either side is. It's marked as reworded if the two rounds' wordings differ, so not if a rewording was undone. Apart from that mark, a side says if some of its own round's answers were to an earlier wording.
+- A department's turnout is how many of its people have any answer in that round, even one that's set aside, out of its headcount. Departments lists those who are left out of the round beside each headcount.
 - In the results table, "Needed by" names the department if there's just one. The table says so when it has more departments than fit.
