@@ -62,6 +62,7 @@ export query question(user: User, db: State, feature_id: Text) -> Question {
 
 // The user's latest answer from an earlier round, for the form to quote.
 export query earlier(user: User, db: State, feature_id: Text) -> EarlierAnswer? {
+  claim if db.is_valid() { succeeds == db.features.has(feature_id) }
   claim if succeeds and result is some(quoted) {
     quoted.round.number < db.round.number
       and access.own_reply(db, user, quoted.round.number, feature_id)?.pair == quoted.pair

@@ -119,9 +119,8 @@ export query of_feature(staff: Staff, db: State, id: Text, round: Int? = none) -
 // What a feature's result in this round is compared with.
 export query earlier(staff: Staff, db: State, id: Text, round: Int? = none) -> FeatureResult? {
   spec number = round else db.round.number
-  claim if succeeds {
-    staff.role >= Role.lead.rank() and figures.is_true_earlier(db, number, id, result)
-  }
+  claim succeeds == (staff.role >= Role.lead.rank() and figures.has_round(db, number))
+  claim if succeeds { figures.is_true_earlier(db, number, id, result) }
 
   lead = access.lead(staff)
   earlier_result(db, lead, rounds.asked_for(db, round).number, id)

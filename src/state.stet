@@ -71,6 +71,7 @@ pub fn State.is_decided(self, feature_id: Str) -> Bool {
 }
 
 pub fn State.answer_count(self, feature_id: Str) -> Int {
+  claim result == @answers.count_in(:under((@round.number, feature_id)))
   claim if result == 0 {
     every author_id: Text { @answers.row((@round.number, feature_id, author_id)) is none }
   }
