@@ -3,8 +3,7 @@
 ## Open questions about the spec
 These have answers for today, which the owner may want to change.
 
-- **Is a reopening refused if a round has closed since the lead looked?** No. It goes by the decision that they saw, and adds the feature to whichever round is current.
-- **Where does someone count in the turnout if they've moved since they answered?** In the department that they're in now, or were in at closing, even if all their answers were left behind in another.
+- **Should "Withdraw all my answers" reach decided features and closed rounds?** It doesn't. The rules below say that those answers never change, and the ticket doesn't name them, so it takes just my answers on the current round's open features. Leads still see the others, with their comments. "Your account" and the confirmation both say so, and someone who has only those gets no button.
 
 ## Questions that the owner has settled
 - **Answers aren't anonymous.** No screen puts a name to an answer, but small departments are shown, since finding their needs is the point. A lead may be able to tell who said what in one. In a department of any size they can also watch the figures change as someone answers, or see someone's comments change department when that person moves. Engineers are told so.
@@ -13,6 +12,8 @@ These have answers for today, which the owner may want to change.
 - **Someone who is disabled still counts,** and so do their answers, since disabling mustn't be a way to take back what a person said. They stay in that round's headcounts, and are left out of any round that starts while they're disabled, unless they're enabled during it. Nobody else can move them, so their department can't be deleted.
 - **One of a pair that already shares a name can't be respelled,** as from "Dev  Ops" to "Dev  ops" while "Dev Ops" is listed. It can keep its name exactly, or take one that's free.
 - **A department can't live without a feature** when its people who'd be unhappy without it (necessity and both, added together) outnumber those of each other reading. So a department whose need is split between necessity and both isn't overlooked, even if "irrelevant" leads.
+- **A reopening joins whichever round is current,** even if one has closed since the lead looked. It goes by the decision that they saw.
+- **Someone counts in the turnout of their own department,** or the one that they were in at closing, even if all their answers were left behind in another.
 - **Pairs are read by the usual Kano table,** so the three that prefer life without a feature are all "unwanted".
 
 | With it ↓, without it → | Pleased | Indifferent | Unhappy |
@@ -43,6 +44,7 @@ Rounds:
 Answers:
 - Only I can give, change or withdraw my answer. Not even a lead can, by deleting its feature or its department.
 - Both halves of my answer are saved together, or neither is.
+- "Withdraw all my answers" never touches anyone else's, whatever my role. The answers that I agreed to withdraw go together or not at all, and no others go.
 - An answer counts in just the round that I gave it for, and I have at most one for each feature in each round.
 - An answer is saved in its author's department. When I change department, my answers on the current round's open features move with me, and nothing else about them changes.
 - Once a feature is decided, its decision, its wording and its answers stay as they were, unless a lead reopens it. So those answers stay where they were counted, even if their authors move.
@@ -59,6 +61,8 @@ Results, within each round:
 - An answer that I've begun is back in its form after a reload, whether I used the number keys, clicks or both. Nothing is saved until I save.
 - An answer may have a comment, which leads read beside its department and its reading.
 - An answer is refused if its feature has been reworded since I read it. Answers that were already saved still count, and their authors and the leads are told of the rewording wherever those answers are shown, even after a decision.
+- "Your account" offers "Withdraw all my answers" to anyone who has one to withdraw, even one that's set aside. It asks first, giving the number, and then says how many went. Their comments go too. I keep my account and my department, and can answer again.
+- That's refused, saying why, if I've saved or withdrawn any answer since I was asked, even if I then put it back as it was. It's also refused if a feature that I answered in this round has been decided or reopened since, which would change what goes. A rewording or a move doesn't stop it.
 - A reopening moves no answer. One that was left behind stays in its old department until its author saves it again or next chooses a department.
 - Wherever I'm shown such an answer of mine, open or decided, it's marked "Counted in Web", by that department's present name, or the one that it had at closing if the answer's round is closed. The form adds "Save again to count it in Data." Nobody else sees the mark.
 - A decision is refused if the wording, or the departments that can't live without the feature, have changed since the lead looked.
@@ -74,5 +78,6 @@ Results, within each round:
 - Each feature is compared with the latest earlier round in which it had a counted answer. Features and departments are matched by what they are, and not by name.
 - From the second round on, "What changed" has a line for each feature and department whose leading readings differ, ties included, or whose "can't live without" does. There's none if either side has no counted answer. Lines go in the order that features were listed, and then by department name.
 - Such a line is thin if either side is. It's marked as reworded if the two rounds' wordings differ, so not if a rewording was undone. Apart from that mark, a side says if some of its own round's answers were to an earlier wording.
+- The tiles under "From" and "To" are equally wide, and their marks are shown whole, on a phone too.
 - A department's turnout is how many of its people have any answer in that round, even one that's set aside, out of its headcount. Departments lists those who are left out of the round beside each headcount.
 - In the results table, "Needed by" names the department if there's just one. The table says so when it has more departments than fit.
