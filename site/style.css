@@ -86,7 +86,11 @@ h1, h2, h3, p, dialog label, .owner, .department-picker button { overflow-wrap: 
 .round-picker { width: auto; max-width: min(14rem, 100%) }
 .turnout { max-width: 32rem }
 .changes td:has(.side-cell) { vertical-align: top }
-.side-cell { max-width: 16rem; white-space: normal }
+
+/* A tile's mark sticks out of its corner, and a cell would cut that off. */
+.side-cell { max-width: 16rem; padding-inline-end: 0.25rem; white-space: normal }
+@media (width >= 40rem) { .changes td:has(.side-cell) { width: 28%; padding-inline-end: 0 } }
+@media (width < 22rem) { .changes td:nth-child(2) { flex-basis: 100% } }  /* so that the two sides share a line */
 .turnout strong, .changes :is(a, strong, small) { overflow-wrap: anywhere }
 .by-department .bar { min-width: 10rem }
 
