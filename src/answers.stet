@@ -184,6 +184,7 @@ export mutation save(
   }
 
   db.answers.put((round, id, tx.user_id), answer)
+  db.count_edit(tx.user_id)
   reply
 }
 
@@ -222,4 +223,5 @@ export mutation withdraw(user: User, edit db: State, edit tx: Tx, seen: Seen<Sav
   _ = features.find_open(db, feature_id)
   seen.check_unchanged(SavedReply { round, feature_id, reply })
   db.answers.remove((round, feature_id, tx.user_id))
+  db.count_edit(tx.user_id)
 }

@@ -26,9 +26,19 @@ pub type State {
 
   // The ids of those who were disabled when the current round started, and still are.
   pub left_out: store.Table<Text, ()> = store.Table(),
+
+  // By user id. It goes up each time that they save or withdraw, so it shows even a change that
+  // they've since undone.
+  pub answer_edits: store.Table<Text, Int> = store.Table(),
 }
 
 pub State is store.Tables { answers as store.key_version(2, by: rows.in_first_round) }
+
+pub fn State.edits_by(self, user_id: Str) -> Int { @answer_edits.get(user_id) else 0 }
+
+pub fn State.count_edit(edit self, user_id: Str) {
+  @answer_edits.put(user_id, @edits_by(user_id) + 1)
+}
 
 // With those who are left out of the current round.
 pub fn State.people_in(self, department_id: Str) -> Int {
@@ -170,8 +180,18 @@ pub State is saved_state.Stored {
   // This runs after every change, and nothing is saved if a rule is broken. Each `proved require`
   // has `stet prove` show that no mutation can break its rule, including any that's added later.
   fn rules(before: State, after: State, edit tx: saved_state.Tx) {
-    State { names, features, departments, placements, answers, round, closed_rounds, left_out } =
-      after
+    State {
+      names,
+      features,
+      departments,
+      placements,
+      answers,
+      round,
+      closed_rounds,
+      left_out,
+      answer_edits,
+    } = after
+
     is_team = tx.role >= Role.team.rank()
 
     only_own_name = names.all_changes(before.names, (member_id, _, _) => member_id == tx.user_id)
@@ -309,6 +329,16 @@ pub State is saved_state.Stored {
 
     kept_decision_rounds = tx.keeps_rule("a decision is made in the current round", decided_now)
     proved require kept_decision_rounds
+
+    counts_edits = answers.all_changes(before.answers, ((_, _, author_id), was, now) => {
+      was?.reply == now?.reply or after.edits_by(author_id) > before.edits_by(author_id)
+    })
+      and answer_edits.all_changes(before.answer_edits, (id, _, _) => {
+        id == tx.user_id and after.edits_by(id) >= before.edits_by(id)
+      })
+
+    kept_edits = tx.keeps_rule("my count of edits rises with each, and never falls", counts_edits)
+    proved require kept_edits
   }
 
   // These are proved too, and a release tests them on the rows that it starts with.

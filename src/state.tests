@@ -41,6 +41,7 @@ fn broken_rule(user_id: Str, role: Role, make_edit: fn(edit State)) -> Text? {
 
 fn broken_from(before: State, user_id: Str, role: Role, make_edit: fn(edit State)) -> Text? {
   var after = copy before, tx = saved_state.fake_tx(user_id, Moment.epoch(), role.rank())
+  after.count_edit(user_id)  // as a save or a withdrawal would
   make_edit(edit after)
   saved_state.run_rules(before, after, edit tx)
   tx.broken_rule.map(rule => "{rule.text()}")
@@ -261,4 +262,29 @@ test "people are left out as a round starts, until the team says otherwise" {
   before.left_out.put("ann", ())
   expect broken_from(before, "pat", :team, db => db.left_out.remove("ann")) is none
   expect broken_from(before, "bo", :engineer, db => db.left_out.remove("ann")) == rule
+}
+
+test "my count of edits rises with each, and never falls" {
+  rule = "my count of edits rises with each, and never falls"
+  var before = sample_state()
+  before.placements.put("bo", "mobile")
+  before.answer_edits.put("bo", 5)
+  expect broken_from(before, "bo", :engineer, db => db.answer_edits.put("bo", 4)) == rule
+  expect broken_from(before, "bo", :engineer, db => db.answer_edits.remove("bo")) == rule
+  expect broken_from(before, "lee", :lead, db => db.count_edit("bo")) == rule
+
+  // Bo withdraws, changes or gives an answer, and his count stays as it was.
+  before.features.put("queue", feature_named("Queue"))
+  other_reply = Reply { pair: Pair { with_it: :unhappy, without_it: :pleased } }
+  other = Answer { ..answer_by("bo", "mobile"), reply: Private("bo", other_reply) }
+  (id, is_withdrawn) = each(("cache", true), ("cache", false), ("queue", false))
+  expect broken_from(before, "bo", :engineer, db => {
+    if is_withdrawn {
+      db.answers.remove((1, id, "bo"))
+    } else {
+      db.answers.put((1, id, "bo"), other)
+    }
+
+    db.answer_edits.put("bo", 5)
+  }) == rule
 }
