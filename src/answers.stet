@@ -7,7 +7,7 @@ import ./access
 import ./departments
 import ./features { Prompt }
 import ./rounds { Round }
-import ./rows { Answer, Feature }
+import ./rows { Answer, AnswerKey, Feature }
 import ./state { State }
 
 pub type Reply = rows.Reply
@@ -224,4 +224,69 @@ export mutation withdraw(user: User, edit db: State, edit tx: Tx, seen: Seen<Sav
   seen.check_unchanged(SavedReply { round, feature_id, reply })
   db.answers.remove((round, feature_id, tx.user_id))
   db.count_edit(tx.user_id)
+}
+
+// ## Withdrawing them all
+
+// The answers that someone is asked about, by their features. `edits` is their count of saves and
+// withdrawals at that moment.
+pub data Withdrawal { round: Int, feature_ids: List<Text>, edits: Int }
+
+export query withdrawable(user: User, db: State) -> Withdrawal {
+  claim succeeds and is_up_to_date(db, user.id, result)
+
+  withdrawal_for(db, user.id)
+}
+
+// Answers on decided features stay as they were counted, and so do those in closed rounds.
+fn withdrawal_for(db: State, user_id: Str) -> Withdrawal {
+  round = db.round.number
+  feature_ids = db.features.all().keys().filter(id => {
+    db.answers.has((round, id, user_id)) and not db.is_decided(id)
+  })
+
+  Withdrawal { round, feature_ids, edits: db.edits_by(user_id) }
+}
+
+// It lists each of the author's answers on the current round's open features once, and they've made
+// no edit since.
+spec fn is_up_to_date(db: State, author_id: Str, asked: Withdrawal) -> Bool {
+  asked.round == db.round.number
+    and asked.edits == (db.answer_edits.row(author_id) else 0)
+    and asked.feature_ids.strictly_sorted((a, b) => a < b)
+    and every id: Text {
+      is_open = db.features.row(id) is some(feature) and feature.decision is none
+      asked.feature_ids.has(id)
+        == (is_open and db.answers.row((asked.round, id, author_id)) is not none)
+    }
+}
+
+// Returns how many went.
+export mutation withdraw_all(edit db: State, edit tx: Tx, seen: Seen<Withdrawal>) -> Int {
+  claim succeeds == is_up_to_date(old db, old tx.user_id, seen.value)
+  claim if succeeds { result == seen.value.feature_ids.size }
+
+  // Those that the user agreed to go together or not at all, and no other answer is touched.
+  claim every key: AnswerKey {
+    is_agreed = key.0 == seen.value.round
+      and seen.value.feature_ids.has(key.1)
+      and key.2 == old tx.user_id
+    db.answers.row(key) == if succeeds and is_agreed { none } else { (old db).answers.row(key) }
+  }
+
+  // They keep their name and their department.
+  claim identical(db, State { ..old db, answers: db.answers, answer_edits: db.answer_edits })
+
+  rounds.check_is_current(db, seen.value.round)
+  current = withdrawal_for(db, tx.user_id)
+  change = if current.edits != seen.value.edits {
+    "You've given, changed or withdrawn an answer"
+  } else {
+    "A feature that you answered has been decided or reopened"
+  }
+
+  seen.check_unchanged(current, message: "{change} since you were asked, so nothing was withdrawn.")
+  for id in current.feature_ids { db.answers.remove((current.round, id, tx.user_id)) }
+  db.count_edit(tx.user_id)
+  current.feature_ids.size
 }

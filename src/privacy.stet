@@ -4,7 +4,7 @@
 import calls { Edit, Seen }
 import server/backend { Staff, Tx, User }
 import server/private_rows { Private }
-import ./answers { SavedReply }
+import ./answers { SavedReply, Withdrawal }
 import ./decisions
 import ./departments { Department }
 import ./features { Prompt }
@@ -158,6 +158,21 @@ pub fn answering_hides(
   withdrawing =
     write_hides(db, tx, secret, (it, its_tx) => answers.withdraw(user, edit it, edit its_tx, saved))
   proof_only(saving and withdrawing)
+}
+
+pub fn withdrawing_all_hides(
+  db: State,
+  tx: Tx,
+  secret: Secret,
+  user: User,
+  seen: Seen<Withdrawal>,
+) -> ProofOnly<Bool> fails nothing {
+  claim result
+
+  asking = hides(db, secret, it => answers.withdrawable(user, it))
+  withdrawing =
+    write_hides(db, tx, secret, (it, its_tx) => answers.withdraw_all(edit it, edit its_tx, seen))
+  proof_only(asking and withdrawing)
 }
 
 pub fn moving_hides(db: State, tx: Tx, secret: Secret, id: Text) -> ProofOnly<Bool> fails nothing {

@@ -8,11 +8,12 @@ import ./answers { answer, reply_of, saved_reply, saving, small_survey }
 import ./company { surveyed_company }
 import ./decisions { deciding }
 import ./departments { Department, add_department, engineer_in }
-import ./features { Wording, prompt_of }
+import ./features { Wording, add_feature, prompt_of }
 import ./main { play }
 import ./people { invited }
 import ./results { tallies }
 import ./rounds { answered_survey, current_round }
+import ./withdrawal { answered_by, withdrawing_all }
 
 test "five engineers answer at once, and each is counted once" with scenarios {
   play(() => {
@@ -132,6 +133,49 @@ test "an answer that's saved during a move ends up in the new department" with s
 
       expect replies.all(reply => reply.status() == 200)
       expect tallies(survey.lead, survey.cache) == [Tally { both: 1 }, Tally {}]
+    })
+  })
+}
+
+test "an answer that's saved as I withdraw them all stays, and the others go together or not at all"
+    with scenarios {
+  play(() => {
+    survey = answered_survey()
+    (ann, queue) = (survey.ann, add_feature(survey.lead, "Queue"))
+    answer(ann, add_feature(survey.lead, "Farm"), :pleased, :unhappy)
+    (agreed, change) = (withdrawing_all(ann), saving(ann, queue, reply_of(:pleased, :unhappy)))
+    simulate(only: [], () => {
+      // She confirms on two devices.
+      saved = tasks.map_index(3, i => if i == 0 {
+        ann.post_call(change).status() == 200
+      } else {
+        ann.post_call(agreed).status() == 200
+      })
+
+      expect saved[0] and not (saved[1] and saved[2])
+      expect answered_by(ann)
+        == if saved[1] or saved[2] { ["Queue"] } else { ["Cache", "Queue", "Farm"] }
+    })
+  })
+}
+
+test "of withdrawing all my answers and a decision that rests on one, exactly one succeeds"
+    with scenarios {
+  play(() => {
+    survey = answered_survey()
+    queue = add_feature(survey.lead, "Queue")
+    answer(survey.ann, queue, :pleased, :unhappy)
+    (agreed, keeping) = (withdrawing_all(survey.ann), deciding(survey.lead, queue, :provide))
+    simulate(only: [], () => {
+      saved = tasks.map_index(2, i => if i == 0 {
+        survey.ann.post_call(agreed).status() == 200
+      } else {
+        survey.lead.post_call(keeping).status() == 200
+      })
+
+      expect saved[0] != saved[1]
+      expect tallies(survey.lead, survey.cache) == [Tally { delight: Int(saved[1]) }]
+      expect tallies(survey.lead, queue) == [Tally { both: Int(saved[1]) }]
     })
   })
 }
