@@ -5,7 +5,7 @@ import server/scenarios { TestClient, kill, start }
 import ../share/readings { Pair }
 import ../share/tally { Tally }
 import ./account { joined, signed_in }
-import ./answers { SavedReply, answer }
+import ./answers { SavedReply, Withdrawal, answer }
 import ./decisions
 import ./departments { add_department, engineer_in }
 import ./features { add_feature, prompt_of, rename_feature }
@@ -23,6 +23,8 @@ type Department = mobile | web
 type Action =
   | say(Person, Topic, Pair)
   | withdraw(Person, Topic)
+  | ask_to_withdraw_all(Person)
+  | withdraw_all(Person)
   | move(Person, Department)
   | reword(Topic)
   | decide(Topic)
@@ -45,7 +47,24 @@ data Sheet {
   counts_di: Bool = true,
 }
 
-data Model { closed: List<Sheet> = [], now: Sheet = Sheet {}, is_di_disabled: Bool = false }
+// A question about withdrawing everything, which someone has yet to confirm.
+data Asked { round: Int, topics: List<Topic>, has_edited: Bool = false }
+
+data Model {
+  closed: List<Sheet> = [],
+  now: Sheet = Sheet {},
+  is_di_disabled: Bool = false,
+  asked: Map<Person, Asked> = Map(),
+}
+
+fn Model.ask(self, person: Person) -> Asked {
+  topics = Topic.all.filter(it => @now.find(person, it) is not none and not @now.decided_in.has(it))
+  Asked { round: @round(), topics }
+}
+
+fn Model.note_edit(edit self, author: Person) {
+  if edit @asked.get(author) is some(question) { question.has_edited = true }
+}
 
 fn Model.round(self) -> Int { @closed.size + 1 }
 
@@ -62,10 +81,18 @@ fn Model.apply(edit self, action: Action) -> Bool {
       if @now.decided_in.has(topic) { return false }
       @now.said.retain(it => (it.author, it.topic) != (author, topic))
       @now.said.push(Said { author, topic, pair, department, wording: @now.wordings[Int(topic)] })
+      @note_edit(author)
     }
     :withdraw(author, topic) => {
       if @now.decided_in.has(topic) or @now.find(author, topic) is none { return false }
       @now.said.retain(it => (it.author, it.topic) != (author, topic))
+      @note_edit(author)
+    }
+    :ask_to_withdraw_all(person) => @asked[person] = @ask(person)
+    :withdraw_all(person) => {
+      agreed = @asked.swap_remove(person) else @ask(person)
+      if agreed != @ask(person) { return false }
+      @now.said.retain(it => it.author != person or not agreed.topics.has(it.topic))
     }
     :move(person, department) => {
       @now.placements[person] = department
@@ -181,10 +208,11 @@ data Office {
   people: List<TestClient>,
   topics: List<Text>,
   departments: List<Text>,
+  asked: Map<Person, Withdrawal> = Map(),
 }
 
-// Makes the calls that an up-to-date page would.
-fn Office.perform(self, action: Action, step: Int) {
+// Makes the calls that an up-to-date page would, though it may confirm a question from earlier.
+fn Office.perform(edit self, action: Action, step: Int) {
   match action {
     :say(author, topic, pair) =>
       answer(@people[Int(author)], @topics[Int(topic)], pair.with_it, pair.without_it)
@@ -197,6 +225,14 @@ fn Office.perform(self, action: Action, step: Int) {
         feature_id,
         reply,
       })))
+    }
+    :ask_to_withdraw_all(person) =>
+      @asked[person] = @people[Int(person)].send(Server.answers.withdrawable())
+    :withdraw_all(person) => {
+      client = copy @people[Int(person)]
+      agreed = @asked.swap_remove(person) else client.send(Server.answers.withdrawable())
+      gone = client.send(Server.answers.withdraw_all(Seen.of(agreed)))
+      expect gone == agreed.feature_ids.size
     }
     :move(person, department) =>
       @people[Int(person)].send(Server.departments.choose(@departments[Int(department)]))
@@ -273,11 +309,16 @@ fn Office.compare_all(self, model: Model) {
     expect listed[Int(topic)].answer_count == model.now.said.count(it => it.topic == topic)
     for person in Person.all { @compare_own_answers(model, person, topic) }
   }
+
+  for person in Person.all {
+    expect @people[Int(person)].send(Server.answers.withdrawable()).feature_ids
+      == model.ask(person).topics.map(topic => @topics[Int(topic)])
+  }
 }
 
 fn compare(actions: [Action]) {
   lead = signed_in("lead")
-  office = Office {
+  var office = Office {
     lead,
     people: Person.all.map(it => joined(it.name)),
     topics: Topic.all.map(it => add_feature(lead, it.name)),
@@ -298,7 +339,7 @@ fn compare(actions: [Action]) {
 }
 
 // Ann and Bo start with a department and an answer, so that most actions have something to act on.
-// If Ann answers `again`, they begin in the second round.
+// Bo has been asked about withdrawing his. If Ann answers `again`, they begin in the second round.
 test "the server agrees with a plain model" (
   actions: Actions,
   first: Pair,
@@ -311,6 +352,7 @@ test "the server agrees with a plain model" (
     :move(:bo, :mobile),
     :say(:ann, :cache, first),
     :say(:bo, :cache, second),
+    :ask_to_withdraw_all(:bo),
   ]
   second_round: List<Action> = if again is some(pair) {
     [:start, :say(:ann, :cache, pair)]
