@@ -268,9 +268,8 @@ export mutation withdraw_all(edit db: State, edit tx: Tx, seen: Seen<Withdrawal>
 
   // Those that the user agreed to go together or not at all, and no other answer is touched.
   claim every key: AnswerKey {
-    is_agreed = key.0 == seen.value.round
-      and seen.value.feature_ids.has(key.1)
-      and key.2 == old tx.user_id
+    is_agreed =
+      key.0 == seen.value.round and seen.value.feature_ids.has(key.1) and key.2 == old tx.user_id
     db.answers.row(key) == if succeeds and is_agreed { none } else { (old db).answers.row(key) }
   }
 

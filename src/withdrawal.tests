@@ -1,14 +1,17 @@
 // Withdrawing all my answers at once.
 import calls { Seen }
-import server/scenarios { TestClient, kill, start }
+import test_tabs { BrowserTab, css }
+import server/scenarios { TestClient, anonymous, becomes_true, kill, start, wait }
 import ../share/tally { Tally }
-import ./answers { SavedReply, Survey, Withdrawal, answer, reply_of, saved_reply, small_survey }
+import ./answers {
+  SavedReply, Survey, Withdrawal, answer, pick, reply_of, saved_reply, small_survey,
+}
 import ./decisions { deciding }
 import ./departments { add_department, engineer_in }
 import ./features { add_feature, prompt_of, rename_feature }
 import ./main { play }
 import ./people { invited }
-import ./results { tallies }
+import ./results { tallies, turnout_on }
 import ./rounds { answered_survey, round_1_has_closed, start_round }
 
 // The call that a page would make, if it asked now and the engineer agreed.
@@ -170,5 +173,205 @@ test "a crash leaves all of my answers, or none" with scenarios {
     kill()
     start([])
     expect answered_by(ann) == []
+  })
+}
+
+// ## Through the page
+
+const button = "Withdraw all my answers"
+
+// Presses the button, and returns the question.
+fn ask(tab: BrowserTab) -> Text {
+  tab.click(button)
+  tab.texts(css("dialog h2")).join("")
+}
+
+// Ann, Bo and Cy are in Web, and Di is in Data. `tab` is Ann's account, and `office` is Results.
+data Site {
+  lead: TestClient,
+  ann: TestClient,
+  cy: TestClient,
+  cache: Text,
+  farm: Text,
+  queue: Text,
+  tab: BrowserTab,
+  office: BrowserTab,
+}
+
+fn answered_site() -> Site {
+  Survey { lead, web, cache, ann } = small_survey()
+  (farm, queue) = (add_feature(lead, "Farm"), add_feature(lead, "Queue"))
+  answer(ann, cache, :indifferent, :unhappy, comment: "Vital")
+  answer(ann, farm, :pleased, :indifferent)
+  answer(ann, queue, :pleased, :pleased)
+  answer(engineer_in(web, "bo"), cache, :pleased, :indifferent)
+  answer(engineer_in(add_department(lead, "Data"), "di"), cache, :indifferent, :indifferent)
+  (cy, tab, office) = (engineer_in(web, "cy"), ann.open_tab("/account"), lead.open_tab("/results"))
+  Site { lead, ann, cy, cache, farm, queue, tab, office }
+}
+
+// The tiles of a feature's row in Results: everyone's, Data's and then Web's.
+fn Site.tiles(self, feature_id: Str) -> List<Text> {
+  @office.visit("/results")
+  @office.texts(css(".matrix tr:has(a[href*='{feature_id}']) .tile > :is(b, small)"))
+}
+
+const unanswered: List<Text> = ["No answers", "No answers", "No answers"]
+
+fn Site.ann_cancels(self) {
+  expect not @cy.open_tab("/account").is_visible(button)
+  expect ask(@tab) == "Withdraw your 3 answers?"
+  @tab.click("Cancel")
+  expect answered_by(@ann) == ["Cache", "Farm", "Queue"]
+  expect @tiles(@cache)[4..]
+    == ["Irrelevant", "1 of 1, thin", "Necessity", "Delight", "Tie, 1 each of 2, thin"]
+  expect turnout_on(@office) == ["Data: 1 of 1", "Web: 2 of 3"]
+}
+
+fn Site.ann_confirms(self) {
+  expect ask(@tab) == "Withdraw your 3 answers?"
+  @tab.click("Withdraw")
+  expect @tab.is_visible("Withdrew 3 answers.") and not @tab.is_visible(button)
+  @expect_no_trace_of_anns()
+  kill()
+  start([])
+  @expect_no_trace_of_anns()
+}
+
+fn Site.expect_no_trace_of_anns(self) {
+  @tab.visit("/account")
+  expect not @tab.is_visible(button) and @tab.texts(css("[aria-pressed=true]")) == ["Web"]
+  @tab.visit("/")
+  expect @tab.is_visible("You've answered 0 of 3")
+  expect @tiles(@cache)[3..] == ["Irrelevant", "1 of 1, thin", "Delight", "1 of 1, thin"]
+  expect @tiles(@farm) == unanswered and @tiles(@queue) == unanswered
+  expect turnout_on(@office) == ["Data: 1 of 1", "Web: 1 of 3"]
+  expect @lead.send(Server.results.comments(@cache)) == []
+  expect @lead.send(Server.results.report()).features.all(it => it.overall.set_aside == 0)
+}
+
+fn Site.ann_is_refused_twice(self) {
+  @tab.click("Cache")
+  expect @tab.count(css("input:checked")) == 0 and @tab.value("Anything to add?") == ""
+  for _ in 0..2 {
+    pick(@tab, "Indifferent", "Unhappy")
+    @tab.click("Save and continue")
+  }
+
+  @tab.click("Your account")
+  expect ask(@tab) == "Withdraw your 2 answers?"
+  answer(@ann, @farm, :pleased, :indifferent)
+  @tab.click("Withdraw")
+  expect @tab.screen().contains(edited_since) and answered_by(@ann) == ["Cache", "Farm"]
+
+  // This time, the page has heard of the change before she confirms.
+  expect ask(@tab) == "Withdraw your 2 answers?" and not @tab.screen().contains(edited_since)
+  answer(@ann, @queue, :pleased, :unhappy)
+  wait(15s)
+  expect @tab.is_visible("Withdraw your 2 answers?")
+  @tab.click("Withdraw")
+  expect @tab.screen().contains(edited_since) and answered_by(@ann) == ["Cache", "Farm", "Queue"]
+}
+
+fn Site.anns_reply_is_lost(self) {
+  expect ask(@tab) == "Withdraw your 3 answers?"
+  @tab.set_network(:lost_reply(1))
+  @tab.click("Withdraw")
+  expect answered_by(@ann) == [] and not @tab.is_visible("Withdrew 3 answers.")
+  answer(@ann, @cache, :pleased, :indifferent)
+  expect becomes_true(45s, () => @tab.is_visible("Withdrew 3 answers."))
+  expect saved_reply(@ann, @cache) == reply_of(:pleased, :indifferent)
+}
+
+fn Site.the_lead_withdraws(self) {
+  @office.visit("/account")
+  @office.click("Data")
+  answer(@lead, @farm, :indifferent, :unhappy)
+  agreed = withdrawing_all(@lead)
+  expect anonymous().send(agreed) fails e and e.kind is :signed_out
+
+  expect becomes_true(15s, () => @office.is_visible(button))
+  expect ask(@office) == "Withdraw your 1 answer?"
+  @office.click("Withdraw")
+  expect @office.is_visible("Withdrew 1 answer.")
+  expect @tiles(@farm) == unanswered
+  expect tallies(@lead, @cache) == [Tally { irrelevant: 1 }, Tally { delight: 2 }]
+}
+
+// These are cases 1 to 5 of the ticket, and each follows on from the last.
+test "Ann withdraws all her answers, answers again, and is refused while they're changing"
+    with scenarios, test_tabs {
+  set_time_limit(5m)
+  play(() => {
+    site = answered_site()
+    site.ann_cancels()
+    site.ann_confirms()
+    site.ann_is_refused_twice()
+    site.anns_reply_is_lost()
+    site.the_lead_withdraws()
+  })
+}
+
+// Presses the button, but the question takes two seconds to come.
+fn press_slowly(tab: BrowserTab) {
+  tab.set_network(:late_request(2s), only: "answers/withdrawable")
+  tab.click(button)
+}
+
+test "a change from before I'm asked is in the question, whether or not the page had heard of it"
+    with scenarios, test_tabs {
+  play(() => {
+    Survey { lead, ann, .. } = answered_survey()
+    tab = ann.open_tab("/account")
+    is_pressed_first = each(true, false)
+    if is_pressed_first { press_slowly(tab) }
+    answer(ann, add_feature(lead, "Queue"), :pleased, :unhappy)
+    wait(15s)
+    if not is_pressed_first { tab.click(button) }
+    expect tab.is_visible("Withdraw your 2 answers?")
+    tab.click("Withdraw")
+    expect tab.is_visible("Withdrew 2 answers.") and answered_by(ann) == []
+  })
+}
+
+test "I'm told if my answers have gone, before the question comes or while it's open"
+    with scenarios, test_tabs {
+  play(() => {
+    Survey { cache, ann, .. } = answered_survey()
+    tab = ann.open_tab("/account")
+    if each(true, false) {
+      press_slowly(tab)
+      withdraw_one(ann, cache)
+      wait(15s)
+      expect tab.count(css("dialog")) == 0 and tab.is_visible("You have no answers to withdraw.")
+    } else {
+      expect ask(tab) == "Withdraw your 1 answer?"
+      withdraw_one(ann, cache)
+      wait(15s)
+      tab.click("Withdraw")
+      expect tab.screen().contains(edited_since) and not tab.is_visible(button)
+    }
+  })
+}
+
+test "I'm told which answers stay, and those alone get me no button" with scenarios, test_tabs {
+  play(() => {
+    Survey { lead, cache, ann, .. } = answered_survey()
+    stays = "Answers on decided features and in closed rounds can't be withdrawn"
+    tab = ann.open_tab("/account")
+    tab.click(button)
+    expect tab.has_text(css("dialog"), stays)
+
+    is_decided = each(true, false)
+    if is_decided {
+      lead.send(deciding(lead, cache, :provide))
+    } else {
+      start_round(lead, "Autumn")
+    }
+
+    wait(15s)
+    tab.click("Withdraw")
+    expect tab.screen().contains(if is_decided { decided_since } else { round_1_has_closed })
+    expect tab.has_text(css("main"), stays) and not tab.is_visible(button)
   })
 }
