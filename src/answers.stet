@@ -240,6 +240,8 @@ export query withdrawable(user: User, db: State) -> Withdrawal {
 
 // Answers on decided features stay as they were counted, and so do those in closed rounds.
 fn withdrawal_for(db: State, user_id: Str) -> Withdrawal {
+  claim succeeds and is_up_to_date(db, user_id, result)
+
   round = db.round.number
   feature_ids = db.features.all().keys().filter(id => {
     db.answers.has((round, id, user_id)) and not db.is_decided(id)
@@ -250,7 +252,7 @@ fn withdrawal_for(db: State, user_id: Str) -> Withdrawal {
 
 // It lists each of the author's answers on the current round's open features once, and they've made
 // no edit since.
-spec fn is_up_to_date(db: State, author_id: Str, asked: Withdrawal) -> Bool {
+pub spec fn is_up_to_date(db: State, author_id: Str, asked: Withdrawal) -> Bool {
   asked.round == db.round.number
     and asked.edits == (db.answer_edits.row(author_id) else 0)
     and asked.feature_ids.strictly_sorted((a, b) => a < b)
@@ -259,6 +261,15 @@ spec fn is_up_to_date(db: State, author_id: Str, asked: Withdrawal) -> Bool {
       asked.feature_ids.has(id)
         == (is_open and db.answers.row((asked.round, id, author_id)) is not none)
     }
+}
+
+pub proof fn up_to_date_is_unique(db: State, author_id: Str, one: Withdrawal, other: Withdrawal) {
+  require is_up_to_date(db, author_id, one)
+  claim if is_up_to_date(db, author_id, other) { one == other }
+
+  if is_up_to_date(db, author_id, other) {
+    same_members_sorted(one.feature_ids, other.feature_ids, (a, b) => a < b)
+  }
 }
 
 // Returns how many went.
@@ -278,6 +289,7 @@ export mutation withdraw_all(edit db: State, edit tx: Tx, seen: Seen<Withdrawal>
 
   rounds.check_is_current(db, seen.value.round)
   current = withdrawal_for(db, tx.user_id)
+  proof up_to_date_is_unique(db, tx.user_id, current, seen.value)
   change = if current.edits != seen.value.edits {
     "You've given, changed or withdrawn an answer"
   } else {

@@ -160,19 +160,27 @@ pub fn answering_hides(
   proof_only(saving and withdrawing)
 }
 
+pub fn withdrawable_hides(db: State, secret: Secret, user: User) -> ProofOnly<Bool> fails nothing {
+  claim result
+
+  first = outcome(() => answers.withdrawable(user, db))
+  second = outcome(() => answers.withdrawable(user, with_secret(db, secret)))
+  if (first, second) is (:replied(one), :replied(other)) {
+    proof answers.up_to_date_is_unique(db, user.id, one, other)
+  }
+
+  proof_only(identical(first, second))
+}
+
 pub fn withdrawing_all_hides(
   db: State,
   tx: Tx,
   secret: Secret,
-  user: User,
   seen: Seen<Withdrawal>,
 ) -> ProofOnly<Bool> fails nothing {
   claim result
 
-  asking = hides(db, secret, it => answers.withdrawable(user, it))
-  withdrawing =
-    write_hides(db, tx, secret, (it, its_tx) => answers.withdraw_all(edit it, edit its_tx, seen))
-  proof_only(asking and withdrawing)
+  write_hides(db, tx, secret, (it, its_tx) => answers.withdraw_all(edit it, edit its_tx, seen))
 }
 
 pub fn moving_hides(db: State, tx: Tx, secret: Secret, id: Text) -> ProofOnly<Bool> fails nothing {

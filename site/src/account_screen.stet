@@ -50,6 +50,7 @@ view OwnAnswers(has_any: Bool) {
       accept: "Withdraw",
       is_destructive: true,
     ) {
+      // allow(unchecked-edit): no refresh changes `asked`, which is what the question was about.
       gone = await Server.answers.withdraw_all(Seen.of(asked))
       @outcome = "Withdrew {gone.with_noun("answer", "answers")}."
     }
