@@ -73,6 +73,7 @@ test "answers on decided features and in closed rounds stay, and aren't among th
 
 type Meanwhile =
   | withdraws_one
+  | saves_one_again
   | changes_a_comment
   | changes_and_changes_back
   | withdraws_and_gives_again
@@ -99,6 +100,7 @@ test "whatever changes the answers that I was asked about, none goes and I'm tol
     (agreed, meanwhile) = (withdrawing_all(ann), each(Meanwhile.all))
     match meanwhile {
       :withdraws_one => withdraw_one(ann, cache)
+      :saves_one_again => answer(ann, cache, :pleased, :indifferent)
       :changes_a_comment => answer(ann, cache, :pleased, :indifferent, comment: "Handy")
       :changes_and_changes_back => {
         answer(ann, cache, :unhappy, :pleased)
