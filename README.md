@@ -1,6 +1,6 @@
 # Missed If It Were Gone
 
-A web app for a platform team that wants to know which of its tools are necessities and which are pleasant extras. Engineers say how they'd feel with each feature and without it, and each pair is read as a necessity, a delight, both, unwanted or irrelevant. The platform lead sees each department's leading reading, and the features that only one department can't live without. They then publish what the team will keep, build or retire. From Results, a lead can close the round and ask everyone afresh, and then see what changed.
+A web app for a platform team that wants to know which of its tools are necessities and which are pleasant extras. Engineers say how they'd feel with each feature and without it, and each pair is read as a necessity, a delight, both, unwanted or irrelevant. The platform lead sees each department's leading reading, and the features that only one department can't live without. They then publish what the team will keep, build or retire. From Results, a lead can close the round and ask everyone afresh, and then see what changed. Anyone who has second thoughts can withdraw all their answers on the current round's open features at once, from Your account.
 
     ADMIN_EMAIL=you@example.com ADMIN_PASSWORD=a-long-password stet run --watch
 
@@ -18,6 +18,7 @@ The proofs take Stet's store on trust, and its word for who is calling and what 
 
 For every mutation, including any that's added later (src/state.stet):
 - Only you can give, change or withdraw your answer, or choose your department.
+- Your count of edits goes up whenever you give, change or withdraw an answer. It never falls, and nobody else changes it.
 - An answer is saved in its author's department. When they move, their answers on the current round's open features go with them, otherwise unchanged. Those on decided features stay behind, even if the feature is then reopened.
 - Only the platform team changes features and departments, and only a lead decides or reopens a feature, or renames or starts a round.
 - No addition or renaming gives a feature another feature's name, a department another department's, or a round a closed round's. Which spellings count as the same name is only tested.
@@ -30,6 +31,7 @@ For every mutation, including any that's added later (src/state.stet):
 For the mutations that there are today:
 - Saving an answer saves what was sent, as an answer to the current wording in the round that it was meant for, and touches no other answer. It's accepted just when that round is current, its author has a department, the feature is open and worded as they saw it, and the form is filled in and up to date.
 - Withdrawing removes the answer that its author saw, if the feature is open, and no other. It's refused if it was meant for another round.
+- Withdrawing all your answers removes just those that the request lists, and returns how many, or else removes none. It touches nobody else's, and leaves your name and department alone. It's accepted just when the request has the current round, your present count of edits, and exactly your answers on that round's open features.
 - Choosing a department that exists is always accepted, and does nothing to the answers but move the chooser's open ones.
 - A lead's decision on an open feature is saved as it was sent. It's accepted just when their page had the current round, the current wording, and the current list of departments that can't live without the feature.
 - Reopening removes only the decision that the lead saw. A feature that an earlier round decided joins the current one, with no answers.
@@ -38,6 +40,7 @@ For the mutations that there are today:
 For the queries that send you your own answers:
 - Each is marked with the round that decided its feature, or else the current one. It comes with that round's name for the department that it counts in, just when that isn't your own.
 - The form's quote is your latest answer from an earlier round, if you have one, and is marked just when the feature has been reworded since.
+- What you're offered to withdraw is each of your answers on the current round's open features, once. That the page asks about those, and sends them back unchanged, is only tested.
 
 For the results that the server sends for any round, against src/figures.stet:
 - A lead gets them, and nobody else does. They have just that round's features and departments, as it has them.
@@ -56,7 +59,7 @@ For the functions in share/ that read and count, which the page uses too:
 - A result is thin just when it has one or two counted answers, and a share is rounded to the nearest percent.
 
 For what an answer says (src/privacy.stet):
-- In any round, it makes no difference to what anyone but its author or a lead gets from the queries about answers, features, departments, rounds and results. Nor does it change their reply or refusal when they save, withdraw, move, delete a feature or a department, or try to decide or to start a round.
+- In any round, it makes no difference to what anyone but its author or a lead gets from the queries about answers, features, departments, rounds and results. Nor does it change their reply or refusal when they save, withdraw one answer or all, move, delete a feature or a department, or try to decide or to start a round.
 - That covers just the exports that the file lists, one call at a time. It doesn't cover timing, or hide that someone has answered.
 
 The compiler also checks that a saved answer has both halves, and that only two functions can open one. One reads the user's own, and the other takes a check that's made from the request's caller, if they're a lead. It checks too that only `answers.save` can seal a reply, so no other export, listed or not, can make a guess to compare with a saved answer. Code could still compare two saved answers by one author with `==`. The proof above rules that out for the exports that it lists, and the rest are only tested.
@@ -74,9 +77,9 @@ The compiler also checks that a saved answer has both halves, and that only two 
 - The list of my own answers and its "reworded" marks, the team's counts, and the names and order of rounds and departments. Generated actions compare most of these, and every round's results, with a plain model in src/model.tests.
 - The rest of who sees what. Tests call every export as each role and as a visitor. They also compare replies in two worlds, to show that no export tells a colleague what an answer says or confirms a guess at any of the nine pairs, and that a lead isn't told who in a department gave it. Answers aren't anonymous, though: a lead may work out who said what in a small department, or by watching the results as someone answers or moves, and whoever runs the server can read them.
 - Screens that are out of date, people acting at once, lost replies, crashes and restarts. Each race is tried in only about ten orders.
-- Everything on the page, whose figures, chart and spreadsheet are compared with ones worked out by hand. That includes showing the marks for thin and reworded results, "Same again", putting an unsaved answer back after a reload, and that a closed round's screens don't change. src/screens.tests goes through every screen in the navigation, for its links, its warnings of a rewording, its "Counted in" marks and its fit on a phone.
+- Everything on the page, whose figures, chart and spreadsheet are compared with ones worked out by hand. That includes showing the marks for thin and reworded results, "Same again", putting an unsaved answer back after a reload, the questions and reasons given for withdrawing everything, the fit of the tiles in "What changed" from 320 to 1920 wide, and that a closed round's screens don't change. src/screens.tests goes through every screen in the navigation, for its links, its warnings of a rewording, its "Counted in" marks and its fit on a phone.
 
-Results are worked out afresh for each request. Measured once by hand, that took about 20 ms for 60,000 answers on 200 features in 50 departments, and 40 ms when they were compared with a round of as many. Starting a round took 10 ms.
+Results are worked out afresh for each request. Measured once by hand, that took about 20 ms for 60,000 answers on 200 features in 50 departments, and 40 ms when they were compared with a round of as many. Starting a round took 10 ms. Withdrawing all of someone's answers took 4 ms for 200, and 200 ms for 20,000.
 
 ## Stet's parts
 The page uses the starter's look, data_table, dialog, menus, toasts, shortcuts, avatar and icons. The grid of nine pairs is a plain table, since it's a fixed legend with nothing to sort or search. Departments are picked with buttons and not a combobox, since a newcomer should see them all. The round picker is a plain select, since rounds are few. data_table doesn't say when columns are out of sight, so the results table measures that itself. An unsaved answer is kept by the page itself and not by drafts.Autosave, which would also keep it after Skip or a sign-out. There's no part for charts, so the bars are drawn with CSS.
@@ -88,6 +91,6 @@ For a hosting service, run `stet release --verify --target x86_64-linux-gnu` and
 - HOST=0.0.0.0 serves other machines, and PORT is 8080 by default. HOSTS lists the names that people call it by, separated by commas, such as notes.example.com or a router's nas.lan or nas.fritz.box. The server refuses any other, apart from an address or a local name such as localhost.
 - STET_BEHIND_PROXY=https says that a proxy in front of it handles TLS. With no proxy, as on a local network, set it to `none`. Passwords and cookies then travel unencrypted.
 - DATA is the folder that it saves in, which has to be on a disk that lasts. After the first start, set DATA_THERE=1, so that it won't start empty if that disk is missing. Back it up with `out/backup --from FOLDER --to NEW_FOLDER`, and never with cp.
-- A release from before there were rounds won't start on data that this one has opened, so back it up before you upgrade.
+- Back the data up before you upgrade. A release from before there were rounds won't start on data that this one has opened, and one from before "Withdraw all my answers" won't once anyone has saved or withdrawn an answer.
 - ADMIN_EMAIL and ADMIN_PASSWORD add a platform lead. Use an address that's yours, since its mail can reset the password. If no lead can sign in, a new address adds another. Leads give out roles, and can demote or disable each other.
 - SMTP is the mail relay's HOST:PORT, and SMTP_LOGIN is user:password@HOST if it needs a login. MAIL_FROM is the sender's address, and SITE_URL is where a mail's links lead.
