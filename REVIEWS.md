@@ -32,3 +32,37 @@ All on the built server, with Chromium, apart from the slow and lost requests, w
 - Withdrawing with a form open on another device, during a late save, in an outage, by a double click, and with Back pressed at the question. Someone else signing in at the same device.
 - All 1,770 rows of a spreadsheet against my own counts, with names such as `=SUM(1)`, `3-4` and `<b>x</b>`. The tiles and marks in "What changed", at 16 widths from 320 to 1920.
 - 300 features, 60 departments, five rounds and about 37,000 answers, most with 500-character comments. Results opened in about a second.
+
+## 2027-01-09, a second review, of def7516
+Two more bugs, both on the page. The code hasn't changed since the review above, so I looked elsewhere. I found no wrong count, and no way to read or change someone else's answer.
+
+### Bugs
+**1. From 640 to 768 wide, the results table doesn't say which department each reading belongs to.**
+- Input: Ann in Web says necessity for Farm, and Di in Data says unwanted. As a lead, open Results at 768 by 1024, as on a tablet, or at 667 by 375, as on a phone held sideways.
+- Right answer: "The leading reading in each department" labels its tiles Everyone, Data and Web, as it does at 639 and at 769. SPEC.md says that the lead sees the leading reading for each department.
+- What it did: it stacked three tiles with no names: a tie, Unwanted and Necessity. The only name on the card is "Needed by Web", which sits right above Everyone's tie and reads as its heading. The names are missing on every feature, with two departments or ten.
+
+**2. After a reload, one half of a begun answer is joined to the other half from another device, and saved with no warning.**
+- Input: save necessity for Cache (indifferent with it, unhappy without it). On one device, pick "Pleased with it", so that the form reads Both, and don't save. On another, pick "Indifferent without it", and save that as Irrelevant. Reload the first, and press "Save and continue".
+- Right answer: the form has the pair that I began, or the one that I saved, or says that my answer has changed. NOTES.md says "An answer that I've begun is back in its form after a reload". Without the reload, the save is refused with "This changed while you were editing".
+- What it did: the form showed pleased with it and indifferent without it, which is Delight, a pair that neither device chose. It gave no warning, and Save put that in place of the newer answer. Leaving by a link and pressing Back shows the same pair.
+
+### Gaps for the owner to decide
+I saw each of these. None breaks a written rule.
+- **Once a round starts, the team can delete a feature with no hint that it has earlier answers.** Features shows 0 answers for it, and asks only "Delete Farm?". The closed round keeps its copy, but if Farm is listed again, it isn't compared with that round. A feature that an earlier round decided also shows 0 answers.
+- **"People who've answered" leaves out those who haven't picked a department.** It said "1 of 1" when five more engineers had joined and never answered. So those who took least part make the turnout look complete.
+- **A click outside "List a feature" throws away its name and description,** without asking.
+- **The number keys stop working after a click on the feature's name,** though the form still offers them.
+- **Searching the results table for a department finds nothing.** "Security" gave "No results", though "Needed by" shows departments' names.
+
+### What I tried, and found right
+All on the built server, with Chromium and a mail relay of my own.
+- Upgrading data from the build before rounds, with a form open. The results and comments were the same, the typed comment was quoted, and withdrawing everything worked. Both older builds then refused the data, as README.md says.
+- A data file that couldn't grow, which refused the save and kept the last good one. A second server on the same folder, the folder through a link, and ADMIN_EMAIL set to an engineer's address.
+- Refused, deferred and hanging mail among good mail. Joining with an address that's invited, or taken in other capitals, and 120 people joining from one network address.
+- Demoting a lead and disabling an engineer with their pages open, and signing in again with an answer begun.
+- A begun answer through a closed tab, a 35-second outage, a slow save, a double click, a renamed round and a decision. A begun decision through a reload, Back, a rewording and a new need.
+- Comments of 500 and 501 emoji, and with a NUL, leading newlines or `</textarea></script>`. Bad rounds and ids in the address.
+- 400 engineers polling for changes while about 1,700 answers were saved in 40 seconds. No save took a second, and the totals on the lead's open page matched mine.
+
+I couldn't try backups, since `stet deploy docker`, which writes out/backup, doesn't run on this machine.
