@@ -246,7 +246,14 @@ test "a feeling that was picked and then changed is back after a reload" with sc
 }
 
 type Means = key | click
-type Entry = with_it(Feeling, Means) | without_it(Feeling, Means) | comment(u8) | reload
+
+type Entry =
+  | with_it(Feeling, Means)
+  | without_it(Feeling, Means)
+  | comment(u8)
+  | reload
+  | distraction(Distraction)
+
 type Entries = List<Entry> where it.size <= 5
 
 fn choose(tab: BrowserTab, half: Str, first_key: Int, feeling: Feeling, means: Means) {
@@ -260,16 +267,46 @@ fn chosen(tab: BrowserTab, half: Str) -> Feeling? {
   Feeling.all.first_where(it => tab.is_checked(css("input[name={half}][value={it.name}]")))
 }
 
-test "the form comes back as it was left, however it was filled in" (
+// What can come and go while the form is open, and has nothing to do with what's in it.
+type Distraction = dismisses | lets_fade | cancels_withdrawal | escapes_withdrawal | looks_away
+
+fn distract(tab: BrowserTab, distraction: Distraction) {
+  (dismiss, can_withdraw) = (css(".toasts button"), tab.is_visible("Withdraw"))
+  match distraction {
+    :dismisses => if tab.is_visible(dismiss) { tab.click(dismiss) }
+    :lets_fade => wait(10s)
+    :cancels_withdrawal => if can_withdraw {
+      tab.click("Withdraw")
+      tab.click("Cancel")
+    }
+    :escapes_withdrawal => if can_withdraw {
+      tab.click("Withdraw")
+      tab.press("escape")
+    }
+    :looks_away => {
+      tab.click("Decisions")
+      tab.back()
+    }
+  }
+}
+
+test "the form comes back as it was left, however it was filled in and whatever came and went" (
   saved: Pair?,
+  follows_a_save: Bool,
   entries: Entries,
   leaves_by_link: Bool,
 ) with scenarios, test_tabs {
   set_time_limit(5m)
   play(() => {
-    Survey { cache, ann, .. } = small_survey()
+    Survey { lead, cache, ann, .. } = small_survey()
     if saved is some(pair) { answer(ann, cache, pair.with_it, pair.without_it) }
-    tab = ann.open_tab("/answer/{cache}")
+    tab = ann.open_tab("/answer/{if follows_a_save { add_feature(lead, "Farm") } else { cache }}")
+    if follows_a_save {
+      pick(tab, "Pleased", "Unhappy")
+      tab.click("Save and continue")
+      if saved is not none { tab.click("Cache") }
+    }
+
     var with_it = saved?.with_it, without_it = saved?.without_it, comment = ""
     for entry in entries {
       match entry {
@@ -286,6 +323,7 @@ test "the form comes back as it was left, however it was filled in" (
           tab.type("Anything to add?", comment)
         }
         :reload => tab.reload()
+        :distraction(distraction) => distract(tab, distraction)
       }
     }
 
