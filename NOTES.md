@@ -44,6 +44,7 @@ Rounds:
 Answers:
 - Only I can give, change or withdraw my answer. Not even a lead can, by deleting its feature or its department.
 - Both halves of my answer are saved together, or neither is.
+- An answer that I've begun is back whole after a reload, so long as its feature and round are still open and my saved answer hasn't changed. Nothing is saved until I save.
 - "Withdraw all my answers" never touches anyone else's, whatever my role. The answers that I agreed to withdraw go together or not at all, and no others go.
 - An answer counts in just the round that I gave it for, and I have at most one for each feature in each round.
 - An answer is saved in its author's department. When I change department, my answers on the current round's open features move with me, and nothing else about them changes.
@@ -58,7 +59,7 @@ Results, within each round:
 
 ## Other rules that a user would notice
 - A contradictory pair can be saved. Its author is warned first.
-- An answer that I've begun is back in its form after a reload, whether I used the number keys, clicks or both. Nothing is saved until I save.
+- An answer that I've begun stays on that device, even if its tab is closed or my session ends, until I save it, skip it, discard it, withdraw my answer from its form or sign out. When it's put back, the form says that it hasn't been saved. If its feature or its round has closed, it's listed on that feature's screen, to read or discard.
 - An answer may have a comment, which leads read beside its department and its reading.
 - An answer is refused if its feature has been reworded since I read it. Answers that were already saved still count, and their authors and the leads are told of the rewording wherever those answers are shown, even after a decision.
 - "Your account" offers "Withdraw all my answers" to anyone who has one to withdraw, even one that's set aside. It asks first, giving the number, and then says how many went. Their comments go too. I keep my account and my department, and can answer again.

@@ -1,11 +1,14 @@
 // An answer that's been begun and not saved, through reloads, links and other devices.
-import test_tabs { BrowserTab, css }
+import test_tabs { BrowserTab, css, open_tab }
 import server/scenarios
 import ../share/tally { Tally }
+import ./account { sign_in_by_form }
 import ./answers { Survey, answer, pick, small_survey }
+import ./decisions { deciding }
 import ./features { add_feature }
 import ./main { play }
 import ./results { tallies }
+import ./rounds { start_round }
 
 // How the form reads the pair that it holds.
 fn reading_on(tab: BrowserTab) -> Text { tab.texts(css(".preview .reading")).join("") }
@@ -49,5 +52,86 @@ test "a changed feeling is back after a reload, though a withdrawal was cancelle
     tab.click("Pleased with it")
     tab.reload()
     expect reading_on(tab) == "Both" and tallies(lead, cache) == [Tally { necessity: 1 }]
+  })
+}
+
+// Ann's saved answer is necessity, and her form reads Both, with a comment.
+fn begin_over_necessity(survey: Survey) -> BrowserTab {
+  answer(survey.ann, survey.cache, :indifferent, :unhappy)
+  tab = open_tab("/answer/{survey.cache}")
+  sign_in_by_form(tab, "ann", "a-password")
+  tab.click("Pleased with it")
+  tab.type("Anything to add?", "Handy")
+  tab
+}
+
+type Ending = saves | skips | discards | withdraws | signs_out | signs_out_in_another_tab
+
+test "nothing of a begun answer is left once I've saved it or given it up"
+    with scenarios, test_tabs {
+  play(() => {
+    survey = small_survey()
+    (tab, ending) = (begin_over_necessity(survey), each(Ending.all))
+    if ending == :discards or each(true, false) { tab.reload() }
+    match ending {
+      :saves => tab.click("Save and continue")
+      :skips => tab.click("Skip")
+      :discards => tab.click("Discard")
+      :withdraws => {
+        tab.click("Withdraw")
+        tab.click("Withdraw it")
+      }
+      :signs_out => tab.click("Sign out")
+      :signs_out_in_another_tab => open_tab("/").click("Sign out")
+    }
+
+    if ending is :signs_out | :signs_out_in_another_tab {
+      tab.visit("/")
+      sign_in_by_form(tab, "ann", "a-password")
+    }
+
+    tab.visit("/answer/{survey.cache}")
+    expect not tab.screen().contains("saved")
+    expect (reading_on(tab), tab.value("Anything to add?")) == match ending {
+      :saves => ("Both", "Handy")
+      :withdraws => ("", "")
+      else => ("Necessity", "")
+    }
+  })
+}
+
+test "a begun answer outlasts its tab, and the end of a session" with scenarios, test_tabs {
+  play(() => {
+    survey = small_survey()
+    var tab = begin_over_necessity(survey)
+    if each(true, false) {
+      tab.close()
+      tab = open_tab("/answer/{survey.cache}")
+    } else {
+      _ = survey.ann.send(Server.account.change_password("a-password", "another-password"))
+      tab.reload()
+      sign_in_by_form(tab, "ann", "another-password")
+    }
+
+    expect reading_on(tab) == "Both" and tab.value("Anything to add?") == "Handy"
+    expect tab.has_text(css("form"), "You typed this earlier, and it hasn't been saved.")
+  })
+}
+
+test "a begun comment can still be read once its round or its feature has closed"
+    with scenarios, test_tabs {
+  play(() => {
+    survey = small_survey()
+    tab = begin_over_necessity(survey)
+    if each(true, false) {
+      start_round(survey.lead, "Autumn")
+    } else {
+      survey.lead.send(deciding(survey.lead, survey.cache, :provide))
+    }
+
+    tab.reload()
+    expect tab.has_text(css("main"), "Handy") and tab.count(css("input:checked")) == 0
+    tab.click("Discard")
+    expect not tab.screen().contains("Handy")
   })
 }

@@ -1,5 +1,6 @@
 // The two questions about a feature, which are saved together.
 import calls
+import drafts
 import editing { Draft }
 import icons { Icon }
 import router
@@ -7,7 +8,7 @@ import widgets/dialog
 import widgets/shortcuts { Command, KeyCaps }
 import widgets/toasts
 import ../../share/readings { Feeling, Pair }
-import ../../src/answers { EarlierAnswer, Question, SavedReply }
+import ../../src/answers { EarlierAnswer, Question, Reply, SavedReply }
 import ./reading_views { Face, ReadingChip, RewordedBadge }
 import ./words { feeling_label, reading_meaning }
 
@@ -50,6 +51,7 @@ pub view AnswerForm(question: Question, earlier: EarlierAnswer?, own_department:
   >
     // This takes the focus so that the keys work at once. If the form did, a phone would scroll.
     <h2 class="sr-only" tabindex="-1" autofocus>"Your answer on {question.prompt.wording.name}"</h2>
+    <drafts.Autosave name="answer in round {question.round.number}"/>
     if question.is_reworded {
       <p class="alert warning">
         "This has been reworded since you answered. Save again if you still agree."
@@ -89,10 +91,10 @@ pub view AnswerForm(question: Question, earlier: EarlierAnswer?, own_department:
       if question.reply is some(reply) {
         <WithdrawButton
           saved={SavedReply { round: question.round.number, feature_id: question.prompt.id, reply }}
-          on.done={router.push("/")}
+          on.done={@draft = Draft<Reply?>.blank(); router.push("/")}
         />
       }
-      <button type="button" on.click={router.push(next)}>"Skip"</button>
+      <button type="button" on.click={form.reset(); router.push(next)}>"Skip"</button>
       <button class="primary">"Save and continue" <Icon name={icons.arrow_right}/></button>
     </footer>
   </form>

@@ -1,5 +1,6 @@
 // What the screens share.
 import avatar { Avatar }
+import drafts
 import icons { Icon }
 import router
 import widgets/dialog
@@ -59,16 +60,24 @@ pub view Shell(children: view()) in Layout {
           <Avatar name={@name}/>
           <span class="wide-only">{@name}</span>
         </a>
-        <button class="ghost icon" aria-label="Sign out" on.click={Server.sign_out("/")}>
+        <button class="ghost icon" aria-label="Sign out" on.click={sign_out()}>
           <Icon name={icons.log_out}/>
         </button>
       </div>
     </header>
     <main class="flow">
       <div class="narrow-only"><CurrentRound name={@round.name}/></div>
+      <drafts.UnsavedDrafts/>
       children()
     </main>
   </div>
+}
+
+// Nothing that was begun stays on the device. `erase_unsent_at_sign_out` would also erase it when a
+// session merely ends.
+fn sign_out() {
+  for draft in copy drafts.all { drafts.discard(draft) }
+  Server.sign_out("/")
 }
 
 view CurrentRound(name: Str) {
