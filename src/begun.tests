@@ -5,7 +5,7 @@ import ../share/tally { Tally }
 import ./account { sign_in_by_form }
 import ./answers { Survey, answer, pick, small_survey }
 import ./decisions { deciding }
-import ./features { add_feature }
+import ./features { add_feature, prompt_of }
 import ./main { play }
 import ./results { tallies }
 import ./rounds { start_round }
@@ -133,5 +133,27 @@ test "a begun comment can still be read once its round or its feature has closed
     expect tab.has_text(css("main"), "Handy") and tab.count(css("input:checked")) == 0
     tab.click("Discard")
     expect not tab.screen().contains("Handy")
+  })
+}
+
+test "a begun decision is back after a reload, though a reopening was confirmed just before"
+    with scenarios, test_tabs {
+  play(() => {
+    Survey { lead, cache, ann, .. } = small_survey()
+    answer(ann, cache, :indifferent, :unhappy)
+    lead.send(deciding(lead, cache, :provide))
+    office = lead.open_tab("/results/{cache}")
+    for step in ["Reopen", "Reopen it", "Retire it"] { office.click(step) }
+    office.type("Why", "Too dear")
+    office.reload()
+    expect office.is_checked("Retire it") and office.value("Why") == "Too dear"
+    expect office.has_text(css("form .alert.warning"), "Web can't live without this.")
+    expect prompt_of(lead, cache).decision is none
+
+    // Once it's published, it's no longer a draft.
+    office.click("Publish the decision")
+    expect prompt_of(lead, cache).decision?.note == "Too dear"
+    for step in ["Reopen", "Reopen it"] { office.click(step) }
+    expect office.count(css("form input:checked")) == 0 and office.value("Why") == ""
   })
 }

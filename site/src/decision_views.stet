@@ -1,9 +1,11 @@
 // How a decision is shown, and the form in which a lead makes one.
 import calls
+import drafts
+import editing { Draft }
 import locale
 import widgets/dialog
 import ../../share/breakdown
-import ../../src/decisions { Choice }
+import ../../src/decisions { Choice, Remark }
 import ../../src/features { Decision, Prompt }
 import ../../src/results { FeatureResult }
 import ./words { choice_label, listed, status_label }
@@ -72,33 +74,44 @@ view PastDecision(feature: FeatureResult) {
   </div>
 }
 
+data Verdict { choice: Choice, note: Remark = "" }
+
 view DecisionForm(feature: FeatureResult) {
   live decision = calls.deciding_on(feature.standing)
   live dependents = breakdown.dependents(feature.departments).map(it => it.name)
-  var picked: Choice? = none
+  var draft = Draft<Verdict>.blank()
+
+  fn publish(verdict: Verdict) {
+    await Server.decisions.decide(@decision.seen, verdict.choice, verdict.note)
+  }
 
   <form
     class="decision-form"
+    edits={edit @draft}
     key={(feature.round.number, feature.prompt.id)}
-    on.submit={await Server.decisions.decide(@decision.seen, form)}
+    on.submit={
+      await publish(form)
+      form.reset()
+    }
   >
+    <drafts.Autosave name="decision in round {feature.round.number}"/>
     <fieldset name="choice">
       <legend>"What will the team do?"</legend>
       for choice in Choice.all {
         <label>
-          <input type="radio" name="choice" value={choice} required on.change={@picked = choice}/>
+          <input type="radio" name="choice" value={choice} checked={edit @draft.choice} required/>
           {choice_label(feature.prompt.wording.kind, choice)}
         </label>
       }
     </fieldset>
-    if @picked == :forgo and not @dependents.is_empty() {
+    if @draft.choice.value() == :forgo and not @dependents.is_empty() {
       <p class="alert warning">
         "{listed(@dependents)} can't live without this. Tell them what to use instead."
       </p>
     }
     <label>
       "Why"
-      <textarea name="note" aria-label="Why" rows="2"></textarea>
+      <textarea aria-label="Why" rows="2" value={edit @draft.note}></textarea>
       <small>"Everyone will see this, and the feature will close to answers."</small>
     </label>
     <div><button class="primary">"Publish the decision"</button></div>
