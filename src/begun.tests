@@ -157,3 +157,31 @@ test "a begun decision is back after a reload, though a reopening was confirmed 
     expect office.count(css("form input:checked")) == 0 and office.value("Why") == ""
   })
 }
+
+// ## When my saved answer has changed
+
+fn says_it_changed(tab: BrowserTab) -> Bool {
+  tab.has_text(css("form .alert.warning"), "while you were editing")
+}
+
+// These are the ticket's cases 1 and 2.
+test "after a reload or Back, the form has the pair that I began, and says if my answer changed"
+    with scenarios, test_tabs {
+  play(() => {
+    Survey { lead, cache, ann, .. } = small_survey()
+    answer(ann, cache, :indifferent, :unhappy)
+    tab = ann.open_tab("/answer/{cache}")
+    tab.click("Pleased with it")
+
+    (is_changed, leaves_by_link) = (each(true, false), each(false, true))
+    if leaves_by_link { tab.click("Decisions") }
+    if is_changed { answer(ann, cache, :indifferent, :indifferent) }
+    if leaves_by_link { tab.back() } else { tab.reload() }
+    expect reading_on(tab) == "Both" and says_it_changed(tab) == is_changed
+    expect tallies(lead, cache)
+      == [if is_changed { Tally { irrelevant: 1 } } else { Tally { necessity: 1 } }]
+
+    tab.click("Save and continue")
+    expect tallies(lead, cache) == [Tally { both: 1 }]
+  })
+}
