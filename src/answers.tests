@@ -263,7 +263,7 @@ fn choose(tab: BrowserTab, half: Str, first_key: Int, feeling: Feeling, means: M
   }
 }
 
-fn chosen(tab: BrowserTab, half: Str) -> Feeling? {
+pub fn chosen(tab: BrowserTab, half: Str) -> Feeling? {
   Feeling.all.first_where(it => tab.is_checked(css("input[name={half}][value={it.name}]")))
 }
 

@@ -1,14 +1,16 @@
 // An answer that's been begun and not saved, through reloads, links and other devices.
 import test_tabs { BrowserTab, css, open_tab }
-import server/scenarios
+import server/scenarios { wait }
+import ../share/readings { Feeling, Pair }
 import ../share/tally { Tally }
 import ./account { sign_in_by_form }
-import ./answers { Survey, answer, pick, small_survey }
+import ./answers { Reply, Survey, answer, chosen, pick, saved_reply, saving, small_survey }
 import ./decisions { deciding }
 import ./features { add_feature, prompt_of }
 import ./main { play }
 import ./results { tallies }
 import ./rounds { start_round }
+import ./withdrawal { withdraw_one }
 
 // How the form reads the pair that it holds.
 fn reading_on(tab: BrowserTab) -> Text { tab.texts(css(".preview .reading")).join("") }
@@ -161,7 +163,7 @@ test "a begun decision is back after a reload, though a reopening was confirmed 
 // ## When my saved answer has changed
 
 fn says_it_changed(tab: BrowserTab) -> Bool {
-  tab.has_text(css("form .alert.warning"), "while you were editing")
+  tab.count(css("form .alert.warning"), showing: "while you were editing") == 1
 }
 
 // These are the ticket's cases 1 and 2.
@@ -183,5 +185,111 @@ test "after a reload or Back, the form has the pair that I began, and says if my
 
     tab.click("Save and continue")
     expect tallies(lead, cache) == [Tally { both: 1 }]
+  })
+}
+
+// All that a form holds.
+data Entered { with_it: Feeling?, without_it: Feeling?, comment: Text }
+
+fn Entered.new(reply: Reply?) -> Entered {
+  Entered {
+    with_it: reply?.pair.with_it,
+    without_it: reply?.pair.without_it,
+    comment: reply?.comment else "",
+  }
+}
+
+fn entered_on(tab: BrowserTab) -> Entered {
+  Entered {
+    with_it: chosen(tab, "with_it"),
+    without_it: chosen(tab, "without_it"),
+    comment: tab.value("Anything to add?"),
+  }
+}
+
+// How the first device comes by a change that's made on the other.
+type Route = by_itself | by_reload | by_back | by_link
+
+// Each turn has an edit on the first device, then perhaps a change on the other, and then perhaps
+// a press of Save.
+data Turn { edit_here: Part?, elsewhere: Elsewhere, route: Route, saves: Bool }
+type Part = with_it(Feeling) | without_it(Feeling) | comment
+type Elsewhere = nothing | saves(Pair) | comments(Pair) | withdraws
+type Turns = List<Turn> where 1 <= it.size <= 4
+
+// Returns what the form should now hold.
+fn enter(tab: BrowserTab, part: Part, held: Entered) -> Entered {
+  match part {
+    :with_it(feeling) => {
+      tab.click(css("input[name=with_it][value={feeling.name}]"))
+      Entered { ..held, with_it: feeling }
+    }
+    :without_it(feeling) => {
+      tab.click(css("input[name=without_it][value={feeling.name}]"))
+      Entered { ..held, without_it: feeling }
+    }
+    :comment => {
+      comment = held.comment + "Handy. "
+      tab.type("Anything to add?", comment)
+      Entered { ..held, comment }
+    }
+  }
+}
+
+fn Survey.change_elsewhere(self, tab: BrowserTab, change: Elsewhere, route: Route) {
+  if route is :by_back | :by_link { tab.click("Answers") }
+  match change {
+    :nothing => {}
+    :saves(pair) => _ = @ann.send(saving(@ann, @cache, Reply { pair }))
+    :comments(pair) => _ = @ann.send(saving(@ann, @cache, Reply { pair, comment: "Slow" }))
+    :withdraws => if saved_reply(@ann, @cache) is not none { withdraw_one(@ann, @cache) }
+  }
+
+  match route {
+    :by_itself => wait(15s)
+    :by_reload => tab.reload()
+    :by_back => tab.back()
+    :by_link => tab.click("Cache")
+  }
+}
+
+test "the form holds just what I chose, and replaces a newer answer only once it has told me" (
+  first: Pair?,
+  turns: Turns,
+) with scenarios, test_tabs {
+  set_time_limit(5m)
+  play(() => {
+    survey = small_survey()
+    (ann, cache) = (survey.ann, survey.cache)
+    if first is some(pair) { answer(ann, cache, pair.with_it, pair.without_it) }
+    tab = ann.open_tab("/answer/{cache}")
+
+    // What she has begun, if anything, and what was saved when she began it.
+    var begun: (Entered, Reply?)? = none
+    for turn in turns {
+      if turn.edit_here is some(part) {
+        (held, began_from) = begun else (entered_on(tab), saved_reply(ann, cache))
+        edited = enter(tab, part, held)
+        if edited != held { begun = (edited, began_from) }
+      }
+
+      survey.change_elsewhere(tab, turn.elsewhere, turn.route)
+      saved = saved_reply(ann, cache)
+      (held, began_from) = begun else (Entered(saved), saved)
+      expect entered_on(tab) == held and says_it_changed(tab) == (began_from != saved)
+      if not turn.saves or held.with_it is none or held.without_it is none { continue }
+
+      // The first press may be stopped, but only for a change.
+      tab.click("Save and continue")
+      if began_from != saved and tab.address() != "/" {
+        expect saved_reply(ann, cache) == saved and entered_on(tab) == held
+        wait(1s)
+        tab.click("Save and continue")
+      }
+
+      expect tab.address() == "/" and Entered(saved_reply(ann, cache)) == held
+      tab.click("Cache")
+      begun = none
+    }
   })
 }

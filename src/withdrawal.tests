@@ -83,7 +83,7 @@ type Meanwhile =
   | one_is_decided_and_one_reopened
   | round_closes
 
-fn withdraw_one(engineer: TestClient, feature_id: Str) {
+pub fn withdraw_one(engineer: TestClient, feature_id: Str) {
   reply = saved_reply(engineer, feature_id) else panic("there's no such answer")
   engineer.send(Server.answers.withdraw(Seen.of(SavedReply { round: 1, feature_id, reply })))
 }
