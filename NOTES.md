@@ -44,6 +44,7 @@ Rounds:
 Answers:
 - Only I can give, change or withdraw my answer. Not even a lead can, by deleting its feature or its department.
 - Both halves of my answer are saved together, or neither is.
+- A save never replaces a newer answer of mine unless I've been told that it changed.
 - An answer that I've begun is back whole after a reload, so long as its feature and round are still open and my saved answer hasn't changed. Nothing is saved until I save.
 - "Withdraw all my answers" never touches anyone else's, whatever my role. The answers that I agreed to withdraw go together or not at all, and no others go.
 - An answer counts in just the round that I gave it for, and I have at most one for each feature in each round.
@@ -60,12 +61,14 @@ Results, within each round:
 ## Other rules that a user would notice
 - A contradictory pair can be saved. Its author is warned first.
 - An answer that I've begun stays on that device, even if its tab is closed or my session ends, until I save it, skip it, discard it, withdraw my answer from its form or sign out. When it's put back, the form says that it hasn't been saved. If its feature or its round has closed, it's listed on that feature's screen, to read or discard.
+- If my saved answer is changed or withdrawn after I begin, the form keeps all that I began, and never mixes the two. It says what's saved now, after a reload or Back too, and has a button to take that instead. If the change comes while the form is open, the first Save is refused.
 - An answer may have a comment, which leads read beside its department and its reading.
 - An answer is refused if its feature has been reworded since I read it. Answers that were already saved still count, and their authors and the leads are told of the rewording wherever those answers are shown, even after a decision.
 - "Your account" offers "Withdraw all my answers" to anyone who has one to withdraw, even one that's set aside. It asks first, giving the number, and then says how many went. Their comments go too. I keep my account and my department, and can answer again.
 - That's refused, saying why, if I've saved or withdrawn any answer since I was asked, even if I then put it back as it was. It's also refused if a feature that I answered in this round has been decided or reopened since, which would change what goes. A rewording or a move doesn't stop it.
 - A reopening moves no answer. One that was left behind stays in its old department until its author saves it again or next chooses a department.
 - Wherever I'm shown such an answer of mine, open or decided, it's marked "Counted in Web", by that department's present name, or the one that it had at closing if the answer's round is closed. The form adds "Save again to count it in Data." Nobody else sees the mark.
+- A decision that a lead has begun is kept on their device as a begun answer is, until they publish it, discard it or sign out.
 - A decision is refused if the wording, or the departments that can't live without the feature, have changed since the lead looked.
 - A feature can be deleted only while it's open and has no answers in the current round. A department can be deleted only while it has no people, and no answers in the current round.
 - Names are compared without U+200B, U+2060, U+FEFF and U+00AD, and with each run of white space, no-break spaces included, as one space. Capitals, spaces at the ends and how an accent was typed make no difference either.

@@ -4,7 +4,9 @@ import server/scenarios { wait }
 import ../share/readings { Feeling, Pair }
 import ../share/tally { Tally }
 import ./account { sign_in_by_form }
-import ./answers { Reply, Survey, answer, chosen, pick, saved_reply, saving, small_survey }
+import ./answers {
+  Reply, Survey, answer, chosen, pick, reply_of, saved_reply, saving, small_survey,
+}
 import ./decisions { deciding }
 import ./features { add_feature, prompt_of }
 import ./main { play }
@@ -183,8 +185,73 @@ test "after a reload or Back, the form has the pair that I began, and says if my
     expect tallies(lead, cache)
       == [if is_changed { Tally { irrelevant: 1 } } else { Tally { necessity: 1 } }]
 
+    // Back may draw the old answer first. The change then comes to an open form, and stops a press.
     tab.click("Save and continue")
+    if is_changed and leaves_by_link and tab.address() != "/" {
+      wait(1s)
+      tab.click("Save and continue")
+    }
+
     expect tallies(lead, cache) == [Tally { both: 1 }]
+  })
+}
+
+test "an open form keeps my pair when my answer changes, and stops the first Save"
+    with scenarios, test_tabs {
+  play(() => {
+    survey = small_survey()
+    (ann, cache, tab) = (survey.ann, survey.cache, begin_over_necessity(survey))
+    answer(ann, cache, :indifferent, :indifferent, comment: "Slow")
+    wait(15s)
+    expect tab.texts(css("form .alert p")) == [
+      "Your saved answer changed while you were editing, and is now indifferent with it, indifferent without it. Saving will replace it.",
+      "Its comment is “Slow”",
+    ]
+
+    tab.click("Save and continue")
+    expect reading_on(tab) == "Both" and tallies(survey.lead, cache) == [Tally { irrelevant: 1 }]
+    if each(true, false) { tab.reload() }
+    expect says_it_changed(tab)
+
+    keeps_mine = each(true, false)
+    if not keeps_mine { tab.click("Use the saved answer") }
+    wait(1s)
+    tab.click("Save and continue")
+    expect tab.address() == "/"
+      and saved_reply(ann, cache)
+        == if keeps_mine {
+          reply_of(:pleased, :unhappy, "Handy")
+        } else {
+          reply_of(:indifferent, :indifferent, "Slow")
+        }
+  })
+}
+
+test "the form says if my answer has been withdrawn since I began" with scenarios, test_tabs {
+  play(() => {
+    survey = small_survey()
+    tab = begin_over_necessity(survey)
+    withdraw_one(survey.ann, survey.cache)
+    tab.reload()
+    expect tab.has_text(css("form .alert"), "was withdrawn while you were editing")
+    tab.click("Clear the form")
+    expect entered_on(tab) == Entered(none) and not says_it_changed(tab)
+  })
+}
+
+test "the buttons show the pair that would be saved, after a click on one that's already chosen"
+    with scenarios, test_tabs {
+  play(() => {
+    Survey { cache, ann, .. } = small_survey()
+    answer(ann, cache, :unhappy, :indifferent)
+    tab = ann.open_tab("/answer/{cache}")
+    tab.click("Unhappy with it")
+    answer(ann, cache, :indifferent, :unhappy)
+    wait(15s)
+    expect entered_on(tab) == Entered(reply_of(:indifferent, :unhappy))
+    tab.click("Indifferent with it")
+    tab.press("1")
+    expect entered_on(tab) == Entered(reply_of(:pleased, :unhappy))
   })
 }
 
@@ -210,9 +277,9 @@ fn entered_on(tab: BrowserTab) -> Entered {
 // How the first device comes by a change that's made on the other.
 type Route = by_itself | by_reload | by_back | by_link
 
-// Each turn has an edit on the first device, then perhaps a change on the other, and then perhaps
-// a press of Save.
-data Turn { edit_here: Part?, elsewhere: Elsewhere, route: Route, saves: Bool }
+// Each turn may have an edit on the first device, then a change on the other, and then a press.
+data Turn { edit_here: Part?, elsewhere: Elsewhere, route: Route, press: Press }
+type Press = nothing | save | give_up
 type Part = with_it(Feeling) | without_it(Feeling) | comment
 type Elsewhere = nothing | saves(Pair) | comments(Pair) | withdraws
 type Turns = List<Turn> where 1 <= it.size <= 4
@@ -277,7 +344,13 @@ test "the form holds just what I chose, and replaces a newer answer only once it
       saved = saved_reply(ann, cache)
       (held, began_from) = begun else (Entered(saved), saved)
       expect entered_on(tab) == held and says_it_changed(tab) == (began_from != saved)
-      if not turn.saves or held.with_it is none or held.without_it is none { continue }
+      if turn.press == :give_up and began_from != saved {
+        tab.click(css("form .alert button"))
+        expect entered_on(tab) == Entered(saved) and not says_it_changed(tab)
+        begun = none
+      }
+
+      if turn.press != :save or held.with_it is none or held.without_it is none { continue }
 
       // The first press may be stopped, but only for a change.
       tab.click("Save and continue")

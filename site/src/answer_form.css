@@ -18,3 +18,5 @@ form { position: relative; gap: 1.125rem }
 .quote p { margin: 0 }
 .withdraw { margin-inline-end: auto }
 .keys { margin: 0; color: var(--muted-foreground); font-size: 0.8125rem }
+.changed { display: grid; justify-items: start; gap: 0.5rem }
+.changed p { margin: 0 }

@@ -1,5 +1,5 @@
 // The two questions about a feature, which are saved together.
-import calls
+import calls { Edit }
 import drafts
 import editing { Draft }
 import icons { Icon }
@@ -24,11 +24,39 @@ const commands: List<Command<Shortcut>> = [
   Command { id: :save, label: "Save and continue", keys: "mod+enter" },
 ]
 
+// A draft of the saved answer would keep just the fields that were changed, and join them to
+// whatever is saved later. So the form's draft is none until the first edit, and then has all this.
+data BegunAnswer { began_from: Reply?, reply: Reply }
+
+fn begun_from(saved: Reply?) -> Draft<BegunAnswer?> {
+  var draft = Draft<BegunAnswer?>.blank()
+  draft.switch(true)
+  if saved is some(reply) { draft.set(BegunAnswer { began_from: reply, reply }) }
+  draft
+}
+
 pub view AnswerForm(question: Question, earlier: EarlierAnswer?, own_department: Str, next: Href) {
   live is_existing = question.prompt.wording.kind == :existing
   live decision = calls.deciding_on(question.prompt)
-  var draft = Draft.of(question.reply)
+  var draft = Draft<BegunAnswer?>.blank()
+  live shown = if @draft.is_on() { @draft } else { begun_from(question.reply) }
+  live has_changed = @shown.began_from.value() != question.reply
   var listener = shortcuts.Listener()
+
+  // The saved answer as it was when the form appeared, or last stopped a save. A later change may
+  // have come too late to be read, so it stops one.
+  var noticed = question.reply
+
+  fn begin() { @draft = @shown }
+
+  fn save(begun: BegunAnswer?) {
+    replaced = if @has_changed { @noticed } else { question.reply }
+    change = Edit.of(replaced, if begun is some(edited) { edited.reply } else { question.reply })
+    _ = await Server.answers.save(question.round.number, @decision.seen, change) catch error {
+      @noticed = question.reply
+      fail error
+    }
+  }
 
   <form
     on.keydown={match @listener.press(event, commands) {
@@ -40,7 +68,8 @@ pub view AnswerForm(question: Question, earlier: EarlierAnswer?, own_department:
     edits={edit @draft}
     key={(question.round.number, question.prompt.id)}
     on.submit={
-      await Server.answers.save(question.round.number, @decision.seen, form)
+      await save(form)
+      form.reset()
       toasts.show(
         "Saved your answer on {question.prompt.wording.name}.",
         kind: :success,
@@ -52,6 +81,9 @@ pub view AnswerForm(question: Question, earlier: EarlierAnswer?, own_department:
     // This takes the focus so that the keys work at once. If the form did, a phone would scroll.
     <h2 class="sr-only" tabindex="-1" autofocus>"Your answer on {question.prompt.wording.name}"</h2>
     <drafts.Autosave name="answer in round {question.round.number}"/>
+    if @has_changed {
+      <ChangeWarning saved={question.reply} on.click={form.reset()}/>
+    }
     if question.is_reworded {
       <p class="alert warning">
         "This has been reworded since you answered. Save again if you still agree."
@@ -61,18 +93,36 @@ pub view AnswerForm(question: Question, earlier: EarlierAnswer?, own_department:
       <p class="alert warning">"Counted in {name}. Save again to count it in {own_department}."</p>
     }
     if earlier is some(quoted) { <Quote earlier={quoted}/> }
-    <Feelings name="with_it" half="with it" feeling={edit @draft.pair.with_it}>
+    <Feelings
+      name="with_it"
+      half="with it"
+      chosen={@shown.reply.pair.with_it.value()}
+      part={edit @draft.reply.pair.with_it}
+      on.begin={begin()}
+    >
       "How would you feel " <strong>"with it"</strong>
       if @is_existing { ", if it stayed?" } else { ", if it were built?" }
     </Feelings>
-    <Feelings name="without_it" half="without it" feeling={edit @draft.pair.without_it}>
+    <Feelings
+      name="without_it"
+      half="without it"
+      chosen={@shown.reply.pair.without_it.value()}
+      part={edit @draft.reply.pair.without_it}
+      on.begin={begin()}
+    >
       "How would you feel " <strong>"without it"</strong>
       if @is_existing { ", if it were gone?" } else { ", if it never came?" }
     </Feelings>
-    <Preview pair={@draft.pair.value()}/>
+    <Preview pair={@shown.reply.pair.value()}/>
     <label>
       "Anything to add?"
-      <textarea aria-label="Anything to add?" rows="2" value={edit @draft.comment}></textarea>
+      <textarea
+        aria-label="Anything to add?"
+        rows="2"
+        value={@shown.reply.comment.text()}
+        form-part={edit @draft.reply.comment}
+        on.input={begin(); editing.enter(edit @draft.reply.comment, value)}
+      ></textarea>
       <small>"Optional. Leads read it beside your department, without your name."</small>
     </label>
     <p class="keys wide-only">
@@ -91,22 +141,52 @@ pub view AnswerForm(question: Question, earlier: EarlierAnswer?, own_department:
       if question.reply is some(reply) {
         <WithdrawButton
           saved={SavedReply { round: question.round.number, feature_id: question.prompt.id, reply }}
-          on.done={@draft = Draft<Reply?>.blank(); router.push("/")}
+          on.done={
+            @draft = Draft<BegunAnswer?>.blank()
+            router.push("/")
+          }
         />
       }
-      <button type="button" on.click={form.reset(); router.push(next)}>"Skip"</button>
+      <button
+        type="button"
+        on.click={
+          form.reset()
+          router.push(next)
+        }
+      >
+        "Skip"
+      </button>
       <button class="primary">"Save and continue" <Icon name={icons.arrow_right}/></button>
     </footer>
   </form>
+}
+
+// The button gives up the begun answer.
+view ChangeWarning(saved: Reply?, ...button) {
+  <div class="alert warning changed" role="alert">
+    if saved is some(reply) {
+      <p>
+        "Your saved answer changed while you were editing, and is now {pair_in_words(reply.pair)}. Saving will replace it."
+      </p>
+      if not reply.comment.is_blank() { <p class="prose">"Its comment is “{reply.comment}”"</p> }
+    } else {
+      <p>"Your saved answer was withdrawn while you were editing. Saving will give a new one."</p>
+    }
+    <button type="button" class="small" ...>
+      if saved is none { "Clear the form" } else { "Use the saved answer" }
+    </button>
+  </div>
+}
+
+fn pair_in_words(pair: Pair) -> Text {
+  "{pair.with_it.name} with it, {pair.without_it.name} without it"
 }
 
 view Quote(earlier: EarlierAnswer) {
   live pair = earlier.pair
 
   <div class="row quote">
-    <p>
-      "In {earlier.round.name} you said: {@pair.with_it.name} with it, {@pair.without_it.name} without it"
-    </p>
+    <p>"In {earlier.round.name} you said: {pair_in_words(@pair)}"</p>
     if earlier.is_reworded { <RewordedBadge/> }
     <button
       type="button"
@@ -121,19 +201,42 @@ view Quote(earlier: EarlierAnswer) {
   </div>
 }
 
-// This clicks the feeling's button, and doesn't set the draft, since only what's entered in a field
-// is put back after a reload.
+// This clicks the feeling's button, so that a key or "Same again" begins an answer as a click does.
 fn click_feeling(name: Str, feeling: Feeling) {
   Window.click_match("input[name={name}][value={feeling.name}]", 0)
 }
 
-// These buttons have no aria-label. If each has its own, a choice that was changed isn't put back.
-view Feelings(name: HtmlName, half: Str, edit feeling: Draft<Feeling>, children: view()) {
+// It shows `chosen`, and stores a choice in `part` once `on.begin` has filled in the rest.
+view Feelings(
+  name: HtmlName,
+  half: Str,
+  chosen: Feeling?,
+  edit part: Draft<Feeling>,
+  on.begin,
+  children: view(),
+) {
+  // The buttons are tied to a copy of `chosen`. With `checked={choice == chosen}`, they stop
+  // following it after a click on the one that's already checked.
+  var checked = Draft.of(chosen)
+  task follow {
+    restart on chosen
+
+    @checked.set(chosen)
+  }
+
   <fieldset class="feelings" name={name}>
     <legend>children()</legend>
     for choice in Feeling.all {
       <label>
-        <input type="radio" name={name} value={choice} checked={edit @feeling} required/>
+        <input
+          type="radio"
+          name={name}
+          value={choice}
+          checked={edit @checked}
+          form-part={edit @part}
+          required
+          on.change={on.begin(); @part.set(choice)}
+        />
         <Face feeling={choice}/>
         <span>{feeling_label(choice)} <span class="sr-only">" {half}"</span></span>
       </label>
