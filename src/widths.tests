@@ -7,21 +7,17 @@ import ./features { add_feature }
 import ./main { play }
 
 // The name that's drawn for each tile of a row in the results table, or "" if there's none. That's
-// the heading above it, or on a card the label that data_table draws in the space before it.
+// its column's heading, or on a card the label that data_table draws before or above it.
 fn names_of_tiles(tab: BrowserTab, row: Int) -> List<Text> {
+  headings = tab.texts(css(".matrix thead th:nth-child(n + 3)"))
+  if not headings.is_empty() { return headings }
+
   cells: Text = ".matrix tbody tr:nth-child({row}) .tile-cell"
   (boxes, tiles) = (tab.bounding_boxes(css(cells)), tab.bounding_boxes(css("{cells} .tile")))
-  is_card = boxes[1].y > boxes[0].y
-  List.filled_by(tiles.size, position => {
-    column: Text = ":nth-child({position + 3})"
-    if is_card {
-      has_room = tiles[position].x - boxes[position].x >= 80.0
-      if has_room { tab.attribute(css(cells + column), "data-label") else "" } else { "" }
-    } else {
-      heading = css(".matrix thead th{column}")
-      is_above = (tab.bounding_box(heading).x - boxes[position].x).abs() < 1.0
-      if is_above { tab.texts(heading).join("") } else { "" }
-    }
+  List.filled_by(tiles.size, i => {
+    has_room = tiles[i].x - boxes[i].x >= 80.0 or tiles[i].y - boxes[i].y >= 16.0
+    label = tab.attribute(css("{cells}:nth-child({i + 3})"), "data-label")
+    if has_room { label else "" } else { "" }
   })
 }
 
@@ -48,5 +44,32 @@ test "each tile in the results table is named, on a tablet too" with scenarios, 
         expect (width, names_of_tiles(tab, row)) == (width, ["Everyone", "Data", "Web"])
       }
     }
+  })
+}
+
+// A style sheet changes at whole rems, so these fall on each such width and just past it.
+fn every_width() -> List<Int> {
+  var widths = List<Int>()
+  for width in 320..=1920 by 16 { widths.extend([width, width + 1]) }
+  widths
+}
+
+test "each tile in the results table is named at every width, however many departments there are"
+    with scenarios, test_tabs {
+  set_time_limit(5m)
+  play(() => {
+    Survey { lead, cache, ann, .. } = small_survey()
+    answer(ann, cache, :indifferent, :unhappy)
+    units = List.filled_by(each(0, 4), number => Text("Unit {number}"))
+    for name in units { _ = add_department(lead, name) }
+
+    (tab, names) = (lead.open_tab("/results"), [Text("Everyone")] + units + [Text("Web")])
+    var unnamed_at = List<Int>()
+    for width in every_width() {
+      tab.resize(width, 800)
+      if names_of_tiles(tab, 1) != names { unnamed_at.push(width) }
+    }
+
+    expect unnamed_at == []
   })
 }
