@@ -57,6 +57,7 @@ Results, within each round:
 - Every other pair counts in exactly one category, and in exactly one department.
 - A department's leading reading is the commonest among its counted answers. A tie is shown as a tie.
 - A feature that only one department can't live without is pointed out, however small that department is.
+- At any width from 320 to 1920, and with any names, a lead can read each department's leading reading and see whose it is.
 
 ## Other rules that a user would notice
 - A contradictory pair can be saved. Its author is warned first.

@@ -78,7 +78,9 @@ h1, h2, h3, p, dialog label, .owner, .department-picker button { overflow-wrap: 
 .sole-dependent { display: inline-block; width: max-content; max-width: 9rem; white-space: normal; overflow-wrap: anywhere }
 @media screen { .matrix.cut-off { mask-image: linear-gradient(to left, transparent, #000 4rem) } }
 .matrix .two-lines { min-width: 10.5rem }
-@media (width >= 40rem) {
+
+/* On a screen of up to 48rem, data_table draws cards, and puts each cell's label in its padding. */
+@media print, (width > 48rem) {
   .matrix td.tile-cell { padding: 0.4rem 0.3rem }
   .matrix th:nth-child(n + 3) { padding-inline-start: 0.9rem }
   .matrix th:nth-child(n + 3), .matrix th:nth-child(n + 3) * { white-space: normal }
