@@ -1,8 +1,8 @@
 // A lead can read each department's leading reading, and see whose it is, at any width.
-import test_tabs { BrowserTab, css }
-import server/scenarios
+import test_tabs { BoundingBox, BrowserTab, css }
+import server/scenarios { wait }
 import ./answers { Survey, answer, small_survey }
-import ./departments { add_department, engineer_in }
+import ./departments { add_department, engineer_in, rename_department }
 import ./features { add_feature }
 import ./main { play }
 
@@ -71,5 +71,56 @@ test "each tile in the results table is named at every width, however many depar
     }
 
     expect unnamed_at == []
+  })
+}
+
+// ## Long names
+
+fn right_of(box: BoundingBox) -> F64 { box.x + box.width }
+
+// Whether scrolling a table sideways can bring all of `part` into sight, clear of a pinned column.
+fn can_be_reached(tab: BrowserTab, table: Str, part: Str) -> Bool {
+  (target, first_cell) = (css("{table} {part}"), css("{table} tbody tr:first-child td:first-child"))
+  frame = tab.bounding_box(css(table))
+  is_card = tab.texts(css("{table} thead th")).is_empty()
+  start = if is_card { frame.x } else { right_of(tab.bounding_box(first_cell)) }
+  if tab.overflows_horizontally(css(table)) {
+    tab.scroll_by(css(table), tab.bounding_box(target).x - start - 1.0, 0.0)
+    wait(1s)
+  }
+
+  // A tile's mark sticks out of it.
+  tab.bounding_boxes(css("{table} {part}, {table} {part} .need-mark")).all(box => {
+    start <= box.x + 0.5 and right_of(box) <= right_of(frame) + 0.5
+  })
+}
+
+// Whether nothing in the table's cells is cut off, and the page doesn't scroll sideways.
+fn is_uncut(tab: BrowserTab, table: Str) -> Bool {
+  not tab.overflows_horizontally(css("html, {table} :is(th, td)"))
+}
+
+// This is the ticket's case 6.
+test "a long department name leaves its tile in sight on a phone" with scenarios, test_tabs {
+  set_time_limit(5m)
+  play(() => {
+    Survey { lead, cache, .. } = small_survey()
+    (data, name) = (add_department(lead, "Data"), "Developer Experience and Infrastructure")
+    rename_department(lead, data, name)
+    _ = (add_department(lead, "W".repeat(40)), add_feature(lead, "Farm"))
+    answer(engineer_in(data, "di"), cache, :indifferent, :unhappy)
+    tab = lead.open_tab("/results")
+    for width in [320, 360, 390] {
+      tab.resize(width, 800)
+      tab.visit("/results/{cache}")
+      expect tab.texts(css(".by-department tr:has(.need-mark) :is(strong, .tile)"))
+        == [name, "Necessity 1 of 1, thin"]
+      expect can_be_reached(tab, ".by-department", ".needed") and is_uncut(tab, ".by-department")
+
+      tab.visit("/results")
+      expect names_of_tiles(tab, 1) == ["Everyone", name, "Web", "W".repeat(40)]
+      expect tab.texts(css(".matrix .tile:has(.need-mark)")) == ["Necessity 1 of 1, thin"]
+      expect can_be_reached(tab, ".matrix", ".needed") and is_uncut(tab, ".matrix")
+    }
   })
 }
