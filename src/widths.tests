@@ -3,8 +3,9 @@ import test_tabs { BoundingBox, BrowserTab, css }
 import server/scenarios { wait }
 import ./answers { Survey, answer, small_survey }
 import ./departments { add_department, engineer_in, rename_department }
-import ./features { add_feature }
+import ./features { add_feature, rename_feature }
 import ./main { play }
+import ./rounds { rename_round, start_round }
 
 // The name that's drawn for each tile of a row in the results table, or "" if there's none. That's
 // its column's heading, or on a card the label that data_table draws before or above it.
@@ -78,26 +79,23 @@ test "each tile in the results table is named at every width, however many depar
 
 fn right_of(box: BoundingBox) -> F64 { box.x + box.width }
 
-// Whether scrolling a table sideways can bring all of `part` into sight, clear of a pinned column.
-fn can_be_reached(tab: BrowserTab, table: Str, part: Str) -> Bool {
-  (target, first_cell) = (css("{table} {part}"), css("{table} tbody tr:first-child td:first-child"))
-  frame = tab.bounding_box(css(table))
-  is_card = tab.texts(css("{table} thead th")).is_empty()
-  start = if is_card { frame.x } else { right_of(tab.bounding_box(first_cell)) }
-  if tab.overflows_horizontally(css(table)) {
-    tab.scroll_by(css(table), tab.bounding_box(target).x - start - 1.0, 0.0)
+// Whether scrolling a table sideways can bring each of these parts wholly into sight, clear of a
+// pinned column. No cell may cut off what's in it, and the page itself mustn't scroll sideways.
+fn can_reach_all(tab: BrowserTab, table: Str, parts: Str) -> Bool {
+  if tab.overflows_horizontally(css("html, {table} :is(td, th:not(:has(button)))")) { return false }
+  targets = css("{table} :is({parts})")
+  if not tab.overflows_horizontally(css(table)) { return true }
+
+  end = right_of(tab.bounding_box(css(table)))
+  start = right_of(tab.bounding_boxes(css("{table} td:first-child"))[0])
+  for position in 0..tab.bounding_boxes(targets).size {
+    tab.scroll_by(css(table), tab.bounding_boxes(targets)[position].x - start - 1.0, 0.0)
     wait(1s)
+    box = tab.bounding_boxes(targets)[position]
+    if box.x < start - 0.5 or right_of(box) > end + 0.5 { return false }
   }
 
-  // A tile's mark sticks out of it.
-  tab.bounding_boxes(css("{table} {part}, {table} {part} .need-mark")).all(box => {
-    start <= box.x + 0.5 and right_of(box) <= right_of(frame) + 0.5
-  })
-}
-
-// Whether nothing in the table's cells is cut off, and the page doesn't scroll sideways.
-fn is_uncut(tab: BrowserTab, table: Str) -> Bool {
-  not tab.overflows_horizontally(css("html, {table} :is(th, td)"))
+  true
 }
 
 // This is the ticket's case 6.
@@ -115,12 +113,53 @@ test "a long department name leaves its tile in sight on a phone" with scenarios
       tab.visit("/results/{cache}")
       expect tab.texts(css(".by-department tr:has(.need-mark) :is(strong, .tile)"))
         == [name, "Necessity 1 of 1, thin"]
-      expect can_be_reached(tab, ".by-department", ".needed") and is_uncut(tab, ".by-department")
+      expect can_reach_all(tab, ".by-department", ".needed, .need-mark")
 
       tab.visit("/results")
       expect names_of_tiles(tab, 1) == ["Everyone", name, "Web", "W".repeat(40)]
       expect tab.texts(css(".matrix .tile:has(.need-mark)")) == ["Necessity 1 of 1, thin"]
-      expect can_be_reached(tab, ".matrix", ".needed") and is_uncut(tab, ".matrix")
+      expect can_reach_all(tab, ".matrix", ".needed, .need-mark")
     }
+  })
+}
+
+// What a lead reads in each table that has a line or a column for each department.
+table Breakdown | selector: Str    | parts: Str {
+  results       | ".matrix"        | "th:nth-child(n + 3), .tile, .need-mark"
+  feature       | ".by-department" | ".tile, .need-mark, td:last-child"
+}
+
+test "every name and figure of a department can be brought into sight, with the longest names"
+    with scenarios, test_tabs {
+  set_time_limit(5m)
+  play(() => {
+    Survey { lead, web, cache, ann } = small_survey()
+    word = each("W", "WWWWWWWWW ")
+    longest = word.repeat(80 / word.size)
+    rename_feature(lead, cache, longest)
+    rename_department(lead, web, longest[..40])
+    rename_round(lead, longest[..40])
+    answer(ann, cache, :indifferent, :unhappy)
+
+    // A second department changes a card's layout, and a second round adds a column of tiles.
+    if each(false, true) {
+      start_round(lead, "M" + longest[..39])
+      answer(ann, cache, :pleased, :unhappy)
+      answer(engineer_in(add_department(lead, "Data"), "di"), cache, :unhappy, :pleased)
+    }
+
+    tab = lead.open_tab("/results")
+    var hidden = List<Text>()
+    for breakdown in Breakdown.all {
+      tab.visit(if breakdown == :feature { "/results/{cache}" } else { "/results" })
+      for width in [320, 390, 640, 768, 769, 1024, 1280, 1920] {
+        tab.resize(width, 800)
+        if not can_reach_all(tab, breakdown.selector, breakdown.parts) {
+          hidden.push("{breakdown.name} at {width}")
+        }
+      }
+    }
+
+    expect hidden == []
   })
 }
