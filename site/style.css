@@ -77,13 +77,15 @@ h1, h2, h3, p, dialog label, .owner, .department-picker button { overflow-wrap: 
 :is(.matrix, .changes) a:hover { color: var(--primary-text); text-decoration: underline }
 .sole-dependent { display: inline-block; width: max-content; max-width: 9rem; white-space: normal; overflow-wrap: anywhere }
 @media screen { .matrix.cut-off { mask-image: linear-gradient(to left, transparent, #000 4rem) } }
-.matrix .two-lines { min-width: 10.5rem }
+.matrix .two-lines { min-width: 10.5rem; overflow-wrap: anywhere }
+.matrix .tile-cell { padding-inline-end: 0.25rem }  /* for the mark that sticks out of a tile */
+.matrix .tile-cell::before { white-space: normal; overflow-wrap: anywhere }  /* its label on a card */
 
 /* On a screen of up to 48rem, data_table draws cards, and puts each cell's label in its padding. */
 @media print, (width > 48rem) {
   .matrix td.tile-cell { padding: 0.4rem 0.3rem }
   .matrix th:nth-child(n + 3) { padding-inline-start: 0.9rem }
-  .matrix th:nth-child(n + 3), .matrix th:nth-child(n + 3) * { white-space: normal }
+  .matrix th:nth-child(n + 3), .matrix th:nth-child(n + 3) * { white-space: normal; overflow-wrap: anywhere }
 }
 .round-picker { width: auto; max-width: min(14rem, 100%) }
 .turnout { max-width: 32rem }
@@ -94,6 +96,9 @@ h1, h2, h3, p, dialog label, .owner, .department-picker button { overflow-wrap: 
 @media (width >= 40rem) { .changes td:has(.side-cell) { width: 28%; padding-inline-end: 0 } }
 @media (width < 22rem) { .changes td:nth-child(2) { flex-basis: 100% } }  /* so that the two sides share a line */
 .turnout strong, .changes :is(a, strong, small) { overflow-wrap: anywhere }
+
+/* The names are pinned, so they wrap before they'd leave a tile no room. */
+.by-department strong { display: block; width: max-content; max-width: min(18rem, 33vw); padding-block: 0.375rem; white-space: normal; overflow-wrap: anywhere }
 .by-department .bar { min-width: 10rem }
 
 /* The earlier round's column mustn't push the last count out of sight. */
