@@ -377,3 +377,24 @@ test "I'm told which answers stay, and those alone get me no button" with scenar
     expect tab.has_text(css("main"), stays) and not tab.is_visible(button)
   })
 }
+
+// This is case 7 of the ticket about five faults.
+test "I'm warned that withdrawing can give me away" with scenarios, test_tabs {
+  play(() => {
+    ann = answered_survey().ann
+    tab = ann.open_tab("/account")
+    expect ask(tab) == "Withdraw your 1 answer?"
+    expect tab.texts(css("dialog p")) == [
+      "Any comments go too. Answers on decided features and in closed rounds can't be withdrawn, so leads still see those. A lead who compares the results before and after may be able to tell which answers were yours.",
+    ]
+
+    tab.click("Cancel")
+    expect answered_by(ann) == ["Cache"]
+    tab.click(button)
+    tab.click("Withdraw")
+    expect tab.is_visible("Withdrew 1 answer.")
+
+    tab.click("Answers")
+    expect tab.texts(css("aside p"))[0].ends_with("when you answered, moved or withdrew.")
+  })
+}
