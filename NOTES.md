@@ -1,12 +1,11 @@
 # Notes
 
 ## Open questions about the spec
-These have answers for today, which the owner may want to change.
-
-- **Should "Withdraw all my answers" reach decided features and closed rounds?** It doesn't. The rules below say that those answers never change, and the ticket doesn't name them, so it takes just my answers on the current round's open features. Leads still see the others, with their comments. "Your account" and the confirmation both say so, and someone who has only those gets no button.
+There are none.
 
 ## Questions that the owner has settled
-- **Answers aren't anonymous.** No screen puts a name to an answer, but small departments are shown, since finding their needs is the point. A lead may be able to tell who said what in one. In a department of any size they can also watch the figures change as someone answers, or see someone's comments change department when that person moves. Engineers are told so.
+- **Answers aren't anonymous.** No screen puts a name to an answer, but small departments are shown, since finding their needs is the point. A lead may be able to tell who said what in one. In a department of any size they can also watch the figures change as someone answers or withdraws, or see someone's comments change department when that person moves. Engineers are told so.
+- **"Withdraw all my answers" doesn't reach decided features or closed rounds.** It takes just my answers on the current round's open features. Leads still see the others, with their comments. "Your account" and the confirmation both say so, and someone who has only those gets no button.
 - **Anyone with an address may join,** even someone who has already joined with another. The platform team and leads may answer too, once they've chosen a department.
 - **Only leads see results.** The rest of the team sees how many have answered each feature.
 - **Someone who is disabled still counts,** and so do their answers, since disabling mustn't be a way to take back what a person said. They stay in that round's headcounts, and are left out of any round that starts while they're disabled, unless they're enabled during it. Nobody else can move them, so their department can't be deleted.
@@ -65,7 +64,7 @@ Results, within each round:
 - If my saved answer is changed or withdrawn after I begin, the form keeps all that I began, and never mixes the two. It says what's saved now, after a reload or Back too, and has a button to take that instead. If the change comes while the form is open, the first Save is refused.
 - An answer may have a comment, which leads read beside its department and its reading.
 - An answer is refused if its feature has been reworded since I read it. Answers that were already saved still count, and their authors and the leads are told of the rewording wherever those answers are shown, even after a decision.
-- "Your account" offers "Withdraw all my answers" to anyone who has one to withdraw, even one that's set aside. It asks first, giving the number, and then says how many went. Their comments go too. I keep my account and my department, and can answer again.
+- "Your account" offers "Withdraw all my answers" to anyone who has one to withdraw, even one that's set aside. It asks first, giving the number and warning that a lead who compares the results before and after may be able to tell which answers were mine. It then says how many went. Their comments go too. I keep my account and my department, and can answer again.
 - That's refused, saying why, if I've saved or withdrawn any answer since I was asked, even if I then put it back as it was. It's also refused if a feature that I answered in this round has been decided or reopened since, which would change what goes. A rewording or a move doesn't stop it.
 - A reopening moves no answer. One that was left behind stays in its old department until its author saves it again or next chooses a department.
 - Wherever I'm shown such an answer of mine, open or decided, it's marked "Counted in Web", by that department's present name, or the one that it had at closing if the answer's round is closed. The form adds "Save again to count it in Data." Nobody else sees the mark.

@@ -46,7 +46,7 @@ view OwnAnswers(has_any: Bool) {
 
     if await dialog.confirm(
       "Withdraw your {asked.feature_ids.size.with_noun("answer", "answers")}?",
-      detail: "Any comments go too. {what_stays}",
+      detail: "Any comments go too. {what_stays} A lead who compares the results before and after may be able to tell which answers were yours.",
       accept: "Withdraw",
       is_destructive: true,
     ) {

@@ -46,7 +46,7 @@ view HomeScreen() at "/" in Shell {
       <h2>"How your answers are read"</h2>
       <PairGrid/>
       <p class="muted">
-        "Platform leads see totals and comments by department, and never names. They may still be able to tell what you said, if your department is small, or if they know when you answered or moved."
+        "Platform leads see totals and comments by department, and never names. They may still be able to tell what you said, if your department is small, or if they know when you answered, moved or withdrew."
       </p>
       if @department is some(department) {
         <p class="muted">
