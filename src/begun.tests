@@ -8,7 +8,7 @@ import ./answers {
   Reply, Survey, answer, chosen, pick, reply_of, saved_reply, saving, small_survey,
 }
 import ./decisions { deciding }
-import ./features { add_feature, prompt_of }
+import ./features { add_feature, prompt_of, rename_feature }
 import ./main { play }
 import ./results { tallies }
 import ./rounds { start_round }
@@ -119,6 +119,26 @@ test "a begun answer outlasts its tab, and the end of a session" with scenarios,
 
     expect reading_on(tab) == "Both" and tab.value("Anything to add?") == "Handy"
     expect tab.has_text(css("form"), "You typed this earlier, and it hasn't been saved.")
+  })
+}
+
+test "a begun answer is back after a save that was refused or never arrived"
+    with scenarios, test_tabs {
+  play(() => {
+    survey = small_survey()
+    tab = begin_over_necessity(survey)
+    if each(true, false) {
+      rename_feature(survey.lead, survey.cache, "Build cache")
+    } else {
+      tab.set_network(:offline)
+    }
+
+    tab.click("Save and continue")
+    wait(45s)
+    tab.set_network(:ok)
+    tab.reload()
+    expect reading_on(tab) == "Both" and tab.value("Anything to add?") == "Handy"
+    expect tallies(survey.lead, survey.cache) == [Tally { necessity: 1 }]
   })
 }
 
@@ -239,6 +259,20 @@ test "the form says if my answer has been withdrawn since I began" with scenario
   })
 }
 
+test "half a pair gives way to a whole one that I've saved since" with scenarios, test_tabs {
+  play(() => {
+    Survey { cache, ann, .. } = small_survey()
+    tab = ann.open_tab("/answer/{cache}")
+    tab.click("Pleased with it")
+    tab.type("Anything to add?", "Handy")
+    answer(ann, cache, :indifferent, :indifferent)
+    tab.reload()
+    expect reading_on(tab) == "Irrelevant" and says_it_changed(tab)
+    tab.click("Save and continue")
+    expect saved_reply(ann, cache) == reply_of(:indifferent, :indifferent, "Handy")
+  })
+}
+
 test "the buttons show the pair that would be saved, after a click on one that's already chosen"
     with scenarios, test_tabs {
   play(() => {
@@ -264,6 +298,12 @@ fn Entered.new(reply: Reply?) -> Entered {
     without_it: reply?.pair.without_it,
     comment: reply?.comment else "",
   }
+}
+
+// Half a pair gives way to a saved answer, though a comment that was typed stays.
+fn Entered.or_whole(self, saved: Reply?) -> Entered {
+  if saved is none or (@with_it is not none and @without_it is not none) { return self }
+  if @comment.is_empty() { Entered(saved) } else { Entered { ..Entered(saved), comment: @comment } }
 }
 
 fn entered_on(tab: BrowserTab) -> Entered {
@@ -335,14 +375,16 @@ test "the form holds just what I chose, and replaces a newer answer only once it
     var begun: (Entered, Reply?)? = none
     for turn in turns {
       if turn.edit_here is some(part) {
-        (held, began_from) = begun else (entered_on(tab), saved_reply(ann, cache))
+        held = entered_on(tab)
+        began_from = if begun is some(earlier) { earlier.1 } else { saved_reply(ann, cache) }
         edited = enter(tab, part, held)
         if edited != held { begun = (edited, began_from) }
       }
 
       survey.change_elsewhere(tab, turn.elsewhere, turn.route)
       saved = saved_reply(ann, cache)
-      (held, began_from) = begun else (Entered(saved), saved)
+      (mine, began_from) = begun else (Entered(saved), saved)
+      held = mine.or_whole(saved)
       expect entered_on(tab) == held and says_it_changed(tab) == (began_from != saved)
       if turn.press == :give_up and began_from != saved {
         tab.click(css("form .alert button"))

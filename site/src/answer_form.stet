@@ -28,18 +28,27 @@ const commands: List<Command<Shortcut>> = [
 // whatever is saved later. So the form's draft is none until the first edit, and then has all this.
 data BegunAnswer { began_from: Reply?, reply: Reply }
 
-fn begun_from(saved: Reply?) -> Draft<BegunAnswer?> {
-  var draft = Draft<BegunAnswer?>.blank()
-  draft.switch(true)
-  if saved is some(reply) { draft.set(BegunAnswer { began_from: reply, reply }) }
-  draft
+// What the form shows. Until the draft has a whole pair, that's the saved one, if there is one.
+fn filled_in(draft: Draft<BegunAnswer?>, saved: Reply?) -> Draft<BegunAnswer?> {
+  var shown = draft
+  if not draft.is_on() {
+    shown.switch(true)
+    shown.began_from.set(saved)
+  }
+
+  if saved is some(reply) and draft.reply.pair.value() is none {
+    shown.reply.pair.set(reply.pair)
+    if draft.reply.comment.text().is_empty() { shown.reply.comment.set(reply.comment) }
+  }
+
+  shown
 }
 
 pub view AnswerForm(question: Question, earlier: EarlierAnswer?, own_department: Str, next: Href) {
   live is_existing = question.prompt.wording.kind == :existing
   live decision = calls.deciding_on(question.prompt)
   var draft = Draft<BegunAnswer?>.blank()
-  live shown = if @draft.is_on() { @draft } else { begun_from(question.reply) }
+  live shown = filled_in(@draft, question.reply)
   live has_changed = @shown.began_from.value() != question.reply
   var listener = shortcuts.Listener()
 
@@ -68,6 +77,7 @@ pub view AnswerForm(question: Question, earlier: EarlierAnswer?, own_department:
     edits={edit @draft}
     key={(question.round.number, question.prompt.id)}
     on.submit={
+      if @has_changed { begin() }  // It may have had just half a pair.
       await save(form)
       form.reset()
       toasts.show(
