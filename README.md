@@ -77,12 +77,14 @@ The compiler also checks that a saved answer has both halves, and that only two 
 - The list of my own answers and its "reworded" marks, the team's counts, and the names and order of rounds and departments. Generated actions compare most of these, and every round's results, with a plain model in src/model.tests.
 - The rest of who sees what. Tests call every export as each role and as a visitor. They also compare replies in two worlds, to show that no export tells a colleague what an answer says or confirms a guess at any of the nine pairs, and that a lead isn't told who in a department gave it. Answers aren't anonymous, though: a lead may work out who said what in a small department, or by watching the results as someone answers, moves or withdraws. Whoever runs the server can read them, even once they're withdrawn.
 - Screens that are out of date, people acting at once, lost replies, crashes and restarts. Each race is tried in only about ten orders.
-- Everything on the page, whose figures, chart and spreadsheet are compared with ones worked out by hand. That includes showing the marks for thin and reworded results, "Same again", putting an unsaved answer back after a reload, the questions and reasons given for withdrawing everything, the fit of the tiles in "What changed" from 320 to 1920 wide, and that a closed round's screens don't change. src/screens.tests goes through every screen in the navigation, for its links, its warnings of a rewording, its "Counted in" marks and its fit on a phone. REVIEWS.md has two bugs that these tests miss.
+- Everything on the page, whose figures, chart and spreadsheet are compared with ones worked out by hand. That includes showing the marks for thin and reworded results, "Same again", the questions and reasons given for withdrawing everything, the fit of the tiles in "What changed" from 320 to 1920 wide, and that a closed round's screens don't change. src/screens.tests goes through every screen in the navigation, for its links, its warnings of a rewording, its "Counted in" marks and its fit on a phone.
+- That a begun answer comes back whole after a reload or Back, and that the form says when the saved one has changed before a save replaces it. The server is only proved to refuse a save that names an out-of-date answer, and it's the page that chooses which to name. Generated edits, reloads and changes on another device test that, in src/begun.tests and src/answers.tests.
+- That a lead can read each department's leading reading and see whose it is. src/widths.tests looks for the tiles' names at about 200 widths from 320 to 1920, and scrolls to every tile at eight widths with the longest names, in Chromium alone.
 
 Results are worked out afresh for each request. Measured once by hand, that took about 20 ms for 60,000 answers on 200 features in 50 departments, and 40 ms when they were compared with a round of as many. Starting a round took 10 ms. Withdrawing all of someone's answers took 4 ms for 200, and 200 ms for 20,000.
 
 ## Stet's parts
-The page uses the starter's look, data_table, dialog, menus, toasts, shortcuts, avatar and icons. The grid of nine pairs is a plain table, since it's a fixed legend with nothing to sort or search. Departments are picked with buttons and not a combobox, since a newcomer should see them all. The round picker is a plain select, since rounds are few. data_table doesn't say when columns are out of sight, so the results table measures that itself. An unsaved answer is kept by the page itself and not by drafts.Autosave, which would also keep it after Skip or a sign-out. There's no part for charts, so the bars are drawn with CSS.
+The page uses the starter's look, data_table, dialog, menus, toasts, shortcuts, drafts, avatar and icons. The grid of nine pairs is a plain table, since it's a fixed legend with nothing to sort or search. Departments are picked with buttons and not a combobox, since a newcomer should see them all. The round picker is a plain select, since rounds are few. data_table doesn't say when columns are out of sight, so the results table measures that itself. There's no part for charts, so the bars are drawn with CSS.
 
 ## Putting it online
 Stet's pages are experimental. Anyone who can reach the server can join, with a code that's mailed to them, and someone with two addresses can answer twice. So keep it on the company's network, or set `anyone_may_join` to false in share/joining.stet and invite people.

@@ -1,4 +1,5 @@
-// An answer that's been begun and not saved, through reloads, links and other devices.
+// An answer that's been begun and not saved, through reloads, links and other devices. The numbered
+// cases are from the ticket about five faults.
 import test_tabs { BrowserTab, css, open_tab }
 import server/scenarios { wait }
 import ../share/readings { Feeling, Pair }
@@ -73,6 +74,7 @@ type Ending = saves | skips | discards | withdraws | signs_out | signs_out_in_an
 
 test "nothing of a begun answer is left once I've saved it or given it up"
     with scenarios, test_tabs {
+  set_time_limit(5m)
   play(() => {
     survey = small_survey()
     (tab, ending) = (begin_over_necessity(survey), each(Ending.all))

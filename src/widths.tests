@@ -1,4 +1,5 @@
-// A lead can read each department's leading reading, and see whose it is, at any width.
+// A lead can read each department's leading reading, and see whose it is, at any width. The
+// numbered cases are from the ticket about five faults.
 import test_tabs { BoundingBox, BrowserTab, css }
 import server/scenarios { wait }
 import ./answers { Survey, answer, small_survey }

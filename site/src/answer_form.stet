@@ -131,7 +131,10 @@ pub view AnswerForm(question: Question, earlier: EarlierAnswer?, own_department:
         rows="2"
         value={@shown.reply.comment.text()}
         form-part={edit @draft.reply.comment}
-        on.input={begin(); editing.enter(edit @draft.reply.comment, value)}
+        on.input={
+          begin()
+          editing.enter(edit @draft.reply.comment, value)
+        }
       ></textarea>
       <small>"Optional. Leads read it beside your department, without your name."</small>
     </label>
@@ -245,7 +248,10 @@ view Feelings(
           checked={edit @checked}
           form-part={edit @part}
           required
-          on.change={on.begin(); @part.set(choice)}
+          on.change={
+            on.begin()
+            @part.set(choice)
+          }
         />
         <Face feeling={choice}/>
         <span>{feeling_label(choice)} <span class="sr-only">" {half}"</span></span>
