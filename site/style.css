@@ -22,7 +22,7 @@ header .current-round { padding-inline: 0.5rem }
 fieldset[name=code] { display: contents }
 
 /* A name may be one long word, as a flag's or a package's is. */
-h1, h2, h3, p, dialog label, .owner, .department-picker button { overflow-wrap: anywhere }
+h1, h2, h3, p, dd, dialog label, .owner, .department-picker button { overflow-wrap: anywhere }
 
 .two-lines { display: grid; gap: 0.125rem; padding-block: 0.375rem }
 .two-lines small { color: var(--muted-foreground) }

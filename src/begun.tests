@@ -162,6 +162,19 @@ test "a begun comment can still be read once its round or its feature has closed
   })
 }
 
+test "a begun comment that's one long word fits a phone when it's listed"
+    with scenarios, test_tabs {
+  play(() => {
+    survey = small_survey()
+    tab = begin_over_necessity(survey)
+    tab.type("Anything to add?", "W".repeat(60))
+    start_round(survey.lead, "Autumn")
+    tab.resize(320, 800)
+    tab.reload()
+    expect tab.is_visible("W".repeat(60)) and not tab.overflows_horizontally(css("html"))
+  })
+}
+
 test "a begun decision is back after a reload, though a reopening was confirmed just before"
     with scenarios, test_tabs {
   play(() => {
