@@ -60,7 +60,7 @@ Results, within each round:
 
 ## Other rules that a user would notice
 - A contradictory pair can be saved. Its author is warned first.
-- An answer that I've begun stays on that device, even if its tab is closed or my session ends, until I save it, skip it, discard it, withdraw my answer from its form or sign out. When it's put back, the form says that it hasn't been saved. If its feature or its round has closed, it's listed on that feature's screen, to read or discard.
+- An answer that I've begun stays on that device, even if its tab is closed or my session ends, until I save it, skip it, discard it, withdraw my answer from its form or sign out. It also goes if it isn't opened for six months. When it's put back, the form says that it hasn't been saved. If its feature or its round has closed, it's listed on that feature's screen, to read or discard.
 - If my saved answer is changed or withdrawn after I begin, the form keeps the pair and the comment that I began, and never mixes two pairs. If I hadn't picked both feelings, it has the saved pair instead. It says what's saved now, after a reload or Back too, and has a button to take that instead. If the change comes while the form is open, the first Save is refused.
 - An answer may have a comment, which leads read beside its department and its reading.
 - An answer is refused if its feature has been reworded since I read it. Answers that were already saved still count, and their authors and the leads are told of the rewording wherever those answers are shown, even after a decision.
