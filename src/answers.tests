@@ -184,6 +184,24 @@ test "half an answer isn't saved, and a contradiction is saved after a warning"
   })
 }
 
+test "a comment that's too long is refused, and stays in the form with both feelings"
+    with scenarios, test_tabs {
+  play(() => {
+    Survey { cache, ann, .. } = small_survey()
+    tab = ann.open_tab("/answer/{cache}")
+    pick(tab, "Pleased", "Unhappy")
+    tab.type("Anything to add?", "x".repeat(501))
+    tab.click("Save and continue")
+    expect tab.is_visible("Keep this to 500 characters.") and saved_reply(ann, cache) is none
+    expect tab.is_checked("Pleased with it") and tab.is_checked("Unhappy without it")
+    expect tab.value("Anything to add?") == "x".repeat(501)
+
+    tab.type("Anything to add?", "x".repeat(500))
+    tab.click("Save and continue")
+    expect saved_reply(ann, cache) == reply_of(:pleased, :unhappy, "x".repeat(500))
+  })
+}
+
 test "an engineer changes one half of an answer, and then withdraws it" with scenarios, test_tabs {
   play(() => {
     Survey { cache, ann, .. } = small_survey()

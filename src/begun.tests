@@ -9,6 +9,7 @@ import ./answers {
   Reply, Survey, answer, chosen, pick, reply_of, saved_reply, saving, small_survey,
 }
 import ./decisions { deciding }
+import ./departments { add_department, engineer_in }
 import ./features { add_feature, prompt_of, rename_feature }
 import ./main { play }
 import ./results { tallies }
@@ -57,6 +58,29 @@ test "a changed feeling is back after a reload, though a withdrawal was cancelle
     tab.click("Pleased with it")
     tab.reload()
     expect reading_on(tab) == "Both" and tallies(lead, cache) == [Tally { necessity: 1 }]
+  })
+}
+
+test "each feature has a begun answer of its own, and discarding one leaves the other"
+    with scenarios, test_tabs {
+  play(() => {
+    Survey { lead, cache, ann, .. } = small_survey()
+    farm = add_feature(lead, "Farm")
+    tab = ann.open_tab("/answer/{cache}")
+    pick(tab, "Pleased", "Unhappy")
+    tab.type("Anything to add?", "Handy")
+    tab.click("Go to Farm")
+    expect entered_on(tab) == Entered(none)
+    tab.click("Unhappy with it")
+
+    tab.click("Go to Cache")
+    expect entered_on(tab) == Entered(reply_of(:pleased, :unhappy, "Handy"))
+    tab.click("Discard")
+    expect entered_on(tab) == Entered(none)
+
+    tab.click("Go to Farm")
+    expect entered_on(tab) == Entered { with_it: :unhappy, without_it: none, comment: "" }
+    expect saved_reply(ann, cache) is none and saved_reply(ann, farm) is none
   })
 }
 
@@ -124,6 +148,24 @@ test "a begun answer outlasts its tab, and the end of a session" with scenarios,
   })
 }
 
+test "whoever signs in after my session has ended isn't shown my begun answer"
+    with scenarios, test_tabs {
+  play(() => {
+    Survey { lead, ann, .. } = small_survey()
+    _ = engineer_in(add_department(lead, "Data"), "di")
+    tab = open_tab("/answer/{add_feature(lead, "Farm")}")
+    sign_in_by_form(tab, "ann", "a-password")
+    pick(tab, "Pleased", "Unhappy")
+    tab.type("Anything to add?", "Handy")
+    _ = ann.send(Server.account.change_password("a-password", "another-password"))
+    tab.reload()
+
+    sign_in_by_form(tab, "di", "a-password")
+    expect tab.texts(css("h1")) == ["Farm"] and entered_on(tab) == Entered(none)
+    expect not tab.screen().contains("Handy")
+  })
+}
+
 test "a begun answer is back after a save that was refused or never arrived"
     with scenarios, test_tabs {
   play(() => {
@@ -175,6 +217,10 @@ test "a begun comment that's one long word fits a phone when it's listed"
   })
 }
 
+fn has_blank_decision(office: BrowserTab) -> Bool {
+  office.count(css("form input:checked")) == 0 and office.value("Why") == ""
+}
+
 test "a begun decision is back after a reload, though a reopening was confirmed just before"
     with scenarios, test_tabs {
   play(() => {
@@ -193,7 +239,32 @@ test "a begun decision is back after a reload, though a reopening was confirmed 
     office.click("Publish the decision")
     expect prompt_of(lead, cache).decision?.note == "Too dear"
     for step in ["Reopen", "Reopen it"] { office.click(step) }
-    expect office.count(css("form input:checked")) == 0 and office.value("Why") == ""
+    expect has_blank_decision(office)
+  })
+}
+
+test "a begun decision is back after a reload, until the lead discards it or signs out"
+    with scenarios, test_tabs {
+  play(() => {
+    Survey { lead, cache, .. } = small_survey()
+    office = open_tab("/results/{cache}")
+    sign_in_by_form(office, "lead", "a-password")
+    office.click("Retire it")
+    office.type("Why", "Too dear")
+    office.reload()
+    expect office.is_checked("Retire it") and office.value("Why") == "Too dear"
+
+    if each(true, false) {
+      office.click("Discard")
+      expect has_blank_decision(office)
+      office.reload()
+    } else {
+      office.click("Sign out")
+      sign_in_by_form(office, "lead", "a-password")
+      office.visit("/results/{cache}")
+    }
+
+    expect has_blank_decision(office) and prompt_of(lead, cache).decision is none
   })
 }
 
@@ -271,6 +342,29 @@ test "the form says if my answer has been withdrawn since I began" with scenario
     expect tab.has_text(css("form .alert"), "was withdrawn while you were editing")
     tab.click("Clear the form")
     expect entered_on(tab) == Entered(none) and not says_it_changed(tab)
+  })
+}
+
+test "withdrawing all my answers leaves a begun one, with the comment that it began from"
+    with scenarios, test_tabs {
+  play(() => {
+    Survey { lead, cache, ann, .. } = small_survey()
+    answer(ann, cache, :indifferent, :unhappy, comment: "Vital")
+    tab = ann.open_tab("/answer/{cache}")
+    for step in ["Pleased with it", "Your account", "Withdraw all my answers", "Withdraw"] {
+      tab.click(step)
+    }
+
+    expect tab.is_visible("Withdrew 1 answer.") and lead.send(Server.results.comments(cache)) == []
+    for step in ["Answers", "Cache"] { tab.click(step) }
+    expect reading_on(tab) == "Both" and tab.value("Anything to add?") == "Vital"
+    expect tab.is_visible(
+      "Your saved answer was withdrawn while you were editing. Saving will give a new one."
+    )
+
+    tab.click("Clear the form")
+    tab.reload()
+    expect entered_on(tab) == Entered(none)
   })
 }
 

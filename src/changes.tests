@@ -97,6 +97,22 @@ test "a need that's split between two readings is a change, though the leading o
   })
 }
 
+test "a new leading reading is a change, though the need is the same" with scenarios, test_tabs {
+  play(() => {
+    Survey { lead, cache, ann, .. } = small_survey()
+    _ = (engineer_in(add_department(lead, "Data"), "di"), add_feature(lead, "Farm"))
+    answer(ann, cache, :indifferent, :unhappy)
+    start_round(lead, "Autumn")
+    answer(ann, cache, :pleased, :unhappy)
+    tab = lead.open_tab("/results")
+    expect changes_on(tab) == [
+      "Cache / Thin | Web | Necessity / Couldn't live without it in Round 1 | Both / Still can't live without it",
+    ]
+
+    expect tab.texts(css(".changes .tile:has(.need-mark) b")) == ["Necessity", "Both"]
+  })
+}
+
 test "a line is marked as reworded by the two rounds' wordings, so not if that was undone"
     with scenarios, test_tabs {
   play(() => {

@@ -150,6 +150,26 @@ test "the turnout counts each person once, in their own department, whatever the
   })
 }
 
+test "Turnout and a feature's screen list 25 departments to a page" with scenarios, test_tabs {
+  play(() => {
+    Survey { lead, cache, ann, .. } = small_survey()
+    answer(ann, cache, :indifferent, :unhappy)
+    _ = engineer_in(add_department(lead, "Data"), "di")
+    units = List.filled_by(24, i => Text("Unit {(i + 1).zero_pad(2)}"))
+    for name in units { _ = add_department(lead, name) }
+
+    (tab, first_page) = (lead.open_tab("/results"), [Text("Data")] + units)
+    expect tab.texts(css(".turnout strong")) == first_page
+    tab.click(css("section:has(.turnout) [aria-label='Next page']"))
+    expect turnout_on(tab) == ["Web: 1 of 1"]
+
+    tab.visit("/results/{cache}")
+    expect tab.texts(css(".by-department strong")) == first_page
+    tab.click("Next page")
+    expect tab.texts(css(".by-department strong")) == ["Web"]
+  })
+}
+
 test "what only one department needs is pointed out, until a second needs it too"
     with scenarios, test_tabs {
   play(() => {
