@@ -4,8 +4,8 @@ import ../share/readings { Feeling, Pair }
 import ./account { joined, signed_in }
 import ./departments { add_department, engineer_in }
 import ./features { add_feature, rename_feature }
+import ./form { pick }
 import ./main { play }
-import ./results
 import ./rounds { answered_survey, start_round }
 
 pub fn reply_of(with_it: Feeling, without_it: Feeling, comment: Str = "") -> Reply {
@@ -110,11 +110,6 @@ test "a crash leaves both halves of the old answer, or both of the new" with sce
 }
 
 // ## Through the page
-
-pub fn pick(tab: BrowserTab, with_it: Str, without_it: Str) {
-  tab.click("{with_it} with it")
-  tab.click("{without_it} without it")
-}
 
 test "a newcomer chooses a department, and is led through the features" with scenarios, test_tabs {
   play(() => {
@@ -234,130 +229,6 @@ test "a survey can be answered with the keyboard alone" with scenarios, test_tab
   })
 }
 
-test "an answer that was begun with the keys is back after a reload, and isn't saved"
-    with scenarios, test_tabs {
-  play(() => {
-    Survey { lead, cache, ann, .. } = small_survey()
-    tab = ann.open_tab("/answer/{cache}")
-    tab.press("1")
-    if each(true, false) { tab.press("6") } else { tab.click("Unhappy without it") }
-    tab.type("Anything to add?", "We lose a day a week.")
-    tab.reload()
-    expect tab.is_checked("Pleased with it") and tab.is_checked("Unhappy without it")
-    expect tab.value("Anything to add?") == "We lose a day a week."
-    expect tab.texts(css(".preview .reading")) == ["Both"]
-    expect lead.send(Server.results.report()).turnout.map(it => it.answered) == [0]
-  })
-}
-
-test "a feeling that was picked and then changed is back after a reload" with scenarios, test_tabs {
-  play(() => {
-    Survey { cache, ann, .. } = small_survey()
-    (tab, means) = (ann.open_tab("/answer/{cache}"), each(Means.key, Means.click))
-    for feeling in [Feeling.unhappy, Feeling.pleased] {
-      choose(tab, "without_it", 4, feeling, means)
-    }
-
-    tab.reload()
-    expect chosen(tab, "without_it") == :pleased
-  })
-}
-
-type Means = key | click
-
-type Entry =
-  | with_it(Feeling, Means)
-  | without_it(Feeling, Means)
-  | comment(u8)
-  | reload
-  | distraction(Distraction)
-
-type Entries = List<Entry> where it.size <= 5
-
-fn choose(tab: BrowserTab, half: Str, first_key: Int, feeling: Feeling, means: Means) {
-  match means {
-    :key => tab.press_in("Skip", "{first_key + Int(feeling)}")  // outside the comment
-    :click => tab.click(css("input[name={half}][value={feeling.name}]"))
-  }
-}
-
-pub fn chosen(tab: BrowserTab, half: Str) -> Feeling? {
-  Feeling.all.first_where(it => tab.is_checked(css("input[name={half}][value={it.name}]")))
-}
-
-// What can come and go while the form is open, and has nothing to do with what's in it.
-type Distraction = dismisses | lets_fade | cancels_withdrawal | escapes_withdrawal | looks_away
-
-fn distract(tab: BrowserTab, distraction: Distraction) {
-  (dismiss, can_withdraw) = (css(".toasts button"), tab.is_visible("Withdraw"))
-  match distraction {
-    :dismisses => if tab.is_visible(dismiss) { tab.click(dismiss) }
-    :lets_fade => wait(10s)
-    :cancels_withdrawal => if can_withdraw {
-      tab.click("Withdraw")
-      tab.click("Cancel")
-    }
-    :escapes_withdrawal => if can_withdraw {
-      tab.click("Withdraw")
-      tab.press("escape")
-    }
-    :looks_away => {
-      tab.click("Decisions")
-      tab.back()
-    }
-  }
-}
-
-test "the form comes back as it was left, however it was filled in and whatever came and went" (
-  saved: Pair?,
-  follows_a_save: Bool,
-  entries: Entries,
-  leaves_by_link: Bool,
-) with scenarios, test_tabs {
-  set_time_limit(5m)
-  play(() => {
-    Survey { lead, cache, ann, .. } = small_survey()
-    if saved is some(pair) { answer(ann, cache, pair.with_it, pair.without_it) }
-    tab = ann.open_tab("/answer/{if follows_a_save { add_feature(lead, "Farm") } else { cache }}")
-    if follows_a_save {
-      pick(tab, "Pleased", "Unhappy")
-      tab.click("Save and continue")
-      if saved is not none { tab.click("Cache") }
-    }
-
-    var with_it = saved?.with_it, without_it = saved?.without_it, comment = ""
-    for entry in entries {
-      match entry {
-        :with_it(feeling, means) => {
-          choose(tab, "with_it", 1, feeling, means)
-          with_it = feeling
-        }
-        :without_it(feeling, means) => {
-          choose(tab, "without_it", 4, feeling, means)
-          without_it = feeling
-        }
-        :comment(days) => {
-          comment = "We lose {days} days."
-          tab.type("Anything to add?", comment)
-        }
-        :reload => tab.reload()
-        :distraction(distraction) => distract(tab, distraction)
-      }
-    }
-
-    if leaves_by_link {
-      tab.click("Decisions")
-      tab.back()
-    } else {
-      tab.reload()
-    }
-
-    expect (chosen(tab, "with_it"), chosen(tab, "without_it")) == (with_it, without_it)
-    expect tab.value("Anything to add?") == comment
-    expect saved_reply(ann, cache) == saved.map(pair => Reply { pair })
-  })
-}
-
 test "an answer is saved whatever the network does" with scenarios, test_tabs {
   play(() => {
     Survey { cache, ann, .. } = small_survey()
@@ -367,18 +238,6 @@ test "an answer is saved whatever the network does" with scenarios, test_tabs {
     tab.click("Save and continue")
     wait(45s)
     expect saved_reply(ann, cache) == reply_of(:pleased, :unhappy) and tab.address() == "/"
-  })
-}
-
-test "a save from a second device waits for the engineer to choose" with scenarios, test_tabs {
-  play(() => {
-    Survey { cache, ann, .. } = small_survey()
-    tab = ann.open_tab("/answer/{cache}")
-    pick(tab, "Pleased", "Indifferent")
-    answer(ann, cache, :unhappy, :pleased)
-    tab.click("Save and continue")
-    expect saved_reply(ann, cache) == reply_of(:unhappy, :pleased)
-    expect tab.has_text(css("main"), "while you were editing")
   })
 }
 

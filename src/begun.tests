@@ -1,25 +1,51 @@
-// An answer that's been begun and not saved, through reloads, links and other devices. The numbered
-// cases are from the ticket about five faults.
+// An answer or a decision that's been begun and not saved, through reloads, links and other
+// devices.
 import test_tabs { BrowserTab, css, open_tab }
 import server/scenarios { wait }
 import ../share/readings { Feeling, Pair }
 import ../share/tally { Tally }
 import ./account { sign_in_by_form }
-import ./answers {
-  Reply, Survey, answer, chosen, pick, reply_of, saved_reply, saving, small_survey,
-}
+import ./answers { Reply, Survey, answer, reply_of, saved_reply, saving, small_survey }
 import ./decisions { deciding }
 import ./departments { add_department, engineer_in }
 import ./features { add_feature, prompt_of, rename_feature }
+import ./form { Entered, Entry, Means, enter, entered_on, pick, reading_on }
 import ./main { play }
 import ./results { tallies }
-import ./rounds { start_round }
+import ./rounds { answered_survey, round_1_has_closed, start_round }
 import ./withdrawal { withdraw_one }
 
-// How the form reads the pair that it holds.
-fn reading_on(tab: BrowserTab) -> Text { tab.texts(css(".preview .reading")).join("") }
+// ## Coming back to the form
 
-// This is the ticket's case 4.
+test "an answer that was begun with the keys is back after a reload, and isn't saved"
+    with scenarios, test_tabs {
+  play(() => {
+    Survey { lead, cache, ann, .. } = small_survey()
+    tab = ann.open_tab("/answer/{cache}")
+    tab.press("1")
+    if each(true, false) { tab.press("6") } else { tab.click("Unhappy without it") }
+    tab.type("Anything to add?", "We lose a day a week.")
+    tab.reload()
+    expect tab.is_checked("Pleased with it") and tab.is_checked("Unhappy without it")
+    expect tab.value("Anything to add?") == "We lose a day a week."
+    expect tab.texts(css(".preview .reading")) == ["Both"]
+    expect lead.send(Server.results.report()).turnout.map(it => it.answered) == [0]
+  })
+}
+
+test "a feeling that was picked and then changed is back after a reload" with scenarios, test_tabs {
+  play(() => {
+    Survey { cache, ann, .. } = small_survey()
+    (tab, means) = (ann.open_tab("/answer/{cache}"), each(Means.key, Means.click))
+    for feeling in [Feeling.unhappy, Feeling.pleased] {
+      _ = enter(tab, :without_it(feeling, means), entered_on(tab))
+    }
+
+    tab.reload()
+    expect entered_on(tab).without_it == :pleased
+  })
+}
+
 test "a begun answer is back after a reload, though the last one's message was dismissed"
     with scenarios, test_tabs {
   play(() => {
@@ -46,7 +72,6 @@ test "a begun answer is back after a reload, though the last one's message was d
   })
 }
 
-// This is the ticket's case 5.
 test "a changed feeling is back after a reload, though a withdrawal was cancelled"
     with scenarios, test_tabs {
   play(() => {
@@ -83,6 +108,74 @@ test "each feature has a begun answer of its own, and discarding one leaves the 
     expect saved_reply(ann, cache) is none and saved_reply(ann, farm) is none
   })
 }
+
+// What can come and go while the form is open, and has nothing to do with what's in it.
+type Distraction = dismisses | lets_fade | cancels_withdrawal | escapes_withdrawal | looks_away
+
+fn distract(tab: BrowserTab, distraction: Distraction) {
+  (dismiss, can_withdraw) = (css(".toasts button"), tab.is_visible("Withdraw"))
+  match distraction {
+    :dismisses => if tab.is_visible(dismiss) { tab.click(dismiss) }
+    :lets_fade => wait(10s)
+    :cancels_withdrawal => if can_withdraw {
+      tab.click("Withdraw")
+      tab.click("Cancel")
+    }
+    :escapes_withdrawal => if can_withdraw {
+      tab.click("Withdraw")
+      tab.press("escape")
+    }
+    :looks_away => {
+      tab.click("Decisions")
+      tab.back()
+    }
+  }
+}
+
+data Step { entry: Entry?, pause: Pause }
+type Pause = nothing | reload | distraction(Distraction)
+type Steps = List<Step> where it.size <= 5
+
+test "the form comes back as it was left, however it was filled in and whatever came and went" (
+  saved: Pair?,
+  follows_a_save: Bool,
+  steps: Steps,
+  leaves_by_link: Bool,
+) with scenarios, test_tabs {
+  set_time_limit(5m)
+  play(() => {
+    Survey { lead, cache, ann, .. } = small_survey()
+    if saved is some(pair) { answer(ann, cache, pair.with_it, pair.without_it) }
+    tab = ann.open_tab("/answer/{if follows_a_save { add_feature(lead, "Farm") } else { cache }}")
+    if follows_a_save {
+      pick(tab, "Pleased", "Unhappy")
+      tab.click("Save and continue")
+      if saved is not none { tab.click("Cache") }
+    }
+
+    reply = saved.map(pair => Reply { pair })
+    var held = Entered(reply)
+    for step in steps {
+      if step.entry is some(entry) { held = enter(tab, entry, held) }
+      match step.pause {
+        :nothing => {}
+        :reload => tab.reload()
+        :distraction(distraction) => distract(tab, distraction)
+      }
+    }
+
+    if leaves_by_link {
+      tab.click("Decisions")
+      tab.back()
+    } else {
+      tab.reload()
+    }
+
+    expect entered_on(tab) == held and saved_reply(ann, cache) == reply
+  })
+}
+
+// ## How long it lasts
 
 // Ann's saved answer is necessity, and her form reads Both, with a comment.
 fn begin_over_necessity(survey: Survey) -> BrowserTab {
@@ -186,6 +279,44 @@ test "a begun answer is back after a save that was refused or never arrived"
   })
 }
 
+// ## When its round or its feature closes
+
+test "a form that's open when its round closes starts blank, and says why"
+    with scenarios, test_tabs {
+  play(() => {
+    Survey { lead, web, cache, ann } = answered_survey()
+    engineer = each(copy ann, engineer_in(web, "bo"))
+    tab = engineer.open_tab("/answer/{cache}")
+    pick(tab, "Unhappy", "Pleased")
+    tab.type("Anything to add?", "Too slow.")
+    start_round(lead, "Autumn")
+    wait(15s)
+    expect tab.has_text(css(".alert"), "Round 1 has closed")
+    if each(true, false) { tab.reload() }
+    expect tab.count(css("input:checked")) == 0 and tab.value("Anything to add?") == ""
+    tab.click("Save and continue")
+    expect saved_reply(engineer, cache) is none
+
+    pick(tab, "Pleased", "Unhappy")
+    tab.click("Save and continue")
+    expect saved_reply(engineer, cache) == reply_of(:pleased, :unhappy)
+  })
+}
+
+test "an answer that was begun in a closed round isn't put back in the next"
+    with scenarios, test_tabs {
+  play(() => {
+    Survey { lead, web, cache, .. } = answered_survey()
+    tab = engineer_in(web, "bo").open_tab("/answer/{cache}")
+    pick(tab, "Unhappy", "Pleased")
+    tab.click("Decisions")
+    start_round(lead, "Autumn")
+    wait(15s)
+    tab.back()
+    expect tab.texts(css("h1")) == ["Cache"] and tab.count(css("input:checked")) == 0
+  })
+}
+
 test "a begun comment can still be read once its round or its feature has closed"
     with scenarios, test_tabs {
   play(() => {
@@ -217,64 +348,24 @@ test "a begun comment that's one long word fits a phone when it's listed"
   })
 }
 
-fn has_blank_decision(office: BrowserTab) -> Bool {
-  office.count(css("form input:checked")) == 0 and office.value("Why") == ""
-}
-
-test "a begun decision is back after a reload, though a reopening was confirmed just before"
-    with scenarios, test_tabs {
-  play(() => {
-    Survey { lead, cache, ann, .. } = small_survey()
-    answer(ann, cache, :indifferent, :unhappy)
-    lead.send(deciding(lead, cache, :provide))
-    office = lead.open_tab("/results/{cache}")
-    for step in ["Reopen", "Reopen it", "Retire it"] { office.click(step) }
-    office.type("Why", "Too dear")
-    office.reload()
-    expect office.is_checked("Retire it") and office.value("Why") == "Too dear"
-    expect office.has_text(css("form .alert.warning"), "Web can't live without this.")
-    expect prompt_of(lead, cache).decision is none
-
-    // Once it's published, it's no longer a draft.
-    office.click("Publish the decision")
-    expect prompt_of(lead, cache).decision?.note == "Too dear"
-    for step in ["Reopen", "Reopen it"] { office.click(step) }
-    expect has_blank_decision(office)
-  })
-}
-
-test "a begun decision is back after a reload, until the lead discards it or signs out"
-    with scenarios, test_tabs {
-  play(() => {
-    Survey { lead, cache, .. } = small_survey()
-    office = open_tab("/results/{cache}")
-    sign_in_by_form(office, "lead", "a-password")
-    office.click("Retire it")
-    office.type("Why", "Too dear")
-    office.reload()
-    expect office.is_checked("Retire it") and office.value("Why") == "Too dear"
-
-    if each(true, false) {
-      office.click("Discard")
-      expect has_blank_decision(office)
-      office.reload()
-    } else {
-      office.click("Sign out")
-      sign_in_by_form(office, "lead", "a-password")
-      office.visit("/results/{cache}")
-    }
-
-    expect has_blank_decision(office) and prompt_of(lead, cache).decision is none
-  })
-}
-
 // ## When my saved answer has changed
 
 fn says_it_changed(tab: BrowserTab) -> Bool {
   tab.count(css("form .alert.warning"), showing: "while you were editing") == 1
 }
 
-// These are the ticket's cases 1 and 2.
+test "a save from a second device waits for the engineer to choose" with scenarios, test_tabs {
+  play(() => {
+    Survey { cache, ann, .. } = small_survey()
+    tab = ann.open_tab("/answer/{cache}")
+    pick(tab, "Pleased", "Indifferent")
+    answer(ann, cache, :unhappy, :pleased)
+    tab.click("Save and continue")
+    expect saved_reply(ann, cache) == reply_of(:unhappy, :pleased)
+    expect tab.has_text(css("main"), "while you were editing")
+  })
+}
+
 test "after a reload or Back, the form has the pair that I began, and says if my answer changed"
     with scenarios, test_tabs {
   play(() => {
@@ -398,59 +489,21 @@ test "the buttons show the pair that would be saved, after a click on one that's
   })
 }
 
-// All that a form holds.
-data Entered { with_it: Feeling?, without_it: Feeling?, comment: Text }
-
-fn Entered.new(reply: Reply?) -> Entered {
-  Entered {
-    with_it: reply?.pair.with_it,
-    without_it: reply?.pair.without_it,
-    comment: reply?.comment else "",
-  }
-}
-
 // Half a pair gives way to a saved answer, though a comment that was typed stays.
-fn Entered.or_whole(self, saved: Reply?) -> Entered {
-  if saved is none or (@with_it is not none and @without_it is not none) { return self }
-  if @comment.is_empty() { Entered(saved) } else { Entered { ..Entered(saved), comment: @comment } }
-}
-
-fn entered_on(tab: BrowserTab) -> Entered {
-  Entered {
-    with_it: chosen(tab, "with_it"),
-    without_it: chosen(tab, "without_it"),
-    comment: tab.value("Anything to add?"),
-  }
+fn or_whole(begun: Entered, saved: Reply?) -> Entered {
+  if saved is none or (begun.with_it is not none and begun.without_it is not none) { return begun }
+  if begun.comment.is_empty() { return Entered(saved) }
+  Entered { ..Entered(saved), comment: begun.comment }
 }
 
 // How the first device comes by a change that's made on the other.
 type Route = by_itself | by_reload | by_back | by_link
 
 // Each turn may have an edit on the first device, then a change on the other, and then a press.
-data Turn { edit_here: Part?, elsewhere: Elsewhere, route: Route, press: Press }
+data Turn { edit_here: Entry?, elsewhere: Elsewhere, route: Route, press: Press }
 type Press = nothing | save | give_up
-type Part = with_it(Feeling) | without_it(Feeling) | comment
 type Elsewhere = nothing | saves(Pair) | comments(Pair) | withdraws
 type Turns = List<Turn> where 1 <= it.size <= 4
-
-// Returns what the form should now hold.
-fn enter(tab: BrowserTab, part: Part, held: Entered) -> Entered {
-  match part {
-    :with_it(feeling) => {
-      tab.click(css("input[name=with_it][value={feeling.name}]"))
-      Entered { ..held, with_it: feeling }
-    }
-    :without_it(feeling) => {
-      tab.click(css("input[name=without_it][value={feeling.name}]"))
-      Entered { ..held, without_it: feeling }
-    }
-    :comment => {
-      comment = held.comment + "Handy. "
-      tab.type("Anything to add?", comment)
-      Entered { ..held, comment }
-    }
-  }
-}
 
 fn Survey.change_elsewhere(self, tab: BrowserTab, change: Elsewhere, route: Route) {
   if route is :by_back | :by_link { tab.click("Answers") }
@@ -483,17 +536,17 @@ test "the form holds just what I chose, and replaces a newer answer only once it
     // What she has begun, if anything, and what was saved when she began it.
     var begun: (Entered, Reply?)? = none
     for turn in turns {
-      if turn.edit_here is some(part) {
+      if turn.edit_here is some(entry) {
         held = entered_on(tab)
         began_from = if begun is some(earlier) { earlier.1 } else { saved_reply(ann, cache) }
-        edited = enter(tab, part, held)
+        edited = enter(tab, entry, held)
         if edited != held { begun = (edited, began_from) }
       }
 
       survey.change_elsewhere(tab, turn.elsewhere, turn.route)
       saved = saved_reply(ann, cache)
       (mine, began_from) = begun else (Entered(saved), saved)
-      held = mine.or_whole(saved)
+      held = or_whole(mine, saved)
       expect entered_on(tab) == held and says_it_changed(tab) == (began_from != saved)
       if turn.press == :give_up and began_from != saved {
         tab.click(css("form .alert button"))
@@ -515,5 +568,76 @@ test "the form holds just what I chose, and replaces a newer answer only once it
       tab.click("Cache")
       begun = none
     }
+  })
+}
+
+// ## A lead's begun decision
+
+fn has_blank_decision(office: BrowserTab) -> Bool {
+  office.count(css("form input:checked")) == 0 and office.value("Why") == ""
+}
+
+test "a begun decision is back after a reload, though a reopening was confirmed just before"
+    with scenarios, test_tabs {
+  play(() => {
+    Survey { lead, cache, ann, .. } = small_survey()
+    answer(ann, cache, :indifferent, :unhappy)
+    lead.send(deciding(lead, cache, :provide))
+    office = lead.open_tab("/results/{cache}")
+    for step in ["Reopen", "Reopen it", "Retire it"] { office.click(step) }
+    office.type("Why", "Too dear")
+    office.reload()
+    expect office.is_checked("Retire it") and office.value("Why") == "Too dear"
+    expect office.has_text(css("form .alert.warning"), "Web can't live without this.")
+    expect prompt_of(lead, cache).decision is none
+
+    // Once it's published, it's no longer a draft.
+    office.click("Publish the decision")
+    expect prompt_of(lead, cache).decision?.note == "Too dear"
+    for step in ["Reopen", "Reopen it"] { office.click(step) }
+    expect has_blank_decision(office)
+  })
+}
+
+test "a begun decision is back after a reload, until the lead discards it or signs out"
+    with scenarios, test_tabs {
+  play(() => {
+    Survey { lead, cache, .. } = small_survey()
+    office = open_tab("/results/{cache}")
+    sign_in_by_form(office, "lead", "a-password")
+    office.click("Retire it")
+    office.type("Why", "Too dear")
+    office.reload()
+    expect office.is_checked("Retire it") and office.value("Why") == "Too dear"
+
+    if each(true, false) {
+      office.click("Discard")
+      expect has_blank_decision(office)
+      office.reload()
+    } else {
+      office.click("Sign out")
+      sign_in_by_form(office, "lead", "a-password")
+      office.visit("/results/{cache}")
+    }
+
+    expect has_blank_decision(office) and prompt_of(lead, cache).decision is none
+  })
+}
+
+test "a decision that's begun in one round isn't published in the next" with scenarios, test_tabs {
+  play(() => {
+    Survey { lead, cache, .. } = answered_survey()
+    tab = lead.open_tab("/results/{cache}{each("", "?round=1")}")
+    tab.click("Retire it")
+    is_sent = each(true, false)
+    if is_sent {
+      tab.set_network(:late_request(2s))
+      tab.click("Publish the decision")
+    }
+
+    start_round(lead, "Autumn")
+    wait(if is_sent { 5s } else { 15s })
+    expect tab.screen().contains(if is_sent { round_1_has_closed } else { "Round 1 has closed" })
+    expect tab.count(css("input:checked")) == 0 and prompt_of(lead, cache).decision is none
   })
 }

@@ -1,9 +1,10 @@
 import test_tabs { css }
 import server/scenarios { TestClient, becomes_true, wait }
 import ../share/tally { Tally }
-import ./answers { SavedReply, Survey, answer, pick, reply_of, saved_reply, saving, small_survey }
+import ./answers { SavedReply, Survey, answer, reply_of, saved_reply, saving, small_survey }
 import ./departments { Department, add_department, engineer_in, rename_department }
 import ./features { add_feature, prompt_of, rename_feature }
+import ./form { pick }
 import ./main { play }
 import ./people { invited }
 import ./results { tallies }

@@ -1,7 +1,8 @@
 import test_tabs { css }
 import server/scenarios { TestClient, anonymous, becomes_true, wait }
 import ./account { joined, signed_in }
-import ./answers { answer, pick, saved_reply, small_survey }
+import ./answers { answer, saved_reply, small_survey }
+import ./form { pick }
 import ./main { play }
 import ./people { invited }
 

@@ -85,24 +85,6 @@ test "a closed round looks the same once all that was in it has been changed or 
   })
 }
 
-test "a decision that's begun in one round isn't published in the next" with scenarios, test_tabs {
-  play(() => {
-    Survey { lead, cache, .. } = answered_survey()
-    tab = lead.open_tab("/results/{cache}{each("", "?round=1")}")
-    tab.click("Retire it")
-    is_sent = each(true, false)
-    if is_sent {
-      tab.set_network(:late_request(2s))
-      tab.click("Publish the decision")
-    }
-
-    start_round(lead, "Autumn")
-    wait(if is_sent { 5s } else { 15s })
-    expect tab.screen().contains(if is_sent { round_1_has_closed } else { "Round 1 has closed" })
-    expect tab.count(css("input:checked")) == 0 and prompt_of(lead, cache).decision is none
-  })
-}
-
 test "an answer that's saved as its round closes is in that round, or in none" with scenarios {
   play(() => {
     Survey { lead, web, cache, .. } = answered_survey()

@@ -2,10 +2,11 @@ import calls { Seen }
 import test_tabs { BrowserTab, css }
 import server/scenarios { TestClient, anonymous, becomes_true, wait }
 import ../share/tally { Tally }
-import ./answers { SavedReply, Survey, answer, pick, reply_of, saved_reply, saving, small_survey }
+import ./answers { SavedReply, Survey, answer, reply_of, saved_reply, saving, small_survey }
 import ./decisions { deciding }
 import ./departments { add_department, engineer_in }
 import ./features { add_feature }
+import ./form { pick }
 import ./main { play }
 import ./people { invited, set_disabled_by_name }
 import ./results { tallies }
@@ -227,42 +228,6 @@ test "a dialog that was opened for one round doesn't close or rename the next"
     office.click(if is_starting { "Start it" } else { "Save" })
     expect office.has_text(css("dialog"), round_1_has_closed)
     expect current_round(lead).name == "Autumn"
-  })
-}
-
-test "a form that's open when its round closes starts blank, and says why"
-    with scenarios, test_tabs {
-  play(() => {
-    Survey { lead, web, cache, ann } = answered_survey()
-    engineer = each(copy ann, engineer_in(web, "bo"))
-    tab = engineer.open_tab("/answer/{cache}")
-    pick(tab, "Unhappy", "Pleased")
-    tab.type("Anything to add?", "Too slow.")
-    start_round(lead, "Autumn")
-    wait(15s)
-    expect tab.has_text(css(".alert"), "Round 1 has closed")
-    if each(true, false) { tab.reload() }
-    expect tab.count(css("input:checked")) == 0 and tab.value("Anything to add?") == ""
-    tab.click("Save and continue")
-    expect saved_reply(engineer, cache) is none
-
-    pick(tab, "Pleased", "Unhappy")
-    tab.click("Save and continue")
-    expect saved_reply(engineer, cache) == reply_of(:pleased, :unhappy)
-  })
-}
-
-test "an answer that was begun in a closed round isn't put back in the next"
-    with scenarios, test_tabs {
-  play(() => {
-    Survey { lead, web, cache, .. } = answered_survey()
-    tab = engineer_in(web, "bo").open_tab("/answer/{cache}")
-    pick(tab, "Unhappy", "Pleased")
-    tab.click("Decisions")
-    start_round(lead, "Autumn")
-    wait(15s)
-    tab.back()
-    expect tab.texts(css("h1")) == ["Cache"] and tab.count(css("input:checked")) == 0
   })
 }
 

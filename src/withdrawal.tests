@@ -3,12 +3,11 @@ import calls { Seen }
 import test_tabs { BrowserTab, css }
 import server/scenarios { TestClient, anonymous, becomes_true, kill, start, wait }
 import ../share/tally { Tally }
-import ./answers {
-  SavedReply, Survey, Withdrawal, answer, pick, reply_of, saved_reply, small_survey,
-}
+import ./answers { SavedReply, Survey, Withdrawal, answer, reply_of, saved_reply, small_survey }
 import ./decisions { deciding }
 import ./departments { add_department, engineer_in }
 import ./features { add_feature, prompt_of, rename_feature }
+import ./form { pick }
 import ./main { play }
 import ./people { invited }
 import ./results { tallies, turnout_on }
