@@ -77,7 +77,7 @@ The compiler also checks that a saved answer has both halves, and that only two 
 - The list of my own answers and its "reworded" marks, the team's counts, and the names and order of rounds and departments. Generated actions compare most of these, and every round's results, with a plain model in src/model.tests.
 - The rest of who sees what. Tests call every export as each role and as a visitor. They also compare replies in two worlds, to show that no export tells a colleague what an answer says or confirms a guess at any of the nine pairs, and that a lead isn't told who in a department gave it. Answers aren't anonymous, though: a lead may work out who said what in a small department, or by watching the results as someone answers, moves or withdraws. Whoever runs the server can read them, even once they're withdrawn.
 - Screens that are out of date, people acting at once, lost replies, crashes and restarts. Each race is tried in only about ten orders.
-- Everything on the page, whose figures, chart and spreadsheet are compared with ones worked out by hand. That includes showing the marks for thin and reworded results, "Same again", the questions and reasons given for withdrawing everything, the fit of the tiles in "What changed" from 320 to 1920 wide, and that a closed round's screens don't change. src/screens.tests goes through every screen in the navigation, for its links, its warnings of a rewording, its "Counted in" marks and its fit on a phone.
+- Everything on the page, whose figures, chart and spreadsheet are compared with ones worked out by hand. That includes showing the marks for thin and reworded results, "Same again", the questions and reasons given for withdrawing everything, the fit of the tiles in "What changed" from 320 to 1920 wide, and that a closed round's screens don't change. src/screens.tests goes through every screen in the navigation, for its links, its warnings of a rewording, and its "Counted in" marks.
 - That a begun answer comes back whole after a reload or Back, and that the form says when the saved one has changed before a save replaces it. The server is only proved to refuse a save that names an out-of-date answer, and it's the page that chooses which to name. Generated edits, reloads and changes on another device test that, in src/begun.tests and src/answers.tests.
 - That a lead can read each department's leading reading and see whose it is. src/widths.tests looks for the tiles' names at about 200 widths from 320 to 1920, and scrolls to every tile at eight widths with the longest names, in Chromium alone.
 

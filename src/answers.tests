@@ -1,4 +1,4 @@
-import test_tabs { BrowserTab, css }
+import test_tabs { css }
 import server/scenarios { TestClient, kill, start, wait }
 import ../share/readings { Feeling, Pair }
 import ./account { joined, signed_in }
@@ -248,16 +248,6 @@ test "the grid of pairs has each reading in its place" with scenarios, test_tabs
       "Unwanted", "Irrelevant", "Necessity",
       "Unwanted", "Unwanted", "Set aside",
     ]
-  })
-}
-
-test "a phone shows all of a feature's name, even if it has no spaces" with scenarios, test_tabs {
-  play(() => {
-    survey = small_survey()
-    id = add_feature(survey.lead, "experimental_remote_cache_compression")
-    tab = survey.ann.open_tab("/answer/{id}")
-    tab.resize(390, 800)
-    expect not tab.overflows_horizontally(css("html"))
   })
 }
 

@@ -178,7 +178,7 @@ test "the form comes back as it was left, however it was filled in and whatever 
 // ## How long it lasts
 
 // Ann's saved answer is necessity, and her form reads Both, with a comment.
-fn begin_over_necessity(survey: Survey) -> BrowserTab {
+pub fn begin_over_necessity(survey: Survey) -> BrowserTab {
   answer(survey.ann, survey.cache, :indifferent, :unhappy)
   tab = open_tab("/answer/{survey.cache}")
   sign_in_by_form(tab, "ann", "a-password")
@@ -332,19 +332,6 @@ test "a begun comment can still be read once its round or its feature has closed
     expect tab.has_text(css("main"), "Handy") and tab.count(css("input:checked")) == 0
     tab.click("Discard")
     expect not tab.screen().contains("Handy")
-  })
-}
-
-test "a begun comment that's one long word fits a phone when it's listed"
-    with scenarios, test_tabs {
-  play(() => {
-    survey = small_survey()
-    tab = begin_over_necessity(survey)
-    tab.type("Anything to add?", "W".repeat(60))
-    start_round(survey.lead, "Autumn")
-    tab.resize(320, 800)
-    tab.reload()
-    expect tab.is_visible("W".repeat(60)) and not tab.overflows_horizontally(css("html"))
   })
 }
 

@@ -1,11 +1,11 @@
-import test_tabs { BoundingBox, BrowserTab, css }
+import test_tabs { BrowserTab, css }
 import server/scenarios
 import ./answers { Survey, answer, small_survey }
 import ./decisions { deciding }
 import ./departments { add_department, engineer_in, rename_department }
 import ./features { add_feature, rename_feature }
 import ./main { play }
-import ./rounds { answered_survey, rename_round, start_round }
+import ./rounds { answered_survey, start_round }
 
 test "a feature's screen names the latest earlier round that counted an answer, and shows both"
     with scenarios, test_tabs {
@@ -26,8 +26,6 @@ test "a feature's screen names the latest earlier round that counted an answer, 
     expect tab.texts(css("thead th"))[..3] == ["Department", "In Round 1", "In Winter"]
     expect tab.texts(css("tbody :is(strong, .tile > :first-child)"))
       == ["Data", "No answers", "Unwanted", "Frontend", "Delight", "Necessity"]
-    tab.resize(1280, 800)
-    expect not tab.overflows_horizontally(css(".by-department"))
 
     start_round(lead, "Spring")
     rename_feature(lead, cache, "Build cache")
@@ -133,48 +131,4 @@ test "a line is marked as reworded by the two rounds' wordings, so not if that w
       == ["Some answers were to an earlier wording"]
     expect tab.count(css(".outdated")) == 1
   })
-}
-
-test "the whole mark is shown on either side of a change, and the two tiles are equally wide"
-    with scenarios, test_tabs {
-  set_time_limit(5m)
-  play(() => {
-    Survey { lead, web, cache, ann } = answered_survey()
-
-    // Long names squeeze the tiles, and the earlier side then has a mark too.
-    is_crowded = each(false, true)
-    if is_crowded {
-      rename_round(lead, "W".repeat(40))
-      rename_department(lead, web, "W".repeat(40))
-      rename_feature(lead, cache, "W".repeat(80))
-      answer(ann, cache, :pleased, :unhappy)
-    }
-
-    start_round(lead, "Autumn")
-    answer(ann, cache, :indifferent, :unhappy)
-    tab = lead.open_tab("/results")
-    for width in [1280, 1920, 900, 700, 640, 390, 352, 320] {
-      tab.resize(width, 800)
-      tiles = tab.bounding_boxes(css(".changes .tile"))
-      expect tiles.size == 2 and (tiles[0].width - tiles[1].width).abs() < 0.5
-
-      // A cell cuts off what sticks out of it, and so does the table.
-      marks = tab.bounding_boxes(css(".changes .need-mark"))
-      cells = tab.bounding_boxes(css(".changes td:has(.need-mark)"))
-      expect marks.size == 1 + Int(is_crowded)
-      for i, mark in marks {
-        expect is_inside(mark, tab.bounding_box(css(".changes")))
-        expect is_inside(mark, cells[i])
-      }
-
-      expect not tab.overflows_horizontally(css(".changes"))
-    }
-  })
-}
-
-fn is_inside(inner: BoundingBox, outer: BoundingBox) -> Bool {
-  outer.x <= inner.x
-    and inner.x + inner.width <= outer.x + outer.width
-    and outer.y <= inner.y
-    and inner.y + inner.height <= outer.y + outer.height
 }

@@ -2,7 +2,7 @@
 import calls { Seen }
 import tasks
 import test_tabs { BrowserTab, css }
-import server/scenarios { kill, start, wait }
+import server/scenarios { kill, start }
 import ../share/tally { Tally }
 import ./answers { Survey, answer, reply_of, saved_reply, saving }
 import ./decisions { deciding }
@@ -10,7 +10,7 @@ import ./departments { Department, add_department, engineer_in, rename_departmen
 import ./features { add_feature, prompt_of, rename_feature }
 import ./main { play }
 import ./results
-import ./rounds { answered_survey, rename_round, round_1_has_closed, start_round }
+import ./rounds { answered_survey, rename_round, start_round }
 
 // The spreadsheet's rows, without its headings.
 pub fn sheet_on(tab: BrowserTab) -> List<Text> {

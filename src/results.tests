@@ -308,42 +308,6 @@ test "the spreadsheet says the same as the overview about every department"
   })
 }
 
-// This is the ticket's case 8.
-test "with twelve departments, the table names the one in need and says that there are more"
-    with scenarios, test_tabs {
-  play(() => {
-    Survey { lead, cache, ann, .. } = small_survey()
-    answer(ann, cache, :indifferent, :unhappy)
-    tab = lead.open_tab("/results")
-    tab.resize(1280, 800)
-    expect not tab.is_visible("More departments")
-
-    for number in 1..=11 { _ = add_department(lead, "Unit {number}") }
-    expect becomes_true(15s, () => tab.is_visible("12 departments, more than fit"))
-    (needed_by, web) = (css(".matrix tbody td:nth-child(2)"), css(".matrix thead th", text: "Web"))
-    expect tab.texts(needed_by) == ["Web"] and not is_in_window(tab, web)
-    expect is_in_window(tab, needed_by) and is_in_window(tab, css(".more-departments"))
-
-    for _ in 0..2 {
-      tab.click("More departments")
-      wait(1s)
-    }
-
-    expect is_in_window(tab, web) and tab.is_disabled("More departments")
-    tab.click("Scroll back")
-    expect becomes_true(2s, () => tab.is_enabled("More departments"))
-
-    // A phone has a card for each feature, with every department on it.
-    tab.resize(390, 800)
-    expect becomes_true(2s, () => not tab.is_visible("More departments"))
-  })
-}
-
-fn is_in_window(tab: BrowserTab, target: Str) -> Bool {
-  box = tab.bounding_box(target)
-  box.x + box.width <= 1280.0 and box.y + box.height <= 800.0
-}
-
 // ## One feature
 
 fn counts_in_row(tab: BrowserTab, row: Int) -> List<Text> {

@@ -4,17 +4,16 @@ import test_tabs { BrowserTab, css }
 import server/scenarios
 import ./answers { Survey, answer, small_survey }
 import ./decisions { deciding }
-import ./features { Wording, add_feature, prompt_of, rename_feature }
+import ./features { prompt_of, rename_feature }
 import ./main { play }
 import ./people { invited }
 import ./departments { add_department, rename_department }
 import ./results
-import ./rounds { rename_round, start_round }
 
 const main_links = "nav[aria-label=Main] a"
 
 // The screens that this tab's navigation offers, and those that are reached from them.
-fn screens_for(tab: BrowserTab, feature_id: Str) -> List<Text> {
+pub fn screens_for(tab: BrowserTab, feature_id: Str) -> List<Text> {
   var addresses: List<Text> = ["/account", "/answer/{feature_id}"]
   for label in tab.texts(css(main_links)) {
     tab.click(css(main_links, text: label))
@@ -137,78 +136,5 @@ test "my reading names the department that the lead counts it in, just when that
       expect text.contains("Counted in") == is_elsewhere
       expect text.contains("Counted in {counted.name}") == is_elsewhere
     }
-  })
-}
-
-test "every screen fits a phone, with the longest words and a hundred features"
-    with scenarios, test_tabs {
-  set_time_limit(5m)
-  play(() => {
-    (lead, _) = invited("w".repeat(50), :lead)
-    (name, remark) = ("W".repeat(80), "W".repeat(500))
-    lead.send(Server.departments.choose(add_department(lead, "W".repeat(40))))
-    id = lead.send(Server.features.add(Wording { name, description: remark, kind: :existing }))
-    for number in 1..100 { _ = add_feature(lead, "Feature {number}") }
-    answer(lead, id, :pleased, :unhappy, comment: remark)
-
-    // The answer is left behind in that department, and so has a mark with its name.
-    lead.send(deciding(lead, id, :provide, note: remark))
-    lead.send(Server.departments.choose(add_department(lead, "M".repeat(40))))
-    if each(true, false) {
-      lead.send(Server.decisions.reopen(Seen.of(prompt_of(lead, id))))
-    }
-
-    tab = lead.open_tab("/account")
-    tab.resize(390, 800)
-    var too_wide = List<Text>()
-    for address in screens_for(tab, id) {
-      tab.visit(address)
-      if tab.overflows_horizontally(css("html")) { too_wide.push(address) }
-    }
-
-    expect too_wide == []
-  })
-}
-
-test "every screen fits a phone in a later round, with the longest names"
-    with scenarios, test_tabs {
-  set_time_limit(5m)
-  play(() => {
-    Survey { lead, web, cache, ann } = small_survey()
-    queue = add_feature(lead, "Queue")
-    lead.send(Server.departments.choose(web))
-    rename_department(lead, web, "W".repeat(40))
-    rename_round(lead, "W".repeat(40))
-    for number in 1..12 { _ = add_department(lead, "Unit {number}") }
-    for id in [cache, queue] { answer(lead, id, :indifferent, :unhappy) }
-    lead.send(deciding(lead, queue, :provide))
-
-    start_round(lead, "M".repeat(40))
-    answer(ann, cache, :pleased, :indifferent)
-    answer(lead, cache, :indifferent, :indifferent)
-    rename_feature(lead, cache, "W".repeat(80))
-
-    tab = lead.open_tab("/account")
-    tab.resize(390, 800)
-    var too_wide = List<Text>()
-    for address in screens_for(tab, cache) + ["/results?round=1", "/results/{cache}?round=1"] {
-      tab.visit(address)
-      if tab.overflows_horizontally(css("html")) { too_wide.push(address) }
-    }
-
-    expect too_wide == []
-
-    // A table could hide its overflow from the page, by scrolling.
-    tab.visit("/results")
-    expect tab.count(css(".changes tbody tr")) == 1
-    for part in [".round-picker", ".turnout", ".changes"] {
-      box = tab.bounding_box(css(part))
-      expect box.x >= 0.0 and box.x + box.width <= 390.0
-    }
-
-    expect [".turnout", ".changes"].filter(part => tab.overflows_horizontally(css(part))) == []
-    tab.click("Manage rounds")
-    tab.click("Start the next round")
-    expect not tab.overflows_horizontally(css("dialog"))
   })
 }

@@ -1,12 +1,30 @@
-// A lead can read each department's leading reading, and see whose it is, at any width. The
-// numbered cases are from the ticket about five faults.
+// How the screens fit the window, from a phone's to a wide one.
+import calls { Seen }
 import test_tabs { BoundingBox, BrowserTab, css }
-import server/scenarios { wait }
+import server/scenarios { becomes_true, wait }
 import ./answers { Survey, answer, small_survey }
+import ./begun { begin_over_necessity }
+import ./decisions { deciding }
 import ./departments { add_department, engineer_in, rename_department }
-import ./features { add_feature, rename_feature }
+import ./features { Wording, add_feature, prompt_of, rename_feature }
 import ./main { play }
-import ./rounds { rename_round, start_round }
+import ./people { invited }
+import ./rounds { answered_survey, rename_round, start_round }
+import ./screens { screens_for }
+
+fn right_of(box: BoundingBox) -> F64 { box.x + box.width }
+
+fn fits_across(inner: BoundingBox, left: F64, right: F64) -> Bool {
+  left <= inner.x and right_of(inner) <= right
+}
+
+fn is_inside(inner: BoundingBox, outer: BoundingBox) -> Bool {
+  fits_across(inner, outer.x, right_of(outer))
+    and outer.y <= inner.y
+    and inner.y + inner.height <= outer.y + outer.height
+}
+
+// ## The results table
 
 // The name that's drawn for each tile of a row in the results table, or "" if there's none. That's
 // its column's heading, or on a card the label that data_table draws before or above it.
@@ -23,7 +41,6 @@ fn names_of_tiles(tab: BrowserTab, row: Int) -> List<Text> {
   })
 }
 
-// This is the ticket's case 3.
 test "each tile in the results table is named, on a tablet too" with scenarios, test_tabs {
   play(() => {
     Survey { lead, ann, .. } = small_survey()
@@ -76,9 +93,39 @@ test "each tile in the results table is named at every width, however many depar
   })
 }
 
-// ## Long names
+test "with twelve departments, the table names the one in need and says that there are more"
+    with scenarios, test_tabs {
+  play(() => {
+    Survey { lead, cache, ann, .. } = small_survey()
+    answer(ann, cache, :indifferent, :unhappy)
+    tab = lead.open_tab("/results")
+    tab.resize(1280, 800)
+    window = BoundingBox { x: 0.0, y: 0.0, width: 1280.0, height: 800.0 }
+    expect not tab.is_visible("More departments")
 
-fn right_of(box: BoundingBox) -> F64 { box.x + box.width }
+    for number in 1..=11 { _ = add_department(lead, "Unit {number}") }
+    expect becomes_true(15s, () => tab.is_visible("12 departments, more than fit"))
+    (needed_by, web) = (css(".matrix tbody td:nth-child(2)"), css(".matrix thead th", text: "Web"))
+    expect tab.texts(needed_by) == ["Web"] and not is_inside(tab.bounding_box(web), window)
+    expect is_inside(tab.bounding_box(needed_by), window)
+    expect is_inside(tab.bounding_box(css(".more-departments")), window)
+
+    for _ in 0..2 {
+      tab.click("More departments")
+      wait(1s)
+    }
+
+    expect is_inside(tab.bounding_box(web), window) and tab.is_disabled("More departments")
+    tab.click("Scroll back")
+    expect becomes_true(2s, () => tab.is_enabled("More departments"))
+
+    // A phone has a card for each feature, with every department on it.
+    tab.resize(390, 800)
+    expect becomes_true(2s, () => not tab.is_visible("More departments"))
+  })
+}
+
+// ## Long names
 
 // Whether scrolling a table sideways can bring each of these parts wholly into sight, clear of a
 // pinned column. No cell may cut off what's in it, and the page itself mustn't scroll sideways.
@@ -93,13 +140,12 @@ fn can_reach_all(tab: BrowserTab, table: Str, parts: Str) -> Bool {
     tab.scroll_by(css(table), tab.bounding_boxes(targets)[position].x - start - 1.0, 0.0)
     wait(1s)
     box = tab.bounding_boxes(targets)[position]
-    if box.x < start - 0.5 or right_of(box) > end + 0.5 { return false }
+    if not fits_across(box, start - 0.5, end + 0.5) { return false }
   }
 
   true
 }
 
-// This is the ticket's case 6.
 test "a long department name leaves its tile in sight on a phone" with scenarios, test_tabs {
   set_time_limit(5m)
   play(() => {
@@ -162,5 +208,156 @@ test "every name and figure of a department can be brought into sight, with the 
     }
 
     expect hidden == []
+  })
+}
+
+// ## Two rounds side by side
+
+test "an earlier round's column pushes none of a feature's counts out of sight"
+    with scenarios, test_tabs {
+  play(() => {
+    Survey { lead, web, cache, ann } = answered_survey()
+    start_round(lead, "Winter")
+    rename_department(lead, web, "Frontend")
+    answer(ann, cache, :indifferent, :unhappy)
+    answer(engineer_in(add_department(lead, "Data"), "bo"), cache, :unhappy, :pleased)
+    tab = lead.open_tab("/results/{cache}")
+    tab.resize(1280, 800)
+    expect tab.is_visible("In Round 1") and not tab.overflows_horizontally(css(".by-department"))
+  })
+}
+
+test "the whole mark is shown on either side of a change, and the two tiles are equally wide"
+    with scenarios, test_tabs {
+  set_time_limit(5m)
+  play(() => {
+    Survey { lead, web, cache, ann } = answered_survey()
+
+    // Long names squeeze the tiles, and the earlier side then has a mark too.
+    is_crowded = each(false, true)
+    if is_crowded {
+      rename_round(lead, "W".repeat(40))
+      rename_department(lead, web, "W".repeat(40))
+      rename_feature(lead, cache, "W".repeat(80))
+      answer(ann, cache, :pleased, :unhappy)
+    }
+
+    start_round(lead, "Autumn")
+    answer(ann, cache, :indifferent, :unhappy)
+    tab = lead.open_tab("/results")
+    for width in [1280, 1920, 900, 700, 640, 390, 352, 320] {
+      tab.resize(width, 800)
+      tiles = tab.bounding_boxes(css(".changes .tile"))
+      expect tiles.size == 2 and (tiles[0].width - tiles[1].width).abs() < 0.5
+
+      // A cell cuts off what sticks out of it, and so does the table.
+      marks = tab.bounding_boxes(css(".changes .need-mark"))
+      cells = tab.bounding_boxes(css(".changes td:has(.need-mark)"))
+      expect marks.size == 1 + Int(is_crowded)
+      for i, mark in marks {
+        expect is_inside(mark, tab.bounding_box(css(".changes")))
+        expect is_inside(mark, cells[i])
+      }
+
+      expect not tab.overflows_horizontally(css(".changes"))
+    }
+  })
+}
+
+// ## Whole screens on a phone
+
+// The addresses at which the page has to be scrolled sideways.
+fn too_wide(tab: BrowserTab, addresses: [Text]) -> List<Text> {
+  var found = List<Text>()
+  for address in addresses {
+    tab.visit(address)
+    if tab.overflows_horizontally(css("html")) { found.push(address) }
+  }
+
+  found
+}
+
+test "every screen fits a phone, with the longest words and a hundred features"
+    with scenarios, test_tabs {
+  set_time_limit(5m)
+  play(() => {
+    (lead, _) = invited("w".repeat(50), :lead)
+    (name, remark) = ("W".repeat(80), "W".repeat(500))
+    lead.send(Server.departments.choose(add_department(lead, "W".repeat(40))))
+    id = lead.send(Server.features.add(Wording { name, description: remark, kind: :existing }))
+    for number in 1..100 { _ = add_feature(lead, "Feature {number}") }
+    answer(lead, id, :pleased, :unhappy, comment: remark)
+
+    // The answer is left behind in that department, and so has a mark with its name.
+    lead.send(deciding(lead, id, :provide, note: remark))
+    lead.send(Server.departments.choose(add_department(lead, "M".repeat(40))))
+    if each(true, false) {
+      lead.send(Server.decisions.reopen(Seen.of(prompt_of(lead, id))))
+    }
+
+    tab = lead.open_tab("/account")
+    tab.resize(390, 800)
+    expect too_wide(tab, screens_for(tab, id)) == []
+  })
+}
+
+test "every screen fits a phone in a later round, with the longest names"
+    with scenarios, test_tabs {
+  set_time_limit(5m)
+  play(() => {
+    Survey { lead, web, cache, ann } = small_survey()
+    queue = add_feature(lead, "Queue")
+    lead.send(Server.departments.choose(web))
+    rename_department(lead, web, "W".repeat(40))
+    rename_round(lead, "W".repeat(40))
+    for number in 1..12 { _ = add_department(lead, "Unit {number}") }
+    for id in [cache, queue] { answer(lead, id, :indifferent, :unhappy) }
+    lead.send(deciding(lead, queue, :provide))
+
+    start_round(lead, "M".repeat(40))
+    answer(ann, cache, :pleased, :indifferent)
+    answer(lead, cache, :indifferent, :indifferent)
+    rename_feature(lead, cache, "W".repeat(80))
+
+    tab = lead.open_tab("/account")
+    tab.resize(390, 800)
+    closed: List<Text> = ["/results?round=1", "/results/{cache}?round=1"]
+    expect too_wide(tab, screens_for(tab, cache) + closed) == []
+
+    // A table could hide its overflow from the page, by scrolling.
+    tab.visit("/results")
+    expect tab.count(css(".changes tbody tr")) == 1
+    for part in [".round-picker", ".turnout", ".changes"] {
+      box = tab.bounding_box(css(part))
+      expect box.x >= 0.0 and box.x + box.width <= 390.0
+    }
+
+    expect [".turnout", ".changes"].filter(part => tab.overflows_horizontally(css(part))) == []
+    tab.click("Manage rounds")
+    tab.click("Start the next round")
+    expect not tab.overflows_horizontally(css("dialog"))
+  })
+}
+
+test "a phone shows all of a feature's name, even if it has no spaces" with scenarios, test_tabs {
+  play(() => {
+    survey = small_survey()
+    id = add_feature(survey.lead, "experimental_remote_cache_compression")
+    tab = survey.ann.open_tab("/answer/{id}")
+    tab.resize(390, 800)
+    expect not tab.overflows_horizontally(css("html"))
+  })
+}
+
+test "a begun comment that's one long word fits a phone when it's listed"
+    with scenarios, test_tabs {
+  play(() => {
+    survey = small_survey()
+    tab = begin_over_necessity(survey)
+    tab.type("Anything to add?", "W".repeat(60))
+    start_round(survey.lead, "Autumn")
+    tab.resize(320, 800)
+    tab.reload()
+    expect tab.is_visible("W".repeat(60)) and not tab.overflows_horizontally(css("html"))
   })
 }
