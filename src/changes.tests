@@ -1,4 +1,4 @@
-import test_tabs { BrowserTab, css }
+import test_tabs { css }
 import server/scenarios
 import ./answers { Survey, answer, small_survey }
 import ./decisions { deciding }
@@ -6,6 +6,7 @@ import ./departments { add_department, engineer_in, rename_department }
 import ./features { add_feature, rename_feature }
 import ./main { play }
 import ./rounds { answered_survey, start_round }
+import ./tables { changes_on }
 
 test "a feature's screen names the latest earlier round that counted an answer, and shows both"
     with scenarios, test_tabs {
@@ -40,22 +41,7 @@ test "a feature's screen names the latest earlier round that counted an answer, 
   })
 }
 
-// Each line, as in "Cache / Thin | Web | Delight / Could… | Necessity / Now can't…".
-pub fn changes_on(tab: BrowserTab) -> List<Text> {
-  parts = ":is(a, .badge, strong, .tile b, .side-cell > small:not(.outdated))"
-  List.filled_by(
-    tab.count(css(".changes tbody tr")),
-    row => [1, 2, 3, 4]
-      .map(
-        column => tab.texts(
-          css(".changes tbody tr:nth-child({row + 1}) td:nth-child({column}) {parts}")
-        ).join(" / ")
-      )
-      .join(" | "),
-  )
-}
-
-pub const nothing_changed = "Nothing has changed, wherever both rounds have counted answers."
+const nothing_changed = "Nothing has changed, wherever both rounds have counted answers."
 
 test "what changed is listed from the second round on, and an empty list says so"
     with scenarios, test_tabs {

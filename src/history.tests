@@ -1,7 +1,7 @@
 // What a closed round shows, and that nothing changes it.
 import calls { Seen }
 import tasks
-import test_tabs { BrowserTab, css }
+import test_tabs { css }
 import server/scenarios { kill, start }
 import ../share/tally { Tally }
 import ./answers { Survey, answer, reply_of, saved_reply, saving }
@@ -11,13 +11,7 @@ import ./features { add_feature, prompt_of, rename_feature }
 import ./main { play }
 import ./results
 import ./rounds { answered_survey, rename_round, start_round }
-
-// The spreadsheet's rows, without its headings.
-pub fn sheet_on(tab: BrowserTab) -> List<Text> {
-  tab.click("Download CSV")
-  sheet = copy tab.downloads().last() else panic("nothing was downloaded")
-  sheet.text().replace(`"`, "").lines()[1..].map(line => Text(line))
-}
+import ./tables { sheet_on }
 
 test "Results opens on the current round, and each round has an address of its own"
     with scenarios, test_tabs {

@@ -10,6 +10,7 @@ import ./departments { add_department, engineer_in }
 import ./features { add_feature, rename_feature }
 import ./main { play }
 import ./people { invited }
+import ./tables { sheet_on, tiles_on, turnout_on, whole_sheet_on }
 
 // One feature's tallies, with the departments in alphabetical order.
 pub fn tallies(lead: TestClient, id: Str) -> List<Tally> {
@@ -78,15 +79,6 @@ test "only a lead sees results" with scenarios {
 
 // ## The overview
 
-// The words in one row's tiles, for everyone and then for each department.
-fn tiles(tab: BrowserTab, row: Int) -> List<Text> {
-  [3, 4, 5, 6, 7].map(
-    column => tab.texts(
-      css("tbody tr:nth-child({row}) td:nth-child({column}) .tile > :is(b, small)")
-    ).join(" / ")
-  )
-}
-
 test "the overview has the totals, and each department's leading reading"
     with scenarios, test_tabs {
   play(() => {
@@ -103,30 +95,25 @@ test "the overview has the totals, and each department's leading reading"
 
     expect tab.texts(css(".matrix tbody td:nth-child(2)"))
       == ["4 of 4", "3 of 4", "Mobile", "Web", "Security", "0 of 4", "0 of 4", "0 of 4"]
-    expect tiles(tab, 2) == [
-      "Necessity / 6 of 12",
-      "Necessity / 2 of 3",
-      "Unwanted / 2 of 3",
-      "Necessity / 1 of 1, thin",
-      "Necessity / Irrelevant / Tie, 2 each of 5",
+    expect tiles_on(tab, company.id("Merge queue")) == [
+      "Necessity 6 of 12",
+      "Necessity 2 of 3",
+      "Unwanted 2 of 3",
+      "Necessity 1 of 1, thin",
+      "Necessity Irrelevant Tie, 2 each of 5",
     ]
 
-    expect tiles(tab, 7) == [
-      "Irrelevant / 7 of 10",
-      "Irrelevant / 2 of 3",
-      "Irrelevant / 3 of 3",
+    expect tiles_on(tab, company.id("Weekly build digest")) == [
+      "Irrelevant 7 of 10",
+      "Irrelevant 2 of 3",
+      "Irrelevant 3 of 3",
       "No answers",
-      "Irrelevant / Unwanted / Tie, 2 each of 4",
+      "Irrelevant Unwanted Tie, 2 each of 4",
     ]
 
     expect tab.texts(css("tbody tr:nth-child(3) .needed small")) == ["2 of 3"]
     expect tab.count(css("tbody .need-mark")) == 10
   })
-}
-
-// Each row of the turnout, as in "Web: 1 of 2".
-pub fn turnout_on(tab: BrowserTab) -> List<Text> {
-  tab.texts(css(".turnout tbody td")).chunks(2).map(cells => cells.join(": "))
 }
 
 test "the turnout counts each person once, in their own department, whatever they said"
@@ -266,8 +253,7 @@ test "the spreadsheet has a row for each feature in each department" with scenar
     company = surveyed_company()
     rename_feature(company.lead, company.id("Remote build cache"), "=1+1")
     tab = company.lead.open_tab("/results")
-    tab.click("Download CSV")
-    lines = tab.downloads()[0].text().replace(`"`, "").lines().map(line => Text(line))
+    lines = whole_sheet_on(tab)
     expect lines.size == 1 + 8 * 4
     expect lines[0].ends_with(
       "Can't live without it,Necessity,Both,Delight,Irrelevant,Unwanted,Set aside,Warnings,Round"
@@ -289,11 +275,9 @@ test "the spreadsheet says the same as the overview about every department"
     company = surveyed_company()
     answer(company.engineer("Sam"), company.id("Flaky test quarantine"), :unhappy, :unhappy)
     tab = company.lead.open_tab("/results")
-    tab.click("Download CSV")
-    sheet = tab.downloads()[0].text()
     (headings, features) =
       (tab.texts(css(".matrix thead th")), tab.texts(css("tbody .two-lines a")))
-    for line in sheet.lines()[1..] {
+    for line in sheet_on(tab) {
       [feature, _, department, leading, is_needed, _, _, _, _, _, _, warnings, _] =
         line.split(',').list() else panic("a row has thirteen cells")
       row = features.find_where(it => it == feature) else panic("it's on the screen")

@@ -9,6 +9,7 @@ import ./main { play }
 import ./people { invited }
 import ./departments { add_department, rename_department }
 import ./results
+import ./tables { sheet_on }
 
 const main_links = "nav[aria-label=Main] a"
 
@@ -83,8 +84,7 @@ test "a reading comes with a warning just when it rests on an earlier wording"
     expect shown.filter(text => warns_of_rewording(text) != is_outdated) == []
 
     tab.visit("/results")
-    tab.click("Download CSV")
-    expect warns_of_rewording(tab.downloads()[0].text().lines()[1]) == is_outdated
+    expect warns_of_rewording(sheet_on(tab)[0]) == is_outdated
   })
 }
 

@@ -10,8 +10,9 @@ import ./features { add_feature, prompt_of, rename_feature }
 import ./form { pick }
 import ./main { play }
 import ./people { invited }
-import ./results { tallies, turnout_on }
+import ./results { tallies }
 import ./rounds { answered_survey, round_1_has_closed, start_round }
+import ./tables { tiles_on, turnout_on }
 
 // The call that a page would make, if it asked now and the engineer agreed.
 pub fn withdrawing_all(engineer: TestClient) -> calls.ExportCall<Int> {
@@ -211,12 +212,6 @@ fn answered_site() -> Site {
   Site { lead, ann, cy, cache, farm, queue, tab, office }
 }
 
-// The tiles of a feature's row in Results: everyone's, Data's and then Web's.
-fn Site.tiles(self, feature_id: Str) -> List<Text> {
-  @office.visit("/results")
-  @office.texts(css(".matrix tr:has(a[href*='{feature_id}']) .tile > :is(b, small)"))
-}
-
 const unanswered: List<Text> = ["No answers", "No answers", "No answers"]
 
 fn Site.ann_cancels(self) {
@@ -224,8 +219,12 @@ fn Site.ann_cancels(self) {
   expect ask(@tab) == "Withdraw your 3 answers?"
   @tab.click("Cancel")
   expect answered_by(@ann) == ["Cache", "Farm", "Queue"]
-  expect @tiles(@cache)[4..]
-    == ["Irrelevant", "1 of 1, thin", "Necessity", "Delight", "Tie, 1 each of 2, thin"]
+  @office.visit("/results")
+  expect tiles_on(@office, @cache) == [
+    "Necessity Delight Irrelevant Tie, 1 each of 3",
+    "Irrelevant 1 of 1, thin",
+    "Necessity Delight Tie, 1 each of 2, thin",
+  ]
   expect turnout_on(@office) == ["Data: 1 of 1", "Web: 2 of 3"]
 }
 
@@ -244,8 +243,13 @@ fn Site.expect_no_trace_of_anns(self) {
   expect not @tab.is_visible(button) and @tab.texts(css("[aria-pressed=true]")) == ["Web"]
   @tab.visit("/")
   expect @tab.is_visible("You've answered 0 of 3")
-  expect @tiles(@cache)[3..] == ["Irrelevant", "1 of 1, thin", "Delight", "1 of 1, thin"]
-  expect @tiles(@farm) == unanswered and @tiles(@queue) == unanswered
+  @office.visit("/results")
+  expect tiles_on(@office, @cache) == [
+    "Delight Irrelevant Tie, 1 each of 2, thin",
+    "Irrelevant 1 of 1, thin",
+    "Delight 1 of 1, thin",
+  ]
+  expect tiles_on(@office, @farm) == unanswered and tiles_on(@office, @queue) == unanswered
   expect turnout_on(@office) == ["Data: 1 of 1", "Web: 1 of 3"]
   expect @lead.send(Server.results.comments(@cache)) == []
   expect @lead.send(Server.results.report()).features.all(it => it.overall.set_aside == 0)
@@ -295,11 +299,12 @@ fn Site.the_lead_withdraws(self) {
   expect ask(@office) == "Withdraw your 1 answer?"
   @office.click("Withdraw")
   expect @office.is_visible("Withdrew 1 answer.")
-  expect @tiles(@farm) == unanswered
+  @office.visit("/results")
+  expect tiles_on(@office, @farm) == unanswered
   expect tallies(@lead, @cache) == [Tally { irrelevant: 1 }, Tally { delight: 2 }]
 }
 
-// These are cases 1 to 5 of the ticket, and each follows on from the last.
+// Each step follows on from the last.
 test "Ann withdraws all her answers, answers again, and is refused while they're changing"
     with scenarios, test_tabs {
   set_time_limit(5m)
@@ -377,7 +382,6 @@ test "I'm told which answers stay, and those alone get me no button" with scenar
   })
 }
 
-// This is case 7 of the ticket about five faults.
 test "I'm warned that withdrawing can give me away" with scenarios, test_tabs {
   play(() => {
     ann = answered_survey().ann

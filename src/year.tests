@@ -1,5 +1,5 @@
 // One company's year, from the data that the release before rounds saved, through four rounds.
-// These are the cases of the ticket that added rounds, and each follows on from the last.
+// Each step follows on from the last.
 import calls { Seen }
 import tasks
 import test_tabs { css }
@@ -13,17 +13,16 @@ import ../share/readings { Pair }
 import ../share/tally { Tally }
 import ./account { signed_in }
 import ./answers { answer, reply_of, saved_reply, saving }
-import ./changes { changes_on }
 import ./departments { Department, rename_department }
 import ./features { prompt_of, rename_feature }
-import ./history { sheet_on }
 import ./main { scene_settings }
 import ./people { invited, set_disabled_by_name }
-import ./results { tallies, turnout_on }
+import ./results { tallies }
 import ./rounds { current_round, round_1_has_closed, start_round }
 import ./rows { Answer, Choice, Reply, Wording }
 import ./state
 import ./decisions
+import ./tables { changes_on, sheet_on, turnout_on }
 
 // ## What the older release saved
 
@@ -111,7 +110,7 @@ fn main_after_older_release() -> u8 {
   main.main()
 }
 
-// ## The cases
+// ## The year's steps
 
 data People { lead: TestClient, ann: TestClient, bo: TestClient, cy: TestClient, di: TestClient }
 
