@@ -1,5 +1,5 @@
 // The two questions about a feature, which are saved together.
-import calls { Edit }
+import calls
 import drafts
 import editing { Draft }
 import icons { Icon }
@@ -9,6 +9,7 @@ import widgets/shortcuts { Command, KeyCaps }
 import widgets/toasts
 import ../../share/readings { Feeling, Pair }
 import ../../src/answers { EarlierAnswer, Question, Reply, SavedReply }
+import ./begun_answer { BegunAnswer, answering }
 import ./reading_views { Face, ReadingChip, RewordedBadge }
 import ./words { feeling_label, reading_meaning }
 
@@ -24,48 +25,11 @@ const commands: List<Command<Shortcut>> = [
   Command { id: :save, label: "Save and continue", keys: "mod+enter" },
 ]
 
-// A draft of the saved answer would keep just the fields that were changed, and join them to
-// whatever is saved later. So the form's draft is none until the first edit, and then has all this.
-data BegunAnswer { began_from: Reply?, reply: Reply }
-
-// What the form shows. Until the draft has a whole pair, that's the saved one, if there is one.
-fn filled_in(draft: Draft<BegunAnswer?>, saved: Reply?) -> Draft<BegunAnswer?> {
-  var shown = draft
-  if not draft.is_on() {
-    shown.switch(true)
-    shown.began_from.set(saved)
-  }
-
-  if saved is some(reply) and draft.reply.pair.value() is none {
-    shown.reply.pair.set(reply.pair)
-    if draft.reply.comment.text().is_empty() { shown.reply.comment.set(reply.comment) }
-  }
-
-  shown
-}
-
 pub view AnswerForm(question: Question, earlier: EarlierAnswer?, own_department: Str, next: Href) {
   live is_existing = question.prompt.wording.kind == :existing
-  live decision = calls.deciding_on(question.prompt)
   var draft = Draft<BegunAnswer?>.blank()
-  live shown = filled_in(@draft, question.reply)
-  live has_changed = @shown.began_from.value() != question.reply
+  live answer = answering(question, @draft, on.edit: @draft = value)
   var listener = shortcuts.Listener()
-
-  // The saved answer as it was when the form appeared, or last stopped a save. A later change may
-  // have come too late to be read, so it stops one.
-  var noticed = question.reply
-
-  fn begin() { @draft = @shown }
-
-  fn save(begun: BegunAnswer?) {
-    replaced = if @has_changed { @noticed } else { question.reply }
-    change = Edit.of(replaced, if begun is some(edited) { edited.reply } else { question.reply })
-    _ = await Server.answers.save(question.round.number, @decision.seen, change) catch error {
-      @noticed = question.reply
-      fail error
-    }
-  }
 
   <form
     on.keydown={match @listener.press(event, commands) {
@@ -77,8 +41,8 @@ pub view AnswerForm(question: Question, earlier: EarlierAnswer?, own_department:
     edits={edit @draft}
     key={(question.round.number, question.prompt.id)}
     on.submit={
-      if @has_changed { begin() }  // It may have had just half a pair.
-      await save(form)
+      @answer.complete_draft()
+      await @answer.save(form)
       form.reset()
       toasts.show(
         "Saved your answer on {question.prompt.wording.name}.",
@@ -91,7 +55,7 @@ pub view AnswerForm(question: Question, earlier: EarlierAnswer?, own_department:
     // This takes the focus so that the keys work at once. If the form did, a phone would scroll.
     <h2 class="sr-only" tabindex="-1" autofocus>"Your answer on {question.prompt.wording.name}"</h2>
     <drafts.Autosave name="answer in round {question.round.number}"/>
-    if @has_changed {
+    if @answer.saved_has_changed {
       <ChangeWarning saved={question.reply} on.click={form.reset()}/>
     }
     if question.is_reworded {
@@ -106,9 +70,9 @@ pub view AnswerForm(question: Question, earlier: EarlierAnswer?, own_department:
     <Feelings
       name="with_it"
       half="with it"
-      chosen={@shown.reply.pair.with_it.value()}
+      chosen={@answer.shown.reply.pair.with_it.value()}
       part={edit @draft.reply.pair.with_it}
-      on.begin={begin()}
+      on.pick={@answer.pick_with_it(value)}
     >
       "How would you feel " <strong>"with it"</strong>
       if @is_existing { ", if it stayed?" } else { ", if it were built?" }
@@ -116,25 +80,22 @@ pub view AnswerForm(question: Question, earlier: EarlierAnswer?, own_department:
     <Feelings
       name="without_it"
       half="without it"
-      chosen={@shown.reply.pair.without_it.value()}
+      chosen={@answer.shown.reply.pair.without_it.value()}
       part={edit @draft.reply.pair.without_it}
-      on.begin={begin()}
+      on.pick={@answer.pick_without_it(value)}
     >
       "How would you feel " <strong>"without it"</strong>
       if @is_existing { ", if it were gone?" } else { ", if it never came?" }
     </Feelings>
-    <Preview pair={@shown.reply.pair.value()}/>
+    <Preview pair={@answer.shown.reply.pair.value()}/>
     <label>
       "Anything to add?"
       <textarea
         aria-label="Anything to add?"
         rows="2"
-        value={@shown.reply.comment.text()}
+        value={@answer.shown.reply.comment.text()}
         form-part={edit @draft.reply.comment}
-        on.input={
-          begin()
-          editing.enter(edit @draft.reply.comment, value)
-        }
+        on.input={@answer.type_comment(value)}
       ></textarea>
       <small>"Optional. Leads read it beside your department, without your name."</small>
     </label>
@@ -219,13 +180,13 @@ fn click_feeling(name: Str, feeling: Feeling) {
   Window.click_match("input[name={name}][value={feeling.name}]", 0)
 }
 
-// It shows `chosen`, and stores a choice in `part` once `on.begin` has filled in the rest.
+// It shows `chosen`. `part` tells the form which part of its draft these buttons stand for.
 view Feelings(
   name: HtmlName,
   half: Str,
   chosen: Feeling?,
   edit part: Draft<Feeling>,
-  on.begin,
+  on.pick: Feeling,
   children: view(),
 ) {
   // The buttons are tied to a copy of `chosen`. With `checked={choice == chosen}`, they stop
@@ -248,10 +209,7 @@ view Feelings(
           checked={edit @checked}
           form-part={edit @part}
           required
-          on.change={
-            on.begin()
-            @part.set(choice)
-          }
+          on.change={on.pick(choice)}
         />
         <Face feeling={choice}/>
         <span>{feeling_label(choice)} <span class="sr-only">" {half}"</span></span>
@@ -273,7 +231,7 @@ view Preview(pair: Pair?) {
 }
 
 view WithdrawButton(saved: SavedReply, on.done) {
-  live decision = calls.deciding_on(saved)
+  live shown_reply = calls.deciding_on(saved)
 
   <button
     type="button"
@@ -286,7 +244,7 @@ view WithdrawButton(saved: SavedReply, on.done) {
         accept: "Withdraw it",
         is_destructive: true,
       ) {
-        await Server.answers.withdraw(@decision.seen)
+        await Server.answers.withdraw(@shown_reply.seen)
         await on.done()
       }
     }

@@ -40,7 +40,7 @@ pub view DecisionPanel(feature: FeatureResult) {
 }
 
 pub view ReopenButton(prompt: Prompt) {
-  live decision = calls.deciding_on(prompt)
+  live shown_prompt = calls.deciding_on(prompt)
 
   <button
     on.click={
@@ -51,7 +51,7 @@ pub view ReopenButton(prompt: Prompt) {
         detail: detail,
         accept: "Reopen it",
       ) {
-        await Server.decisions.reopen(@decision.seen)
+        await Server.decisions.reopen(@shown_prompt.seen)
       }
     }
   >
@@ -77,12 +77,12 @@ view PastDecision(feature: FeatureResult) {
 data Verdict { choice: Choice, note: Remark = "" }
 
 view DecisionForm(feature: FeatureResult) {
-  live decision = calls.deciding_on(feature.standing)
+  live shown_standing = calls.deciding_on(feature.standing)
   live dependents = breakdown.dependents(feature.departments).map(it => it.name)
   var draft = Draft<Verdict>.blank()
 
   fn publish(verdict: Verdict) {
-    await Server.decisions.decide(@decision.seen, verdict.choice, verdict.note)
+    await Server.decisions.decide(@shown_standing.seen, verdict.choice, verdict.note)
   }
 
   <form

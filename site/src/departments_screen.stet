@@ -37,7 +37,7 @@ view DepartmentsScreen() at "/departments" in Shell {
 
 view DepartmentRow(managed: ManagedDepartment) {
   live department = managed.department
-  live decision = calls.deciding_on(@department)
+  live shown_department = calls.deciding_on(@department)
   var is_renaming = false
 
   <li tabindex="-1">
@@ -58,7 +58,7 @@ view DepartmentRow(managed: ManagedDepartment) {
           on.click={
             question = "Delete {@department.name}?"
             if await dialog.confirm(question, accept: "Delete", is_destructive: true) {
-              await Server.departments.delete(@decision.seen)
+              await Server.departments.delete(@shown_department.seen)
             }
           }
         >

@@ -76,7 +76,7 @@ view FeaturesScreen() at "/features" in Shell {
 
 view FeatureMenu(feature: ManagedFeature, on.edit) {
   live name = feature.prompt.wording.name
-  live decision = calls.deciding_on(feature.prompt)
+  live shown_prompt = calls.deciding_on(feature.prompt)
 
   <menus.Menu aria-label="Change {@name}" class="ghost icon">
     view label() { <Icon name={icons.ellipsis}/> }
@@ -85,7 +85,7 @@ view FeatureMenu(feature: ManagedFeature, on.edit) {
       <menus.MenuItem
         on.click={
           if await dialog.confirm("Delete {@name}?", accept: "Delete it", is_destructive: true) {
-            await Server.features.delete(@decision.seen)
+            await Server.features.delete(@shown_prompt.seen)
           }
         }
       >
