@@ -11,7 +11,7 @@ import ../../share/readings { Feeling, Pair }
 import ../../src/answers { EarlierAnswer, Question, Reply, SavedReply }
 import ./begun_answer { BegunAnswer, answering }
 import ./reading_views { Face, ReadingChip, RewordedBadge }
-import ./words { feeling_label, reading_meaning }
+import ./words { feeling_label, pair_in_words, reading_meaning }
 
 type Shortcut = with_it(Feeling) | without_it(Feeling) | save
 
@@ -150,10 +150,6 @@ view ChangeWarning(saved: Reply?, ...button) {
       if saved is none { "Clear the form" } else { "Use the saved answer" }
     </button>
   </div>
-}
-
-fn pair_in_words(pair: Pair) -> Text {
-  "{pair.with_it.name} with it, {pair.without_it.name} without it"
 }
 
 view Quote(earlier: EarlierAnswer) {

@@ -2,10 +2,10 @@
 import ../../src/answers { Question }
 import ../../src/departments
 import ./answer_form { AnswerForm }
-import ./decision_views { StatusBadge }
-import ./decisions_screen { Outcome }
+import ./decision_views { Outcome, StatusBadge }
 import ./department_picker { DepartmentPicker }
 import ./layout { Shell }
+import ./reading_views { reading_key }
 import ./round_controls { NewRoundNotice }
 
 view AnswerScreen(id: Text) at "/answer/{id}" in Shell {
@@ -63,7 +63,7 @@ view Steps(questions: [Question], current_id: Str) {
         aria-label="Go to {question.prompt.wording.name}"
         title={question.prompt.wording.name}
         aria-current={if question.prompt.id == current_id { "step" }}
-        data-reading={question.reply.map(reply => reply.pair.reading()?.name else "set_aside")}
+        data-reading={question.reply.map(reply => reading_key(reply.pair.reading()))}
       ></a>
     }
   </nav>

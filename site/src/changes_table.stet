@@ -2,8 +2,8 @@
 import fields
 import extra/data_table
 import ../../src/changes { Change, Side }
-import ./tally_views { LeadingTile }
-import ./words { result_address }
+import ./addresses { result_address }
+import ./tally_views { DepartmentTile }
 
 data ChangeRow { feature: Text, department: Text, change: Change }
 
@@ -63,7 +63,7 @@ table later_need(was_needed: Bool, is_needed: Bool) -> Str {
 
 view SideCell(side: Side, children: view()) {
   <div class="two-lines side-cell">
-    <LeadingTile tally={side.tally} is_needed={side.tally.cannot_live_without()}/>
+    <DepartmentTile tally={side.tally}/>
     <small>children()</small>
     if side.is_outdated {
       <small class="outdated">"Some answers were to an earlier wording"</small>

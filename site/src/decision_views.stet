@@ -5,9 +5,11 @@ import editing { Draft }
 import locale
 import widgets/dialog
 import ../../share/breakdown
+import ../../src/answers { Question }
 import ../../src/decisions { Choice, Remark }
 import ../../src/features { Decision, Prompt }
 import ../../src/results { FeatureResult }
+import ./reading_views { CountedInBadge, ReadingChip, RewordedBadge }
 import ./words { choice_label, listed, status_label }
 
 pub view StatusBadge(prompt: Prompt) {
@@ -23,6 +25,23 @@ pub view DecisionText(decision: Decision) {
   if locale.local_date(decision.decided_at) is some(day) {
     <small class="muted">"Decided on {locale.date(day)}"</small>
   }
+}
+
+// A feature's decision, beside what the user said about it.
+pub view Outcome(question: Question) {
+  live in_round = if question.round.is_closed { " in {question.round.name}" } else { "" }
+
+  if question.prompt.decision is some(decision) { <DecisionText decision={decision}/> }
+  <p class="row muted own-answer">
+    if question.reply is some(reply) {
+      "Your answer{@in_round}: "
+      <ReadingChip reading={reply.pair.reading()}/>
+      if question.is_reworded { <RewordedBadge/> }
+      if question.counted_in is some(name) { <CountedInBadge department={name}/> }
+    } else {
+      "You didn't answer this one{@in_round}."
+    }
+  </p>
 }
 
 pub view DecisionPanel(feature: FeatureResult) {

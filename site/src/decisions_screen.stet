@@ -1,9 +1,8 @@
 // What came of everyone's answers.
 import ../../src/account
-import ../../src/answers { Question }
-import ./decision_views { DecisionText, ReopenButton, StatusBadge }
+import ../../src/answers
+import ./decision_views { Outcome, ReopenButton, StatusBadge }
 import ./layout { Shell }
-import ./reading_views { CountedInBadge, ReadingChip, RewordedBadge }
 
 view DecisionsScreen() at "/decisions" in Shell {
   live decided = await Server.answers.decided()
@@ -31,21 +30,4 @@ view DecisionsScreen() at "/decisions" in Shell {
       </article>
     }
   </div>
-}
-
-// A feature's decision, beside what the user said about it.
-pub view Outcome(question: Question) {
-  live in_round = if question.round.is_closed { " in {question.round.name}" } else { "" }
-
-  if question.prompt.decision is some(decision) { <DecisionText decision={decision}/> }
-  <p class="row muted own-answer">
-    if question.reply is some(reply) {
-      "Your answer{@in_round}: "
-      <ReadingChip reading={reply.pair.reading()}/>
-      if question.is_reworded { <RewordedBadge/> }
-      if question.counted_in is some(name) { <CountedInBadge department={name}/> }
-    } else {
-      "You didn't answer this one{@in_round}."
-    }
-  </p>
 }

@@ -7,12 +7,13 @@ import ../../share/readings { Reading }
 import ../../share/tally { Tally }
 import ../../src/results { Comment, FeatureResult }
 import ../../src/rounds { Round }
+import ./addresses { result_address }
 import ./decision_views { DecisionPanel, StatusBadge }
 import ./layout { Shell }
 import ./reading_views { ReadingChip }
 import ./round_controls { NewRoundNotice }
-import ./tally_views { LeadingTile, NeedMark, TallyBar }
-import ./words { closed_note, listed, reading_label, result_address }
+import ./tally_views { DepartmentTile, NeedMark, TallyBar }
+import ./words { closed_note, listed, reading_label }
 
 view FeatureResultScreen(id: Text, round: Int? = none) at "/results/{id}" in Shell {
   live feature = await Server.results.of_feature(id, round)
@@ -140,10 +141,9 @@ view DepartmentTable(feature: FeatureResult, earlier: FeatureResult?) {
       match field {
         "name" => <strong>{row.name}</strong>
         "earlier" => if earlier is some(compared) {
-          tally = breakdown.tally_of(compared.departments, row.id)
-          <LeadingTile tally={tally} is_needed={tally.cannot_live_without()}/>
+          <DepartmentTile tally={breakdown.tally_of(compared.departments, row.id)}/>
         }
-        "leading" => <LeadingTile tally={row.tally} is_needed={row.tally.cannot_live_without()}/>
+        "leading" => <DepartmentTile tally={row.tally}/>
         "spread" => <TallyBar tally={row.tally}/>
         else => "{@table.cell_text(row, field)}"
       }

@@ -7,7 +7,7 @@ import ./decision_views { StatusBadge }
 import ./department_picker { DepartmentPicker }
 import ./layout { Shell }
 import ./reading_views { CountedInBadge, PairGrid, ReadingChip, RewordedBadge }
-import ./words { feeling_label }
+import ./words { capitalized, pair_in_words }
 
 view HomeScreen() at "/" in Shell {
   live questions = await Server.answers.questions()
@@ -102,8 +102,7 @@ view QuestionRow(question: Question) {
     <div>
       <a href="/answer/{question.prompt.id}">{@wording.name}</a>
       if question.reply is some(reply) {
-        without_it = feeling_label(reply.pair.without_it).lower_ascii()
-        <small>"{feeling_label(reply.pair.with_it)} with it, {without_it} without it"</small>
+        <small>{capitalized(pair_in_words(reply.pair))}</small>
       } else {
         <small>{@wording.description}</small>
       }

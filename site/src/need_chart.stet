@@ -1,19 +1,21 @@
 // Sets how much each feature would be missed against how much it's enjoyed.
+import ../../share/breakdown { tally_of }
 import ../../share/tally { Tally }
 import ../../src/results { FeatureResult, Report }
+import ./addresses { result_address }
 import ./reading_views { RewordedBadge }
-import ./words { result_address }
 
 // `missed` and `enjoyed` are percentages of the counted answers.
 data Line { key id: Text, name: Text, missed: Int, enjoyed: Int, tally: Tally, is_reworded: Bool }
 
-// For an id that's no department's, this is everyone's tally.
-fn tally_for(feature: FeatureResult, department_id: Str) -> Tally {
-  feature.departments.first_where(it => it.id == department_id)?.tally else feature.overall
-}
-
+// An id of "" stands for everyone.
 fn line_for(feature: FeatureResult, department_id: Str) -> Line? {
-  tally = tally_for(feature, department_id)
+  tally = if department_id.is_empty() {
+    feature.overall
+  } else {
+    tally_of(feature.departments, department_id)
+  }
+
   Line {
     id: feature.prompt.id,
     name: feature.prompt.wording.name,

@@ -3,6 +3,9 @@ import icons { Icon }
 import ../../share/readings { Feeling, Pair, Reading }
 import ./words { feeling_label, reading_label, reading_meaning }
 
+// What `data-reading` is set to, for a reading's colors. None stands for a pair that's set aside.
+pub fn reading_key(reading: Reading?) -> Text { reading?.name else "set_aside" }
+
 pub view Face(feeling: Feeling) {
   match feeling {
     :pleased => <Icon name={icons.smile}/>
@@ -23,7 +26,7 @@ pub view ReadingIcon(reading: Reading?) {
 }
 
 pub view ReadingChip(reading: Reading?) {
-  <span class="reading" data-reading={reading?.name else "set_aside"}>
+  <span class="reading" data-reading={reading_key(reading)}>
     <ReadingIcon reading={reading}/>
     {reading_label(reading)}
   </span>
@@ -54,7 +57,7 @@ pub view PairGrid() {
           <th scope="row"><Face feeling={with_it}/>{feeling_label(with_it)}<br/>"with it"</th>
           for without_it in Feeling.all {
             reading = Pair { with_it, without_it }.reading()
-            <td data-reading={reading?.name else "set_aside"} title={reading_meaning(reading)}>
+            <td data-reading={reading_key(reading)} title={reading_meaning(reading)}>
               <ReadingIcon reading={reading}/>
               {reading_label(reading)}
             </td>

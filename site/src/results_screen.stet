@@ -3,6 +3,7 @@ import icons { Icon }
 import ../../share/breakdown { DepartmentTally }
 import ../../src/results { FeatureResult, Report }
 import ../../src/rounds
+import ./addresses { result_address }
 import ./changes_table { ChangesTable }
 import ./decision_views { StatusBadge }
 import ./layout { Shell }
@@ -13,7 +14,7 @@ import ./results_table { ResultsTable }
 import ./round_controls { RoundMenu, RoundPicker }
 import ./tally_views { NeedMark, TallyBar }
 import ./turnout_table { TurnoutTable }
-import ./words { closed_note, listed, result_address }
+import ./words { closed_note, listed }
 
 view ResultsScreen(round: Int? = none, edit department: Text = "") at "/results" in Shell {
   live report = await Server.results.report(round)

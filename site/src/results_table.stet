@@ -5,9 +5,10 @@ import icons { Icon }
 import extra/data_table
 import ../../share/breakdown
 import ../../src/results { FeatureResult, Report }
+import ./addresses { result_address }
 import ./reading_views { RewordedBadge }
-import ./tally_views { LeadingTile }
-import ./words { result_address, status_label }
+import ./tally_views { DepartmentTile, EveryoneTile }
+import ./words { status_label }
 
 data ResultRow { name: Text, status: Text, dependents: Int, feature: FeatureResult }
 
@@ -111,10 +112,8 @@ pub view ResultsTable(report: Report) {
         } else {
           "{row.dependents} of {report.departments.size}"
         }
-        "everyone" => <LeadingTile tally={row.feature.overall}/>
-        else => if row.feature.departments.first_where(it => it.id == field) is some(department) {
-          <LeadingTile tally={department.tally} is_needed={department.tally.cannot_live_without()}/>
-        }
+        "everyone" => <EveryoneTile tally={row.feature.overall}/>
+        else => <DepartmentTile tally={breakdown.tally_of(row.feature.departments, field)}/>
       }
     }
   </data_table.DataTable>

@@ -4,8 +4,15 @@ import ../../share/tally { Tally }
 import ./reading_views { ReadingIcon }
 import ./words { reading_label }
 
+pub view DepartmentTile(tally: Tally) {
+  <LeadingTile tally={tally} is_needed={tally.cannot_live_without()}/>
+}
+
+// Only a department is ever said to be unable to live without a feature.
+pub view EveryoneTile(tally: Tally) { <LeadingTile tally={tally} is_needed={false}/> }
+
 // The leading reading, and how many of the counted answers have it.
-pub view LeadingTile(tally: Tally, is_needed: Bool = false) {
+view LeadingTile(tally: Tally, is_needed: Bool) {
   live leading = tally.leading()
 
   <div class="tile" class.needed={is_needed} data-reading={if @leading is [only] { only.name }}>

@@ -1,5 +1,5 @@
 // What the screens call things.
-import ../../share/readings { Feeling, Reading }
+import ../../share/readings { Feeling, Pair, Reading }
 import ../../src/decisions { Choice }
 import ../../src/features { Kind, Prompt }
 import ../../src/rounds { Round }
@@ -9,6 +9,13 @@ pub table feeling_label(feeling: Feeling) -> Str {
   :indifferent => "Indifferent"
   :unhappy     => "Unhappy"
 }
+
+// As in "pleased with it, unhappy without it".
+pub fn pair_in_words(pair: Pair) -> Text {
+  "{pair.with_it.name} with it, {pair.without_it.name} without it"
+}
+
+pub fn capitalized(phrase: Str) -> Text { "{phrase[..1].upper_ascii()}{phrase[1..]}" }
 
 // In these, none stands for a pair that's set aside.
 pub table reading_label(reading: Reading?) -> Str {
@@ -50,11 +57,6 @@ pub table choice_label(kind: Kind, choice: Choice) -> Str {
 }
 
 pub fn closed_note(round: Round) -> Text { "{round.name} has closed. This is how it stood then." }
-
-// It names the round, so it leads to the same results once that has closed.
-pub fn result_address(round: Round, feature_id: Str) -> Href {
-  "/results/{feature_id}?round={round.number}"
-}
 
 // As in "Data, Mobile and Web".
 pub fn listed(names: [Text]) -> Text {
