@@ -28,6 +28,7 @@ h1, h2, h3, p, dd, dialog label, .owner, .department-picker button { overflow-wr
 .two-lines small { color: var(--muted-foreground) }
 .problem { justify-items: center; align-items: center; padding: 5rem 1.25rem; text-align: center }
 .short-form { max-width: 24rem }
+.round-picker { width: auto; max-width: min(14rem, 100%) }
 .department-picker button { height: auto; max-width: 100%; white-space: normal }
 .department-picker [aria-pressed=true] { background: var(--primary); color: var(--primary-foreground) }
 .callout .department-picker button { background: var(--background); box-shadow: inset 0 0 0 1px var(--input) }
@@ -48,7 +49,7 @@ h1, h2, h3, p, dd, dialog label, .owner, .department-picker button { overflow-wr
 .reading svg { width: 0.875rem; height: 0.875rem }
 .reading[data-reading=set_aside], .pair-grid [data-reading=set_aside] { outline: 1px dashed var(--mark); outline-offset: -1px }
 
-.counted-in { flex: 0 1 auto; height: auto; white-space: normal; overflow-wrap: anywhere }
+.counted-in { flex: 0 1 auto; height: auto }
 
 .pair-grid { table-layout: fixed; border-collapse: separate; border-spacing: 3px; font-size: 0.75rem }
 .pair-grid th { color: var(--muted-foreground); font-weight: 500 }
@@ -73,40 +74,58 @@ h1, h2, h3, p, dd, dialog label, .owner, .department-picker button { overflow-wr
 .questions a::after { position: absolute; inset: 0; content: "" }
 .questions li:hover a { color: var(--primary-text) }
 
-:is(.matrix, .changes) a { color: inherit; font-weight: 600; text-decoration: none }
-:is(.matrix, .changes) a:hover { color: var(--primary-text); text-decoration: underline }
-.sole-dependent { display: inline-block; width: max-content; max-width: 9rem; white-space: normal; overflow-wrap: anywhere }
+.decisions { max-width: 46rem }
+.decision { justify-items: start; align-items: start; --gap: 0.625rem }
+.decision :is(h2, p) { margin: 0 }
+
+/* ## What the tables of results share */
+
+.feature-link { color: inherit; font-weight: 600; text-decoration: none }
+.feature-link:hover { color: var(--primary-text); text-decoration: underline }
+
+/* A table or a badge keeps its text on one line, so a name in one needs `wraps`. The others here
+   hold names too, but data_table draws them, and they can't be given a class. */
+.wraps,
+.matrix .tile-cell::before,  /* a tile's label, on a card */
+.matrix th:nth-child(n + 3) *,  /* the tiles' headings, which follow Feature and Needed by */
+.with-earlier th:not(:has(button))  /* the rounds' headings, which have no button to sort by */
+{ white-space: normal; overflow-wrap: anywhere }
+
+/* A tile's "!" sticks out of its corner by this much, and a cell would cut that off. */
+:root { --mark-overhang: 0.25rem }
+.matrix .tile-cell, .side-cell { padding-inline-end: var(--mark-overhang) }
+
+/* ## The leading reading in each department */
+
+.matrix .two-lines { min-width: 10.5rem }
+.sole-dependent { display: inline-block; width: max-content; max-width: 9rem }
 @media screen { .matrix.cut-off { mask-image: linear-gradient(to left, transparent, #000 4rem) } }
-.matrix .two-lines { min-width: 10.5rem; overflow-wrap: anywhere }
-.matrix .tile-cell { padding-inline-end: 0.25rem }  /* for the mark that sticks out of a tile */
-.matrix .tile-cell::before { white-space: normal; overflow-wrap: anywhere }  /* its label on a card */
 
 /* On a screen of up to 48rem, data_table draws cards, and puts each cell's label in its padding. */
 @media print, (width > 48rem) {
   .matrix td.tile-cell { padding: 0.4rem 0.3rem }
-  .matrix th:nth-child(n + 3) { padding-inline-start: 0.9rem }
-  .matrix th:nth-child(n + 3), .matrix th:nth-child(n + 3) * { white-space: normal; overflow-wrap: anywhere }
+  .matrix th:nth-child(n + 3) { padding-inline-start: 0.9rem }  /* in line with a tile's words */
 }
-.round-picker { width: auto; max-width: min(14rem, 100%) }
-.turnout { max-width: 32rem }
-.changes td:has(.side-cell) { vertical-align: top }
 
-/* A tile's mark sticks out of its corner, and a cell would cut that off. */
-.side-cell { max-width: 16rem; padding-inline-end: 0.25rem; white-space: normal }
-@media (width >= 40rem) { .changes td:has(.side-cell) { width: 28%; padding-inline-end: 0 } }
-@media (width < 22rem) { .changes td:nth-child(2) { flex-basis: 100% } }  /* so that the two sides share a line */
-.turnout strong, .changes :is(a, strong, small) { overflow-wrap: anywhere }
+/* ## What changed */
+
+.changes .side { vertical-align: top }
+.side-cell { max-width: 16rem }
+@media (width >= 40rem) { .changes td.side { width: 28%; padding-inline-end: 0 } }
+
+/* On the narrowest cards the department takes a whole line, so that the two sides share the next. */
+@media (width < 22rem) { .changes td:has(.department) { flex-basis: 100% } }
+
+/* ## Turnout */
+
+.turnout { max-width: 32rem }
+
+/* ## By department, on a feature's screen */
 
 /* The names are pinned, so they wrap before they'd leave a tile no room. */
-.by-department strong { display: block; width: max-content; max-width: min(18rem, 33vw); padding-block: 0.375rem; white-space: normal; overflow-wrap: anywhere }
+.by-department strong { display: block; width: max-content; max-width: min(18rem, 33vw); padding-block: 0.375rem }
 .by-department .bar { min-width: 10rem }
 
 /* The earlier round's column mustn't push the last count out of sight. */
 .with-earlier .bar { min-width: 4rem }
 .with-earlier :is(th, td):not(:first-child, :last-child) { padding-inline: 0.5rem }
-.with-earlier th:is(:nth-child(2), :nth-child(3)) { white-space: normal; overflow-wrap: anywhere }
-
-
-.decisions { max-width: 46rem }
-.decision { justify-items: start; align-items: start; --gap: 0.625rem }
-.decision :is(h2, p) { margin: 0 }

@@ -19,8 +19,8 @@ pub view ChangesTable(changes: [Change]) {
   live columns = [
     data_table.column("feature", "Feature", cell_class: "wrap"),
     data_table.column("department", "Department", cell_class: "wrap"),
-    data_table.column("before", "From", has_data: false),
-    data_table.column("after", "To", has_data: false),
+    data_table.column("before", "From", cell_class: "side", has_data: false),
+    data_table.column("after", "To", cell_class: "side", has_data: false),
   ]
   live table =
     data_table.table(@rows, row => "{row.change.feature_id} {row.change.department_id}", @columns)
@@ -34,11 +34,16 @@ pub view ChangesTable(changes: [Change]) {
       change = row.change
       match field {
         "feature" => <div class="row">
-          <a href={result_address(change.after.round, change.feature_id)}>{row.feature}</a>
+          <a
+            class="feature-link wraps"
+            href={result_address(change.after.round, change.feature_id)}
+          >
+            {row.feature}
+          </a>
           if change.is_thin { <span class="badge">"Thin"</span> }
           if change.is_reworded { <span class="badge warning">"Reworded"</span> }
         </div>
-        "department" => <strong>{row.department}</strong>
+        "department" => <strong class="department wraps">{row.department}</strong>
         "before" => <SideCell side={change.before}>
           "{if change.before.tally.cannot_live_without() { "Couldn't" } else { "Could" }} live without it in {change.before.round.name}"
         </SideCell>
@@ -62,7 +67,7 @@ table later_need(was_needed: Bool, is_needed: Bool) -> Str {
 }
 
 view SideCell(side: Side, children: view()) {
-  <div class="two-lines side-cell">
+  <div class="two-lines side-cell wraps">
     <DepartmentTile tally={side.tally}/>
     <small>children()</small>
     if side.is_outdated {

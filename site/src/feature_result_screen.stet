@@ -139,7 +139,7 @@ view DepartmentTable(feature: FeatureResult, earlier: FeatureResult?) {
   >
     view cell(row, field) {
       match field {
-        "name" => <strong>{row.name}</strong>
+        "name" => <strong class="wraps">{row.name}</strong>
         "earlier" => if earlier is some(compared) {
           <DepartmentTile tally={breakdown.tally_of(compared.departments, row.id)}/>
         }

@@ -37,7 +37,7 @@ pub view RewordedBadge() { <span class="badge warning">"Reworded since"</span> }
 
 // Goes beside the user's own reading, if it counts in a department that isn't theirs.
 pub view CountedInBadge(department: Str) {
-  <span class="badge warning counted-in">"Counted in {department}"</span>
+  <span class="badge warning counted-in wraps">"Counted in {department}"</span>
 }
 
 // The nine pairs, each with its reading.

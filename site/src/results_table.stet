@@ -101,14 +101,16 @@ pub view ResultsTable(report: Report) {
     }
     view cell(row, field) {
       match field {
-        "name" => <div class="two-lines">
-          <a href={result_address(report.round, row.feature.prompt.id)}>{row.name}</a>
+        "name" => <div class="two-lines wraps">
+          <a class="feature-link" href={result_address(report.round, row.feature.prompt.id)}>
+            {row.name}
+          </a>
           <small>{row.status}</small>
           if row.feature.outdated > 0 { <div><RewordedBadge/></div> }
         </div>
         "status" => "{row.status}"
         "dependents" => if breakdown.sole_dependent(row.feature.departments) is some(only) {
-          <strong class="sole-dependent">{only.name}</strong>
+          <strong class="sole-dependent wraps">{only.name}</strong>
         } else {
           "{row.dependents} of {report.departments.size}"
         }

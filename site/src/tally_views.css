@@ -10,7 +10,7 @@
 
 .need-mark { display: inline-grid; flex: none; place-items: center; width: 1rem; height: 1rem; border-radius: 50%; background: var(--foreground); color: var(--background); print-color-adjust: exact }
 .need-mark::before { content: "!"; font-size: 0.75rem; font-weight: 700; line-height: 1 }
-.tile .need-mark { position: absolute; inset-block-start: -0.25rem; inset-inline-end: -0.25rem }
+.tile .need-mark { position: absolute; inset-block-start: 0; inset-inline-end: 0; margin: calc(-1 * var(--mark-overhang)) }
 
 .bar { display: flex; gap: 2px; width: 100%; min-width: 6rem; height: 0.75rem; overflow: hidden; border-radius: 3px; print-color-adjust: exact }
 .bar:empty { background: var(--secondary) }

@@ -24,7 +24,7 @@ pub view TurnoutTable(turnout: [Turnout]) {
   <data_table.Table table={@table} label="Turnout" class="turnout" cards={false}>
     view cell(row, field) {
       match field {
-        "name" => <strong>{row.name}</strong>
+        "name" => <strong class="wraps">{row.name}</strong>
         else => "{row.answered} of {row.headcount}"
       }
     }
