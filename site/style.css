@@ -74,6 +74,11 @@ h1, h2, h3, p, dd, dialog label, .owner, .department-picker button { overflow-wr
 .questions a::after { position: absolute; inset: 0; content: "" }
 .questions li:hover a { color: var(--primary-text) }
 
+/* The layout lists a begun answer whose form has gone in a `draft`, just above the screen. */
+.answering, .draft:has(~ .answering) { width: 100%; max-width: 42rem; margin-inline: auto }
+.draft:has(~ .answering) { padding: 1rem; border: 1px solid var(--border); border-radius: var(--radius); background: var(--muted) }
+.draft:has(~ .answering) button { background: var(--background); box-shadow: inset 0 0 0 1px var(--input) }
+
 .decisions { max-width: 46rem }
 .decision { justify-items: start; align-items: start; --gap: 0.625rem }
 .decision :is(h2, p) { margin: 0 }

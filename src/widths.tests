@@ -349,6 +349,23 @@ test "a phone shows all of a feature's name, even if it has no spaces" with scen
   })
 }
 
+// ## A begun answer whose round has closed
+
+test "a listed answer is in line with the form, in a box of its own" with scenarios, test_tabs {
+  play(() => {
+    survey = small_survey()
+    tab = begin_over_necessity(survey)
+    start_round(survey.lead, "Autumn")
+    tab.reload()
+    for width in [320, 768, 1280, 1920] {
+      tab.resize(width, 800)
+      (notice, form) = (tab.bounding_box(css("main > .draft")), tab.bounding_box(css("main form")))
+      expect notice.x == form.x and notice.width == form.width
+      expect fits_across(tab.bounding_box(css(".draft dl")), form.x + 8.0, right_of(form) - 8.0)
+    }
+  })
+}
+
 test "a begun comment that's one long word fits a phone when it's listed"
     with scenarios, test_tabs {
   play(() => {

@@ -1,4 +1,4 @@
-.answering { width: 100%; max-width: 42rem; margin-inline: auto; --gap: 1.5rem }
+.answering { --gap: 1.5rem }
 .answering h1 { margin-block: 0.5rem 0.375rem; font-size: 1.75rem }
 .answering hgroup p { font-size: 1rem }
 
