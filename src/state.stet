@@ -8,6 +8,7 @@ import ./rows {
   Answer, AnswerIndexes, AnswerKey, ClosedRound, CurrentRound, DepartmentIndexes, DepartmentName,
   Feature, FeatureIndexes, PlacementIndexes, RoundIndexes, UserName, name_key,
 }
+import ./state_rules { StateChange }
 
 pub type Placements = store.Table<Text, Text, store.InMemory, PlacementIndexes>
 
@@ -180,165 +181,85 @@ pub State is saved_state.Stored {
   // This runs after every change, and nothing is saved if a rule is broken. Each `proved require`
   // has `stet prove` show that no mutation can break its rule, including any that's added later.
   fn rules(before: State, after: State, edit tx: saved_state.Tx) {
+    // A new table won't compile until it's listed here, as a reminder to give it rules.
     State {
-      names,
-      features,
-      departments,
-      placements,
-      answers,
-      round,
-      closed_rounds,
-      left_out,
-      answer_edits,
+      names: _,
+      features: _,
+      departments: _,
+      placements: _,
+      answers: _,
+      round: _,
+      closed_rounds: _,
+      left_out: _,
+      answer_edits: _,
     } = after
 
-    is_team = tx.role >= Role.team.rank()
+    change = StateChange { before, after, user_id: tx.user_id, role: tx.role }
 
-    only_own_name = names.all_changes(before.names, (member_id, _, _) => member_id == tx.user_id)
-    tx.guard_rule("only the platform team can set someone else's name", only_own_name or is_team)
-
-    only_team_lists = features.all_changes(before.features, (_, _, _) => is_team)
-      and departments.all_changes(before.departments, (_, _, _) => is_team)
-    kept_lists =
-      tx.keeps_rule("only the platform team changes the features and departments", only_team_lists)
-    proved require kept_lists
-
-    // This isn't an invariant, since a pair that was saved before this rule may keep its names.
-    names_differ = features.all_changes(before.features, (id, old_feature, new_feature) => {
-      name = new_feature?.wording.name else return true
-      old_feature?.wording.name == name or not after.another_feature_has(id, name)
-    })
-      and departments.all_changes(before.departments, (id, old_name, new_name) => {
-        name = new_name else return true
-        old_name == name or not after.another_department_has(id, name)
-      })
-
-    kept_names = tx.keeps_rule("no feature or department is given another's name", names_differ)
-    proved require kept_names
-
-    only_own_placement = placements.all_changes(before.placements, (id, _, _) => id == tx.user_id)
-    kept_placements = tx.keeps_rule("everyone chooses their own department", only_own_placement)
+    // People. The first of these is only checked as it runs.
+    tx.guard_rule("only the platform team can set someone else's name", change.may_set_names())
+    kept_placements =
+      tx.keeps_rule("everyone chooses their own department", change.only_own_placement())
     proved require kept_placements
-
-    only_own_answers = answers.all_changes(
-      before.answers,
-      ((_, _, author_id), _, _) => author_id == tx.user_id,
-    )
-      and answers.all_new_values(
-        before.answers,
-        answer => answer.reply.owner,
-        id => id == tx.user_id,
-      )
-    kept_answers = tx.keeps_rule("only I can give, change or withdraw my answer", only_own_answers)
-    proved require kept_answers
-
-    only_lead_decides = features.all_changes(before.features, (_, old_feature, new_feature) => {
-      old_feature?.decision == new_feature?.decision or tx.role >= Role.lead.rank()
-    })
-
-    kept_decisions = tx.keeps_rule("only a lead decides or reopens a feature", only_lead_decides)
-    proved require kept_decisions
-
-    stays_closed = answers.all_changes(
-      before.answers,
-      ((_, id, _), _, _) => not before.is_decided(id),
-    )
-      and features.all_changes(before.features, (_, old_feature, new_feature) => {
-        old_feature?.decision is none or new_feature?.wording == old_feature?.wording
-      })
-
-    kept_closed = tx.keeps_rule("a decided feature keeps its wording and its answers", stays_closed)
-    proved require kept_closed
-
-    stays_decided = features.all_changes(before.features, (_, old_feature, new_feature) => {
-      was = old_feature else return true
-      was.decision is none or new_feature == Feature { ..was, decision: none }
-    })
-
-    kept_decided = tx.keeps_rule("all that can happen to a decision is reopening", stays_decided)
-    proved require kept_decided
-
-    // An answer is marked as outdated when its revision isn't its feature's.
-    tracks_wording = features.all_changes(before.features, (_, old_feature, new_feature) => {
-      (was, now) = (old_feature else return true, new_feature else return true)
-      now.revision == was.revision + Int(now.wording != was.wording)
-    })
-
-    kept_revisions = tx.keeps_rule("each rewording is a new revision", tracks_wording)
-    proved require kept_revisions
-
-    is_filed_right = answers.all_changes(before.answers, ((_, _, author_id), _, answer) => {
-      answer is none or answer?.department_id == placements.get(author_id)
-    })
-
-    kept_filing = tx.keeps_rule("an answer is saved in its author's department", is_filed_right)
-    proved require kept_filing
-
-    answers_follow = placements.all_changes(before.placements, (author_id, _, placement) => {
-      department_id = placement else return true
-      features.all().keys().all(id => {
-        was = before.answers.get((round.number, id, author_id)) else return true
-        before.is_decided(id)
-          or answers.get((round.number, id, author_id)) == Answer { ..was, department_id }
-      })
-    })
-
-    kept_moves = tx.keeps_rule("my open answers move with me, just as they are", answers_follow)
-    proved require kept_moves
-
-    only_lead_runs_rounds = round == before.round or tx.role >= Role.lead.rank()
-    kept_rounds = tx.keeps_rule("only a lead renames or starts a round", only_lead_runs_rounds)
-    proved require kept_rounds
-
-    in_current_round = answers.all_changes(before.answers, ((number, _, _), _, _) => {
-      number == before.round.number and number == round.number
-    })
-
-    kept_answers_in_round =
-      tx.keeps_rule("only the current round's answers change", in_current_round)
-    proved require kept_answers_in_round
-
-    has_started = round.number != before.round.number
-    closes_for_good = closed_rounds.all_changes(before.closed_rounds, (number, was, _) => {
-      was is none and number == before.round.number and has_started
-    })
-      and (not has_started
-        or (round.number == before.round.number + 1 and closed_rounds.has(before.round.number)))
-    kept_closings =
-      tx.keeps_rule("a round closes as the next starts, and for good", closes_for_good)
-    proved require kept_closings
-
-    left_out_at_start = left_out.all_changes(before.left_out, (_, _, now) => {
-      if now is none { is_team } else { has_started }
-    })
-
     kept_headcounts = tx.keeps_rule(
       "people are left out as a round starts, until the team says otherwise",
-      left_out_at_start,
+      change.left_out_at_start(),
     )
     proved require kept_headcounts
 
-    is_name_free = round == before.round or not after.a_closed_round_has(round.name)
-    kept_round_names = tx.keeps_rule("no round is given another's name", is_name_free)
-    proved require kept_round_names
+    // Features and departments
+    kept_lists = tx.keeps_rule(
+      "only the platform team changes the features and departments",
+      change.only_team_lists(),
+    )
+    proved require kept_lists
+    kept_names =
+      tx.keeps_rule("no feature or department is given another's name", change.names_differ())
+    proved require kept_names
+    kept_revisions = tx.keeps_rule("each rewording is a new revision", change.tracks_wording())
+    proved require kept_revisions
 
-    decided_now = features.all_changes(before.features, (_, old_feature, new_feature) => {
-      decision = new_feature?.decision else return true
-      old_feature?.decision == decision or decision.round == round.number
-    })
-
-    kept_decision_rounds = tx.keeps_rule("a decision is made in the current round", decided_now)
+    // Decisions
+    kept_deciders =
+      tx.keeps_rule("only a lead decides or reopens a feature", change.only_lead_decides())
+    proved require kept_deciders
+    kept_decided_features =
+      tx.keeps_rule("all that can happen to a decided feature is reopening", change.only_reopens())
+    proved require kept_decided_features
+    kept_decided_answers =
+      tx.keeps_rule("a decided feature keeps its answers", change.only_open_answers())
+    proved require kept_decided_answers
+    kept_decision_rounds =
+      tx.keeps_rule("a decision is made in the current round", change.decided_now())
     proved require kept_decision_rounds
 
-    counts_edits = answers.all_changes(before.answers, ((_, _, author_id), was, now) => {
-      was?.reply == now?.reply or after.edits_by(author_id) > before.edits_by(author_id)
-    })
-      and answer_edits.all_changes(before.answer_edits, (id, _, _) => {
-        id == tx.user_id and after.edits_by(id) >= before.edits_by(id)
-      })
-
-    kept_edits = tx.keeps_rule("my count of edits rises with each, and never falls", counts_edits)
+    // Answers
+    kept_answers =
+      tx.keeps_rule("only I can give, change or withdraw my answer", change.only_own_answers())
+    proved require kept_answers
+    kept_filing =
+      tx.keeps_rule("an answer is saved in its author's department", change.is_filed_right())
+    proved require kept_filing
+    kept_moves =
+      tx.keeps_rule("my open answers move with me, just as they are", change.answers_follow())
+    proved require kept_moves
+    kept_answers_in_round =
+      tx.keeps_rule("only the current round's answers change", change.in_current_round())
+    proved require kept_answers_in_round
+    kept_edits =
+      tx.keeps_rule("my count of edits rises with each, and never falls", change.counts_edits())
     proved require kept_edits
+
+    // Rounds
+    kept_rounds =
+      tx.keeps_rule("only a lead renames or starts a round", change.only_lead_runs_rounds())
+    proved require kept_rounds
+    kept_closings =
+      tx.keeps_rule("a round closes as the next starts, and for good", change.closes_for_good())
+    proved require kept_closings
+    kept_round_names =
+      tx.keeps_rule("no round is given another's name", change.round_name_is_free())
+    proved require kept_round_names
   }
 
   // These are proved too, and a release tests them on the rows that it starts with.

@@ -148,9 +148,8 @@ test "only a lead decides or reopens a feature" {
     == "only a lead decides or reopens a feature"
 }
 
-test "a decided feature keeps its wording and its answers" {
-  rule = "a decided feature keeps its wording and its answers"
-  expect broken_rule("lee", :lead, db => db.features.put("docs", decided("Manuals"))) == rule
+test "a decided feature keeps its answers" {
+  rule = "a decided feature keeps its answers"
   expect broken_rule("bo", :engineer, db => db.answers.remove((1, "docs", "bo"))) == rule
   author = each("ann", "bo")
   expect broken_rule(
@@ -160,7 +159,8 @@ test "a decided feature keeps its wording and its answers" {
   ) == rule
 }
 
-test "all that can happen to a decision is reopening" {
+test "all that can happen to a decided feature is reopening" {
+  rule = "all that can happen to a decided feature is reopening"
   expect broken_rule("lee", :lead, db => db.features.put("docs", feature_named("Docs"))) is none
 
   published = decided("Docs").decision else panic("it's decided")
@@ -170,8 +170,12 @@ test "all that can happen to a decision is reopening" {
     Decision { ..published, decided_at: Moment.epoch() + 1s },
   )
   replaced = Feature { ..decided("Docs"), decision: replacement }
-  expect broken_rule("lee", :lead, db => db.features.put("docs", replaced))
-    == "all that can happen to a decision is reopening"
+  expect broken_rule("lee", :lead, db => db.features.put("docs", replaced)) == rule
+
+  // Not even a reopening can reword it.
+  reworded = Feature { ..each(decided("Manuals"), feature_named("Manuals")), revision: 2 }
+  expect broken_rule("lee", :lead, db => db.features.put("docs", reworded)) == rule
+  expect broken_rule("lee", :lead, db => db.features.remove("docs")) == rule
 }
 
 test "each rewording is a new revision" {
