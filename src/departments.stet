@@ -40,16 +40,16 @@ pub fn all(db: State) -> List<Department> {
 pub fn in_round(db: State, round: Int) -> List<Department> {
   claim is_full_list(db, round, result)
 
-  if round == db.round.number { return all(db) }
-  db.closed_rounds.read(round, closed => closed.departments.map((id, it) => Department {
-    id,
-    name: it.name,
-  })) else []
+  db.read_round(
+    round,
+    today: () => all(db),
+    kept: closed => closed.departments.map((id, it) => Department { id, name: it.name }),
+  ) else []
 }
 
 pub fn turnout_in(db: State, round: Int) -> List<Turnout> {
-  if round == db.round.number { return turnout(db) }
-  db.closed_rounds.read(round, closed => closed.departments.values()) else []
+  db.read_round(round, today: () => turnout(db), kept: closed => closed.departments.values())
+    else []
 }
 
 // In the current round. Everyone counts in their own department, wherever their answers do.

@@ -34,12 +34,11 @@ pub fn in_round(db: State, round: Int) -> List<(Text, Feature)> {
   claim every row in result { db.feature_in(round, row.0) == row.1 }
   claim result.map(row => row.0) == figures.feature_ids(db, round)
 
-  if round == db.round.number {
-    return db.features.all().to_list().filter(row => row.1.last_round(round) == round)
-  }
-
-  closed = db.closed_rounds.get(round) else return []
-  closed.features.map((id, feature) => (copy id, copy feature))
+  db.read_round(
+    round,
+    today: () => db.features.all().to_list().filter(row => row.1.is_in_current(round)),
+    kept: closed => closed.features.map((id, feature) => (copy id, copy feature)),
+  ) else []
 }
 
 // A feature as the platform team sees it.

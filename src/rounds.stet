@@ -13,13 +13,11 @@ pub type RoundName = rows.RoundName
 pub data Round { key number: Int, name: RoundName, is_closed: Bool }
 
 pub fn find(db: State, number: Int) -> Round {
-  if number == db.round.number {
-    return Round { number, name: db.round.name, is_closed: false }
-  }
-
-  name = db.closed_rounds.read(number, it => copy it.name)
-    else fail calls.not_found("There's no such round.")
-  Round { number, name, is_closed: true }
+  db.read_round(
+    number,
+    today: () => Round { number, name: db.round.name, is_closed: false },
+    kept: closed => Round { number, name: closed.name, is_closed: true },
+  ) else fail calls.not_found("There's no such round.")
 }
 
 // A query that names no round is about the current one.

@@ -65,6 +65,8 @@ pub data Feature { wording: Wording, revision: Int = 1, decision: Decision? = no
 // The round that decided it is its last. An open feature is in the current one.
 pub fn Feature.last_round(self, current: Int) -> Int { @decision?.round else current }
 
+pub fn Feature.is_in_current(self, current: Int) -> Bool { @last_round(current) == current }
+
 pub data FeatureIndexes { name: store.Index<Text> }
 
 pub FeatureIndexes is store.Indexes<Text, Feature> {

@@ -114,6 +114,17 @@ pub fn State.a_closed_round_has(self, name: Str) -> Bool {
   @closed_rounds.all_with_key(it => it.name, name_key(name)).keys().any(_ => true)
 }
 
+// The current round is read from today's tables, and a closed one from the copy that it kept. This
+// is the one place that chooses between them. It returns none if there's no such round.
+pub fn State.read_round<T: Owned>(
+  self,
+  round: Int,
+  today: fn() -> T,
+  kept: fn(ClosedRound) -> T,
+) -> T? {
+  if round == @round.number { some(today()) } else { @closed_rounds.read(round, kept) }
+}
+
 // A feature as that round has it, if it does.
 pub fn State.feature_in(self, round: Int, id: Str) -> Feature? {
   claim result
@@ -126,12 +137,14 @@ pub fn State.feature_in(self, round: Int, id: Str) -> Feature? {
           none
         }
 
-  if round != @round.number {
-    return try @closed_rounds.read(round, it => copy it.features.get(id))
-  }
-
-  feature = try @features.get(id)
-  if feature.last_round(round) == round { feature } else { none }
+  try @read_round(
+    round,
+    today: () => {
+      feature = try @features.get(id)
+      if feature.is_in_current(round) { some(feature) } else { none }
+    },
+    kept: closed => copy closed.features.get(id),
+  )
 }
 
 // A department's name in that round, if it was there.
@@ -143,8 +156,11 @@ pub fn State.department_in(self, round: Int, id: Str) -> DepartmentName? {
       @closed_rounds.row(round)?.departments.get(id)?.name
     }
 
-  if round == @round.number { return @departments.get(id) }
-  try @closed_rounds.read(round, closed => copy closed.departments.get(id)?.name)
+  try @read_round(
+    round,
+    today: () => @departments.get(id),
+    kept: closed => copy closed.departments.get(id)?.name,
+  )
 }
 
 // Every answer's round has begun, and has a feature and a department to count it under. The
