@@ -58,8 +58,7 @@ pub fn turnout(db: State) -> List<Turnout> {
   claim every shown in result { figures.is_true_turnout(db, shown) }
 
   authors = respondents(db)
-  people = db.placements.all().to_list()
-  all(db).map(department => turnout_of(db, department, people, authors))
+  all(db).map(department => turnout_of(db, department, authors))
 }
 
 fn respondents(db: State) -> Set<Text> {
@@ -68,24 +67,35 @@ fn respondents(db: State) -> Set<Text> {
   Set.of(db.answers.all().under(db.round.number).keys().map(key => copy key.2))
 }
 
-fn turnout_of(
-  db: State,
-  department: Department,
-  people: [(Text, Text)],
-  authors: Set<Text>,
-) -> Turnout {
-  proved require people == db.placements.entries()
+fn turnout_of(db: State, department: Department, authors: Set<Text>) -> Turnout {
   proved require every id: Text { authors.has(id) == figures.has_answered(db, id) }
   claim result.id == department.id and result.name == department.name
   claim figures.is_true_turnout(db, result)
 
-  counted = people.filter(person => person.1 == department.id and not db.left_out.has(person.0))
+  counted = counted_people(db, department.id)
   Turnout {
     id: department.id,
     name: department.name,
-    answered: counted.count(person => authors.has(person.0)),
+    answered: counted.count(id => authors.has(id)),
     headcount: counted.size,
   }
+}
+
+// The ids of those in a department's headcount: its people who aren't left out of this round.
+fn counted_people(db: State, department_id: Str) -> List<Text> {
+  spec counted =
+    db.placements.entries().filter(row => row.1 == department_id and db.left_out.row(row.0) is none)
+  claim result == counted.map(row => row.0)
+
+  people = db.placements.all_with_key(it => it.department, department_id).keys()
+  found = people.filter(id => not db.left_out.has(id))
+
+  // The index and the table's entries have the same people, and both are in the order of their ids.
+  prove every id in found { db.placements.entries().has((id, Text(department_id))) }
+  prove every id in found { counted.has((id, Text(department_id))) }
+  prove every row in counted { found.has(row.0) }
+  proof same_members_sorted(found, counted.map(row => row.0), (a, b) => a < b)
+  found
 }
 
 export query list(_user: User, db: State) -> List<Department> { all(db) }
@@ -144,11 +154,14 @@ export mutation choose(edit db: State, edit tx: Tx, id: Text) {
 // ## For the platform team
 
 export query managed(_: Staff, db: State) -> List<ManagedDepartment> {
-  all(db).map(department => ManagedDepartment {
-    department,
-    headcount: db.headcount(department.id),
-    left_out: db.people_in(department.id) - db.headcount(department.id),
-    may_delete: db.is_unused(department.id),
+  all(db).map(department => {
+    headcount = counted_people(db, department.id).size
+    ManagedDepartment {
+      department,
+      headcount,
+      left_out: db.people_in(department.id) - headcount,
+      may_delete: db.is_unused(department.id),
+    }
   })
 }
 

@@ -46,22 +46,6 @@ pub fn State.people_in(self, department_id: Str) -> Int {
   @placements.count_by(it => it.department, department_id)
 }
 
-pub fn State.headcount(self, department_id: Str) -> Int {
-  count_present(@placements, @left_out, department_id)
-}
-
-// This isn't given the State, so the proofs in privacy.stet can tell that it reads no answer.
-fn count_present(
-  placements: Placements,
-  left_out: store.Table<Text, ()>,
-  department_id: Str,
-) -> Int {
-  placements
-    .all_with_key(it => it.department, department_id)
-    .keys()
-    .count(id => not left_out.has(id))
-}
-
 // The rules and the mutations both call these, so only their claims would notice a mistake. The
 // answers that they count are the current round's.
 
