@@ -47,7 +47,7 @@ Answering:
 - Wherever I'm shown an answer that I left behind by moving, it's marked "Counted in Web", by the name that the department has in the answer's round. Nobody else sees the mark. A reopening doesn't move the answer, which stays until I save it again or next choose a department. Its form adds "Save again to count it in Data."
 
 Begun answers and decisions:
-- An answer that I've begun stays on that device until I save it, skip it, discard it, withdraw my answer from its form or sign out, or it isn't opened for six months. It outlasts its tab, the end of my session and "Withdraw all my answers". When it's put back, the form says that it hasn't been saved. A lead's begun decision is kept in the same way, until they publish it, discard it or sign out.
+- An answer that I've begun stays on that device until I save it, skip it, discard it, withdraw my answer from its form or sign out, or it isn't opened for six months. It outlasts its tab and the end of my session, though nobody else who signs in there is shown it. When it's put back, the form says that it hasn't been saved. A lead's begun decision is kept in the same way, until they publish it, discard it or sign out.
 - If my saved answer is changed or withdrawn after I begin, the form keeps the pair and the comment that I began, and never mixes two pairs. If I hadn't picked both feelings, it has the saved pair instead. It says what's saved now, after a reload or Back too, and has a button to take that instead. If the change comes while the form is open, the first Save is refused.
 - If its feature or its round closes, a begun answer is listed on that feature's screen, to read or discard. A form that's open as its round closes starts blank for the new round, and says why.
 
@@ -69,8 +69,6 @@ Features, departments and people:
 - Someone who is disabled stays in that round's headcounts, and their answers still count, since disabling mustn't be a way to take back what a person said. They're left out of any round that starts while they're disabled, unless they're enabled during it. Departments lists those who are left out beside each headcount.
 
 Results:
-- Pairs are read by the usual Kano table, so the three that prefer life without a feature are all "unwanted".
-- A department can't live without a feature when its people who'd be unhappy without it (necessity and both, added together) outnumber those of each other reading.
 - Results opens on the current round, and each round also has an address that stays with it. The spreadsheet's last column names its round.
 - In the results table, "Needed by" names the department if there's just one. The table says so when it has more departments than fit.
 - A result that rests on one or two counted answers is marked as thin, in the spreadsheet too. Where a department has none, the spreadsheet says "unknown" for whether it can live without the feature.
