@@ -460,6 +460,21 @@ test "half a pair gives way to a whole one that I've saved since" with scenarios
   })
 }
 
+test "typing my comment again, just as it was, begins the pair that's shown"
+    with scenarios, test_tabs {
+  play(() => {
+    Survey { cache, ann, .. } = small_survey()
+    tab = ann.open_tab("/answer/{cache}")
+    for with_it in [Feeling.pleased, Feeling.indifferent] {
+      tab.type("Anything to add?", "Handy")
+      answer(ann, cache, with_it, :unhappy)
+      tab.reload()
+      expect entered_on(tab) == Entered(reply_of(:pleased, :unhappy, "Handy"))
+      expect says_it_changed(tab)
+    }
+  })
+}
+
 test "the buttons show the pair that would be saved, after a click on one that's already chosen"
     with scenarios, test_tabs {
   play(() => {
@@ -527,7 +542,9 @@ test "the form holds just what I chose, and replaces a newer answer only once it
         held = entered_on(tab)
         began_from = if begun is some(earlier) { earlier.1 } else { saved_reply(ann, cache) }
         edited = enter(tab, entry, held)
-        if edited != held { begun = (edited, began_from) }
+
+        // Picking the feeling that's already chosen isn't an edit, but typing the same words is.
+        if edited != held or entry is :new_comment(_) { begun = (edited, began_from) }
       }
 
       survey.change_elsewhere(tab, turn.elsewhere, turn.route)
